@@ -1,0 +1,125 @@
+// The shape of a crack, and how it moves the stone as it opens. Lengths are in tenths of a
+// millimeter, measured from the middle of the slab, with y running down.
+import math { pi }
+import shading { Vec2, mix, saturate }
+
+// How far from a stretch the stone is still moved by it.
+const reach: F32 = 190
+
+// A short straight piece of a crack. `along` is how far its start is from the blow, by way of the
+// crack. `slip` is how far the walls slide past each other, for each unit that they open.
+pub data Stretch { from: Vec2, to: Vec2, from_radius: F32, to_radius: F32, along: F32, slip: F32 }
+
+// A point, as seen from a stretch. `share` runs from 0 at its start to 1 at its end, `across` is
+// the signed distance from its middle line, and `radius` is half its width there.
+pub data Bearing { share: F32, across: F32, radius: F32 }
+
+pub fn Stretch.length(self) -> F32 { (@to - @from).length() }
+
+pub fn Stretch.heading(self) -> Vec2 { (@to - @from).normalize_or_zero() }
+
+pub fn Stretch.middle(self) -> Vec2 { @from.mix(@to, 0.5) }
+
+pub fn Stretch.radius(self) -> F32 { (@from_radius + @to_radius) / 2 }
+
+pub fn Stretch.is_within_reach(self, point: Vec2) -> Bool {
+  (point - @middle()).length_squared() < reach * reach
+}
+
+pub fn Stretch.bearing(self, point: Vec2) -> Bearing {
+  span = @to - @from
+  share = saturate((point - @from).dot(span) / span.length_squared())
+  offset = point - @from.mix(@to, share)
+  across = if span.cross(offset) < 0 { -offset.length() } else { offset.length() }
+  Bearing { share, across, radius: mix(@from_radius, @to_radius, share) }
+}
+
+// The distance to the nearer wall, which is negative inside the crack.
+pub fn Bearing.clearance(self) -> F32 { @across.abs() - @radius }
+
+// How far this stretch has moved the stone that's now at `point`. That goes by the angle that the
+// stretch fills as seen from there, which jumps from one side to the other and is smooth everywhere
+// else. So the moves of all the stretches simply add up, even at a fork or a tip.
+pub fn Stretch.shift(self, point: Vec2) -> Vec2 {
+  (to_start, to_end) = (@from - point, @to - point)
+  angle = to_start.cross(to_end).atan2(to_start.dot(to_end) + 0.0001)
+  fade = saturate(1 - (point - @middle()).length_squared() / (reach * reach))
+  heading = @heading()
+  (heading.perpendicular() + heading * @slip) * (@radius() * angle / pi * fade * fade)
+}
+
+pub data Crack { stretches: List<Stretch> }
+
+// The stretch that a point lies deepest in, if it's between the crack's walls.
+pub fn Crack.stretch_at(self, point: Vec2) -> Stretch? {
+  var found: Stretch? = none, deepest: F32 = 0
+  for stretch in @stretches {
+    if not stretch.is_within_reach(point) { continue }
+    clearance = stretch.bearing(point).clearance()
+    if clearance < deepest { (found, deepest) = (some(stretch), clearance) }
+  }
+
+  found
+}
+
+fn Crack.shift(self, point: Vec2) -> Vec2 {
+  var total = Vec2.zero()
+  for stretch in @stretches {
+    if stretch.is_within_reach(point) { total += stretch.shift(point) }
+  }
+
+  total
+}
+
+// Where the stone that's at `point` was before this crack opened.
+pub fn Crack.before_opening(self, point: Vec2) -> Vec2 { point - @shift(point) }
+
+// Where the stone that was at `point` is once this crack has opened. The shift changes slowly from
+// place to place, so a few rounds of guessing come close.
+pub fn Crack.after_opening(self, point: Vec2) -> Vec2 {
+  var guess = point
+  for _ in 0..6 { guess = point + @shift(guess) }
+  guess
+}
+
+// The vein that shows at some point, and the point as it was when that vein was new.
+pub data Sighting { episode: Size, stretch: Stretch, at: Vec2 }
+
+// Which vein shows at a point of the slab, given its cracks from oldest to youngest. It closes the
+// cracks again one by one, youngest first, until the point falls inside one.
+pub fn vein_at(cracks: [Crack], point: Vec2) -> Sighting? {
+  // The younger vein cuts the older: a vein shows only where no younger one passes.
+  claim if result is some(seen) {
+    seen.episode < cracks.size
+      and passes(cracks, seen.episode, point)
+      and every younger in seen.episode + 1..cracks.size { not passes(cracks, younger, point) }
+  }
+
+  // Bare stone shows only where no vein passes at all.
+  claim if result is none {
+    every episode in 0..cracks.size { not passes(cracks, episode, point) }
+  }
+
+  var at = point
+  for episode in reverse 0..cracks.size {
+    invariant identical(at, traced_back(cracks, episode, point))
+
+    if cracks[episode].stretch_at(at) is some(stretch) { return Sighting { episode, stretch, at } }
+    at = cracks[episode].before_opening(at)
+  }
+
+  none
+}
+
+// Where a point of the slab was when it had only its first `count` cracks.
+spec fn traced_back(cracks: [Crack], count: Int, point: Vec2) -> Vec2 {
+  decreases max(cracks.size - count, 0)
+
+  if count < 0 or count >= cracks.size { return point }
+  cracks[count].before_opening(traced_back(cracks, count + 1, point))
+}
+
+spec fn passes(cracks: [Crack], episode: Int, point: Vec2) -> Bool {
+  0 <= episode < cracks.size
+    and cracks[episode].stretch_at(traced_back(cracks, episode + 1, point)) is not none
+}
