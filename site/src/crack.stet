@@ -34,6 +34,13 @@ pub fn Stretch.bearing(self, point: Vec2) -> Bearing {
   Bearing { share, across, radius: mix(@from_radius, @to_radius, share) }
 }
 
+// Whether a line passes through this stretch's middle line. One that only starts on it doesn't.
+pub fn Stretch.is_crossed_by(self, from: Vec2, to: Vec2) -> Bool {
+  (span, line) = (@to - @from, to - from)
+  span.cross(from - @from) * span.cross(to - @from) < 0
+    and line.cross(@from - from) * line.cross(@to - from) < 0
+}
+
 // The distance to the nearer wall, which is negative inside the crack.
 pub fn Bearing.clearance(self) -> F32 { @across.abs() - @radius }
 

@@ -1,0 +1,199 @@
+// Where the cracks from a blow run. They wander and fork through bare stone, and at an old vein
+// they either cut through or turn and split it lengthwise for a while.
+import math { pi }
+import random { Rng }
+import shading { Vec2, direction, mix, noise, saturate, sign, smoothstep, vec2 }
+import ./crack { Crack, Sighting, Stretch, vein_at }
+import ./minerals { Strength }
+import ./outline { Outline }
+
+const stride: F32 = 10
+const most_tips = 9
+
+// A crack never narrows to less than this before its very end, so that mineral can get into it.
+const least_radius: F32 = 2.2
+
+// A crack dies out when it comes this near to another from the same blow. They mustn't cross, since
+// neither is the younger.
+const elbow_room: F32 = 42
+
+// The cracks set out both ways along `angle`. `force` runs from 0 to 1, and `seed` settles all
+// that's left to chance.
+pub data Blow { at: Vec2, angle: F32, force: F32, seed: Int }
+
+// The slab that's struck. Its cracks have all healed, and `strengths` has the strength of each.
+pub data Target { outline: Outline, cracks: [Crack], strengths: [Strength] }
+
+// For each stretch of the crack, `upstream` has the earlier one that it grew from.
+pub data Fracture { crack: Crack, upstream: List<Size> }
+
+// The running end of a crack. `course` is the angle that it tends toward, `girth` is its radius
+// before any swelling, and `left` is how much farther it can run.
+data Tip {
+  at: Vec2,
+  heading: Vec2,
+  course: F32,
+  girth: F32,
+  radius: F32,
+  left: F32,
+  along: F32 = 0,
+  upstream: Size = 0,
+  grain: F32,
+  detour: Detour? = none,
+  last_met: Int? = none,
+}
+
+// The old vein that a tip is following, and for how many more strides.
+data Detour { episode: Int, strides: Int }
+
+type Run { rng: Rng, slip: F32, stretches: List<Stretch> = [], upstream: List<Size> = [] }
+
+pub fn fracture(target: Target, blow: Blow) -> Fracture {
+  var rng = random.new(blow.seed)
+  slip = between(edit rng, 0.45, 1.0) * either_way(edit rng)
+  var run = Run { rng, slip }
+  var tips = run.first_tips(blow)
+
+  // The tips take turns, so that they all spread from the blow at the same speed.
+  while tips.any(tip => tip.left > 0) {
+    for k in 0..tips.size {
+      if tips[k].left <= 0 { continue }
+      run.advance(edit tips[k], target)
+      if tips.size < most_tips and run.fork(tips[k]) is some(branch) { tips.push(branch) }
+    }
+  }
+
+  Fracture { crack: Crack { stretches: run.stretches }, upstream: run.upstream }
+}
+
+fn between(edit rng: Rng, low: F32, high: F32) -> F32 { mix(low, high, F32(rng.float())) }
+
+fn either_way(edit rng: Rng) -> F32 {
+  if rng.chance(0.5) { 1 } else { -1 }
+}
+
+// Every blow sends a crack each way, and a hard one sends a third off to the side.
+fn Run.first_tips(edit self, blow: Blow) -> List<Tip> {
+  girth = mix(8, 15, blow.force)
+  length = mix(420, 1500, blow.force)
+  var tips: List<Tip> = [
+    @new_tip(blow.at, blow.angle, girth, length),
+    @new_tip(blow.at, blow.angle + pi, girth, length),
+  ]
+
+  if blow.force > 0.8 {
+    aside = blow.angle + between(edit @rng, 1.1, 2.0) * either_way(edit @rng)
+    tips.push(@new_tip(blow.at, aside, girth * 0.6, length * 0.4))
+  }
+
+  tips
+}
+
+fn Run.new_tip(edit self, at: Vec2, course: F32, girth: F32, length: F32) -> Tip {
+  Tip {
+    at,
+    heading: direction(course),
+    course,
+    girth,
+    radius: girth * 1.25,
+    left: length * between(edit @rng, 0.85, 1.15),
+    grain: between(edit @rng, 0, 200),
+  }
+}
+
+// Now and then a wide crack throws off a thinner one.
+fn Run.fork(edit self, tip: Tip) -> Tip? {
+  can_fork = tip.detour is none and tip.girth > 4.5 and tip.left > 200 and tip.along > 60
+  if not (can_fork and @rng.chance(0.03)) { return none }
+
+  course =
+    tip.heading.y.atan2(tip.heading.x) + between(edit @rng, 0.5, 0.85) * either_way(edit @rng)
+  length = min(tip.left, 900) * between(edit @rng, 0.3, 0.6)
+  branch = @new_tip(tip.at, course, tip.girth * between(edit @rng, 0.35, 0.55), length)
+  Tip { ..branch, along: tip.along, upstream: tip.upstream, last_met: tip.last_met }
+}
+
+fn Run.advance(edit self, edit tip: Tip, target: Target) {
+  tip.heading = @steer(edit tip, target)
+  if @is_crowded(tip) { tip.left = min(tip.left, 4 * stride) }
+
+  to = tip.at + tip.heading * stride
+  if @stretches.any(other => other.is_crossed_by(tip.at, to)) {
+    tip.left = 0
+    return
+  }
+
+  tip.left = if target.outline.depth(to) < -30 { 0 } else { tip.left - stride }
+  radius = tip.next_radius()
+  @upstream.push(tip.upstream)
+  tip.upstream = @stretches.size
+  @stretches.push(Stretch {
+    from: tip.at,
+    to,
+    from_radius: tip.radius,
+    to_radius: radius,
+    along: tip.along,
+    slip: @slip,
+  })
+
+  (tip.at, tip.radius, tip.along) = (to, radius, tip.along + stride)
+}
+
+// Whether a tip is heading for another crack of the same blow.
+fn Run.is_crowded(self, tip: Tip) -> Bool {
+  ahead = tip.at + tip.heading * (elbow_room + 3 * stride)
+  @stretches.any(other => (other.to - ahead).length() < elbow_room * 0.6 + other.to_radius * 0.5)
+}
+
+// A crack pinches and swells as it goes, and tapers to nothing at its end.
+fn Tip.next_radius(self) -> F32 {
+  swell = 0.45 + noise(vec2(@along / 85, @grain + 50)) * 1.1
+  taper = mix(0.35, 1, smoothstep(0, 500, @left))
+  squeeze: F32 = if @detour is none { 1 } else { 0.6 }
+  eased = mix(@radius, max(@girth * swell * taper * squeeze, least_radius), 0.35)
+  min(eased, 0.4 + max(@left, 0) * 0.14)
+}
+
+// The way that a tip goes next.
+fn Run.steer(edit self, edit tip: Tip, target: Target) -> Vec2 {
+  if tip.follow_detour(target) is some(heading) { return heading }
+
+  heading = tip.wander()
+  met = vein_at(target.cracks, tip.at + heading * stride)
+  is_new = met?.episode != tip.last_met
+  tip.last_met = met?.episode
+  if met is some(vein) and is_new and is_turned_by(vein, heading, target) {
+    weakness = minerals.greatest_strength - target.strengths[vein.episode]
+    tip.detour = Detour { episode: vein.episode, strides: 4 + weakness * @rng.between(2, 4) }
+  }
+
+  heading
+}
+
+// In bare stone, a crack meanders about its course, with smaller kinks on top.
+fn Tip.wander(self) -> Vec2 {
+  meander = (noise(vec2(@along / 210, @grain)) - 0.5) * 0.9
+  kink = (noise(vec2(@along / 27, @grain + 20)) - 0.5) * 0.75
+  @heading.mix(direction(@course + meander + kink), 0.6).normalize_or_zero()
+}
+
+// A vein that's thinner than a stride is cut before the crack can turn.
+fn is_turned_by(vein: Sighting, heading: Vec2, target: Target) -> Bool {
+  angle = saturate(heading.dot(vein.stretch.heading()).abs()).acos().to_degrees()
+  vein.stretch.radius() * 2 > stride * 0.7
+    and minerals.deflects(target.strengths[vein.episode], angle.to_int_clamped(0, 90))
+}
+
+// Keeps to the middle of the old vein, where its crystals met and it's weakest. The detour ends
+// when its strides are used up, or if the vein ends or is cut off.
+fn Tip.follow_detour(edit self, target: Target) -> Vec2? {
+  detour = try @detour.take()
+  vein = try vein_at(target.cracks, @at)
+  if vein.episode != detour.episode or detour.strides == 0 { return none }
+
+  @detour = Detour { ..detour, strides: detour.strides - 1 }
+  lengthwise = vein.stretch.heading()
+  forward = lengthwise * sign(lengthwise.dot(@heading))
+  inward = lengthwise.perpendicular() * (-vein.stretch.bearing(vein.at).across / stride)
+  (forward + inward * 0.6).normalize()
+}

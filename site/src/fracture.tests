@@ -1,0 +1,61 @@
+import ./crack { level }
+
+const slab = Outline { seed: 1 }
+
+fn strike_bare(force: F32, seed: Int) -> Fracture {
+  blow = Blow { at: vec2(0, 0), angle: 0, force, seed }
+  fracture(Target { outline: slab, cracks: [], strengths: [] }, blow)
+}
+
+// How many strides twenty cracks spend inside one old vein, which they meet at about 45 degrees.
+fn strides_inside(strength: Strength) -> Int {
+  old_veins = [level(100)]
+  var total = 0
+  for seed in 0..20 {
+    blow = Blow { at: vec2(-150, 0), angle: 0.8, force: 0.2, seed }
+    made = fracture(Target { outline: slab, cracks: old_veins, strengths: [strength] }, blow)
+    total += made.crack.stretches.count(stretch => vein_at(old_veins, stretch.to) is not none)
+  }
+
+  total
+}
+
+test "a crack cuts through a strong vein, and runs along a weak one" {
+  expect 20 * 2 <= strides_inside(5) <= 20 * 5
+  expect strides_inside(1) >= 20 * 12
+}
+
+test "a crack runs both ways along the line of the blow" (seed: u8) {
+  stretches = strike_bare(0.5, seed).crack.stretches
+  expect stretches.any(stretch => stretch.to.x > 200)
+    and stretches.any(stretch => stretch.to.x < -200)
+}
+
+test "a harder blow makes more crack" {
+  seed = each(0..10)
+  expect strike_bare(1, seed).crack.stretches.size > strike_bare(0, seed).crack.stretches.size
+}
+
+test "each stretch starts at the blow, or where the one upstream of it ends" (seed: u8) {
+  made = strike_bare(1, seed)
+  for k, stretch in made.crack.stretches {
+    expect stretch.from == vec2(0, 0) or stretch.from == made.crack.stretches[made.upstream[k]].to
+    expect k == 0 or made.upstream[k] < k
+  }
+}
+
+test "the cracks of one blow never cross each other" (seed: u16) { expect_no_crossing(seed) }
+
+test "a crack that can't die out in time stops short of its neighbor" { expect_no_crossing(21) }
+
+fn expect_no_crossing(seed: Int) {
+  stretches = strike_bare(1, seed).crack.stretches
+  for a in stretches {
+    expect not stretches.any(b => straddles(a, b) and straddles(b, a))
+  }
+}
+
+// Whether the ends of `b` are well to either side of the line through `a`.
+fn straddles(a: Stretch, b: Stretch) -> Bool {
+  a.heading().cross(b.from - a.from) * a.heading().cross(b.to - a.from) < -0.01
+}
