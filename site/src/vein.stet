@@ -4,8 +4,8 @@
 // site through the one upstream of it. Crystals grow from both walls of a site until they meet, and
 // that seals off whatever lies beyond.
 
-// Mineral is measured out in whole spoonfuls.
-pub const spoonful = 100_000
+// Mineral is counted in micrograms, and supplied in whole grams.
+const gram = 1_000_000
 
 pub type Amount = Int where 0 <= it <= 1_000_000
 pub type Rate = Int where 1 <= it <= 1_000_000
@@ -47,13 +47,13 @@ spec fn is_fed(sites: [Site], fills: [Fill], k: Size) -> Bool {
   k == 0 or (sites[k].upstream < k and is_fed(sites, fills, sites[k].upstream))
 }
 
-// An empty crack, with enough spoonfuls to fill it and some to spare.
+// An empty crack, with enough grams to fill it and some to spare.
 pub fn Vein.new(sites: List<Site>) -> Vein {
   require sites.size > 0 and is_tree(sites)
   claim result.sites == sites and result.left_over == result.supplied
 
   fills = sites.map(site => Fill { room: site.width })
-  supplied = (fills.sum(room_in) / spoonful + 1) * spoonful
+  supplied = (fills.sum(room_in) / gram + 1) * gram
   Vein { sites, fills, supplied, left_over: supplied }
 }
 

@@ -13,7 +13,7 @@ test "a crack that tapers fills completely, and evenly from both walls" {
   expect vein.heal() == 4
   expect vein.fills.map(fill => (fill.left, fill.right, fill.room))
     == [(4, 4, 0), (3, 3, 0), (1, 1, 0)]
-  expect (vein.supplied, vein.deposited(), vein.left_over) == (100_000, 16, 99_984)
+  expect (vein.supplied, vein.deposited(), vein.left_over) == (1_000_000, 16, 999_984)
 }
 
 test "a narrow place seals first, and leaves a gap beyond it" {

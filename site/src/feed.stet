@@ -1,0 +1,45 @@
+// How fast a crack is fed, and so how fast the crystals grow at each place in it.
+import shading { mix, noise, vec2 }
+import ./crack { Stretch }
+import ./fracture { Fracture }
+import ./vein { Site }
+
+// A trickle has time to reach the tips, and fills the crack from there back to the mouth. A flood
+// coats every wall at once, so the narrow places choke and leave gaps behind them. `haste` goes from
+// the one to the other, and `ticks` is about how long the mouth takes to close.
+pub table Feed | label: Str | haste: F32 | ticks: F32 {
+  trickle      | "Trickle"  | 0.0        | 330.0
+  stream       | "Stream"   | 0.5        | 270.0
+  flood        | "Flood"    | 0.85       | 210.0
+}
+
+// This many micrograms of mineral fill one square unit of crack.
+const density: F32 = 200
+
+// One site for each stretch of the crack, in the same order.
+pub fn Feed.sites(self, made: Fracture) -> List<Site> {
+  stretches = made.crack.stretches
+  farthest = stretches.map(stretch => stretch.along + stretch.length()).max() else return []
+  mouth_radius = stretches[0].radius()
+  List.filled_by(stretches.size, k => {
+    stretch = stretches[k]
+    by_distance = 1 - 0.7 * stretch.along / farthest
+    by_width = 0.15 + 0.85 * stretch.radius() / mouth_radius
+    site_for(stretch, made.upstream[k], @ticks * mix(by_distance, by_width, @haste))
+  })
+}
+
+// A site that closes in about this many ticks. One wall usually outgrows the other, so the seam where
+// they meet wanders from side to side.
+fn site_for(stretch: Stretch, upstream: Size, ticks: F32) -> Site {
+  width = stretch.radius() * 2 * stretch.length() * density
+  rate = (width / ticks).round().to_int_clamped(2, 100_000)
+  left_share = 0.35 + 0.3 * noise(vec2(stretch.along / 70, 0.5))
+  left_rate = (F32(rate) * left_share).to_int_clamped(1, rate - 1)
+  Site {
+    upstream,
+    width: width.to_int_clamped(1, 1_000_000),
+    left_rate,
+    right_rate: rate - left_rate,
+  }
+}

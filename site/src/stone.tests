@@ -1,0 +1,48 @@
+import shading { vec2 }
+
+pub fn blow_at(x: F32, y: F32, angle: F32, seed: Int = 1) -> Blow {
+  Blow { at: vec2(x, y), angle, force: 0.7, seed }
+}
+
+// The share of a crack that's left as gaps, averaged over ten stones.
+fn share_left_open(feed: Feed) -> F64 {
+  var open = 0, whole = 0
+  for seed in 0..10 {
+    var stone = Stone.new(seed)
+    expect stone.strike(blow_at(0, 0, 0.3, seed: seed), :quartz, feed)
+    open += stone.episodes[0].vein.fills.sum(fill => fill.room)
+    whole += stone.episodes[0].vein.sites.sum(site => site.width)
+  }
+
+  F64(open) / F64(whole)
+}
+
+test "a trickle fills a crack solid, and a flood leaves gaps" {
+  expect share_left_open(:trickle) < 0.005
+  expect 0.02 < share_left_open(:stream) < share_left_open(:flood) < 0.3
+}
+
+test "a blow on the sand does nothing, and nor does a mineral that's been used" {
+  var stone = Stone.new(1)
+  expect not stone.strike(blow_at(830, 590, 0), :quartz, :stream)
+  expect stone.strike(blow_at(0, 0, 0), :quartz, :stream)
+  expect not stone.strike(blow_at(100, 100, 1), :quartz, :stream)
+  expect stone.episodes.size == 1 and stone.unused_minerals().size == 7
+}
+
+test "a blow anywhere leaves its mineral where it fell" (
+  seed: u8,
+  blows: [(i8, i8, u8, u8, Feed)],
+) {
+  var stone = Stone.new(seed)
+  for k, (x, y, angle, force, feed) in blows[..min(blows.size, 4)] {
+    at = vec2(F32(x) * 6.6, F32(y) * 4.7)
+    blow = Blow { at, angle: F32(angle), force: F32(force) / 255, seed: Int(seed) + k }
+    if not stone.strike(blow, Mineral.all[k], feed) { continue }
+
+    newest = stone.episodes.size - 1
+    expect stone.vein_at(at)?.episode == newest
+    expect stone.episodes[newest].vein.sites.size == stone.cracks[newest].stretches.size
+    expect 100 < stone.episodes[newest].ticks < 400
+  }
+}
