@@ -5,8 +5,8 @@ import ./fracture { Fracture }
 import ./vein { Site }
 
 // A trickle has time to reach the tips, and fills the crack from there back to the mouth. A flood
-// coats every wall at once, so the narrow places choke and leave gaps behind them. `haste` goes from
-// the one to the other, and `ticks` is about how long the mouth takes to close.
+// coats every wall at once, so the narrow places choke and leave gaps behind them. `haste` goes
+// from the one to the other, and `ticks` is about how long the mouth takes to close.
 pub table Feed | label: Str | haste: F32 | ticks: F32 {
   trickle      | "Trickle"  | 0.0        | 330.0
   stream       | "Stream"   | 0.5        | 270.0
@@ -29,8 +29,8 @@ pub fn Feed.sites(self, made: Fracture) -> List<Site> {
   })
 }
 
-// A site that closes in about this many ticks. One wall usually outgrows the other, so the seam where
-// they meet wanders from side to side.
+// A site that closes in about this many ticks. One wall usually outgrows the other, so the seam
+// where they meet wanders from side to side.
 fn site_for(stretch: Stretch, upstream: Size, ticks: F32) -> Site {
   width = stretch.radius() * 2 * stretch.length() * density
   rate = (width / ticks).round().to_int_clamped(2, 100_000)

@@ -1,0 +1,18 @@
+// Which part of the beach the canvas shows.
+import shading { Camera2d, Vec2, vec2 }
+import ../outline
+
+// The slab is in the middle, and as large as will fit. `aspect` is the canvas's width over its
+// height.
+pub fn framing(aspect: F32) -> Camera2d {
+  needed = outline.half_size * 2.08
+  size = vec2(aspect, 1) * max(needed.y, needed.x / aspect)
+  Camera2d { top_left: size * -0.5, size }
+}
+
+// The place on the beach that's `x` and `y` pixels from the corner of a canvas of this size.
+pub fn place_at(x: F64, y: F64, width: F64, height: F64) -> Vec2 {
+  size = vec2(F32(max(width, 1.0)), F32(max(height, 1.0)))
+  camera = framing(size.x / size.y)
+  camera.top_left + vec2(F32(x), F32(y)) / size * camera.size
+}
