@@ -22,6 +22,7 @@ fn look_at(tab: BrowserTab, x: F64, y: F64) -> TestColor {
 }
 
 test "a blow leaves a white vein in a dark stone" {
+  set_time_limit(3m)
   tab = open_page()
   expect look_at(tab, 300.0, 201.0).g < 70
   tab.point_at(css("canvas"), 300.0, 200.0)

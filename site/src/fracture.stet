@@ -8,10 +8,10 @@ import ./minerals { Strength }
 import ./outline { Outline }
 
 const stride: F32 = 10
-const most_tips = 9
+const most_tips = 14
 
 // A crack never narrows to less than this before its very end, so that mineral can get into it.
-const least_radius: F32 = 2.2
+const least_radius: F32 = 1.6
 
 // A crack dies out when it comes this near to another from the same blow. They mustn't cross, since
 // neither is the younger.
@@ -27,12 +27,14 @@ pub data Target { outline: Outline, cracks: [Crack], strengths: [Strength] }
 // For each stretch of the crack, `upstream` has the earlier one that it grew from.
 pub data Fracture { crack: Crack, upstream: List<Size> }
 
-// The running end of a crack. `course` is the angle that it tends toward, `girth` is its radius
-// before any swelling, and `left` is how much farther it can run.
+// The running end of a crack. `course` is the angle that it tends toward, and `kink` is how far off
+// that it's running for now. `girth` is its radius before any swelling, and `left` is how much
+// farther it can run.
 data Tip {
   at: Vec2,
   heading: Vec2,
   course: F32,
+  kink: F32 = 0,
   girth: F32,
   radius: F32,
   left: F32,
@@ -72,18 +74,19 @@ fn either_way(edit rng: Rng) -> F32 {
   if rng.chance(0.5) { 1 } else { -1 }
 }
 
-// Every blow sends a crack each way, and a hard one sends a third off to the side.
+// Every blow sends a crack each way, and a hard one adds short splinters at the sides.
 fn Run.first_tips(edit self, blow: Blow) -> List<Tip> {
-  girth = mix(8, 15, blow.force)
+  girth = mix(7, 12, blow.force)
   length = mix(420, 1500, blow.force)
   var tips: List<Tip> = [
     @new_tip(blow.at, blow.angle, girth, length),
     @new_tip(blow.at, blow.angle + pi, girth, length),
   ]
 
-  if blow.force > 0.8 {
-    aside = blow.angle + between(edit @rng, 1.1, 2.0) * either_way(edit @rng)
-    tips.push(@new_tip(blow.at, aside, girth * 0.6, length * 0.4))
+  for k in 0..(blow.force * 3.5).to_int_clamped() {
+    aside = blow.angle + between(edit @rng, 0.9, 2.2) + F32(k) * pi
+    splinter = @new_tip(blow.at, aside, girth * 0.3, length * between(edit @rng, 0.06, 0.2))
+    tips.push(splinter)
   }
 
   tips
@@ -95,7 +98,7 @@ fn Run.new_tip(edit self, at: Vec2, course: F32, girth: F32, length: F32) -> Tip
     heading: direction(course),
     course,
     girth,
-    radius: girth * 1.25,
+    radius: girth * 1.5,
     left: length * between(edit @rng, 0.85, 1.15),
     grain: between(edit @rng, 0, 200),
   }
@@ -103,13 +106,12 @@ fn Run.new_tip(edit self, at: Vec2, course: F32, girth: F32, length: F32) -> Tip
 
 // Now and then a wide crack throws off a thinner one.
 fn Run.fork(edit self, tip: Tip) -> Tip? {
-  can_fork = tip.detour is none and tip.girth > 4.5 and tip.left > 200 and tip.along > 60
-  if not (can_fork and @rng.chance(0.03)) { return none }
+  can_fork = tip.detour is none and tip.girth > 3 and tip.left > 200 and tip.along > 60
+  if not (can_fork and @rng.chance(0.045)) { return none }
 
-  course =
-    tip.heading.y.atan2(tip.heading.x) + between(edit @rng, 0.5, 0.85) * either_way(edit @rng)
+  course = tip.heading.y.atan2(tip.heading.x) + between(edit @rng, 0.3, 0.7) * either_way(edit @rng)
   length = min(tip.left, 900) * between(edit @rng, 0.3, 0.6)
-  branch = @new_tip(tip.at, course, tip.girth * between(edit @rng, 0.35, 0.55), length)
+  branch = @new_tip(tip.at, course, tip.girth * between(edit @rng, 0.2, 0.45), length)
   Tip { ..branch, along: tip.along, upstream: tip.upstream, last_met: tip.last_met }
 }
 
@@ -124,7 +126,7 @@ fn Run.advance(edit self, edit tip: Tip, target: Target) {
   }
 
   tip.left = if target.outline.depth(to) < -30 { 0 } else { tip.left - stride }
-  radius = tip.next_radius()
+  radius = tip.next_radius(@slip)
   @upstream.push(tip.upstream)
   tip.upstream = @stretches.size
   @stretches.push(Stretch {
@@ -145,12 +147,13 @@ fn Run.is_crowded(self, tip: Tip) -> Bool {
   @stretches.any(other => (other.to - ahead).length() < elbow_room * 0.6 + other.to_radius * 0.5)
 }
 
-// A crack pinches and swells as it goes, and tapers to nothing at its end.
-fn Tip.next_radius(self) -> F32 {
-  swell = 0.45 + noise(vec2(@along / 85, @grain + 50)) * 1.1
-  taper = mix(0.35, 1, smoothstep(0, 500, @left))
+// A crack pinches and swells as it goes, and tapers to nothing at its end. As its walls slide, a
+// kink one way is pulled open, and a kink the other way is pressed shut.
+fn Tip.next_radius(self, slip: F32) -> F32 {
+  swell = max(0.45 + noise(vec2(@along / 130, @grain)) * 1.1 - @kink * slip * 1.7, 0.4)
+  taper = mix(0.25, 1, smoothstep(0, 600, @left))
   squeeze: F32 = if @detour is none { 1 } else { 0.6 }
-  eased = mix(@radius, max(@girth * swell * taper * squeeze, least_radius), 0.35)
+  eased = mix(@radius, max(@girth * swell * taper * squeeze, least_radius), 0.5)
   min(eased, 0.4 + max(@left, 0) * 0.14)
 }
 
@@ -158,7 +161,7 @@ fn Tip.next_radius(self) -> F32 {
 fn Run.steer(edit self, edit tip: Tip, target: Target) -> Vec2 {
   if tip.follow_detour(target) is some(heading) { return heading }
 
-  heading = tip.wander()
+  heading = @wander(edit tip)
   met = vein_at(target.cracks, tip.at + heading * stride)
   is_new = met?.episode != tip.last_met
   tip.last_met = met?.episode
@@ -170,11 +173,11 @@ fn Run.steer(edit self, edit tip: Tip, target: Target) -> Vec2 {
   heading
 }
 
-// In bare stone, a crack meanders about its course, with smaller kinks on top.
-fn Tip.wander(self) -> Vec2 {
-  meander = (noise(vec2(@along / 210, @grain)) - 0.5) * 0.9
-  kink = (noise(vec2(@along / 27, @grain + 20)) - 0.5) * 0.75
-  @heading.mix(direction(@course + meander + kink), 0.6).normalize_or_zero()
+// Stone is brittle, so a crack runs straight for a while and then kinks, most often back toward its
+// course.
+fn Run.wander(edit self, edit tip: Tip) -> Vec2 {
+  if @rng.chance(0.2) { tip.kink = between(edit @rng, -0.36, 0.36) - tip.kink * 0.4 }
+  direction(tip.course + tip.kink + between(edit @rng, -0.09, 0.09))
 }
 
 // A vein that's thinner than a stride is cut before the crack can turn.

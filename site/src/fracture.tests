@@ -7,22 +7,25 @@ fn strike_bare(force: F32, seed: Int) -> Fracture {
   fracture(Target { outline: slab, cracks: [], strengths: [] }, blow)
 }
 
-// How many strides twenty cracks spend inside one old vein, which they meet at about 45 degrees.
-fn strides_inside(strength: Strength) -> Int {
+// How many strides a crack spends inside an old vein, on average, each time that it runs into it.
+// The vein is two strides wide, and the cracks meet it at about 45 degrees.
+fn strides_inside(strength: Strength) -> F64 {
   old_veins = [level(100)]
-  var total = 0
+  var strides = 0, meetings = 0
   for seed in 0..20 {
     blow = Blow { at: vec2(-150, 0), angle: 0.8, force: 0.2, seed }
     made = fracture(Target { outline: slab, cracks: old_veins, strengths: [strength] }, blow)
-    total += made.crack.stretches.count(stretch => vein_at(old_veins, stretch.to) is not none)
+    inside = made.crack.stretches.filter(stretch => vein_at(old_veins, stretch.to) is not none)
+    strides += inside.size
+    meetings += inside.count(stretch => vein_at(old_veins, stretch.from) is none)
   }
 
-  total
+  F64(strides) / F64(meetings)
 }
 
 test "a crack cuts through a strong vein, and runs along a weak one" {
-  expect 20 * 2 <= strides_inside(5) <= 20 * 5
-  expect strides_inside(1) >= 20 * 12
+  expect 2 <= strides_inside(5) <= 5
+  expect strides_inside(1) >= 12
 }
 
 test "a crack runs both ways along the line of the blow" (seed: u8) {

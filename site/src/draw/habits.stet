@@ -17,12 +17,12 @@ pub data Habit {
 }
 
 pub table habit(mineral: Mineral) -> Habit {
-  :quartz      => Habit { early: srgb(0xb4c0cc), late: srgb(0xfffdf6), breadth: 6.5, point: 4.5, luster: 0.3 }
-  :carnelian   => Habit { early: srgb(0xc22f12), late: srgb(0xff8a48), breadth: 11, point: 3, roundness: 1, banding: 0.8, luster: 0.05 }
-  :azurite     => Habit { early: srgb(0x1636c0), late: srgb(0x4584ff), breadth: 4, point: 4, luster: 0.6 }
-  :pyrite      => Habit { early: srgb(0xbf9424), late: srgb(0xf6d860), breadth: 8, point: 3.5, banding: 0, luster: 1 }
-  :malachite   => Habit { early: srgb(0x0f8040), late: srgb(0x5ad070), breadth: 9, point: 3.5, roundness: 1, banding: 1, luster: 0.05 }
-  :calcite     => Habit { early: srgb(0xec7c9c), late: srgb(0xffbcc8), breadth: 10, point: 5, banding: 0.35, luster: 0.3 }
-  :amethyst    => Habit { early: srgb(0xcba4ee), late: srgb(0x8230d0), breadth: 7.5, point: 5.5, banding: 0.3, luster: 0.5 }
-  :chrysocolla => Habit { early: srgb(0x12a4b8), late: srgb(0x7cf0ec), breadth: 2.2, point: 1.8, roundness: 0.7, banding: 0.35 }
+  :quartz      => Habit { early: srgb(0x9fabb6), late: srgb(0xfffdf6), breadth: 6.5, point: 4.5, luster: 0.3 }
+  :carnelian   => Habit { early: srgb(0xa42c16), late: srgb(0xf0905a), breadth: 11, point: 3, roundness: 1, banding: 0.8, luster: 0.05 }
+  :azurite     => Habit { early: srgb(0x172f96), late: srgb(0x4a82e4), breadth: 4, point: 4, luster: 0.6 }
+  :pyrite      => Habit { early: srgb(0xa88a38), late: srgb(0xe6cd74), breadth: 8, point: 3.5, banding: 0, luster: 1 }
+  :malachite   => Habit { early: srgb(0x0d6440), late: srgb(0x62bd7c), breadth: 9, point: 3.5, roundness: 1, banding: 1, luster: 0.05 }
+  :calcite     => Habit { early: srgb(0xd4748a), late: srgb(0xfac8c8), breadth: 10, point: 5, banding: 0.35, luster: 0.3 }
+  :amethyst    => Habit { early: srgb(0xc4aadc), late: srgb(0x7036ae), breadth: 7.5, point: 5.5, banding: 0.3, luster: 0.5 }
+  :chrysocolla => Habit { early: srgb(0x148ea4), late: srgb(0x84e2de), breadth: 2.2, point: 1.8, roundness: 0.7, banding: 0.35 }
 }
