@@ -57,6 +57,11 @@ pub fn Stretch.shift(self, point: Vec2) -> Vec2 {
 
 pub data Crack { stretches: List<Stretch> }
 
+// How far the crack runs from the blow, by its longest way.
+pub fn Crack.extent(self) -> F32 {
+  @stretches.map(stretch => stretch.along + stretch.length()).max() else 0
+}
+
 // The stretch that a point lies deepest in, if it's between the crack's walls.
 pub fn Crack.stretch_at(self, point: Vec2) -> Stretch? {
   var found: Stretch? = none, deepest: F32 = 0

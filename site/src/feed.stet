@@ -5,13 +5,16 @@ import ./fracture { Fracture }
 import ./vein { Site }
 
 // A trickle has time to reach the tips, and fills the crack from there back to the mouth. A flood
-// coats every wall at once, so the narrow places choke and leave gaps behind them. `haste` goes
-// from the one to the other, and `ticks` is about how long the mouth takes to close.
-pub table Feed | label: Str | haste: F32 | ticks: F32 {
-  trickle      | "Trickle"  | 0.0        | 330.0
-  stream       | "Stream"   | 0.5        | 270.0
-  flood        | "Flood"    | 0.85       | 210.0
+// coats every wall at once, so the narrow places choke and leave gaps behind them. `haste` goes from
+// the one to the other.
+pub table Feed | label: Str | haste: F32 {
+  trickle      | "Trickle"  | 0.0
+  stream       | "Stream"   | 0.5
+  flood        | "Flood"    | 0.85
 }
+
+// About how long the mouth takes to close.
+const mouth_ticks: F32 = 280
 
 // This many micrograms of mineral fill one square unit of crack.
 const density: F32 = 200
@@ -19,13 +22,13 @@ const density: F32 = 200
 // One site for each stretch of the crack, in the same order.
 pub fn Feed.sites(self, made: Fracture) -> List<Site> {
   stretches = made.crack.stretches
-  farthest = stretches.map(stretch => stretch.along + stretch.length()).max() else return []
+  farthest = made.crack.extent()
   mouth_radius = stretches[0].radius()
   List.filled_by(stretches.size, k => {
     stretch = stretches[k]
     by_distance = 1 - 0.7 * stretch.along / farthest
     by_width = 0.15 + 0.85 * stretch.radius() / mouth_radius
-    site_for(stretch, made.upstream[k], @ticks * mix(by_distance, by_width, @haste))
+    site_for(stretch, made.upstream[k], mouth_ticks * mix(by_distance, by_width, @haste))
   })
 }
 
