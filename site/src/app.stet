@@ -1,24 +1,21 @@
-// The page: it passes input to the stone, and draws it on each frame.
+// The page: it passes input to the game, and steps it and draws it on each frame.
 import browser
 import gpu
 import graphics
+import shading { Vec2 }
 import ./draw/camera
 import ./draw/picture { Picture }
-import ./fracture { Blow }
-import ./stone { Stone }
+import ./game { Game }
 
 // The picture is costly for each pixel, so a very fine screen gets a slightly coarser one.
 const most_pixels = 2_600_000
 
 var screen: HTMLCanvasElement? = none
 var has_gpu: Bool? = none
-var slab = Stone.new(1)
+var game = Game.new(Random.below(1 << 30))
 
-fn strike(event: PointerEvent) {
-  mineral = @slab.unused_minerals().first() else return
-  count = @slab.episodes.size
-  at = camera.place_at(event.x, event.y, event.width, event.height)
-  _ = @slab.strike(Blow { at, angle: F32(count) * 1.2, force: 0.7, seed: count }, mineral, :stream)
+fn place_of(event: PointerEvent) -> Vec2 {
+  camera.place_at(event.x, event.y, event.width, event.height)
 }
 
 // A browser may take its GPU away, as after a long sleep, and then have none for a while.
@@ -38,10 +35,15 @@ task play {
   run while @has_gpu == true and @screen is some(canvas)
 
   var picture = Picture.new()
+  var last_frame = await Window.next_frame()
   loop {
     now = await Window.next_frame()
+
+    // A hidden tab gets no frames, so the gap is limited.
+    @game.step(F32(min(now - last_frame, 250.0) / 1000.0))
+    last_frame = now
     graphics.resize_to_display(canvas, most_pixels: most_pixels)
-    picture.draw(canvas, @slab, F32(now / 1000.0))
+    picture.draw(canvas, @game, F32(now / 1000.0))
   }
 }
 
@@ -51,7 +53,10 @@ view Page() {
       role="img"
       aria-label="A dark stone, crossed by veins"
       on.mount={@screen = element}
-      on.pointerdown={strike(event)}
+      on.pointerdown={if event.button == 0 { @game.press(place_of(event)) }}
+      on.pointermove={@game.point(place_of(event))}
+      on.pointerup={@game.release()}
+      on.pointercancel={@game.cancel_aim()}
     ></canvas>
     if @has_gpu == false { <p>"This page needs WebGPU."</p> }
   </main>

@@ -21,11 +21,15 @@ fn look_at(tab: BrowserTab, x: F64, y: F64) -> TestColor {
   tab.color_at(css("canvas"), x, y)
 }
 
-test "a blow leaves a white vein in a dark stone" {
+test "a blow opens a crack in a dark stone, which heals into a white vein" {
   set_time_limit(3m)
   tab = open_page()
   expect look_at(tab, 300.0, 201.0).g < 70
   tab.point_at(css("canvas"), 300.0, 200.0)
   tab.pointer_down()
+  tab.pointer_up()
+  wait(2s)
+  expect look_at(tab, 300.0, 201.0).g < 170
+  wait(6s)
   expect look_at(tab, 300.0, 201.0).g > 170
 }

@@ -5,8 +5,8 @@ import ./fracture { Fracture }
 import ./vein { Site }
 
 // A trickle has time to reach the tips, and fills the crack from there back to the mouth. A flood
-// coats every wall at once, so the narrow places choke and leave gaps behind them. `haste` goes from
-// the one to the other.
+// coats every wall at once, so the narrow places choke and leave gaps behind them. `haste` goes
+// from the one to the other.
 pub table Feed | label: Str | haste: F32 {
   trickle      | "Trickle"  | 0.0
   stream       | "Stream"   | 0.5

@@ -2,7 +2,7 @@
 import browser
 import graphics { Frame }
 import shading { black, rgb, smoothstep }
-import ../stone { Stone }
+import ../game { Game }
 import ./camera
 import ./slab { Slab }
 import ./veins { Veins }
@@ -12,12 +12,12 @@ pub type Picture { veins: Veins }
 
 pub fn Picture.new() -> Picture { Picture { veins: Veins.new() } }
 
-pub fn Picture.draw(edit self, canvas: HTMLCanvasElement, stone: Stone, time: F32) {
-  @veins.show(stone)
+pub fn Picture.draw(edit self, canvas: HTMLCanvasElement, game: Game, time: F32) {
+  @veins.show(game.stone, game.playback.showing)
   frame = Frame.new(canvas)
   framing = camera.framing(F32(frame.width) / F32(frame.height))
   blur = framing.size.y / F32(frame.height)
-  slab = Slab { outline: stone.outline, glint: time * 0.5 }
+  slab = Slab { outline: game.stone.outline, time }
   frame.render_to_screen(black, (edit pass) => {
     pass.camera = framing
     pass.fill(pixel => {

@@ -1,23 +1,19 @@
 // The slab: dark rock with the veins set in it, lit from the top left.
-import shading { Rgb, Vec2, Vec3, gray, noise, rgb, saturate, smoothstep, sqrt, vec2, vec3 }
+import shading { Rgb, Vec2, Vec3, gray, noise, rgb, saturate, smoothstep, sqrt, vec2 }
 import ../outline { Outline }
+import ./light
 import ./veins { Veins }
-
-pub const sunward: Vec3 = vec3(-0.42, -0.54, 0.73)
 
 // The top is flat, and rounds off over this distance to the edge.
 const shoulder: F32 = 120
 
-// `glint` moves with the light.
-pub data Slab { outline: Outline, glint: F32 }
+pub data Slab { outline: Outline, time: F32 }
 
 pub fn Slab.color_at(self, veins: Veins, point: Vec2, blur: F32) -> Rgb {
-  inlay = veins.inlay_at(point, blur, @glint)
+  inlay = veins.inlay_at(point, blur, @time)
   color = inlay.color + rock_color(inlay.origin + @outline.seed * 31, blur) * inlay.bare
   normal = (@normal_at(point) + Vec3.of(pitting(point, blur), 0)).normalize_or_zero()
-  facing = saturate(normal.dot(sunward))
-  sheen = saturate(normal.dot((sunward + vec3(0, 0, 1)).normalize_or_zero())).powi(22)
-  color * (rgb(0.2, 0.23, 0.28) + rgb(1.08, 1.02, 0.93) * facing) + rgb(0.034, 0.036, 0.04) * sheen
+  color * light.falling_on(normal) + gray(0.036 * light.highlight(normal, 22)) + inlay.glow
 }
 
 fn Slab.normal_at(self, point: Vec2) -> Vec3 {

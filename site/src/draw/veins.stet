@@ -1,23 +1,37 @@
 // The veins as the GPU sees them. Its walk through them is the one that crack.vein_at makes.
 import gpu
-import shading { Rgb, Vec2, black, noise, smoothstep }
-import ../crack { Bearing, Crack, Stretch }
+import shading { Rgb, Vec2, black, exp, mix, noise, rgb, smoothstep }
+import ../crack { Crack, Stretch }
+import ../playback { Instant, Showing }
 import ../stone { Stone }
 import ../vein { Vein }
 import ./chart { Chart, Mesh }
 import ./crystals { Growth, Spot }
 import ./habits { Habit }
+import ./light { sunward }
 
 // A stretch, with the growth at each of its ends.
 data Piece { stretch: Stretch, from: Growth, to: Growth }
 
-// `plotted` is the cracks that the chart has, and `count` is how many of them show.
+// How far a crack has got. It has run for `length` from the blow, and the fluid has come `wetted`
+// of the way. `opening` goes from 0 to 1 as its walls part.
+data Progress { length: F32, opening: F32, wetted: F32 }
+
+const finished = Progress { length: 100_000, opening: 1, wetted: 0 }
+
+// A crack is this wide on each side before it opens.
+const hairline: F32 = 1.3
+
+// `plotted` is the cracks that the chart has, and `count` is how many of them show. `pieces` was
+// made for the instant `shown`.
 pub type Veins {
   chart: Chart,
   plotted: List<Crack> = [],
+  shown: Instant? = none,
   pieces: gpu.Buffer<Piece>,
   habits: gpu.Buffer<Habit>,
   count: u8 = 0,
+  newest: Progress = finished,
 }
 
 pub fn Veins.new() -> Veins {
@@ -28,60 +42,111 @@ pub fn Veins.new() -> Veins {
   }
 }
 
-pub fn Veins.show(edit self, stone: Stone) {
-  if @plotted == stone.cracks { return }
+pub fn Veins.show(edit self, stone: Stone, showing: Showing?) {
+  if @plotted != stone.cracks { @plot(stone) }
+  if @shown == showing?.instant { return }
+  (@shown, @count) = (showing?.instant, 0)
+  Showing { instant, vein, .. } = showing else return
+
   var pieces = List<Piece>()
-  for layer, crack in stone.cracks {
-    if @plotted.get(layer) != crack { @chart.plot(layer, crack, u32(pieces.size)) }
-    pieces.append(pieces_of(crack, stone.episodes[layer].vein))
+  for k in 0..instant.episode {
+    pieces.append(pieces_of(stone.cracks[k], stone.episodes[k].vein))
   }
 
-  @plotted = stone.cracks
+  pieces.append(pieces_of(stone.cracks[instant.episode], vein))
   @pieces = gpu.Buffer.of(pieces)
+  @count = u8(instant.episode + 1)
+  @newest = progress_at(instant, stone.cracks[instant.episode].extent())
+}
+
+fn Veins.plot(edit self, stone: Stone) {
+  var first = 0
+  for layer, crack in stone.cracks {
+    if @plotted.get(layer) != crack { @chart.plot(layer, crack, u32(first)) }
+    first += crack.stretches.size
+  }
+
   @habits = gpu.Buffer.of(stone.episodes.map(episode => habits.habit(episode.mineral)))
-  @count = u8(stone.cracks.size)
+  (@plotted, @shown, @count) = (stone.cracks, none, 0)
+}
+
+// The crack's glow trails behind its tips, so it goes on running a while after they've stopped.
+fn progress_at(instant: Instant, extent: F32) -> Progress {
+  if instant.stage() == :sealed { return finished }
+  Progress {
+    length: instant.progress(:running) * extent + instant.progress(:opening) * 1500,
+    opening: smoothstep(0, 1, instant.progress(:opening)),
+    wetted: instant.progress(:wetting) * (extent + 80),
+  }
 }
 
 fn pieces_of(crack: Crack, vein: Vein) -> List<Piece> {
-  List.filled_by(crack.stretches.size, k => Piece {
+  fed = vein.fed_sites()
+  growths = List.filled_by(fed.size, k => {
+    (fill, width) = (vein.fills[k], F32(vein.sites[k].width))
+    Growth {
+      left: F32(fill.left) / width,
+      right: F32(fill.right) / width,
+      wet: if fed[k] { 1 } else { 0 },
+    }
+  })
+
+  List.filled_by(fed.size, k => Piece {
     stretch: crack.stretches[k],
-    from: growth_at(vein, vein.sites[k].upstream),
-    to: growth_at(vein, k),
+    from: growths[vein.sites[k].upstream],
+    to: growths[k],
   })
 }
 
-fn growth_at(vein: Vein, site: Int) -> Growth {
-  fill = vein.fills[site]
-  Growth { left: F32(fill.left), right: F32(fill.right) } / F32(vein.sites[site].width)
-}
-
 // What the veins put at one pixel. `bare` is how much of the rock shows there too, and `origin` is
-// where that rock was before the first blow.
-pub data Inlay { color: Rgb, bare: F32, origin: Vec2 }
+// where that rock was before the first blow. `glow` is light of the crack's own.
+pub data Inlay { color: Rgb = black, glow: Rgb = black, bare: F32 = 1, origin: Vec2 }
 
 // `blur` is the size of a pixel.
-pub fn Veins.inlay_at(self, point: Vec2, blur: F32, glint: F32) -> Inlay {
-  var inlay = Inlay { color: black, bare: 1, origin: point }
+pub fn Veins.inlay_at(self, point: Vec2, blur: F32, time: F32) -> Inlay {
+  var inlay = Inlay { origin: point }, progress = @newest
   for layer in reverse 0..@count {
     mesh = @chart.around(layer, inlay.origin)
     if mesh.is_near_crack() {
-      spot = @spot_at(mesh, inlay.origin, blur)
-      inlay.cover_with(spot, @habits.items()[layer], glint)
+      spot = progress.apply_to(@spot_at(mesh, inlay.origin, blur))
+      if spot.along < progress.length {
+        inlay.glow += progress.flash(spot)
+        inlay.cover_with(spot, @habits.items()[layer], time)
+      }
+
       if inlay.bare == 0 { break }
     }
 
-    inlay.origin -= mesh.shift()
+    inlay.origin -= mesh.shift() * progress.opening
+    progress = finished
   }
 
   inlay
 }
 
+fn Progress.apply_to(self, spot: Spot) -> Spot {
+  wet = spot.growth.wet * smoothstep(0, 60, @wetted - max(spot.along, 0))
+  Spot {
+    ..spot,
+    radius: mix(min(hairline, spot.radius), spot.radius, @opening),
+    growth: Growth { ..spot.growth, wet },
+  }
+}
+
+// Breaking rock flashes, which shows a running crack that would be too dark and thin to see.
+fn Progress.flash(self, spot: Spot) -> Rgb {
+  heat = exp((spot.along - @length) / 420) * (1 - @opening)
+  from_wall = (spot.across.abs() - spot.radius).abs()
+  rgb(1, 0.45 + heat * 0.4, 0.15 + heat * 0.5)
+    * (heat * (exp(-from_wall / 1.2) * 1.8 + smoothstep(8, 0, from_wall) * 0.1))
+}
+
 // A dark line along each wall sets a vein off from whatever it cuts.
-fn Inlay.cover_with(edit self, spot: Spot, habit: Habit, glint: F32) {
+fn Inlay.cover_with(edit self, spot: Spot, habit: Habit, time: F32) {
   clearance = spot.across.abs() - spot.radius
   cover = smoothstep(spot.blur * 0.7, -spot.blur * 0.7, clearance)
   if cover > 0 {
-    @color += crystals.vein_color(spot, habit, glint) * (cover * @bare)
+    @color += crystals.vein_color(spot, habit, time) * (cover * @bare)
   }
 
   selvage = smoothstep(1.6 + spot.blur, 0.4, clearance) * smoothstep(0, 3, spot.radius)
@@ -105,6 +170,7 @@ fn Veins.spot_at(self, mesh: Mesh, point: Vec2, blur: F32) -> Spot {
     across: bearing.across,
     radius: bearing.radius + roughness,
     growth: from + (to - from) * bearing.share,
+    sunlit: -stretch.heading().cross(sunward.xy()) * 1.4,
     blur,
   }
 }

@@ -1,0 +1,65 @@
+// All that the players can do, and what happens as time passes. It knows nothing of the page.
+import random { Rng }
+import shading { Vec2 }
+import ./aim { Aim }
+import ./feed { Feed }
+import ./fracture { Blow }
+import ./minerals { Mineral }
+import ./playback { Playback, episode_seconds }
+import ./stone { Stone }
+
+const tap_force: F32 = 0.75
+
+// `mineral` will feed the next crack, and is none once they've all been used.
+pub type Game {
+  pub readonly stone: Stone,
+  pub readonly playback: Playback = Playback.new(),
+  pub readonly mineral: Mineral? = :quartz,
+  pub readonly feed: Feed = :stream,
+  pub readonly aim: Aim? = none,
+  rng: Rng,
+}
+
+pub fn Game.new(seed: Int) -> Game { Game { stone: Stone.new(seed), rng: random.new(seed) } }
+
+pub fn Game.step(edit self, seconds: F32) {
+  if not @playback.is_at_end(@stone) {
+    @playback.seek(@stone, @playback.position + seconds / episode_seconds)
+  }
+}
+
+// ## Making a stone
+
+pub fn Game.press(edit self, at: Vec2) {
+  if @mineral is not none and @stone.can_be_struck_at(at) { @aim = Aim { from: at, to: at } }
+}
+
+pub fn Game.point(edit self, at: Vec2) {
+  if edit @aim is some(aim) { aim.to = at }
+}
+
+pub fn Game.release(edit self) {
+  aim = @aim.take() else return
+  if aim.is_tap() {
+    @strike(aim.from, @crosswise(), tap_force)
+  } else {
+    @strike(aim.from, aim.angle(), aim.force())
+  }
+}
+
+pub fn Game.cancel_aim(edit self) { @aim = none }
+
+// An angle that's likely to cross the last crack.
+fn Game.crosswise(edit self) -> F32 {
+  (@stone.episodes.last()?.blow.angle else -1.2) + 0.7 + F32(@rng.float()) * 0.9
+}
+
+// If the last crack is still healing, it's finished at once.
+fn Game.strike(edit self, at: Vec2, angle: F32, force: F32) {
+  mineral = @mineral else return
+  blow = Blow { at, angle, force, seed: @rng.below(1 << 30) }
+  if not @stone.strike(blow, mineral, @feed) { return }
+
+  @playback.seek(@stone, F32(@stone.episodes.size - 1))
+  @mineral = @stone.unused_minerals().first()
+}

@@ -1,0 +1,44 @@
+import shading { vec2 }
+
+pub fn drag(edit game: Game, from: Vec2, to: Vec2) {
+  game.press(from)
+  game.point(to)
+  game.release()
+}
+
+pub fn tap(edit game: Game, x: F32, y: F32) { drag(edit game, vec2(x, y), vec2(x, y)) }
+
+pub fn run_for(edit game: Game, seconds: Int) {
+  for _ in 0..seconds * 10 { game.step(0.1) }
+}
+
+test "a drag sets the line of a blow and its force" {
+  var game = Game.new(1)
+  drag(edit game, vec2(50, -20), vec2(50, 170))
+  blow = game.stone.episodes[0].blow
+  expect blow.at == vec2(50, -20) and blow.angle.is_near(1.571, 0.001) and blow.force == 0.5
+}
+
+test "a press on the sand strikes nothing" {
+  var game = Game.new(1)
+  drag(edit game, vec2(850, 600), vec2(0, 0))
+  expect game.stone.episodes.is_empty()
+}
+
+test "an episode takes eight seconds, unless another blow cuts it short" {
+  var game = Game.new(1)
+  tap(edit game, 0, 0)
+  run_for(edit game, 4)
+  expect game.playback.position.is_near(0.5, 0.001)
+  tap(edit game, 100, 100)
+  expect game.playback.position == 1
+  run_for(edit game, 20)
+  expect game.playback.position == 2
+}
+
+test "each blow takes the next mineral, until there are none" {
+  var game = Game.new(1)
+  for k in 0..10 { tap(edit game, F32(k) * 100 - 450, 0) }
+  expect game.stone.episodes.map(episode => episode.mineral) == Mineral.all
+  expect game.mineral is none
+}
