@@ -6,6 +6,7 @@ import shading { Vec2 }
 import ./draw/camera
 import ./draw/picture { Picture }
 import ./game { Game }
+import ./panel/making { Making }
 
 // The picture is costly for each pixel, so a very fine screen gets a slightly coarser one.
 const most_pixels = 2_600_000
@@ -48,16 +49,24 @@ task play {
 }
 
 view Page() {
-  <main>
-    <canvas
-      role="img"
-      aria-label="A dark stone, crossed by veins"
-      on.mount={@screen = element}
-      on.pointerdown={if event.button == 0 { @game.press(place_of(event)) }}
-      on.pointermove={@game.point(place_of(event))}
-      on.pointerup={@game.release()}
-      on.pointercancel={@game.cancel_aim()}
-    ></canvas>
-    if @has_gpu == false { <p>"This page needs WebGPU."</p> }
+  <main class="dark">
+    <div class="beach">
+      <canvas
+        role="img"
+        aria-label="A dark stone on a beach, with {@game.stone.episodes.size.with_noun("vein", "veins")}"
+        on.mount={@screen = element}
+        on.pointerdown={if event.button == 0 { @game.press(place_of(event)) }}
+        on.pointermove={@game.point(place_of(event))}
+        on.pointerup={@game.release()}
+        on.pointercancel={@game.cancel_aim()}
+      ></canvas>
+      if @has_gpu == false {
+        <p class="alert">"This page needs a browser that has WebGPU."</p>
+      }
+    </div>
+    <aside>
+      <h1>"Veins That Heal the Rock"</h1>
+      <Making game={edit @game}/>
+    </aside>
   </main>
 }

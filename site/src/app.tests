@@ -1,35 +1,99 @@
+import shading { Vec2, vec2 }
 import test_tabs { BrowserTab, TestColor, css, open_blank_tab, wait }
 
 with test_tabs
 
-// The software GPU is slow, so the tab draws only when a test looks.
+// The software GPU is slow, so the window is small, and the tab draws only when a test looks.
 fn open_page() -> BrowserTab {
   tab = open_blank_tab()
   tab.add_gpu()
-  tab.resize(600, 400)
-  tab.set_frame_rate(10)
+  tab.resize(820, 380)
+  tab.set_frame_rate(5)
   tab.set_gpu_drawing(false)
   tab.visit("/")
-  wait(100ms)
+  wait(400ms)
   tab
 }
 
-fn look_at(tab: BrowserTab, x: F64, y: F64) -> TestColor {
+// Draws one frame, which takes a fifth of a second.
+fn redraw(tab: BrowserTab) {
   tab.set_gpu_drawing(true)
   wait(200ms)
   tab.set_gpu_drawing(false)
+}
+
+// The canvas's pixel for a place on the beach.
+fn pixel_at(tab: BrowserTab, place: Vec2) -> (F64, F64) {
+  box = tab.bounding_box(css("canvas"))
+  framing = camera.framing(F32(box.width / box.height))
+  share = (place - framing.top_left) / framing.size
+  (F64(share.x) * box.width, F64(share.y) * box.height)
+}
+
+fn color_at(tab: BrowserTab, place: Vec2) -> TestColor {
+  (x, y) = pixel_at(tab, place)
   tab.color_at(css("canvas"), x, y)
 }
 
-test "a blow opens a crack in a dark stone, which heals into a white vein" {
+fn point_at(tab: BrowserTab, place: Vec2) {
+  (x, y) = pixel_at(tab, place)
+  tab.point_at(css("canvas"), x, y)
+}
+
+fn drag(tab: BrowserTab, from: Vec2, to: Vec2) {
+  point_at(tab, from)
+  tab.pointer_down()
+  point_at(tab, to)
+  tab.pointer_up()
+}
+
+fn status(tab: BrowserTab) -> Text { tab.texts(css("aside > [role=status]")).join("") }
+
+// The milligrams that are supplied, in veins and left over.
+fn ledger(tab: BrowserTab) -> List<Int> {
+  tab.texts(css(".ledger dd")).filter_map(text => text.replace(",", "").replace(" mg", "").to_int())
+}
+
+const middle: Vec2 = vec2(0, 0)
+
+test "a blow opens a crack in a dark stone, which heals with the chosen mineral" {
   set_time_limit(3m)
   tab = open_page()
-  expect look_at(tab, 300.0, 201.0).g < 70
-  tab.point_at(css("canvas"), 300.0, 200.0)
-  tab.pointer_down()
-  tab.pointer_up()
-  wait(2s)
-  expect look_at(tab, 300.0, 201.0).g < 170
+  redraw(tab)
+  expect color_at(tab, middle).b < 70
+
+  tab.click("Azurite")
+  drag(tab, middle, vec2(400, 0))
+  wait(1600ms)
+  redraw(tab)
+  expect status(tab) == "Cracks run out from the blow, and the stone parts."
+  expect color_at(tab, middle).b < 70
+
   wait(6s)
-  expect look_at(tab, 300.0, 201.0).g > 170
+  redraw(tab)
+  healed = color_at(tab, middle)
+  expect healed.b > 130 and healed.b > healed.r + 60
+  expect tab.is_disabled("Azurite") and not tab.is_disabled("Quartz")
+}
+
+test "the ledger adds up while a crack heals, and a flood leaves gaps" {
+  set_time_limit(3m)
+  tab = open_page()
+  expect ledger(tab) == [0, 0, 0]
+  tab.click("Flood")
+  drag(tab, middle, vec2(400, 0))
+  wait(3s)
+  var before = 0
+  for _ in 0..4 {
+    wait(1s)
+    [supplied, in_veins, left_over] = ledger(tab) else panic("the ledger has three figures")
+    expect supplied == in_veins + left_over and in_veins > before
+    expect status(tab) == "Quartz grows from both walls."
+    before = in_veins
+  }
+
+  wait(1s)
+  expect status(tab).starts_with("The quartz has sealed the crack, and shut in ")
+  tab.click("New stone")
+  expect ledger(tab) == [0, 0, 0]
 }

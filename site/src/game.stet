@@ -22,6 +22,8 @@ pub type Game {
 
 pub fn Game.new(seed: Int) -> Game { Game { stone: Stone.new(seed), rng: random.new(seed) } }
 
+pub fn Game.start_over(edit self) { self = Game { ..Game.new(@rng.below(1 << 30)), feed: @feed } }
+
 pub fn Game.step(edit self, seconds: F32) {
   if not @playback.is_at_end(@stone) {
     @playback.seek(@stone, @playback.position + seconds / episode_seconds)
@@ -29,6 +31,12 @@ pub fn Game.step(edit self, seconds: F32) {
 }
 
 // ## Making a stone
+
+pub fn Game.choose(edit self, mineral: Mineral) {
+  if not @stone.has(mineral) { @mineral = mineral }
+}
+
+pub fn Game.set_feed(edit self, feed: Feed) { @feed = feed }
 
 pub fn Game.press(edit self, at: Vec2) {
   if @mineral is not none and @stone.can_be_struck_at(at) { @aim = Aim { from: at, to: at } }
@@ -60,6 +68,6 @@ fn Game.strike(edit self, at: Vec2, angle: F32, force: F32) {
   blow = Blow { at, angle, force, seed: @rng.below(1 << 30) }
   if not @stone.strike(blow, mineral, @feed) { return }
 
-  @playback.seek(@stone, F32(@stone.episodes.size - 1))
+  @playback.seek(@stone, F32(@stone.episodes.size - 1) + 0.001)
   @mineral = @stone.unused_minerals().first()
 }

@@ -29,9 +29,9 @@ test "an episode takes eight seconds, unless another blow cuts it short" {
   var game = Game.new(1)
   tap(edit game, 0, 0)
   run_for(edit game, 4)
-  expect game.playback.position.is_near(0.5, 0.001)
+  expect game.playback.position.is_near(0.501, 0.001)
   tap(edit game, 100, 100)
-  expect game.playback.position == 1
+  expect game.playback.position == 1.001
   run_for(edit game, 20)
   expect game.playback.position == 2
 }

@@ -22,6 +22,12 @@ test "a narrow place seals first, and leaves a gap beyond it" {
   expect vein.fills.map(fill => fill.room) == [0, 0, 6]
 }
 
+test "open sites that touch are one gap" {
+  var vein = straight([20, 4, 10, 10, 2, 6])
+  _ = vein.heal()
+  expect vein.gap_count() == 2
+}
+
 test "a branch that's sealed off doesn't stop the one beside it" {
   site = Site { upstream: 0, width: 10, left_rate: 1, right_rate: 1 }
   var vein = Vein.new([site, Site { ..site, width: 2 }, Site { ..site, upstream: 1 }, site])

@@ -1,0 +1,57 @@
+// The first player's controls.
+import ../feed { Feed }
+import ../game { Game }
+import ../minerals { Mineral, greatest_strength }
+import ./ledger { Balance }
+import ./narration
+import ./swatch { Swatch }
+
+pub view Making(edit game: Game) {
+  <p role="status">{status(@game)}</p>
+  <section aria-labelledby="minerals">
+    <h2 id="minerals">"Feed the next crack with"</h2>
+    <div class="tray">
+      for mineral in Mineral.all {
+        <button
+          aria-label={mineral.label}
+          aria-pressed={@game.mineral == mineral}
+          disabled={@game.stone.has(mineral)}
+          on.click={@game.choose(mineral)}
+        >
+          <Swatch mineral={mineral}/>
+          <span>{mineral.label}<small>{pips(mineral)}</small></span>
+        </button>
+      }
+    </div>
+    <p class="hint">
+      "Dots show strength. Later cracks cut through a strong vein, and turn along a weak one."
+    </p>
+  </section>
+  <section>
+    <div class="segmented" role="group" aria-label="Flow">
+      for feed in Feed.all {
+        <button aria-pressed={@game.feed == feed} on.click={@game.set_feed(feed)}>
+          {feed.label}
+        </button>
+      }
+    </div>
+    <p class="hint">"A faster flow chokes the narrow places, and seals off gaps behind them."</p>
+  </section>
+  <Balance ledger={@game.playback.ledger(@game.stone)}/>
+  <footer>
+    <button class="ghost" on.click={@game.start_over()}>"New stone"</button>
+  </footer>
+}
+
+fn pips(mineral: Mineral) -> Text {
+  "●".repeat(mineral.strength) + "○".repeat(greatest_strength - mineral.strength)
+}
+
+fn status(game: Game) -> Text {
+  if game.stone.episodes.is_empty() {
+    return "Tap the stone to strike it, or drag across it to aim. A longer drag hits harder."
+  }
+
+  showing = game.playback.showing else return ""
+  narration.describe(game.stone, showing)
+}
