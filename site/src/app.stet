@@ -35,7 +35,7 @@ task find_gpu {
 task play {
   run while @has_gpu == true and @screen is some(canvas)
 
-  var picture = Picture.new()
+  var picture = Picture.new(@game.stone.outline)
   var last_frame = await Window.next_frame()
   loop {
     now = await Window.next_frame()

@@ -97,3 +97,26 @@ test "the ledger adds up while a crack heals, and a flood leaves gaps" {
   tab.click("New stone")
   expect ledger(tab) == [0, 0, 0]
 }
+
+test "the sea washes round the slab and drains away, over sand and pebbles" {
+  set_time_limit(3m)
+  tab = open_page()
+  (upper_left, shore) = (vec2(-780, -560), vec2(780, -520))
+  wait(1600ms)
+  redraw(tab)
+  expect is_sea(color_at(tab, upper_left)) and is_sea(color_at(tab, vec2(0, -600)))
+  expect color_at(tab, middle).g < 70
+
+  wait(7s)
+  redraw(tab)
+  expect is_sand(color_at(tab, shore))
+
+  // The pebbles are the only things so dark along the foot of the beach.
+  foot =
+    List.filled_by(160, k => color_at(tab, vec2(F32(k % 40) * 7 - 800, 500 + F32(k / 40) * 35)))
+  expect foot.count(is_sand) > 100 and foot.any(color => color.r < 100)
+}
+
+fn is_sea(color: TestColor) -> Bool { color.g > color.r + 15 and color.b > color.r }
+
+fn is_sand(color: TestColor) -> Bool { color.r > color.g > color.b and color.r > 120 }

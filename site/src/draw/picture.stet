@@ -1,31 +1,74 @@
-// Draws a frame.
+// Draws a frame: first the ground, and then the water and the slab over it.
 import browser
-import graphics { Frame }
-import shading { black, rgb, smoothstep }
+import gpu
+import graphics { Frame, Texture }
+import shading { Camera2d, Rgb, Vec2, black, smoothstep, transparent }
 import ../game { Game }
+import ../outline { Outline }
 import ./camera
+import ./light { sunward }
+import ./shingle { Pebble }
 import ./slab { Slab }
+import ./surf { Surf }
 import ./veins { Veins }
 
-// Everything here can be made again from the game, as it has to be if the GPU is lost.
-pub type Picture { veins: Veins }
+// Everything here can be made again from the game, as it has to be if the GPU is lost. The pebbles
+// were scattered round `outline`.
+pub type Picture { veins: Veins, outline: Outline, pebbles: gpu.Buffer<Pebble> }
 
-pub fn Picture.new() -> Picture { Picture { veins: Veins.new() } }
+pub fn Picture.new(outline: Outline) -> Picture {
+  Picture { veins: Veins.new(), outline, pebbles: gpu.Buffer.of(shingle.scatter(outline)) }
+}
+
+// What a shader needs to know about this frame. `blur` is the size of a pixel.
+data Scene { framing: Camera2d, blur: F32, slab: Slab, surf: Surf }
 
 pub fn Picture.draw(edit self, canvas: HTMLCanvasElement, game: Game, time: F32) {
+  if @outline != game.stone.outline { self = Picture.new(game.stone.outline) }
   @veins.show(game.stone, game.playback.showing)
-  frame = Frame.new(canvas)
+
+  var frame = Frame.new(canvas)
   framing = camera.framing(F32(frame.width) / F32(frame.height))
-  blur = framing.size.y / F32(frame.height)
-  slab = Slab { outline: game.stone.outline, time }
+  scene = Scene {
+    framing,
+    blur: framing.size.y / F32(frame.height),
+    slab: Slab { outline: @outline, time },
+    surf: Surf.at(time),
+  }
+
+  ground = @draw_ground(edit frame, scene)
   frame.render_to_screen(black, (edit pass) => {
     pass.camera = framing
-    pass.fill(pixel => {
-      point = pixel.position_2d()
-      sand = rgb(0.4, 0.33, 0.24)
-      cover = smoothstep(-blur, blur, slab.outline.depth(point))
-      if cover == 0 { return sand }
-      sand.mix(slab.color_at(@veins, point, blur), cover)
-    })
+    pass.fill(pixel => scene.color_at(ground, @veins, pixel.position_2d(), scene.blur))
   })
+}
+
+fn Picture.draw_ground(self, edit frame: Frame, scene: Scene) -> Texture {
+  frame.render_to_texture(frame.width, frame.height, transparent, (edit pass) => {
+    pass.camera = scene.framing
+    pass.fill(pixel => shingle.sand_color(pixel.position_2d(), scene.blur))
+    pass.draw_quads(
+      @pebbles,
+      :alpha,
+      pebble => pebble.quad(),
+      (pixel, pebble) => pebble.color_at(pixel, scene.blur),
+    )
+  })
+}
+
+fn Scene.color_at(self, ground: Texture, veins: Veins, point: Vec2, blur: F32) -> Rgb {
+  depth = @slab.outline.depth(point)
+  cover = smoothstep(-blur, blur, depth)
+  var color = black
+  if cover < 1 { color += @beach_color(ground, point, -depth) * (1 - cover) }
+  if cover > 0 { color += @slab.color_at(veins, point, blur) * cover }
+  color
+}
+
+fn Scene.beach_color(self, ground: Texture, point: Vec2, from_slab: F32) -> Rgb {
+  seen = point + @surf.refraction(point)
+  washed =
+    @surf.wash(ground.sample((seen - @framing.top_left) / @framing.size).rgb(), point, from_slab)
+  shadow = smoothstep(-45, 25, @slab.outline.depth(seen + sunward.xy() * 75))
+  washed * (1 - shadow * 0.62) * (1 - smoothstep(26, -6, from_slab) * 0.55)
 }
