@@ -120,3 +120,26 @@ test "the sea washes round the slab and drains away, over sand and pebbles" {
 fn is_sea(color: TestColor) -> Bool { color.g > color.r + 15 and color.b > color.r }
 
 fn is_sand(color: TestColor) -> Bool { color.r > color.g > color.b and color.r > 120 }
+
+// The brightest red within a few pixels of a place.
+fn brightest_near(tab: BrowserTab, place: Vec2) -> Int {
+  List.filled_by(25, k => color_at(tab, place + vec2(F32(k % 5 - 2), F32(k / 5 - 2)) * 3.5).r).max()
+    else 0
+}
+
+test "a drag shows its line, and the crack glows as it runs along it" {
+  set_time_limit(3m)
+  tab = open_page()
+  point_at(tab, middle)
+  tab.pointer_down()
+  point_at(tab, vec2(0, 300))
+  redraw(tab)
+  expect brightest_near(tab, vec2(0, 116)) > 200 and brightest_near(tab, vec2(0, -116)) > 200
+  expect brightest_near(tab, vec2(116, 0)) < 90
+
+  tab.pointer_up()
+  wait(600ms)
+  redraw(tab)
+  crossed = List.filled_by(80, k => color_at(tab, vec2(F32(k) * 3.5 - 140, 330)).r)
+  expect crossed.any(red => red > 150) and crossed.count(red => red < 90) > 60
+}

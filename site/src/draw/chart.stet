@@ -11,11 +11,12 @@ const columns = 344
 const rows = 248
 const top_left: Vec2 = vec2(-F32(columns), -F32(rows)) * (spacing / 2)
 
-// `shift` is how far the crack moved the stone here. `nearest` is the stretch whose wall is
-// closest, and `clearance` is how far away that is.
-pub data Knot { shift: Vec2, nearest: u32, clearance: F32 }
+// `shift` is how far the crack moved the stone here. `nearest` is the stretch whose wall is closest,
+// and `clearance` is how far away that is. Until the crack opens it's only a line, so the stretch to
+// draw is `central`, whose middle is closest.
+pub data Knot { shift: Vec2, nearest: u32, central: u32, clearance: F32 }
 
-const untouched = Knot { shift: vec2(0, 0), nearest: 0, clearance: 1000 }
+const untouched = Knot { shift: vec2(0, 0), nearest: 0, central: 0, clearance: 1000 }
 
 // The cracks' grids are stacked one below another.
 pub type Chart { knots: Grid<Knot> }
@@ -35,14 +36,16 @@ pub fn Chart.plot(edit self, layer: Int, crack: Crack, first: u32) {
 }
 
 fn measure(stretches: [Stretch], point: Vec2, first: u32) -> Knot {
-  var knot = untouched
+  var knot = untouched, least_across: F32 = 1000
   for k, stretch in stretches {
     if not stretch.is_within_reach(point) { continue }
     knot.shift += stretch.shift(point)
-    clearance = stretch.bearing(point).clearance()
-    if clearance < knot.clearance {
-      (knot.nearest, knot.clearance) = (first +% u32.wrap(k), clearance)
+    (number, bearing) = (first +% u32.wrap(k), stretch.bearing(point))
+    if bearing.clearance() < knot.clearance {
+      (knot.nearest, knot.clearance) = (number, bearing.clearance())
     }
+
+    if bearing.across.abs() < least_across { (knot.central, least_across) = (number, bearing.across.abs()) }
   }
 
   knot

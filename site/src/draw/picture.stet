@@ -1,4 +1,4 @@
-// Draws a frame: first the ground, and then the water and the slab over it.
+// Draws a frame: first the ground, then the water and the slab over it, and last the marks.
 import browser
 import gpu
 import graphics { Frame, Texture }
@@ -7,6 +7,7 @@ import ../game { Game }
 import ../outline { Outline }
 import ./camera
 import ./light { sunward }
+import ./overlay
 import ./shingle { Pebble }
 import ./slab { Slab }
 import ./surf { Surf }
@@ -40,6 +41,12 @@ pub fn Picture.draw(edit self, canvas: HTMLCanvasElement, game: Game, time: F32)
   frame.render_to_screen(black, (edit pass) => {
     pass.camera = framing
     pass.fill(pixel => scene.color_at(ground, @veins, pixel.position_2d(), scene.blur))
+    pass.draw_quads(
+      gpu.Buffer.of(overlay.marks_for(game)),
+      :alpha,
+      mark => mark.quad(scene.blur),
+      (pixel, mark) => mark.color_at(pixel.position_2d(), scene.blur),
+    )
   })
 }
 

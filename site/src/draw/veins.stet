@@ -108,7 +108,7 @@ pub fn Veins.inlay_at(self, point: Vec2, blur: F32, time: F32) -> Inlay {
   for layer in reverse 0..@count {
     mesh = @chart.around(layer, inlay.origin)
     if mesh.is_near_crack() {
-      spot = progress.apply_to(@spot_at(mesh, inlay.origin, blur))
+      spot = progress.apply_to(@spot_at(mesh, inlay.origin, progress.opening, blur))
       if spot.along < progress.length {
         inlay.glow += progress.flash(spot)
         inlay.cover_with(spot, @habits.items()[layer], time)
@@ -135,10 +135,10 @@ fn Progress.apply_to(self, spot: Spot) -> Spot {
 
 // Breaking rock flashes, which shows a running crack that would be too dark and thin to see.
 fn Progress.flash(self, spot: Spot) -> Rgb {
-  heat = exp((spot.along - @length) / 420) * (1 - @opening)
+  heat = exp((spot.along - @length) / 420) * smoothstep(0, 30, @length - spot.along) * (1 - @opening)
   from_wall = (spot.across.abs() - spot.radius).abs()
   rgb(1, 0.45 + heat * 0.4, 0.15 + heat * 0.5)
-    * (heat * (exp(-from_wall / 1.2) * 1.8 + smoothstep(8, 0, from_wall) * 0.1))
+    * (heat * (exp(-from_wall / 0.9) * 1.6 + smoothstep(8, 0, from_wall) * 0.1))
 }
 
 // A dark line along each wall sets a vein off from whatever it cuts.
@@ -154,12 +154,14 @@ fn Inlay.cover_with(edit self, spot: Spot, habit: Habit, time: F32) {
 }
 
 // Near a fork, each knot of the mesh may name a different stretch.
-fn Veins.spot_at(self, mesh: Mesh, point: Vec2, blur: F32) -> Spot {
+fn Veins.spot_at(self, mesh: Mesh, point: Vec2, opening: F32, blur: F32) -> Spot {
   pieces = @pieces.items()
   var nearest = mesh.knots[0].nearest, least: F32 = 1000
   for knot in mesh.knots {
-    clearance = pieces[knot.nearest].stretch.bearing(point).clearance()
-    if clearance < least { (nearest, least) = (knot.nearest, clearance) }
+    named = if opening < 0.6 { knot.central } else { knot.nearest }
+    seen = pieces[named].stretch.bearing(point)
+    clearance = seen.across.abs() - seen.radius * opening
+    if clearance < least { (nearest, least) = (named, clearance) }
   }
 
   Piece { stretch, from, to } = pieces[nearest]
