@@ -1,5 +1,7 @@
 import shading { Vec2, vec2 }
 import test_tabs { BrowserTab, TestColor, css, open_blank_tab, wait }
+import ./draw/lens { Lens }
+import ./loupe { Loupe }
 
 with test_tabs
 
@@ -142,4 +144,30 @@ test "a drag shows its line, and the crack glows as it runs along it" {
   redraw(tab)
   crossed = List.filled_by(80, k => color_at(tab, vec2(F32(k) * 3.5 - 140, 330)).r)
   expect crossed.any(red => red > 150) and crossed.count(red => red < 90) > 60
+}
+
+// The middle of the loupe's glass, while it's in its first corner.
+fn lens_center(tab: BrowserTab) -> Vec2 {
+  box = tab.bounding_box(css("canvas"))
+  Lens.new(Loupe.new(), camera.framing(F32(box.width / box.height))).center
+}
+
+fn is_orange(color: TestColor) -> Bool { color.r > 120 and color.r > color.g + 35 > color.b + 35 }
+
+test "the loupe magnifies the stone under the pointer" {
+  set_time_limit(3m)
+  tab = open_page()
+  tab.click("Carnelian")
+  tab.click("Trickle")
+  drag(tab, vec2(-200, -100), vec2(200, -100))
+  wait(8s)
+  redraw(tab)
+  on_slab = List.filled_by(31, k => color_at(tab, vec2(-200, F32(k) * 5 - 175)))
+  in_lens = List.filled_by(31, k => color_at(tab, lens_center(tab) + vec2(0, F32(k) * 5 - 75)))
+  expect in_lens.count(is_orange) > 2 * on_slab.count(is_orange) > 0
+
+  point_at(tab, vec2(-600, 250))
+  wait(1s)
+  redraw(tab)
+  expect color_at(tab, lens_center(tab)).r < 80
 }

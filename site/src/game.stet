@@ -4,6 +4,7 @@ import shading { Vec2 }
 import ./aim { Aim }
 import ./feed { Feed }
 import ./fracture { Blow }
+import ./loupe { Loupe }
 import ./minerals { Mineral }
 import ./playback { Playback, episode_seconds }
 import ./stone { Stone }
@@ -17,6 +18,7 @@ pub type Game {
   pub readonly mineral: Mineral? = :quartz,
   pub readonly feed: Feed = :stream,
   pub readonly aim: Aim? = none,
+  pub readonly loupe: Loupe = Loupe.new(),
   rng: Rng,
 }
 
@@ -25,6 +27,7 @@ pub fn Game.new(seed: Int) -> Game { Game { stone: Stone.new(seed), rng: random.
 pub fn Game.start_over(edit self) { self = Game { ..Game.new(@rng.below(1 << 30)), feed: @feed } }
 
 pub fn Game.step(edit self, seconds: F32) {
+  @loupe.step(seconds)
   if not @playback.is_at_end(@stone) {
     @playback.seek(@stone, @playback.position + seconds / episode_seconds)
   }
@@ -43,7 +46,11 @@ pub fn Game.press(edit self, at: Vec2) {
 }
 
 pub fn Game.point(edit self, at: Vec2) {
-  if edit @aim is some(aim) { aim.to = at }
+  if edit @aim is some(aim) {
+    aim.to = at
+  } else if @stone.outline.depth(at) > 0 {
+    @loupe.look_at(at)
+  }
 }
 
 pub fn Game.release(edit self) {
@@ -69,5 +76,6 @@ fn Game.strike(edit self, at: Vec2, angle: F32, force: F32) {
   if not @stone.strike(blow, mineral, @feed) { return }
 
   @playback.seek(@stone, F32(@stone.episodes.size - 1) + 0.001)
+  @loupe.look_at(at)
   @mineral = @stone.unused_minerals().first()
 }

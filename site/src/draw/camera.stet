@@ -2,12 +2,12 @@
 import shading { Camera2d, Vec2, vec2 }
 import ../outline
 
-// The slab is in the middle, and as large as will fit. `aspect` is the canvas's width over its
-// height.
+// The slab is as large as will fit, and most of any spare height goes below it, for the loupe.
+// `aspect` is the canvas's width over its height.
 pub fn framing(aspect: F32) -> Camera2d {
   needed = outline.half_size * 2.08
   size = vec2(aspect, 1) * max(needed.y, needed.x / aspect)
-  Camera2d { top_left: size * -0.5, size }
+  Camera2d { top_left: vec2(size.x, needed.y + (size.y - needed.y) * 0.45) * -0.5, size }
 }
 
 // The place on the beach that's `x` and `y` pixels from the corner of a canvas of this size.

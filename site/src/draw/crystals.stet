@@ -83,6 +83,6 @@ fn gap_color(spot: Spot, past_tips: F32, habit: Habit, time: F32) -> Rgb {
 fn fluid_color(spot: Spot, habit: Habit, time: F32) -> Rgb {
   streaks = noise(vec2((spot.along - time * 70) * 0.035, spot.across * 0.4))
   motes = smoothstep(0.8, 0.95, noise(vec2((spot.along - time * 45) * 0.35, spot.across * 0.7 + 9)))
-  tint = habit.early.mix(habit.late, 0.5).mix(rgb(0.1, 0.45, 0.7), 0.25)
-  tint * (0.05 + streaks * streaks * 0.3) + habit.late * (motes * 0.6)
+  tint = rgb(0.03, 0.5, 0.8).mix(habit.late, 0.12)
+  tint * (0.13 + streaks * streaks * 0.5) + habit.late * (motes * 0.6)
 }

@@ -6,6 +6,7 @@ import shading { Camera2d, Rgb, Vec2, black, smoothstep, transparent }
 import ../game { Game }
 import ../outline { Outline }
 import ./camera
+import ./lens { Lens }
 import ./light { sunward }
 import ./overlay
 import ./shingle { Pebble }
@@ -22,7 +23,7 @@ pub fn Picture.new(outline: Outline) -> Picture {
 }
 
 // What a shader needs to know about this frame. `blur` is the size of a pixel.
-data Scene { framing: Camera2d, blur: F32, slab: Slab, surf: Surf }
+data Scene { framing: Camera2d, blur: F32, slab: Slab, surf: Surf, lens: Lens }
 
 pub fn Picture.draw(edit self, canvas: HTMLCanvasElement, game: Game, time: F32) {
   if @outline != game.stone.outline { self = Picture.new(game.stone.outline) }
@@ -35,17 +36,21 @@ pub fn Picture.draw(edit self, canvas: HTMLCanvasElement, game: Game, time: F32)
     blur: framing.size.y / F32(frame.height),
     slab: Slab { outline: @outline, time },
     surf: Surf.at(time),
+    lens: Lens.new(game.loupe, framing),
   }
 
   ground = @draw_ground(edit frame, scene)
   frame.render_to_screen(black, (edit pass) => {
     pass.camera = framing
-    pass.fill(pixel => scene.color_at(ground, @veins, pixel.position_2d(), scene.blur))
+    pass.fill(pixel => scene.color_at(ground, @veins, pixel.position_2d()))
     pass.draw_quads(
       gpu.Buffer.of(overlay.marks_for(game)),
       :alpha,
       mark => mark.quad(scene.blur),
-      (pixel, mark) => mark.color_at(pixel.position_2d(), scene.blur),
+      (pixel, mark) => {
+        if scene.lens.covers(pixel.position_2d()) { return none }
+        mark.color_at(pixel.position_2d(), scene.blur)
+      },
     )
   })
 }
@@ -63,7 +68,17 @@ fn Picture.draw_ground(self, edit frame: Frame, scene: Scene) -> Texture {
   })
 }
 
-fn Scene.color_at(self, ground: Texture, veins: Veins, point: Vec2, blur: F32) -> Rgb {
+fn Scene.color_at(self, ground: Texture, veins: Veins, point: Vec2) -> Rgb {
+  (seen, blur) = if @lens.covers(point) {
+    (@lens.seen_at(point), @blur / @lens.power())
+  } else {
+    (point, @blur)
+  }
+
+  @lens.frame(@world_color(ground, veins, seen, blur), point, @blur)
+}
+
+fn Scene.world_color(self, ground: Texture, veins: Veins, point: Vec2, blur: F32) -> Rgb {
   depth = @slab.outline.depth(point)
   cover = smoothstep(-blur, blur, depth)
   var color = black

@@ -1,5 +1,5 @@
 // The slab: dark rock with the veins set in it, lit from the top left.
-import shading { Rgb, Vec2, Vec3, gray, noise, rgb, saturate, smoothstep, sqrt, vec2 }
+import shading { Rgb, Vec2, Vec3, gray, mix, noise, rgb, saturate, smoothstep, sqrt, vec2 }
 import ../outline { Outline }
 import ./light
 import ./veins { Veins }
@@ -40,7 +40,7 @@ fn rock_color(at: Vec2, blur: F32) -> Rgb {
   bed = turned.y + cloud * 110
   beds = noise(vec2(turned.x * 0.0015, bed * 0.022)) * 0.6
     + noise(vec2(turned.x * 0.004, bed * 0.11)) * 0.4
-  grain = noise(turned * 0.42)
+  grain = mix(noise(turned * 0.42), noise(at.rotate(vec2(0.6, 1.0))), smoothstep(1, 0.4, blur) * 0.55)
   flecks = smoothstep(0.86, 0.97, noise(at.rotate(vec2(0.2, 0.14)))) * grain
   base = rgb(0.008, 0.01, 0.014).mix(rgb(0.03, 0.035, 0.043), beds * 0.75 + cloud * 0.25)
   base * (1 + (grain - 0.5) * 0.7 * smoothstep(4, 1, blur)) + gray(flecks * 0.05)
