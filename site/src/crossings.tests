@@ -1,0 +1,82 @@
+import shading { vec2 }
+import ./fracture { Blow }
+import ./minerals { Mineral }
+import ./stone { blow_at }
+
+fn struck(blows: [Blow]) -> Stone {
+  var stone = Stone.new(1)
+  for k, blow in blows { expect stone.strike(blow, Mineral.all[k], :stream) }
+  stone
+}
+
+fn gentle(x: F32, y: F32, angle: F32) -> Blow { Blow { ..blow_at(x, y, angle), force: 0 } }
+
+// Six blows, scattered over the middle of the slab.
+pub fn weathered(seed: Int) -> Stone {
+  struck(List.filled_by(6, k => {
+    luck = seed * 20 + k * 3
+    (x, y) = (shading.random(luck) * 900 - 450, shading.random(luck + 1) * 500 - 250)
+    blow_at(x, y, shading.random(luck + 2) * 3.14, seed: luck)
+  }))
+}
+
+test "two veins that cross once make one crossing" {
+  found = survey(struck([gentle(-100, 0, 0), gentle(0, -100, 1.57)]))
+  expect found.map(crossing => crossing.cut) == [Cut { older: 0, younger: 1 }]
+  expect found[0].at.length() < 50
+}
+
+test "veins that never meet make none" {
+  expect survey(struck([gentle(0, -300, 0), gentle(0, 300, 0)])).is_empty()
+  expect survey(struck([])).is_empty()
+}
+
+test "a crossing isn't counted where a third vein has broken it up" {
+  stone = struck([gentle(-100, 0, 0), gentle(0, -100, 1.57)])
+  meeting = meetings(stone).min_by(it => it.off_center) else panic("the veins cross")
+  broken =
+    struck([gentle(-100, 0, 0), gentle(0, -100, 1.57), blow_at(meeting.at.x, meeting.at.y, 0.8)])
+  expect meeting.is_visible(stone, meeting.at) and not meeting.is_visible(broken, meeting.at)
+}
+
+test "at every crossing the younger vein shows, with the older close by" {
+  stone = weathered(each(0..8))
+  found = survey(stone)
+  expect found.size >= 5
+  for crossing in found {
+    expect stone.vein_at(crossing.at)?.episode == crossing.cut.younger
+    nearby = List.filled_by(1600, k => crossing.at + vec2(F32(k % 40 - 20), F32(k / 40 - 20)) * 2)
+    expect nearby.any(point => stone.vein_at(point)?.episode == crossing.cut.older)
+  }
+}
+
+// This looks only at the finished stone, for a vein that's interrupted by another and goes on
+// beyond it. It's slow, and knows nothing of how the survey works.
+fn is_interrupted(stone: Stone, older: Int, younger: Int) -> Bool {
+  stone.cracks[older].stretches.any(stretch => {
+    ends = [stretch.from, stretch.to].map(end => carried(stone, older, end))
+    stretch.radius() > 4
+      and stone.outline.depth(ends[0]) > 40
+      and ends.all(end => stone.vein_at(end)?.episode == older)
+      and stone.vein_at(ends[0].mix(ends[1], 0.5))?.episode == younger
+  })
+}
+
+fn carried(stone: Stone, episode: Int, point: Vec2) -> Vec2 {
+  var at = point
+  for later in stone.cracks[episode + 1..] { at = later.after_opening(at) }
+  at
+}
+
+test "wherever a vein is plainly cut in two, the survey has those veins in that order" {
+  stone = weathered(each(0..8))
+  cuts = survey(stone).map(crossing => crossing.cut)
+  var plain = List<Cut>()
+  for younger in 0..6 {
+    for older in 0..younger {
+      if is_interrupted(stone, older, younger) { plain.push(Cut { older, younger }) }
+    }
+  }
+
+  expect not plain.is_empty() and plain.all(cut => cuts.has(cut))
+}
