@@ -42,6 +42,10 @@ aside footer .primary { flex-basis: 100%; }
 .ledger dt { font-size: 0.8rem; color: var(--muted-foreground); }
 .ledger dd { margin: 0; font-variant-numeric: tabular-nums; }
 
+.order li { display: flex; align-items: center; gap: 0.55rem; }
+.order small { margin-inline-start: auto; color: var(--muted-foreground); }
+aside > .danger[role=status] { color: var(--destructive); }
+
 @media (max-aspect-ratio: 1/1) {
   main { grid-template: minmax(0, min(50%, 100vw)) minmax(0, 1fr) / 100%; }
   aside { gap: 0.7rem; padding: 0.8rem 1rem 0; }

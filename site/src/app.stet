@@ -7,6 +7,7 @@ import ./draw/camera
 import ./draw/picture { Picture }
 import ./game { Game }
 import ./panel/making { Making }
+import ./panel/studying { Studying }
 
 // The picture is costly for each pixel, so a very fine screen gets a slightly coarser one.
 const most_pixels = 2_600_000
@@ -66,7 +67,10 @@ view Page() {
     </div>
     <aside>
       <h1>"Veins That Heal the Rock"</h1>
-      <Making game={edit @game}/>
+      match @game.phase {
+        :making => <Making game={edit @game}/>
+        :studying(study) => <Studying game={edit @game} study={study}/>
+      }
     </aside>
   </main>
 }

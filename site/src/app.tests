@@ -171,3 +171,52 @@ test "the loupe magnifies the stone under the pointer" {
   redraw(tab)
   expect color_at(tab, lens_center(tab)).r < 80
 }
+
+// Three veins in a triangle, so that each crosses the other two: carnelian, then quartz, then
+// azurite.
+fn make_triangle(tab: BrowserTab) {
+  tab.click("Trickle")
+  tab.click("Carnelian")
+  drag(tab, vec2(0, 170), vec2(330, 170))
+  tab.click("Quartz")
+  drag(tab, vec2(-130, 0), vec2(35, -286))
+  tab.click("Azurite")
+  drag(tab, vec2(130, 0), vec2(-35, -286))
+}
+
+fn listed(tab: BrowserTab) -> List<Text> { tab.texts(css(".order .name")) }
+
+// Moves the rows by the keys, as a player can.
+fn arrange(tab: BrowserTab, names: [Str]) {
+  for place, name in names {
+    from = listed(tab).find(name) else panic("every vein is listed")
+    if from == place { continue }
+    tab.press_in("Move {name}", "space")
+    for _ in place..from { tab.press("up") }
+    tab.press("space")
+  }
+}
+
+fn is_red(color: TestColor) -> Bool { color.r > 230 and color.g < 90 and color.b < 90 }
+
+fn is_blue(color: TestColor) -> Bool { color.b > 110 and color.b > color.r + 50 }
+
+test "a wrong order is shown a crossing, where the picture has the younger vein on top" {
+  set_time_limit(4m)
+  tab = open_page()
+  expect tab.is_disabled("Hand it to a friend")
+  make_triangle(tab)
+  tab.click("Hand it to a friend")
+  expect status(tab).starts_with("A younger vein cuts through an older one.")
+
+  arrange(tab, ["Carnelian", "Azurite", "Quartz"])
+  tab.click("Check this order")
+  expect status(tab) == "Not yet. At the red ring the azurite cuts the quartz, so it's the younger."
+  expect tab.texts(css(".order li:has(small) .name")) == ["Azurite"]
+  wait(1s)
+  redraw(tab)
+  expect is_blue(color_at(tab, lens_center(tab)))
+  expect List
+    .filled_by(90, k => color_at(tab, vec2(F32(k % 9) * 25 - 100, F32(k / 9) * 22 - 340)))
+    .any(is_red)
+}

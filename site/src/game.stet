@@ -8,12 +8,16 @@ import ./loupe { Loupe }
 import ./minerals { Mineral }
 import ./playback { Playback, episode_seconds }
 import ./stone { Stone }
+import ./study { Study }
 
 const tap_force: F32 = 0.75
+
+pub type Phase = making | studying(Study)
 
 // `mineral` will feed the next crack, and is none once they've all been used.
 pub type Game {
   pub readonly stone: Stone,
+  pub readonly phase: Phase = :making,
   pub readonly playback: Playback = Playback.new(),
   pub readonly mineral: Mineral? = :quartz,
   pub readonly feed: Feed = :stream,
@@ -42,7 +46,10 @@ pub fn Game.choose(edit self, mineral: Mineral) {
 pub fn Game.set_feed(edit self, feed: Feed) { @feed = feed }
 
 pub fn Game.press(edit self, at: Vec2) {
-  if @mineral is not none and @stone.can_be_struck_at(at) { @aim = Aim { from: at, to: at } }
+  @point(at)
+  if @phase is :making and @mineral is not none and @stone.can_be_struck_at(at) {
+    @aim = Aim { from: at, to: at }
+  }
 }
 
 pub fn Game.point(edit self, at: Vec2) {
@@ -79,3 +86,37 @@ fn Game.strike(edit self, at: Vec2, angle: F32, force: F32) {
   @loupe.look_at(at)
   @mineral = @stone.unused_minerals().first()
 }
+
+// ## Studying it
+
+pub fn Game.can_hand_over(self) -> Bool { @phase is :making and @stone.episodes.size >= 2 }
+
+// A crack that's still healing would give itself away, so it's finished at once. The loupe is moved
+// off the last blow for the same reason.
+pub fn Game.hand_over(edit self) {
+  if not @can_hand_over() { return }
+  @playback.seek(@stone, F32(@stone.episodes.size))
+  (@aim, @loupe) = (none, Loupe.new())
+  @phase = :studying(Study.new(@stone, edit @rng))
+  @visit_next_crossing()
+}
+
+pub fn Game.visit_next_crossing(edit self) {
+  if edit @phase is :studying(study) and study.visit_next() is some(crossing) {
+    @loupe.look_at(crossing.at)
+  }
+}
+
+pub fn Game.reorder(edit self, guess: List<Int>) {
+  if edit @phase is :studying(study) { study.reorder(guess) }
+}
+
+pub fn Game.check(edit self) {
+  if edit @phase is :studying(study) {
+    is_right = study.check()
+    if study.objection is some(crossing) { @loupe.look_at(crossing.at) }
+    if is_right { @give_up() }
+  }
+}
+
+pub fn Game.give_up(edit self) { @phase = :making }

@@ -39,7 +39,7 @@ pub fn judge(guess: [Int], episode_count: Size, cuts: [Cut]) -> Verdict {
   :accepted
 }
 
-fn Cut.is_backward_in(self, guess: [Int]) -> Bool {
+pub fn Cut.is_backward_in(self, guess: [Int]) -> Bool {
   claim result == has_backward(guess, self)
 
   younger_at = guess.find(@younger) else return false

@@ -1,10 +1,12 @@
 // Which marks the game calls for.
+import shading { rgb, sin }
 import ../game { Game }
 import ../loupe
 import ../playback { episode_seconds }
+import ../study { Study }
 import ./marks { Mark, chalk }
 
-pub fn marks_for(game: Game) -> List<Mark> {
+pub fn marks_for(game: Game, time: F32) -> List<Mark> {
   var all: List<Mark> = [marks.ring(game.loupe.sight, loupe.field, 0.8, chalk.with_alpha(0.3))]
   if game.playback.showing?.instant is some(instant) {
     blow = game.stone.episodes[instant.episode].blow
@@ -12,5 +14,16 @@ pub fn marks_for(game: Game) -> List<Mark> {
   }
 
   if game.aim is some(aim) { all.append(marks.aiming(aim)) }
+  if game.phase is :studying(study) { all.append(rings(study, time)) }
+  all
+}
+
+// Each crossing that counts has a ring, and one that speaks against the guess throbs in red.
+fn rings(study: Study, time: F32) -> List<Mark> {
+  var all = study.crossings.map(crossing => marks.ring(crossing.at, 27, 1, chalk.with_alpha(0.55)))
+  if study.objection is some(crossing) {
+    all.push(marks.ring(crossing.at, 44 + sin(time * 5) * 3, 5, rgb(1, 0.03, 0.03).opaque()))
+  }
+
   all
 }

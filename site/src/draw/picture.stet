@@ -44,7 +44,7 @@ pub fn Picture.draw(edit self, canvas: HTMLCanvasElement, game: Game, time: F32)
     pass.camera = framing
     pass.fill(pixel => scene.color_at(ground, @veins, pixel.position_2d()))
     pass.draw_quads(
-      gpu.Buffer.of(overlay.marks_for(game)),
+      gpu.Buffer.of(overlay.marks_for(game, time)),
       :alpha,
       mark => mark.quad(scene.blur),
       (pixel, mark) => {

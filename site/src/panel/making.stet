@@ -39,6 +39,9 @@ pub view Making(edit game: Game) {
   </section>
   <Balance ledger={@game.playback.ledger(@game.stone)}/>
   <footer>
+    <button class="primary" disabled={not @game.can_hand_over()} on.click={@game.hand_over()}>
+      "Hand it to a friend"
+    </button>
     <button class="ghost" on.click={@game.start_over()}>"New stone"</button>
   </footer>
 }

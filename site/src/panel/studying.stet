@@ -1,0 +1,54 @@
+// The second player's controls.
+import extra/sortable { Sortable }
+import ../game { Game }
+import ../stone { Stone }
+import ../study { Study }
+import ./swatch { Swatch }
+
+pub view Studying(edit game: Game, study: Study) {
+  live minerals = @game.stone.episodes.map(episode => episode.mineral)
+  live sighted = @game.stone.vein_at(@game.loupe.goal)?.episode
+
+  fn reorder(move: sortable.Move<Int>) {
+    var guess = study.guess
+    move.apply(edit guess, episode => episode)
+    @game.reorder(guess)
+  }
+
+  <p role="status" class.danger={study.objection is not none}>{status(@game.stone, study)}</p>
+  <section>
+    <h2>"Oldest"</h2>
+    <Sortable
+      class="order"
+      items={study.guess}
+      id={episode => episode}
+      name={episode => @minerals[episode].label}
+      label="Veins, from oldest to youngest"
+      on.move={reorder(value)}
+    >
+      view row(episode) {
+        <Swatch mineral={@minerals[episode]}/>
+        <span class="name">{@minerals[episode].label}</span>
+        if @sighted == episode { <small>"in the loupe"</small> }
+      }
+    </Sortable>
+    <h2>"Youngest"</h2>
+  </section>
+  <footer>
+    <button class="primary" on.click={@game.check()}>"Check this order"</button>
+    <button class="ghost" disabled={study.crossings.is_empty()} on.click={@game.visit_next_crossing()}>
+      "Next crossing"
+    </button>
+    <button class="ghost" on.click={@game.give_up()}>"Give up"</button>
+  </footer>
+}
+
+fn status(stone: Stone, study: Study) -> Text {
+  if study.objection?.cut is some(cut) {
+    (older, younger) = (stone.episodes[cut.older].mineral, stone.episodes[cut.younger].mineral)
+    return "Not yet. At the red ring the {younger.name} cuts the {older.name}, so it's the younger."
+  }
+
+  if study.crossings.is_empty() { return "These veins never cross, so any order will do." }
+  "A younger vein cuts through an older one. Study the {study.crossings.size.with_noun("crossing", "crossings")}, and drag the veins into order."
+}

@@ -1,0 +1,62 @@
+// The second player's work: a guess at the order of the episodes, and what checking it has shown.
+import random { Rng }
+import ./crossings { Crossing }
+import ./puzzle { Cut }
+import ./stone { Stone }
+
+// `guess` lists the episodes from oldest to youngest. `objection` is a crossing that spoke against
+// it when it was last checked, and `visited` is the one that the loupe was last sent to.
+pub type Study {
+  pub readonly crossings: List<Crossing>,
+  pub readonly guess: List<Int>,
+  pub readonly objection: Crossing? = none,
+  pub readonly checks: Int = 0,
+  episode_count: Size,
+  visited: Int = -1,
+}
+
+pub fn Study.new(stone: Stone, edit rng: Rng) -> Study {
+  count = stone.episodes.size
+  var study = Study {
+    crossings: crossings.survey(stone),
+    guess: List.filled_by(count, k => k),
+    episode_count: count,
+  }
+
+  // The list mustn't begin as an answer, unless every order is one.
+  rng.shuffle(edit study.guess)
+  while not study.crossings.is_empty() and study.verdict() == :accepted {
+    rng.shuffle(edit study.guess)
+  }
+
+  study
+}
+
+fn Study.cuts(self) -> List<Cut> { @crossings.map(crossing => crossing.cut) }
+
+fn Study.verdict(self) -> puzzle.Verdict { puzzle.judge(@guess, @episode_count, @cuts()) }
+
+pub fn Study.count_answers(self) -> Int { puzzle.count_orders(@episode_count, @cuts()) }
+
+// An objection stands until the guess agrees with it.
+pub fn Study.reorder(edit self, guess: List<Int>) {
+  @guess = guess
+  if @objection is some(crossing) and not crossing.cut.is_backward_in(@guess) { @objection = none }
+}
+
+// Returns whether the guess is right.
+pub fn Study.check(edit self) -> Bool {
+  claim result == (old @verdict() == :accepted)
+
+  verdict = @verdict()
+  @checks += 1
+  @objection = if verdict is :contradicted(at) { @crossings[at] } else { none }
+  verdict == :accepted
+}
+
+// Goes through the crossings in turn.
+pub fn Study.visit_next(edit self) -> Crossing? {
+  if @crossings.is_empty() { return none }
+  @visited = (@visited + 1) % @crossings.size
+  @crossings[@visited]
+}
