@@ -4,28 +4,34 @@ import ./crack { Stretch, vein_at }
 import ./puzzle { Cut }
 import ./stone { Stone }
 
-// Two places where the same veins meet are one crossing unless they're this far apart.
-const spacing: F32 = 120
-
 // The last of a crack's tip is too fine to make out.
 const least_radius: F32 = 1
+
+// The slab is in shadow this near its edge, where it curves away.
+const rim: F32 = 15
 
 // A thin old vein could pass between the ends of a stretch, so each is tried at several points.
 const tries_per_stretch = 4
 
 pub data Crossing { at: Vec2, cut: Cut }
 
-// A point where a stretch ran through an older vein, as it was at the time. `off_center` is how far
-// that was from the older vein's middle.
-data Meeting { at: Vec2, cut: Cut, stretch: Stretch, off_center: F32 }
+// A point where a stretch ran through an older vein, as it was at the time. `depth` is how far that
+// was from the older vein's walls.
+data Meeting { at: Vec2, cut: Cut, stretch: Stretch, depth: F32, is_lengthwise: Bool }
+
+// Two places where the same veins meet are one crossing unless they're this far apart.
+fn Meeting.spacing(self) -> F32 {
+  if @is_lengthwise { 220 } else { 60 }
+}
 
 // They're listed from left to right, which says nothing of their ages.
 pub fn survey(stone: Stone) -> List<Crossing> {
   var found = List<Crossing>()
-  for meeting in meetings(stone).sorted_by(it => it.off_center) {
+  for meeting in meetings(stone).sorted_by(it => -it.depth) {
     var at = meeting.at
     for later in stone.cracks[meeting.cut.younger + 1..] { at = later.after_opening(at) }
-    is_known = found.any(known => known.cut == meeting.cut and (known.at - at).length() < spacing)
+    is_known =
+      found.any(known => known.cut == meeting.cut and (known.at - at).length() < meeting.spacing())
     if not is_known and meeting.is_visible(stone, at) {
       found.push(Crossing { at, cut: meeting.cut })
     }
@@ -42,8 +48,13 @@ fn meetings(stone: Stone) -> List<Meeting> {
         at = stretch.from.mix(stretch.to, F32(k) / F32(tries_per_stretch))
         older = vein_at(stone.cracks[..younger], at) else continue
         if min(stretch.radius(), older.stretch.radius()) < least_radius { continue }
-        off_center = older.stretch.bearing(older.at).across.abs()
-        found.push(Meeting { at, cut: Cut { older: older.episode, younger }, stretch, off_center })
+        found.push(Meeting {
+          at,
+          cut: Cut { older: older.episode, younger },
+          stretch,
+          depth: -older.stretch.bearing(older.at).clearance(),
+          is_lengthwise: stretch.heading().dot(older.stretch.heading()).abs() > 0.85,
+        })
       }
     }
   }
@@ -52,19 +63,23 @@ fn meetings(stone: Stone) -> List<Meeting> {
 }
 
 // A crossing can be read if the younger vein still shows there, with the older on both sides of it.
-// That rules out one that's beyond the slab's edge, or that a third vein has broken up.
+// That rules out one that's on the slab's rim or beyond it, or that a third vein has broken up.
 fn Meeting.is_visible(self, stone: Stone, at: Vec2) -> Bool {
-  stone.vein_at(at)?.episode == @cut.younger
+  stone.outline.depth(at) > rim
+    and stone.vein_at(at)?.episode == @cut.younger
     and @shows_older(stone, at, 1)
     and @shows_older(stone, at, -1)
 }
 
-// The walls have slipped, so the older vein may be some way along either of them.
+// The walls have slipped, so the older vein may be some way along either of them. They swell and
+// kink too, so this looks at a few distances out.
 fn Meeting.shows_older(self, stone: Stone, at: Vec2, side: F32) -> Bool {
   heading = @stretch.heading()
-  wall = at + heading.perpendicular() * (side * (@stretch.radius() + 3))
-  for k in -16..=16 {
-    if stone.vein_at(wall + heading * (F32(k) * 2))?.episode == @cut.older { return true }
+  for out in 1..=3 {
+    wall = at + heading.perpendicular() * (side * (@stretch.radius() + F32(out) * 3))
+    for k in -16..=16 {
+      if stone.vein_at(wall + heading * (F32(k) * 2))?.episode == @cut.older { return true }
+    }
   }
 
   false
