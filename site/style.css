@@ -44,6 +44,14 @@ aside footer .primary { flex-basis: 100%; }
 
 .order li { display: flex; align-items: center; gap: 0.55rem; }
 .order small { margin-inline-start: auto; color: var(--muted-foreground); }
+.history { display: grid; grid-template-columns: 1fr 1fr; gap: 0.2rem; padding: 0; list-style: none; }
+.history li { margin: 0; }
+.history button { width: 100%; justify-content: start; height: auto; padding: 0.4rem; }
+.history .future { opacity: 0.45; }
+.history [aria-current=true] { background: var(--selected); }
+.transport { display: flex; align-items: center; gap: 0.7rem; }
+.transport input { flex: 1; }
+.caption { min-height: 2.7em; }
 aside > .danger[role=status] { color: var(--destructive); }
 
 @media (max-aspect-ratio: 1/1) {

@@ -7,6 +7,7 @@ import ./draw/camera
 import ./draw/picture { Picture }
 import ./game { Game }
 import ./panel/making { Making }
+import ./panel/replaying { Replaying }
 import ./panel/studying { Studying }
 
 // The picture is costly for each pixel, so a very fine screen gets a slightly coarser one.
@@ -70,6 +71,7 @@ view Page() {
       match @game.phase {
         :making => <Making game={edit @game}/>
         :studying(study) => <Studying game={edit @game} study={study}/>
+        :replaying(replay) => <Replaying game={edit @game} replay={replay}/>
       }
     </aside>
   </main>

@@ -220,3 +220,33 @@ test "a wrong order is shown a crossing, where the picture has the younger vein 
     .filled_by(90, k => color_at(tab, vec2(F32(k % 9) * 25 - 100, F32(k / 9) * 22 - 340)))
     .any(is_red)
 }
+
+fn is_white(color: TestColor) -> Bool { min(color.r, color.g) > 150 and color.b > 150 }
+
+test "the right order polishes the slab, which then replays its veins one by one" {
+  set_time_limit(5m)
+  tab = open_page()
+  make_triangle(tab)
+  tab.click("Hand it to a friend")
+  redraw(tab)
+  bare = vec2(450, -150)
+  rough = color_at(tab, bare)
+
+  arrange(tab, ["Carnelian", "Quartz", "Azurite"])
+  tab.click("Check this order")
+  expect status(tab) == "Right, at the first try! No other order fits the crossings."
+  expect tab.texts(css(".history li")) == ["1. Carnelian", "2. Quartz", "3. Azurite"]
+
+  // By now it has wound back, and the first vein has healed again.
+  wait(11800ms)
+  redraw(tab)
+  expect tab.texts(css("[aria-current=true]")) == ["1. Carnelian"]
+  expect tab.texts(css(".caption")) == ["The carnelian has sealed the crack solid."]
+  expect is_orange(color_at(tab, vec2(0, 170))) and color_at(tab, vec2(-130, 0)).g < 70
+  expect color_at(tab, bare).g < rough.g - 8
+
+  tab.type("Time", "200")
+  redraw(tab)
+  expect tab.is_visible("Play")
+  expect is_white(color_at(tab, vec2(-130, 0))) and not is_blue(color_at(tab, vec2(130, 0)))
+}

@@ -7,12 +7,13 @@ import ./fracture { Blow }
 import ./loupe { Loupe }
 import ./minerals { Mineral }
 import ./playback { Playback, episode_seconds }
+import ./replay { Replay }
 import ./stone { Stone }
 import ./study { Study }
 
 const tap_force: F32 = 0.75
 
-pub type Phase = making | studying(Study)
+pub type Phase = making | studying(Study) | replaying(Replay)
 
 // `mineral` will feed the next crack, and is none once they've all been used.
 pub type Game {
@@ -32,9 +33,26 @@ pub fn Game.start_over(edit self) { self = Game { ..Game.new(@rng.below(1 << 30)
 
 pub fn Game.step(edit self, seconds: F32) {
   @loupe.step(seconds)
-  if not @playback.is_at_end(@stone) {
+  if edit @phase is :replaying(replay) {
+    before = @playback.showing?.instant.episode
+    replay.step(edit @playback, @stone, seconds)
+    if replay.motion == :playing and @playback.showing?.instant.episode != before {
+      @look_at_blow()
+    }
+  } else if not @playback.is_at_end(@stone) {
     @playback.seek(@stone, @playback.position + seconds / episode_seconds)
   }
+}
+
+// The mouth of a crack is the last place to seal, so it's the best place to watch.
+fn Game.look_at_blow(edit self) {
+  episode = @playback.showing?.instant.episode else return
+  @loupe.look_at(@stone.episodes[episode].blow.at)
+}
+
+fn Game.begin_episode(edit self, episode: Int) {
+  @playback.seek(@stone, F32(episode) + 0.001)
+  @look_at_blow()
 }
 
 // ## Making a stone
@@ -82,8 +100,7 @@ fn Game.strike(edit self, at: Vec2, angle: F32, force: F32) {
   blow = Blow { at, angle, force, seed: @rng.below(1 << 30) }
   if not @stone.strike(blow, mineral, @feed) { return }
 
-  @playback.seek(@stone, F32(@stone.episodes.size - 1) + 0.001)
-  @loupe.look_at(at)
+  @begin_episode(@stone.episodes.size - 1)
   @mineral = @stone.unused_minerals().first()
 }
 
@@ -115,8 +132,39 @@ pub fn Game.check(edit self) {
   if edit @phase is :studying(study) {
     is_right = study.check()
     if study.objection is some(crossing) { @loupe.look_at(crossing.at) }
-    if is_right { @give_up() }
+    if is_right {
+      @phase =
+        :replaying(Replay.new(:solved(study.checks, study.count_answers(), study.is_history())))
+    }
   }
 }
 
-pub fn Game.give_up(edit self) { @phase = :making }
+pub fn Game.give_up(edit self) {
+  if @phase is :studying(_) { @phase = :replaying(Replay.new(:revealed)) }
+}
+
+// ## Replaying it
+
+pub fn Game.polish(self) -> F32 {
+  if @phase is :replaying(replay) { replay.polish } else { 0 }
+}
+
+pub fn Game.play_or_pause(edit self) {
+  if edit @phase is :replaying(replay) {
+    if replay.motion == :paused { replay.play(@playback.is_at_end(@stone)) } else { replay.pause() }
+  }
+}
+
+pub fn Game.scrub(edit self, position: F32) {
+  if edit @phase is :replaying(replay) {
+    replay.pause()
+    @playback.seek(@stone, position)
+  }
+}
+
+pub fn Game.replay_episode(edit self, episode: Int) {
+  if edit @phase is :replaying(replay) {
+    replay.play(false)
+    @begin_episode(episode)
+  }
+}

@@ -42,3 +42,50 @@ test "each blow takes the next mineral, until there are none" {
   expect game.stone.episodes.map(episode => episode.mineral) == Mineral.all
   expect game.mineral is none
 }
+
+// Two long veins that lie side by side, and a third that cuts them both.
+fn studying_ladder() -> Game {
+  var game = Game.new(1)
+  drag(edit game, vec2(0, -280), vec2(60, -280))
+  drag(edit game, vec2(0, 280), vec2(60, 280))
+  drag(edit game, vec2(0, 0), vec2(0, 130))
+  game.hand_over()
+  game
+}
+
+fn outcome(game: Game) -> replay.Outcome? {
+  if game.phase is :replaying(ending) { ending.outcome } else { none }
+}
+
+test "an order that isn't the real one is still right if the crossings allow it" {
+  var game = studying_ladder()
+  game.reorder([2, 1, 0])
+  game.check()
+  expect outcome(game) is none
+  game.reorder([1, 0, 2])
+  game.check()
+  expect outcome(game) == :solved(checks: 2, answers: 2, is_history: false)
+}
+
+test "a stone that's being studied has healed, and can't be struck" {
+  var game = studying_ladder()
+  tap(edit game, 300, 0)
+  expect game.stone.episodes.size == 3 and game.playback.position == 3
+}
+
+test "the slab is polished, wound back and played through, and then rests" {
+  var game = studying_ladder()
+  game.give_up()
+  run_for(edit game, 2)
+  expect game.polish().is_near(0.5, 0.01) and game.playback.position == 3
+  run_for(edit game, 4)
+  expect game.polish() == 1 and game.playback.position < 0.1
+  run_for(edit game, 8)
+  expect 1 < game.playback.position < 2 and game.loupe.goal == vec2(0, 280)
+  run_for(edit game, 20)
+  expect game.playback.position == 3
+
+  game.play_or_pause()
+  run_for(edit game, 1)
+  expect game.playback.position < 2
+}

@@ -38,6 +38,8 @@ fn Study.verdict(self) -> puzzle.Verdict { puzzle.judge(@guess, @episode_count, 
 
 pub fn Study.count_answers(self) -> Int { puzzle.count_orders(@episode_count, @cuts()) }
 
+pub fn Study.is_history(self) -> Bool { @guess == List.filled_by(@episode_count, k => k) }
+
 // An objection stands until the guess agrees with it.
 pub fn Study.reorder(edit self, guess: List<Int>) {
   @guess = guess

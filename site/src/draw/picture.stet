@@ -34,7 +34,7 @@ pub fn Picture.draw(edit self, canvas: HTMLCanvasElement, game: Game, time: F32)
   scene = Scene {
     framing,
     blur: framing.size.y / F32(frame.height),
-    slab: Slab { outline: @outline, time },
+    slab: Slab { outline: @outline, polish: game.polish(), time },
     surf: Surf.at(time),
     lens: Lens.new(game.loupe, framing),
   }

@@ -1,5 +1,5 @@
 // The slab: dark rock with the veins set in it, lit from the top left.
-import shading { Rgb, Vec2, Vec3, gray, mix, noise, rgb, saturate, smoothstep, sqrt, vec2 }
+import shading { Rgb, Vec2, Vec3, abs, direction, floor, fract, gray, mix, noise, rgb, saturate, sin, smoothstep, sqrt, vec2 }
 import ../outline { Outline }
 import ./light
 import ./veins { Veins }
@@ -7,13 +7,44 @@ import ./veins { Veins }
 // The top is flat, and rounds off over this distance to the edge.
 const shoulder: F32 = 120
 
-pub data Slab { outline: Outline, time: F32 }
+// `polish` goes from 0 to 1 as the polishing crosses the slab from left to right.
+pub data Slab { outline: Outline, polish: F32, time: F32 }
 
 pub fn Slab.color_at(self, veins: Veins, point: Vec2, blur: F32) -> Rgb {
   inlay = veins.inlay_at(point, blur, @time)
-  color = inlay.color + rock_color(inlay.origin + @outline.seed * 31, blur) * inlay.bare
-  normal = (@normal_at(point) + Vec3.of(pitting(point, blur), 0)).normalize_or_zero()
-  color * light.falling_on(normal) + gray(0.036 * light.highlight(normal, 22)) + inlay.glow
+  rock = rock_color(inlay.origin + @outline.seed * 31, blur) * inlay.bare
+  normal = @normal_at(point)
+
+  // This is how far the polishing has gone past the point.
+  behind = mix(-1250, 1350, @polish) - point.dot(vec2(0.94, 0.34)) + noise(point * 0.012) * 60
+  rough = rough_color(inlay.color + rock, normal, point, blur)
+  glossy = @glossy_color(inlay.color * 1.15 + rock * 0.55, normal, point)
+  rough.mix(glossy, smoothstep(0, 90, behind)) + inlay.glow + @slurry(point, behind)
+}
+
+// A rough surface scatters some light of its own, which dulls the colors under it.
+fn rough_color(color: Rgb, normal: Vec3, point: Vec2, blur: F32) -> Rgb {
+  pitted = (normal + Vec3.of(pitting(point, blur), 0)).normalize_or_zero()
+  dusty = color.mix(gray((color.r + color.g + color.b) / 3), 0.12)
+  dusty * light.falling_on(pitted) + gray(0.036 * light.highlight(pitted, 22))
+}
+
+// A polished one mirrors the sky, with a streak of cloud that drifts across it.
+fn Slab.glossy_color(self, color: Rgb, normal: Vec3, point: Vec2) -> Rgb {
+  mirrored = normal.xy().dot(vec2(-0.75, -0.66)) - point.dot(vec2(0.00016, 0.0002))
+  streak = mirrored - 0.12 - sin(@time * 0.21) * 0.045
+  cloud = smoothstep(0, 0.004, streak) * smoothstep(0.11, 0, streak)
+    + smoothstep(-0.03, -0.027, streak) * smoothstep(-0.014, -0.017, streak) * 0.6
+  sky = cloud * 0.05 + saturate(1 - normal.z).powi(2) * 0.14
+  sun = smoothstep(0.35, 0.6, light.highlight(normal, 420))
+  color * light.falling_on(normal) + rgb(0.6, 0.78, 1) * sky + gray(sun * 0.8)
+}
+
+// The milky, glittering paste at the edge of the polishing.
+fn Slab.slurry(self, point: Vec2, behind: F32) -> Rgb {
+  glitter = smoothstep(0.85, 0.98, noise(point.rotate(vec2(0.2, 0.12)) + floor(fract(@time) * 12) * 7.3))
+  swirl = noise(point * 0.02 + direction(@time * 9) * 0.8)
+  rgb(0.8, 0.88, 1) * (smoothstep(130, 0, abs(behind - 20)).powi(2) * (swirl * 0.3 + glitter * 1.5))
 }
 
 fn Slab.normal_at(self, point: Vec2) -> Vec3 {

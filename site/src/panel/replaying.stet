@@ -1,0 +1,66 @@
+// The controls for the polished slab's history.
+import icons { Icon }
+import ../game { Game }
+import ../replay { Outcome, Replay }
+import ./ledger { Balance }
+import ./narration
+import ./swatch { Swatch }
+
+pub view Replaying(edit game: Game, replay: Replay) {
+  live current = @game.playback.showing?.instant.episode
+  live is_paused = replay.motion == :paused
+
+  <p role="status">{verdict(replay.outcome)}</p>
+  <section>
+    <h2>"What really happened"</h2>
+    <ol class="history">
+      for k, episode in @game.stone.episodes key k {
+        <li>
+          <button
+            class="ghost"
+            class.future={k > (@current else -1)}
+            aria-current={@current == k}
+            on.click={@game.replay_episode(k)}
+          >
+            <Swatch mineral={episode.mineral}/>
+            "{k + 1}. {episode.mineral.label}"
+          </button>
+        </li>
+      }
+    </ol>
+    <div class="transport">
+      <button class="icon" aria-label={if @is_paused { "Play" } else { "Pause" }} on.click={@game.play_or_pause()}>
+        <Icon name={if @is_paused { icons.play } else { icons.pause }}/>
+      </button>
+      <input
+        type="range"
+        aria-label="Time"
+        min="0"
+        max={@game.stone.episodes.size * 100}
+        value={(@game.playback.position * 100).round().to_int_clamped()}
+        on.input={@game.scrub(F32(value) / 100)}
+      />
+    </div>
+    <p class="hint caption">{caption(@game, replay)}</p>
+  </section>
+  <Balance ledger={@game.playback.ledger(@game.stone)}/>
+  <footer>
+    <button class="primary" on.click={@game.start_over()}>"New stone"</button>
+  </footer>
+}
+
+fn verdict(outcome: Outcome) -> Text {
+  :solved(checks, answers, is_history) = outcome else return "The polished slab tells its own story."
+  praise = if checks == 1 { "Right, at the first try!" } else { "Right, after {checks} tries!" }
+  if answers == 1 { return "{praise} No other order fits the crossings." }
+
+  which = if is_history { "Yours is the one that happened." } else { "Yours is one, and here's another: the one that happened." }
+  "{praise} {answers.with_commas()} orders fit the crossings. {which}"
+}
+
+fn caption(game: Game, replay: Replay) -> Text {
+  if replay.motion == :polishing { return "Polishing…" }
+  if replay.motion == :rewinding { return "Winding back…" }
+  showing = game.playback.showing else return "The stone is whole."
+  narration.describe(game.stone, showing)
+}
