@@ -95,7 +95,7 @@ test "the ledger adds up while a crack heals, and a flood leaves gaps" {
   }
 
   wait(1s)
-  expect status(tab).starts_with("The quartz has sealed the crack, and shut in ")
+  expect status(tab).starts_with("The quartz has sealed the crack, and shut in gaps")
   tab.click("New stone")
   expect ledger(tab) == [0, 0, 0]
 }

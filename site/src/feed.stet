@@ -28,21 +28,19 @@ pub fn Feed.sites(self, made: Fracture) -> List<Site> {
     stretch = stretches[k]
     by_distance = 1 - 0.7 * stretch.along / farthest
     by_width = 0.15 + 0.85 * stretch.radius() / mouth_radius
-    site_for(stretch, made.upstream[k], mouth_ticks * mix(by_distance, by_width, @haste))
+    ticks = mouth_ticks * mix(by_distance, by_width, @haste)
+    site_for(stretch, made.upstream[k], ticks.to_int_clamped(1, 1000))
   })
 }
 
-// A site that closes in about this many ticks. One wall usually outgrows the other, so the seam
-// where they meet wanders from side to side.
-fn site_for(stretch: Stretch, upstream: Size, ticks: F32) -> Site {
+// A site that closes in just this many ticks. Its width is rounded to suit, since a site that
+// closed a tick early by rounding would seal off a sliver beyond it.
+fn site_for(stretch: Stretch, upstream: Size, ticks: Int) -> Site {
   width = stretch.radius() * 2 * stretch.length() * density
-  rate = (width / ticks).round().to_int_clamped(2, 100_000)
+  rate = (width / F32(ticks)).round().to_int_clamped(2, 1000)
+
+  // One wall usually outgrows the other, so the seam where they meet wanders from side to side.
   left_share = 0.35 + 0.3 * noise(vec2(stretch.along / 70, 0.5))
   left_rate = (F32(rate) * left_share).to_int_clamped(1, rate - 1)
-  Site {
-    upstream,
-    width: width.to_int_clamped(1, 1_000_000),
-    left_rate,
-    right_rate: rate - left_rate,
-  }
+  Site { upstream, width: rate * ticks, left_rate, right_rate: rate - left_rate }
 }

@@ -18,7 +18,7 @@ fn share_left_open(feed: Feed) -> F64 {
 }
 
 test "a trickle fills a crack solid, and a flood leaves gaps" {
-  expect share_left_open(:trickle) < 0.005
+  expect share_left_open(:trickle) == 0
   expect 0.02 < share_left_open(:stream) < share_left_open(:flood) < 0.3
 }
 

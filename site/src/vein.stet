@@ -66,16 +66,7 @@ pub fn Vein.deposited(self) -> Int {
 
 pub fn Vein.is_sealed(self) -> Bool { @fills[0].room == 0 }
 
-// The gaps that are shut in, once the vein has sealed. Each begins just beyond a site that's
-// closed.
-pub fn Vein.gap_count(self) -> Int {
-  var count = 0
-  for k, site in @sites {
-    if @fills[k].room > 0 and @fills[site.upstream].room == 0 { count += 1 }
-  }
-
-  count
-}
+pub fn Vein.is_solid(self) -> Bool { @fills.all(fill => fill.room == 0) }
 
 // For each site, whether mineral can still reach it.
 pub fn Vein.fed_sites(self) -> List<Bool> {

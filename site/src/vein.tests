@@ -10,7 +10,7 @@ fn straight(widths: [Amount]) -> Vein {
 
 test "a crack that tapers fills completely, and evenly from both walls" {
   var vein = straight([8, 6, 2])
-  expect vein.heal() == 4
+  expect vein.heal() == 4 and vein.is_solid()
   expect vein.fills.map(fill => (fill.left, fill.right, fill.room))
     == [(4, 4, 0), (3, 3, 0), (1, 1, 0)]
   expect (vein.supplied, vein.deposited(), vein.left_over) == (1_000_000, 16, 999_984)
@@ -19,13 +19,7 @@ test "a crack that tapers fills completely, and evenly from both walls" {
 test "a narrow place seals first, and leaves a gap beyond it" {
   var vein = straight([20, 4, 10])
   _ = vein.heal()
-  expect vein.fills.map(fill => fill.room) == [0, 0, 6]
-}
-
-test "open sites that touch are one gap" {
-  var vein = straight([20, 4, 10, 10, 2, 6])
-  _ = vein.heal()
-  expect vein.gap_count() == 2
+  expect vein.fills.map(fill => fill.room) == [0, 0, 6] and not vein.is_solid()
 }
 
 test "a branch that's sealed off doesn't stop the one beside it" {

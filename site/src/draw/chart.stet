@@ -11,9 +11,9 @@ const columns = 344
 const rows = 248
 const top_left: Vec2 = vec2(-F32(columns), -F32(rows)) * (spacing / 2)
 
-// `shift` is how far the crack moved the stone here. `nearest` is the stretch whose wall is closest,
-// and `clearance` is how far away that is. Until the crack opens it's only a line, so the stretch to
-// draw is `central`, whose middle is closest.
+// `shift` is how far the crack moved the stone here. `nearest` is the stretch whose wall is
+// closest, and `clearance` is how far away that is. Until the crack opens it's only a line, so the
+// stretch to draw is `central`, whose middle is closest.
 pub data Knot { shift: Vec2, nearest: u32, central: u32, clearance: F32 }
 
 const untouched = Knot { shift: vec2(0, 0), nearest: 0, central: 0, clearance: 1000 }
@@ -45,7 +45,9 @@ fn measure(stretches: [Stretch], point: Vec2, first: u32) -> Knot {
       (knot.nearest, knot.clearance) = (number, bearing.clearance())
     }
 
-    if bearing.across.abs() < least_across { (knot.central, least_across) = (number, bearing.across.abs()) }
+    if bearing.across.abs() < least_across {
+      (knot.central, least_across) = (number, bearing.across.abs())
+    }
   }
 
   knot

@@ -1,6 +1,8 @@
 // The lines, rings and specks that are drawn over the scene.
 import math { tau }
-import shading { Quad, Rgb, Rgba, Vec2, abs, black, direction, exp, mix, random, rgb, saturate, smoothstep, vec2 }
+import shading {
+  Quad, Rgb, Rgba, Vec2, abs, black, direction, exp, mix, random, rgb, saturate, smoothstep, vec2,
+}
 import ../aim { Aim }
 import ../fracture { Blow }
 

@@ -1,5 +1,8 @@
 // The slab: dark rock with the veins set in it, lit from the top left.
-import shading { Rgb, Vec2, Vec3, abs, direction, floor, fract, gray, mix, noise, rgb, saturate, sin, smoothstep, sqrt, vec2 }
+import shading {
+  Rgb, Vec2, Vec3, abs, direction, floor, fract, gray, mix, noise, rgb, saturate, sin, smoothstep,
+  sqrt, vec2,
+}
 import ../outline { Outline }
 import ./light
 import ./veins { Veins }
@@ -42,7 +45,8 @@ fn Slab.glossy_color(self, color: Rgb, normal: Vec3, point: Vec2) -> Rgb {
 
 // The milky, glittering paste at the edge of the polishing.
 fn Slab.slurry(self, point: Vec2, behind: F32) -> Rgb {
-  glitter = smoothstep(0.85, 0.98, noise(point.rotate(vec2(0.2, 0.12)) + floor(fract(@time) * 12) * 7.3))
+  glitter =
+    smoothstep(0.85, 0.98, noise(point.rotate(vec2(0.2, 0.12)) + floor(fract(@time) * 12) * 7.3))
   swirl = noise(point * 0.02 + direction(@time * 9) * 0.8)
   rgb(0.8, 0.88, 1) * (smoothstep(130, 0, abs(behind - 20)).powi(2) * (swirl * 0.3 + glitter * 1.5))
 }
@@ -71,7 +75,8 @@ fn rock_color(at: Vec2, blur: F32) -> Rgb {
   bed = turned.y + cloud * 110
   beds = noise(vec2(turned.x * 0.0015, bed * 0.022)) * 0.6
     + noise(vec2(turned.x * 0.004, bed * 0.11)) * 0.4
-  grain = mix(noise(turned * 0.42), noise(at.rotate(vec2(0.6, 1.0))), smoothstep(1, 0.4, blur) * 0.55)
+  grain =
+    mix(noise(turned * 0.42), noise(at.rotate(vec2(0.6, 1.0))), smoothstep(1, 0.4, blur) * 0.55)
   flecks = smoothstep(0.86, 0.97, noise(at.rotate(vec2(0.2, 0.14)))) * grain
   base = rgb(0.008, 0.01, 0.014).mix(rgb(0.03, 0.035, 0.043), beds * 0.75 + cloud * 0.25)
   base * (1 + (grain - 0.5) * 0.7 * smoothstep(4, 1, blur)) + gray(flecks * 0.05)

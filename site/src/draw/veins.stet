@@ -135,7 +135,8 @@ fn Progress.apply_to(self, spot: Spot) -> Spot {
 
 // Breaking rock flashes, which shows a running crack that would be too dark and thin to see.
 fn Progress.flash(self, spot: Spot) -> Rgb {
-  heat = exp((spot.along - @length) / 420) * smoothstep(0, 30, @length - spot.along) * (1 - @opening)
+  heat =
+    exp((spot.along - @length) / 420) * smoothstep(0, 30, @length - spot.along) * (1 - @opening)
   from_wall = (spot.across.abs() - spot.radius).abs()
   rgb(1, 0.45 + heat * 0.4, 0.15 + heat * 0.5)
     * (heat * (exp(-from_wall / 0.9) * 1.6 + smoothstep(8, 0, from_wall) * 0.1))

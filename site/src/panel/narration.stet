@@ -8,10 +8,7 @@ pub fn describe(stone: Stone, showing: Showing) -> Text {
     :running | :opening => "Cracks run out from the blow, and the stone parts."
     :wetting => "Water flows in, heavy with {mineral.name}."
     :growing => "{mineral.label} grows from both walls."
-    :sealed => match showing.vein.gap_count() {
-      0 => "The {mineral.name} has sealed the crack solid."
-      count =>
-        "The {mineral.name} has sealed the crack, and shut in {count.with_noun("gap", "gaps")}."
-    }
+    :sealed if showing.vein.is_solid() => "The {mineral.name} has sealed the crack solid."
+    :sealed => "The {mineral.name} has sealed the crack, and shut in gaps that will never fill."
   }
 }

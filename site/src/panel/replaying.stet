@@ -29,7 +29,11 @@ pub view Replaying(edit game: Game, replay: Replay) {
       }
     </ol>
     <div class="transport">
-      <button class="icon" aria-label={if @is_paused { "Play" } else { "Pause" }} on.click={@game.play_or_pause()}>
+      <button
+        class="icon"
+        aria-label={if @is_paused { "Play" } else { "Pause" }}
+        on.click={@game.play_or_pause()}
+      >
         <Icon name={if @is_paused { icons.play } else { icons.pause }}/>
       </button>
       <input
@@ -50,11 +54,17 @@ pub view Replaying(edit game: Game, replay: Replay) {
 }
 
 fn verdict(outcome: Outcome) -> Text {
-  :solved(checks, answers, is_history) = outcome else return "The polished slab tells its own story."
+  :solved(checks, answers, is_history) =
+    outcome else return "The polished slab tells its own story."
   praise = if checks == 1 { "Right, at the first try!" } else { "Right, after {checks} tries!" }
   if answers == 1 { return "{praise} No other order fits the crossings." }
 
-  which = if is_history { "Yours is the one that happened." } else { "Yours is one, and here's another: the one that happened." }
+  which = if is_history {
+    "Yours is the one that happened."
+  } else {
+    "Yours is one, and here's another: the one that happened."
+  }
+
   "{praise} {answers.with_commas()} orders fit the crossings. {which}"
 }
 

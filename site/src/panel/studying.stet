@@ -36,7 +36,11 @@ pub view Studying(edit game: Game, study: Study) {
   </section>
   <footer>
     <button class="primary" on.click={@game.check()}>"Check this order"</button>
-    <button class="ghost" disabled={study.crossings.is_empty()} on.click={@game.visit_next_crossing()}>
+    <button
+      class="ghost"
+      disabled={study.crossings.is_empty()}
+      on.click={@game.visit_next_crossing()}
+    >
       "Next crossing"
     </button>
     <button class="ghost" on.click={@game.give_up()}>"Give up"</button>
