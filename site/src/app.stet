@@ -15,7 +15,7 @@ const most_pixels = 2_600_000
 
 var screen: HTMLCanvasElement? = none
 var has_gpu: Bool? = none
-var game = Game.new(Random.below(1 << 30))
+var game = Game.on_the_beach(Random.below(1 << 30))
 
 fn place_of(event: PointerEvent) -> Vec2 {
   camera.place_at(event.x, event.y, event.width, event.height)

@@ -6,7 +6,7 @@ import ./loupe { Loupe }
 with test_tabs
 
 // The software GPU is slow, so the window is small, and the tab draws only when a test looks.
-fn open_page() -> BrowserTab {
+fn open_beach() -> BrowserTab {
   tab = open_blank_tab()
   tab.add_gpu()
   tab.resize(820, 380)
@@ -14,6 +14,12 @@ fn open_page() -> BrowserTab {
   tab.set_gpu_drawing(false)
   tab.visit("/")
   wait(400ms)
+  tab
+}
+
+fn open_page() -> BrowserTab {
+  tab = open_beach()
+  tab.click("New stone")
   tab
 }
 
@@ -249,4 +255,39 @@ test "the right order polishes the slab, which then replays its veins one by one
   redraw(tab)
   expect tab.is_visible("Play")
   expect is_white(color_at(tab, vec2(-130, 0))) and not is_blue(color_at(tab, vec2(130, 0)))
+}
+
+// How many of some points across the middle of the slab are too bright or colorful to be rock.
+fn count_veined(tab: BrowserTab) -> Int {
+  List
+    .filled_by(400, k => color_at(tab, vec2(F32(k % 20) * 50 - 500, F32(k / 20) * 30 - 350)))
+    .count(color => max(color.r, max(color.g, color.b)) > 110)
+}
+
+test "the first screen has a veined stone that the sea is working on, even after the GPU is lost" {
+  set_time_limit(5m)
+  tab = open_beach()
+  redraw(tab)
+  expect tab.is_checked("Let the sea strike it") and status(tab).starts_with("The sea is breaking")
+  expect 4 < count_veined(tab) < 60
+  wait(2s)
+  expect tab.attribute(css("canvas"), "aria-label") == "A dark stone on a beach, with 3 veins"
+
+  tab.lose_gpu(missing_for: 3s)
+  wait(3s)
+  expect tab.is_visible("This page needs a browser that has WebGPU.")
+  wait(2s)
+  redraw(tab)
+  expect 4 < count_veined(tab) < 60
+    and not tab.is_visible("This page needs a browser that has WebGPU.")
+}
+
+test "a player who's alone can find a puzzle, and give up on it" {
+  set_time_limit(5m)
+  tab = open_beach()
+  tab.click("Find me a puzzle")
+  names = listed(tab)
+  tab.click("Give up")
+  history = tab.texts(css(".history li")).map(row => copy row[3..])
+  expect history.size == 6 and history != names and history.sorted() == names.sorted()
 }

@@ -8,14 +8,21 @@ import ./loupe { Loupe }
 import ./minerals { Mineral }
 import ./playback { Playback, episode_seconds }
 import ./replay { Replay }
+import ./sea
 import ./stone { Stone }
 import ./study { Study }
 
 const tap_force: F32 = 0.75
 
+// How many veins the sea gives a stone, and how long it rests between blows and between stones.
+const sea_episodes = 6
+const rest_seconds: F32 = 1
+const admiring_seconds: F32 = 7
+
 pub type Phase = making | studying(Study) | replaying(Replay)
 
-// `mineral` will feed the next crack, and is none once they've all been used.
+// `mineral` will feed the next crack, and is none once they've all been used. `rested` is how long
+// the stone has lain still.
 pub type Game {
   pub readonly stone: Stone,
   pub readonly phase: Phase = :making,
@@ -24,10 +31,21 @@ pub type Game {
   pub readonly feed: Feed = :stream,
   pub readonly aim: Aim? = none,
   pub readonly loupe: Loupe = Loupe.new(),
+  pub readonly is_left_to_sea: Bool = false,
+  rested: F32 = 0,
   rng: Rng,
 }
 
 pub fn Game.new(seed: Int) -> Game { Game { stone: Stone.new(seed), rng: random.new(seed) } }
+
+// A stone as it's first found: two old veins, and the sea about to add another.
+pub fn Game.on_the_beach(seed: Int) -> Game {
+  var game = Game.new(seed)
+  game.weather(2)
+  game.look_at_blow()
+  game.is_left_to_sea = true
+  game
+}
 
 pub fn Game.start_over(edit self) { self = Game { ..Game.new(@rng.below(1 << 30)), feed: @feed } }
 
@@ -42,6 +60,9 @@ pub fn Game.step(edit self, seconds: F32) {
   } else if not @playback.is_at_end(@stone) {
     @playback.seek(@stone, @playback.position + seconds / episode_seconds)
   }
+
+  @rested = if @is_still() { @rested + seconds } else { 0 }
+  if @is_left_to_sea { @let_sea_work() }
 }
 
 // The mouth of a crack is the last place to seal, so it's the best place to watch.
@@ -58,15 +79,15 @@ fn Game.begin_episode(edit self, episode: Int) {
 // ## Making a stone
 
 pub fn Game.choose(edit self, mineral: Mineral) {
-  if not @stone.has(mineral) { @mineral = mineral }
+  if not @stone.has(mineral) { (@mineral, @is_left_to_sea) = (mineral, false) }
 }
 
-pub fn Game.set_feed(edit self, feed: Feed) { @feed = feed }
+pub fn Game.set_feed(edit self, feed: Feed) { (@feed, @is_left_to_sea) = (feed, false) }
 
 pub fn Game.press(edit self, at: Vec2) {
   @point(at)
   if @phase is :making and @mineral is not none and @stone.can_be_struck_at(at) {
-    @aim = Aim { from: at, to: at }
+    (@aim, @is_left_to_sea) = (Aim { from: at, to: at }, false)
   }
 }
 
@@ -81,18 +102,13 @@ pub fn Game.point(edit self, at: Vec2) {
 pub fn Game.release(edit self) {
   aim = @aim.take() else return
   if aim.is_tap() {
-    @strike(aim.from, @crosswise(), tap_force)
+    @strike(aim.from, sea.crosswise(@stone, edit @rng), tap_force)
   } else {
     @strike(aim.from, aim.angle(), aim.force())
   }
 }
 
 pub fn Game.cancel_aim(edit self) { @aim = none }
-
-// An angle that's likely to cross the last crack.
-fn Game.crosswise(edit self) -> F32 {
-  (@stone.episodes.last()?.blow.angle else -1.2) + 0.7 + F32(@rng.float()) * 0.9
-}
 
 // If the last crack is still healing, it's finished at once.
 fn Game.strike(edit self, at: Vec2, angle: F32, force: F32) {
@@ -101,7 +117,50 @@ fn Game.strike(edit self, at: Vec2, angle: F32, force: F32) {
   if not @stone.strike(blow, mineral, @feed) { return }
 
   @begin_episode(@stone.episodes.size - 1)
-  @mineral = @stone.unused_minerals().first()
+  @replace_used_mineral()
+}
+
+fn Game.replace_used_mineral(edit self) {
+  if @mineral is some(chosen) and @stone.has(chosen) { @mineral = @stone.unused_minerals().first() }
+}
+
+// ## Leaving it to the sea
+
+// A player who does anything but look takes the stone back.
+pub fn Game.leave_to_sea(edit self, is_left: Bool) { @is_left_to_sea = is_left }
+
+fn Game.is_still(self) -> Bool {
+  is_moving = @phase is :replaying(replay) and replay.motion != :paused
+  @playback.is_at_end(@stone) and not is_moving
+}
+
+// The sea strikes a stone until it's full of veins, then polishes it, and in the end brings
+// another.
+fn Game.let_sea_work(edit self) {
+  if @phase is :replaying(_) {
+    if @rested > admiring_seconds {
+      self = Game { ..Game.new(@rng.below(1 << 30)), is_left_to_sea: true }
+    }
+  } else if @rested > rest_seconds and @stone.episodes.size >= sea_episodes {
+    @phase = :replaying(Replay.new(:revealed))
+  } else if @rested > rest_seconds {
+    @weather(1)
+    @begin_episode(@stone.episodes.size - 1)
+  }
+}
+
+// Has the sea strike a few times, with no wait for the cracks to heal.
+fn Game.weather(edit self, blows: Int) {
+  for _ in 0..blows { sea.strike(edit @stone, edit @rng) }
+  @playback.seek(@stone, F32(@stone.episodes.size))
+  @replace_used_mineral()
+}
+
+// A puzzle for someone who's playing alone, since nobody has seen it being made.
+pub fn Game.find_puzzle(edit self) {
+  @start_over()
+  @weather(sea_episodes)
+  @hand_over()
 }
 
 // ## Studying it
@@ -113,7 +172,7 @@ pub fn Game.can_hand_over(self) -> Bool { @phase is :making and @stone.episodes.
 pub fn Game.hand_over(edit self) {
   if not @can_hand_over() { return }
   @playback.seek(@stone, F32(@stone.episodes.size))
-  (@aim, @loupe) = (none, Loupe.new())
+  (@aim, @loupe, @is_left_to_sea) = (none, Loupe.new(), false)
   @phase = :studying(Study.new(@stone, edit @rng))
   @visit_next_crossing()
 }
@@ -150,12 +209,14 @@ pub fn Game.polish(self) -> F32 {
 }
 
 pub fn Game.play_or_pause(edit self) {
+  @is_left_to_sea = false
   if edit @phase is :replaying(replay) {
     if replay.motion == :paused { replay.play(@playback.is_at_end(@stone)) } else { replay.pause() }
   }
 }
 
 pub fn Game.scrub(edit self, position: F32) {
+  @is_left_to_sea = false
   if edit @phase is :replaying(replay) {
     replay.pause()
     @playback.seek(@stone, position)
@@ -163,6 +224,7 @@ pub fn Game.scrub(edit self, position: F32) {
 }
 
 pub fn Game.replay_episode(edit self, episode: Int) {
+  @is_left_to_sea = false
   if edit @phase is :replaying(replay) {
     replay.play(false)
     @begin_episode(episode)

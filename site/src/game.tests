@@ -89,3 +89,30 @@ test "the slab is polished, wound back and played through, and then rests" {
   run_for(edit game, 1)
   expect game.playback.position < 2
 }
+
+test "left alone, the sea fills a stone with veins, polishes it, and brings another" {
+  var game = Game.on_the_beach(1)
+  first = game.stone.outline
+  run_for(edit game, 36)
+  expect game.stone.episodes.size == 6 and game.phase is :making
+  run_for(edit game, 10)
+  expect game.polish() == 1
+  run_for(edit game, 50)
+  expect game.stone.outline != first and game.stone.episodes.size == 1 and game.is_left_to_sea
+}
+
+test "a blow takes the stone back from the sea, but a look doesn't" {
+  var game = Game.on_the_beach(1)
+  game.point(vec2(100, 100))
+  expect game.is_left_to_sea
+  tap(edit game, 100, 100)
+  run_for(edit game, 30)
+  expect game.stone.episodes.size == 3
+}
+
+test "a puzzle that's found has six veins, and isn't solved already" {
+  var game = Game.new(each(1..4))
+  game.find_puzzle()
+  game.check()
+  expect game.stone.episodes.size == 6 and game.phase is :studying(_)
+}

@@ -38,11 +38,16 @@ pub view Making(edit game: Game) {
     <p class="hint">"A faster flow chokes the narrow places, and seals off gaps behind them."</p>
   </section>
   <Balance ledger={@game.playback.ledger(@game.stone)}/>
+  <label>
+    <input type="checkbox" role="switch" checked={@game.is_left_to_sea} on.change={@game.leave_to_sea(checked)}/>
+    "Let the sea strike it"
+  </label>
   <footer>
     <button class="primary" disabled={not @game.can_hand_over()} on.click={@game.hand_over()}>
       "Hand it to a friend"
     </button>
     <button class="ghost" on.click={@game.start_over()}>"New stone"</button>
+    <button class="ghost" on.click={@game.find_puzzle()}>"Find me a puzzle"</button>
   </footer>
 }
 
@@ -51,10 +56,17 @@ fn pips(mineral: Mineral) -> Text {
 }
 
 fn status(game: Game) -> Text {
+  if game.is_left_to_sea {
+    return "The sea is breaking and healing this stone. Tap it to take over, or drag across it to aim a blow."
+  }
+
   if game.stone.episodes.is_empty() {
     return "Tap the stone to strike it, or drag across it to aim. A longer drag hits harder."
   }
 
   showing = game.playback.showing else return ""
-  narration.describe(game.stone, showing)
+  news = narration.describe(game.stone, showing)
+  if showing.instant.stage() != :sealed { return news }
+  if game.mineral is none { return "{news} That was the last mineral." }
+  if game.stone.episodes.size < 3 { "{news} Now strike across it." } else { news }
 }

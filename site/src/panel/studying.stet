@@ -36,6 +36,7 @@ pub view Studying(edit game: Game, study: Study) {
   </section>
   <footer>
     <button class="primary" on.click={@game.check()}>"Check this order"</button>
+    <button class="ghost" on.click={@game.give_up()}>"Give up"</button>
     <button
       class="ghost"
       disabled={study.crossings.is_empty()}
@@ -43,7 +44,6 @@ pub view Studying(edit game: Game, study: Study) {
     >
       "Next crossing"
     </button>
-    <button class="ghost" on.click={@game.give_up()}>"Give up"</button>
   </footer>
 }
 
