@@ -55,11 +55,14 @@ aside footer .primary { flex-basis: 100%; }
 aside > .danger[role=status] { color: var(--destructive); }
 
 @media (max-aspect-ratio: 1/1) {
-  main { grid-template: minmax(0, min(50%, 100vw)) minmax(0, 1fr) / 100%; }
+  main { grid-template: minmax(0, min(46%, 100vw)) minmax(0, 1fr) / 100%; }
   aside { gap: 0.7rem; padding: 0.8rem 1rem 0; }
   aside h1 { font-size: 1.1rem; }
   aside > [role=status] { min-height: 3em; }
   aside footer { padding-bottom: 0.6rem; }
+  aside:has(.order) h1 { display: none; }
+  .order { gap: 0.15rem; }
+  .order li { padding-block: 0; }
   .tray { grid-template-columns: repeat(4, 1fr); }
   .tray button { flex-direction: column; gap: 0.1rem; padding-inline: 0; font-size: 0.75rem; text-align: center; }
 }

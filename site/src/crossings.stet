@@ -15,26 +15,20 @@ const tries_per_stretch = 4
 
 pub data Crossing { at: Vec2, cut: Cut }
 
-// A point where a stretch ran through an older vein, as it was at the time. `depth` is how far that
-// was from the older vein's walls.
-data Meeting { at: Vec2, cut: Cut, stretch: Stretch, depth: F32, is_lengthwise: Bool }
+// A point where a stretch ran through an older vein, as it was at the time. It's bolder the wider
+// both veins are, the nearer it is to the older one's middle, and the farther from the slab's edge.
+data Meeting { at: Vec2, cut: Cut, stretch: Stretch, boldness: F32 }
 
-// Two places where the same veins meet are one crossing unless they're this far apart.
-fn Meeting.spacing(self) -> F32 {
-  if @is_lengthwise { 220 } else { 60 }
-}
-
-// They're listed from left to right, which says nothing of their ages.
+// Two veins may cross many times, and always with the same one on top, so this gives only the
+// boldest crossing of each pair. They're listed from left to right, which says nothing of their
+// ages.
 pub fn survey(stone: Stone) -> List<Crossing> {
   var found = List<Crossing>()
-  for meeting in meetings(stone).sorted_by(it => -it.depth) {
+  for meeting in meetings(stone).sorted_by(it => -it.boldness) {
+    if found.any(known => known.cut == meeting.cut) { continue }
     var at = meeting.at
     for later in stone.cracks[meeting.cut.younger + 1..] { at = later.after_opening(at) }
-    is_known =
-      found.any(known => known.cut == meeting.cut and (known.at - at).length() < meeting.spacing())
-    if not is_known and meeting.is_visible(stone, at) {
-      found.push(Crossing { at, cut: meeting.cut })
-    }
+    if meeting.is_visible(stone, at) { found.push(Crossing { at, cut: meeting.cut }) }
   }
 
   found.sorted_by(crossing => crossing.at.x)
@@ -48,13 +42,9 @@ fn meetings(stone: Stone) -> List<Meeting> {
         at = stretch.from.mix(stretch.to, F32(k) / F32(tries_per_stretch))
         older = vein_at(stone.cracks[..younger], at) else continue
         if min(stretch.radius(), older.stretch.radius()) < least_radius { continue }
-        found.push(Meeting {
-          at,
-          cut: Cut { older: older.episode, younger },
-          stretch,
-          depth: -older.stretch.bearing(older.at).clearance(),
-          is_lengthwise: stretch.heading().dot(older.stretch.heading()).abs() > 0.85,
-        })
+        depth = -older.stretch.bearing(older.at).clearance()
+        boldness = depth * stretch.radius() * min(stone.outline.depth(at), 80)
+        found.push(Meeting { at, cut: Cut { older: older.episode, younger }, stretch, boldness })
       }
     }
   }

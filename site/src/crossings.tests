@@ -33,7 +33,7 @@ test "veins that never meet make none" {
 
 test "a crossing isn't counted where a third vein has broken it up" {
   stone = struck([gentle(-100, 0, 0), gentle(0, -100, 1.57)])
-  meeting = meetings(stone).max_by(it => it.depth) else panic("the veins cross")
+  meeting = meetings(stone).max_by(it => it.boldness) else panic("the veins cross")
   broken =
     struck([gentle(-100, 0, 0), gentle(0, -100, 1.57), blow_at(meeting.at.x, meeting.at.y, 0.8)])
   expect meeting.is_visible(stone, meeting.at) and not meeting.is_visible(broken, meeting.at)

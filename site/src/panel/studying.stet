@@ -34,6 +34,7 @@ pub view Studying(edit game: Game, study: Study) {
     </Sortable>
     <h2>"Youngest"</h2>
   </section>
+  <p class="hint">"A vein that runs along inside another has split it, so it's younger too. Point at the stone to move the loupe."</p>
   <footer>
     <button class="primary" on.click={@game.check()}>"Check this order"</button>
     <button class="ghost" on.click={@game.give_up()}>"Give up"</button>
@@ -54,5 +55,5 @@ fn status(stone: Stone, study: Study) -> Text {
   }
 
   if study.crossings.is_empty() { return "These veins never cross, so any order will do." }
-  "A younger vein cuts through an older one. Study the {study.crossings.size.with_noun("crossing", "crossings")}, and drag the veins into order."
+  "A younger vein cuts through an older one. Study the {study.crossings.size.with_noun("ringed crossing", "ringed crossings")}, and drag the veins into order."
 }
