@@ -2,7 +2,7 @@
 import browser
 import gpu
 import graphics
-import shading { Vec2 }
+import shading { Vec2, vec2 }
 import ./draw/camera
 import ./draw/picture { Picture }
 import ./game { Game }
@@ -19,6 +19,22 @@ var game = Game.on_the_beach(Random.below(1 << 30))
 
 fn place_of(event: PointerEvent) -> Vec2 {
   camera.place_at(event.x, event.y, event.width, event.height)
+}
+
+// The arrows move the loupe, and Enter or Space strikes where it's looking.
+fn press_key(event: KeyEvent) {
+  stride: F32 = 40
+  sight = @game.loupe.goal
+  match event.key {
+    "ArrowLeft" => @game.point(sight - vec2(stride, 0))
+    "ArrowRight" => @game.point(sight + vec2(stride, 0))
+    "ArrowUp" => @game.point(sight - vec2(0, stride))
+    "ArrowDown" => @game.point(sight + vec2(0, stride))
+    "Enter" | " " => if not event.repeat { @game.tap(sight) }
+    else => return
+  }
+
+  event.prevent_default()
 }
 
 // A browser may take its GPU away, as after a long sleep, and then have none for a while.
@@ -54,9 +70,12 @@ view Page() {
   <main class="dark">
     <div class="beach">
       <canvas
-        role="img"
+        role="application"
+        tabindex="0"
+        aria-description="The arrow keys move the loupe, and Enter strikes there."
         aria-label="A dark stone on a beach, with {@game.stone.episodes.size.with_noun("vein", "veins")}"
         on.mount={@screen = element}
+        on.keydown={press_key(event)}
         on.pointerdown={if event.button == 0 { @game.press(place_of(event)) }}
         on.pointermove={@game.point(place_of(event))}
         on.pointerup={@game.release()}

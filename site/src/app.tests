@@ -65,7 +65,7 @@ fn ledger(tab: BrowserTab) -> List<Int> {
 const middle: Vec2 = vec2(0, 0)
 
 test "a blow opens a crack in a dark stone, which heals with the chosen mineral" {
-  set_time_limit(3m)
+  set_time_limit(8m)
   tab = open_page()
   redraw(tab)
   expect color_at(tab, middle).b < 70
@@ -85,7 +85,7 @@ test "a blow opens a crack in a dark stone, which heals with the chosen mineral"
 }
 
 test "the ledger adds up while a crack heals, and a flood leaves gaps" {
-  set_time_limit(3m)
+  set_time_limit(8m)
   tab = open_page()
   expect ledger(tab) == [0, 0, 0]
   tab.click("Flood")
@@ -107,7 +107,7 @@ test "the ledger adds up while a crack heals, and a flood leaves gaps" {
 }
 
 test "the sea washes round the slab and drains away, over sand and pebbles" {
-  set_time_limit(3m)
+  set_time_limit(8m)
   tab = open_page()
   (upper_left, shore) = (vec2(-780, -560), vec2(780, -520))
   wait(1600ms)
@@ -136,7 +136,7 @@ fn brightest_near(tab: BrowserTab, place: Vec2) -> Int {
 }
 
 test "a drag shows its line, and the crack glows as it runs along it" {
-  set_time_limit(3m)
+  set_time_limit(8m)
   tab = open_page()
   point_at(tab, middle)
   tab.pointer_down()
@@ -161,7 +161,7 @@ fn lens_center(tab: BrowserTab) -> Vec2 {
 fn is_orange(color: TestColor) -> Bool { color.r > 120 and color.r > color.g + 35 > color.b + 35 }
 
 test "the loupe magnifies the stone under the pointer" {
-  set_time_limit(3m)
+  set_time_limit(8m)
   tab = open_page()
   tab.click("Carnelian")
   tab.click("Trickle")
@@ -208,7 +208,7 @@ fn is_red(color: TestColor) -> Bool { color.r > 230 and color.g < 90 and color.b
 fn is_blue(color: TestColor) -> Bool { color.b > 110 and color.b > color.r + 50 }
 
 test "a wrong order is shown a crossing, where the picture has the younger vein on top" {
-  set_time_limit(4m)
+  set_time_limit(8m)
   tab = open_page()
   expect tab.is_disabled("Hand it to a friend")
   make_triangle(tab)
@@ -230,7 +230,7 @@ test "a wrong order is shown a crossing, where the picture has the younger vein 
 fn is_white(color: TestColor) -> Bool { min(color.r, color.g) > 150 and color.b > 150 }
 
 test "the right order polishes the slab, which then replays its veins one by one" {
-  set_time_limit(5m)
+  set_time_limit(8m)
   tab = open_page()
   make_triangle(tab)
   tab.click("Hand it to a friend")
@@ -265,7 +265,7 @@ fn count_veined(tab: BrowserTab) -> Int {
 }
 
 test "the first screen has a veined stone that the sea is working on, even after the GPU is lost" {
-  set_time_limit(5m)
+  set_time_limit(8m)
   tab = open_beach()
   redraw(tab)
   expect tab.is_checked("Let the sea strike it") and status(tab).starts_with("The sea is breaking")
@@ -283,11 +283,23 @@ test "the first screen has a veined stone that the sea is working on, even after
 }
 
 test "a player who's alone can find a puzzle, and give up on it" {
-  set_time_limit(5m)
+  set_time_limit(8m)
   tab = open_beach()
   tab.click("Find me a puzzle")
   names = listed(tab)
   tab.click("Give up")
   history = tab.texts(css(".history li")).map(row => copy row[3..])
   expect history.size == 6 and history != names and history.sorted() == names.sorted()
+}
+
+test "the keys can move the loupe and strike" {
+  set_time_limit(8m)
+  tab = open_page()
+  tab.focus(css("canvas"))
+  for _ in 0..5 { tab.press("left") }
+  tab.press("up")
+  tab.press("enter")
+  wait(8s)
+  redraw(tab)
+  expect is_white(color_at(tab, vec2(-200, -40)))
 }

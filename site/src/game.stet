@@ -108,6 +108,11 @@ pub fn Game.release(edit self) {
   }
 }
 
+pub fn Game.tap(edit self, at: Vec2) {
+  @press(at)
+  @release()
+}
+
 pub fn Game.cancel_aim(edit self) { @aim = none }
 
 // If the last crack is still healing, it's finished at once.

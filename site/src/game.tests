@@ -1,14 +1,12 @@
 import shading { vec2 }
 
-pub fn drag(edit game: Game, from: Vec2, to: Vec2) {
+fn drag(edit game: Game, from: Vec2, to: Vec2) {
   game.press(from)
   game.point(to)
   game.release()
 }
 
-pub fn tap(edit game: Game, x: F32, y: F32) { drag(edit game, vec2(x, y), vec2(x, y)) }
-
-pub fn run_for(edit game: Game, seconds: Int) {
+fn run_for(edit game: Game, seconds: Int) {
   for _ in 0..seconds * 10 { game.step(0.1) }
 }
 
@@ -27,10 +25,10 @@ test "a press on the sand strikes nothing" {
 
 test "an episode takes eight seconds, unless another blow cuts it short" {
   var game = Game.new(1)
-  tap(edit game, 0, 0)
+  game.tap(vec2(0, 0))
   run_for(edit game, 4)
   expect game.playback.position.is_near(0.501, 0.001)
-  tap(edit game, 100, 100)
+  game.tap(vec2(100, 100))
   expect game.playback.position == 1.001
   run_for(edit game, 20)
   expect game.playback.position == 2
@@ -38,7 +36,7 @@ test "an episode takes eight seconds, unless another blow cuts it short" {
 
 test "each blow takes the next mineral, until there are none" {
   var game = Game.new(1)
-  for k in 0..10 { tap(edit game, F32(k) * 100 - 450, 0) }
+  for k in 0..10 { game.tap(vec2(F32(k) * 100 - 450, 0)) }
   expect game.stone.episodes.map(episode => episode.mineral) == Mineral.all
   expect game.mineral is none
 }
@@ -69,7 +67,7 @@ test "an order that isn't the real one is still right if the crossings allow it"
 
 test "a stone that's being studied has healed, and can't be struck" {
   var game = studying_ladder()
-  tap(edit game, 300, 0)
+  game.tap(vec2(300, 0))
   expect game.stone.episodes.size == 3 and game.playback.position == 3
 }
 
@@ -105,7 +103,7 @@ test "a blow takes the stone back from the sea, but a look doesn't" {
   var game = Game.on_the_beach(1)
   game.point(vec2(100, 100))
   expect game.is_left_to_sea
-  tap(edit game, 100, 100)
+  game.tap(vec2(100, 100))
   run_for(edit game, 30)
   expect game.stone.episodes.size == 3
 }
