@@ -1,66 +1,12 @@
 import shading { Vec2, vec2 }
-import test_tabs { BrowserTab, TestColor, css, open_blank_tab, wait }
-import ./draw/lens { Lens }
-import ./loupe { Loupe }
+import test_tabs { BrowserTab, css, wait }
+import ./helpers {
+  arrange, brightest_near, color_at, column, drag, is_between, is_blue, is_fluid, is_hollow,
+  is_orange, is_red, is_sand, is_sea, is_white, ledger, lens_center, listed, open_beach, open_page,
+  point_at, redraw, status,
+}
 
 with test_tabs
-
-// The software GPU is slow, so the window is small, and the tab draws only when a test looks.
-fn open_beach() -> BrowserTab {
-  tab = open_blank_tab()
-  tab.add_gpu()
-  tab.resize(820, 380)
-  tab.set_frame_rate(5)
-  tab.set_gpu_drawing(false)
-  tab.visit("/")
-  wait(400ms)
-  tab
-}
-
-fn open_page() -> BrowserTab {
-  tab = open_beach()
-  tab.click("New stone")
-  tab
-}
-
-// Draws one frame, which takes a fifth of a second.
-fn redraw(tab: BrowserTab) {
-  tab.set_gpu_drawing(true)
-  wait(200ms)
-  tab.set_gpu_drawing(false)
-}
-
-// The canvas's pixel for a place on the beach.
-fn pixel_at(tab: BrowserTab, place: Vec2) -> (F64, F64) {
-  box = tab.bounding_box(css("canvas"))
-  framing = camera.framing(F32(box.width / box.height))
-  share = (place - framing.top_left) / framing.size
-  (F64(share.x) * box.width, F64(share.y) * box.height)
-}
-
-fn color_at(tab: BrowserTab, place: Vec2) -> TestColor {
-  (x, y) = pixel_at(tab, place)
-  tab.color_at(css("canvas"), x, y)
-}
-
-fn point_at(tab: BrowserTab, place: Vec2) {
-  (x, y) = pixel_at(tab, place)
-  tab.point_at(css("canvas"), x, y)
-}
-
-fn drag(tab: BrowserTab, from: Vec2, to: Vec2) {
-  point_at(tab, from)
-  tab.pointer_down()
-  point_at(tab, to)
-  tab.pointer_up()
-}
-
-fn status(tab: BrowserTab) -> Text { tab.texts(css("aside > [role=status]")).join("") }
-
-// The milligrams that are supplied, in veins and left over.
-fn ledger(tab: BrowserTab) -> List<Int> {
-  tab.texts(css(".ledger dd")).filter_map(text => text.replace(",", "").replace(" mg", "").to_int())
-}
 
 const middle: Vec2 = vec2(0, 0)
 
@@ -125,17 +71,7 @@ test "the sea washes round the slab and drains away, over sand and pebbles" {
   expect foot.count(is_sand) > 100 and foot.any(color => color.r < 100)
 }
 
-fn is_sea(color: TestColor) -> Bool { color.g > color.r + 15 and color.b > color.r }
-
-fn is_sand(color: TestColor) -> Bool { color.r > color.g > color.b and color.r > 120 }
-
-// The brightest red within a few pixels of a place.
-fn brightest_near(tab: BrowserTab, place: Vec2) -> Int {
-  List.filled_by(25, k => color_at(tab, place + vec2(F32(k % 5 - 2), F32(k / 5 - 2)) * 3.5).r).max()
-    else 0
-}
-
-test "a drag shows its line, and the crack glows as it runs along it" {
+test "a drag shows its line, and then a shock spreads and a glowing crack runs along it" {
   set_time_limit(8m)
   tab = open_page()
   point_at(tab, middle)
@@ -146,19 +82,15 @@ test "a drag shows its line, and the crack glows as it runs along it" {
   expect brightest_near(tab, vec2(116, 0)) < 90
 
   tab.pointer_up()
-  wait(600ms)
+  redraw(tab)
+  shock = [vec2(214, 0), vec2(-151, 151), vec2(-151, -151)]
+  expect shock.all(place => brightest_near(tab, place) > 100)
+
+  wait(400ms)
   redraw(tab)
   crossed = List.filled_by(80, k => color_at(tab, vec2(F32(k) * 3.5 - 140, 330)).r)
   expect crossed.any(red => red > 150) and crossed.count(red => red < 90) > 60
 }
-
-// The middle of the loupe's glass, while it's in its first corner.
-fn lens_center(tab: BrowserTab) -> Vec2 {
-  box = tab.bounding_box(css("canvas"))
-  Lens.new(Loupe.new(), camera.framing(F32(box.width / box.height))).center
-}
-
-fn is_orange(color: TestColor) -> Bool { color.r > 120 and color.r > color.g + 35 > color.b + 35 }
 
 test "the loupe magnifies the stone under the pointer" {
   set_time_limit(8m)
@@ -190,23 +122,6 @@ fn make_triangle(tab: BrowserTab) {
   drag(tab, vec2(130, 0), vec2(-35, -286))
 }
 
-fn listed(tab: BrowserTab) -> List<Text> { tab.texts(css(".order .name")) }
-
-// Moves the rows by the keys, as a player can.
-fn arrange(tab: BrowserTab, names: [Str]) {
-  for place, name in names {
-    from = listed(tab).find(name) else panic("every vein is listed")
-    if from == place { continue }
-    tab.press_in("Move {name}", "space")
-    for _ in place..from { tab.press("up") }
-    tab.press("space")
-  }
-}
-
-fn is_red(color: TestColor) -> Bool { color.r > 230 and color.g < 90 and color.b < 90 }
-
-fn is_blue(color: TestColor) -> Bool { color.b > 110 and color.b > color.r + 50 }
-
 test "a wrong order is shown a crossing, where the picture has the younger vein on top" {
   set_time_limit(8m)
   tab = open_page()
@@ -227,8 +142,6 @@ test "a wrong order is shown a crossing, where the picture has the younger vein 
     .any(is_red)
 }
 
-fn is_white(color: TestColor) -> Bool { min(color.r, color.g) > 150 and color.b > 150 }
-
 test "the right order polishes the slab, which then replays its veins one by one" {
   set_time_limit(8m)
   tab = open_page()
@@ -237,6 +150,11 @@ test "the right order polishes the slab, which then replays its veins one by one
   redraw(tab)
   bare = vec2(450, -150)
   rough = color_at(tab, bare)
+
+  // The ring is the only white thing near where the azurite cuts the carnelian.
+  expect List
+    .filled_by(6, k => F32(k) * 30 + 150)
+    .any(x => column(tab, vec2(x, 90), 50).any(is_white))
 
   arrange(tab, ["Carnelian", "Quartz", "Azurite"])
   tab.click("Check this order")
@@ -302,4 +220,67 @@ test "the keys can move the loupe and strike" {
   wait(8s)
   redraw(tab)
   expect is_white(color_at(tab, vec2(-200, -40)))
+}
+
+test "fluid fills an open crack, and crystals close in on it from both walls" {
+  set_time_limit(8m)
+  tab = open_page()
+  tab.click("Carnelian")
+  tab.click("Trickle")
+  drag(tab, middle, vec2(400, 0))
+  top = lens_center(tab) + vec2(40, -90)
+  wait(2600ms)
+  redraw(tab)
+  expect column(tab, top, 54).count(is_fluid) > 12 and not column(tab, top, 54).any(is_orange)
+
+  wait(2s)
+  redraw(tab)
+  expect is_between(column(tab, top, 54), is_fluid, is_orange)
+
+  wait(3s)
+  redraw(tab)
+  expect column(tab, top, 54).count(is_orange) > 12 and not column(tab, top, 54).any(is_fluid)
+}
+
+test "a flood leaves dark gaps inside its vein" {
+  set_time_limit(8m)
+  tab = open_page()
+  tab.click("Flood")
+  drag(tab, middle, vec2(400, 0))
+  wait(8s)
+  redraw(tab)
+  var gaps = 0
+  for k in -6..=6 {
+    colors = column(tab, vec2(F32(k) * 100, -130), 80)
+    if List
+        .filled_by(72, top => top)
+        .any(top => is_between(colors[top..top + 7], is_hollow, is_white)) {
+      gaps += 1
+    }
+  }
+
+  expect gaps >= 2
+}
+
+// How far down the middle of the carnelian is at this x, in pixels.
+fn carnelian_row(tab: BrowserTab, x: F32) -> F64 {
+  colors = column(tab, vec2(x, -100), 60)
+  rows = List.filled_by(60, row => row).filter(row => is_orange(colors[row]))
+  expect not rows.is_empty()
+  F64(rows.sum()) / F64(rows.size)
+}
+
+test "a new crack slides the halves of an old vein out of line" {
+  set_time_limit(8m)
+  tab = open_page()
+  tab.click("Carnelian")
+  tab.click("Trickle")
+  drag(tab, vec2(-300, 0), vec2(100, 0))
+  drag(tab, vec2(0, -40), vec2(0, 360))
+  redraw(tab)
+  step_before = carnelian_row(tab, 40) - carnelian_row(tab, -40)
+
+  wait(8s)
+  redraw(tab)
+  expect (carnelian_row(tab, 40) - carnelian_row(tab, -40) - step_before).abs() > 2
 }

@@ -114,3 +114,48 @@ test "a puzzle that's found has six veins, and isn't solved already" {
   game.check()
   expect game.stone.episodes.size == 6 and game.phase is :studying(_)
 }
+
+type Move =
+  | drag(i8, i8, i8, i8)
+  | choose(Mineral)
+  | wait(u8)
+  | leave_to_sea(Bool)
+  | start_over
+  | hand_over
+  | next_crossing
+  | reverse_guess
+  | check
+  | give_up
+  | play_or_pause
+  | scrub(u8)
+
+fn make(edit game: Game, move: Move) {
+  match move {
+    :drag(x, y, dx, dy) => {
+      from = vec2(F32(x), F32(y)) * 6
+      drag(edit game, from, from + vec2(F32(dx), F32(dy)) * 4)
+    }
+    :choose(mineral) => game.choose(mineral)
+    :wait(quarters) => for _ in 0..quarters % 40 { game.step(0.25) }
+    :leave_to_sea(is_left) => if game.phase is :making { game.leave_to_sea(is_left) }
+    :start_over => game.start_over()
+    :hand_over => game.hand_over()
+    :next_crossing => game.visit_next_crossing()
+    :reverse_guess => if game.phase is :studying(study) { game.reorder(study.guess.reversed()) }
+    :check => game.check()
+    :give_up => game.give_up()
+    :play_or_pause => game.play_or_pause()
+    :scrub(position) => game.scrub(F32(position) / 30)
+  }
+}
+
+test "no run of moves offers a used mineral, or studies half a stone" (seed: u8, moves: [Move]) {
+  set_time_limit(2m)
+  var game = Game.on_the_beach(seed)
+  for move in moves[..min(moves.size, 12)] {
+    make(edit game, move)
+    unused = game.stone.unused_minerals()
+    expect if game.mineral is some(mineral) { unused.has(mineral) } else { unused.is_empty() }
+    if game.phase is :studying(_) { expect game.playback.is_at_end(game.stone) }
+  }
+}

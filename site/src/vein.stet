@@ -118,6 +118,7 @@ fn Fill.after_tick(self, site: Site) -> Fill {
 
 // Grows until the mouth has closed, and returns how many ticks that took.
 pub fn Vein.heal(edit self) -> Int {
+  claim terminates
   claim @is_sealed() and @sites == old @sites and @supplied == old @supplied
 
   // However long the rest takes, a gap that was already sealed off is left just as it was.

@@ -20,7 +20,8 @@ pub fn marks_for(game: Game, time: F32) -> List<Mark> {
 
 // Each crossing that counts has a ring, and one that speaks against the guess throbs in red.
 fn rings(study: Study, time: F32) -> List<Mark> {
-  var all = study.crossings.map(crossing => marks.ring(crossing.at, 32, 1.3, chalk.with_alpha(0.75)))
+  var all =
+    study.crossings.map(crossing => marks.ring(crossing.at, 32, 1.3, chalk.with_alpha(0.75)))
   if study.objection is some(crossing) {
     all.push(marks.ring(crossing.at, 44 + sin(time * 5) * 3, 5, rgb(1, 0.03, 0.03).opaque()))
   }

@@ -39,7 +39,12 @@ pub view Making(edit game: Game) {
   </section>
   <Balance ledger={@game.playback.ledger(@game.stone)}/>
   <label>
-    <input type="checkbox" role="switch" checked={@game.is_left_to_sea} on.change={@game.leave_to_sea(checked)}/>
+    <input
+      type="checkbox"
+      role="switch"
+      checked={@game.is_left_to_sea}
+      on.change={@game.leave_to_sea(checked)}
+    />
     "Let the sea strike it"
   </label>
   <footer>

@@ -48,10 +48,15 @@ pub view Replaying(edit game: Game, replay: Replay) {
     <p class="hint caption">{caption(@game, replay)}</p>
   </section>
   <Balance ledger={@game.playback.ledger(@game.stone)}/>
+
   // These wait for the polishing, so that a double click on the last screen can't lose the stone.
   <footer>
-    <button class="primary" disabled={replay.polish < 1} on.click={@game.start_over()}>"New stone"</button>
-    <button class="ghost" disabled={replay.polish < 1} on.click={@game.find_puzzle()}>"Find me a puzzle"</button>
+    <button class="primary" disabled={replay.polish < 1} on.click={@game.start_over()}>
+      "New stone"
+    </button>
+    <button class="ghost" disabled={replay.polish < 1} on.click={@game.find_puzzle()}>
+      "Find me a puzzle"
+    </button>
   </footer>
 }
 

@@ -34,7 +34,9 @@ pub view Studying(edit game: Game, study: Study) {
     </Sortable>
     <h2>"Youngest"</h2>
   </section>
-  <p class="hint">"A vein that runs along inside another has split it, so it's younger too. Point at the stone to move the loupe."</p>
+  <p class="hint">
+    "A vein that runs along inside another has split it, so it's younger too. Point at the stone to move the loupe."
+  </p>
   <footer>
     <button class="primary" on.click={@game.check()}>"Check this order"</button>
     <button class="ghost" on.click={@game.give_up()}>"Give up"</button>

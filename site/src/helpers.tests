@@ -1,0 +1,127 @@
+// What the page's tests need to play the game, and to look at its picture.
+import shading { Vec2, vec2 }
+import test_tabs { BrowserTab, TestColor, css, open_blank_tab, wait }
+import ./draw/camera
+import ./draw/lens { Lens }
+import ./loupe { Loupe }
+
+// ## Playing
+
+// The software GPU is slow, so the window is small, and the tab draws only when a test looks.
+pub fn open_beach() -> BrowserTab {
+  tab = open_blank_tab()
+  tab.add_gpu()
+  tab.resize(820, 380)
+  tab.set_frame_rate(5)
+  tab.set_gpu_drawing(false)
+  tab.visit("/")
+  wait(400ms)
+  tab
+}
+
+pub fn open_page() -> BrowserTab {
+  tab = open_beach()
+  tab.click("New stone")
+  tab
+}
+
+// Draws one frame, which takes a fifth of a second.
+pub fn redraw(tab: BrowserTab) {
+  tab.set_gpu_drawing(true)
+  wait(200ms)
+  tab.set_gpu_drawing(false)
+}
+
+// The canvas's pixel for a place on the beach.
+pub fn pixel_at(tab: BrowserTab, place: Vec2) -> (F64, F64) {
+  box = tab.bounding_box(css("canvas"))
+  framing = camera.framing(F32(box.width / box.height))
+  share = (place - framing.top_left) / framing.size
+  (F64(share.x) * box.width, F64(share.y) * box.height)
+}
+
+pub fn point_at(tab: BrowserTab, place: Vec2) {
+  (x, y) = pixel_at(tab, place)
+  tab.point_at(css("canvas"), x, y)
+}
+
+pub fn drag(tab: BrowserTab, from: Vec2, to: Vec2) {
+  point_at(tab, from)
+  tab.pointer_down()
+  point_at(tab, to)
+  tab.pointer_up()
+}
+
+// Moves the rows by the keys, as a player can.
+pub fn arrange(tab: BrowserTab, names: [Str]) {
+  for place, name in names {
+    from = listed(tab).find(name) else panic("every vein is listed")
+    if from == place { continue }
+    tab.press_in("Move {name}", "space")
+    for _ in place..from { tab.press("up") }
+    tab.press("space")
+  }
+}
+
+pub fn status(tab: BrowserTab) -> Text { tab.texts(css("aside > [role=status]")).join("") }
+
+// The milligrams that are supplied, in veins and left over.
+pub fn ledger(tab: BrowserTab) -> List<Int> {
+  tab.texts(css(".ledger dd")).filter_map(text => text.replace(",", "").replace(" mg", "").to_int())
+}
+
+pub fn listed(tab: BrowserTab) -> List<Text> { tab.texts(css(".order .name")) }
+
+// ## Looking
+
+pub fn color_at(tab: BrowserTab, place: Vec2) -> TestColor {
+  (x, y) = pixel_at(tab, place)
+  tab.color_at(css("canvas"), x, y)
+}
+
+// The colors down a line, a pixel apart.
+pub fn column(tab: BrowserTab, top: Vec2, count: Int) -> List<TestColor> {
+  (x, y) = pixel_at(tab, top)
+  List.filled_by(count, k => tab.color_at(css("canvas"), x, y + F64(k)))
+}
+
+// The brightest red within a few pixels of a place.
+pub fn brightest_near(tab: BrowserTab, place: Vec2) -> Int {
+  List.filled_by(25, k => color_at(tab, place + vec2(F32(k % 5 - 2), F32(k / 5 - 2)) * 3.5).r).max()
+    else 0
+}
+
+// The middle of the loupe's glass, while it's in its first corner.
+pub fn lens_center(tab: BrowserTab) -> Vec2 {
+  box = tab.bounding_box(css("canvas"))
+  Lens.new(Loupe.new(), camera.framing(F32(box.width / box.height))).center
+}
+
+pub fn is_sea(color: TestColor) -> Bool { color.g > color.r + 15 and color.b > color.r }
+
+pub fn is_sand(color: TestColor) -> Bool { color.r > color.g > color.b and color.r > 120 }
+
+pub fn is_fluid(color: TestColor) -> Bool { color.b > 75 and color.b > color.r + 20 }
+
+pub fn is_hollow(color: TestColor) -> Bool { max(color.r, color.b) < 50 }
+
+pub fn is_white(color: TestColor) -> Bool { min(color.r, color.g) > 150 and color.b > 150 }
+
+pub fn is_orange(color: TestColor) -> Bool {
+  color.r > 120 and color.r > color.g + 35 > color.b + 35
+}
+
+pub fn is_blue(color: TestColor) -> Bool { color.b > 110 and color.b > color.r + 50 }
+
+pub fn is_red(color: TestColor) -> Bool { color.r > 230 and color.g < 90 and color.b < 90 }
+
+// Whether some color that's `inner` has one that's `outer` both before it and after it.
+pub fn is_between(
+  colors: [TestColor],
+  inner: fn(TestColor) -> Bool,
+  outer: fn(TestColor) -> Bool,
+) -> Bool {
+  first = colors.find_where(outer) else return false
+  last = colors.find_last_where(outer) else return false
+  colors[first..last].any(inner)
+}
