@@ -69,11 +69,14 @@ fn verdict(outcome: Outcome) -> Text {
   which = if is_history {
     "Yours is the one that happened."
   } else {
-    "Yours is one, and here's another: the one that happened."
+    "Yours is one of them, though another is what happened."
   }
 
   "{praise} {answers.with_commas()} orders fit the crossings. {which}"
 }
+
+expect verdict(:solved(checks: 3, answers: 2, is_history: false))
+  == "Right, after 3 tries! 2 orders fit the crossings. Yours is one of them, though another is what happened."
 
 fn caption(game: Game, replay: Replay) -> Text {
   if replay.motion == :polishing { return "Polishing…" }
