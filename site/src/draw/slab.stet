@@ -39,8 +39,8 @@ fn Slab.glossy_color(self, color: Rgb, normal: Vec3, point: Vec2) -> Rgb {
   cloud = smoothstep(0, 0.004, streak) * smoothstep(0.11, 0, streak)
     + smoothstep(-0.03, -0.027, streak) * smoothstep(-0.014, -0.017, streak) * 0.6
   sky = cloud * 0.05 + saturate(1 - normal.z).powi(2) * 0.14
-  sun = smoothstep(0.35, 0.6, light.highlight(normal, 420))
-  color * light.falling_on(normal) + rgb(0.6, 0.78, 1) * sky + gray(sun * 0.8)
+  sun = light.highlight(normal, 130)
+  color * light.falling_on(normal) + rgb(0.6, 0.78, 1) * sky + gray(sun * 0.2)
 }
 
 // The milky, glittering paste at the edge of the polishing.
