@@ -1,9 +1,9 @@
 import shading { Vec2, vec2 }
-import test_tabs { BrowserTab, css, wait }
+import test_tabs { BrowserTab, TestColor, css, wait }
 import ./helpers {
-  arrange, brightest_near, color_at, column, drag, is_between, is_blue, is_fluid, is_hollow,
-  is_orange, is_red, is_sand, is_sea, is_white, ledger, lens_center, listed, open_beach, open_page,
-  point_at, redraw, status,
+  arrange, brightest_near, color_at, column, drag, is_blue, is_fluid, is_hollow, is_orange, is_red,
+  is_sand, is_sea, is_white, ledger, lens_center, listed, open_beach, open_page, point_at, redraw,
+  status,
 }
 
 with test_tabs
@@ -235,39 +235,53 @@ test "fluid fills an open crack, and crystals close in on it from both walls" {
 
   wait(2s)
   redraw(tab)
-  expect is_between(column(tab, top, 54), is_fluid, is_orange)
+  growing = column(tab, top, 54)
+  fluid_at = growing.find_where(is_fluid) else panic("the crack is still open")
+  expect growing[..fluid_at].count(is_orange) >= 4 and growing[fluid_at..].count(is_orange) >= 4
 
   wait(3s)
   redraw(tab)
   expect column(tab, top, 54).count(is_orange) > 12 and not column(tab, top, 54).any(is_fluid)
 }
 
-test "a flood leaves dark gaps inside its vein" {
+// Columns of pixels that a crack across the middle of the slab has to pass through.
+fn cross_sections(tab: BrowserTab) -> List<TestColor> {
+  List.filled_by(33, k => vec2(F32(k) * 40 - 640, -130)).flat_map(top => column(tab, top, 70))
+}
+
+// How many pixels that were full of fluid are now dark.
+fn count_dried(before: [TestColor], now: [TestColor]) -> Int {
+  List.filled_by(before.size, k => is_fluid(before[k]) and is_hollow(now[k])).count(it => it)
+}
+
+test "a flood seals off gaps, which go dark while the rest is still fed, and stay empty" {
   set_time_limit(8m)
   tab = open_page()
   tab.click("Flood")
   drag(tab, middle, vec2(400, 0))
-  wait(8s)
+  wait(2800ms)
   redraw(tab)
-  var gaps = 0
-  for k in -6..=6 {
-    colors = column(tab, vec2(F32(k) * 100, -130), 80)
-    if List
-        .filled_by(72, top => top)
-        .any(top => is_between(colors[top..top + 7], is_hollow, is_white)) {
-      gaps += 1
-    }
-  }
+  flooded = cross_sections(tab)
 
-  expect gaps >= 2
+  wait(3600ms)
+  redraw(tab)
+  expect status(tab) == "Quartz grows from both walls."
+  expect count_dried(flooded, cross_sections(tab)) >= 3
+
+  wait(2s)
+  redraw(tab)
+  expect count_dried(flooded, cross_sections(tab)) >= 3
 }
 
-// How far down the middle of the carnelian is at this x, in pixels.
-fn carnelian_row(tab: BrowserTab, x: F32) -> F64 {
-  colors = column(tab, vec2(x, -100), 60)
-  rows = List.filled_by(60, row => row).filter(row => is_orange(colors[row]))
-  expect not rows.is_empty()
-  F64(rows.sum()) / F64(rows.size)
+// How many pixels lower the top of the carnelian is on the right than on the left, added up over
+// three pairs of columns.
+fn carnelian_step(tab: BrowserTab) -> Int {
+  tops = [40, 56, 72, -40, -56, -72].map(
+    x => column(tab, vec2(F32(x), -100), 60).find_where(is_orange)
+      else panic("the vein crosses each column")
+  )
+
+  tops[..3].sum() - tops[3..].sum()
 }
 
 test "a new crack slides the halves of an old vein out of line" {
@@ -276,11 +290,12 @@ test "a new crack slides the halves of an old vein out of line" {
   tab.click("Carnelian")
   tab.click("Trickle")
   drag(tab, vec2(-300, 0), vec2(100, 0))
-  drag(tab, vec2(0, -40), vec2(0, 360))
-  redraw(tab)
-  step_before = carnelian_row(tab, 40) - carnelian_row(tab, -40)
-
   wait(8s)
   redraw(tab)
-  expect (carnelian_row(tab, 40) - carnelian_row(tab, -40) - step_before).abs() > 2
+  step_before = carnelian_step(tab)
+
+  drag(tab, vec2(0, -90), vec2(0, 310))
+  wait(8s)
+  redraw(tab)
+  expect (carnelian_step(tab) - step_before).abs() >= 4
 }

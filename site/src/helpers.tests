@@ -114,14 +114,3 @@ pub fn is_orange(color: TestColor) -> Bool {
 pub fn is_blue(color: TestColor) -> Bool { color.b > 110 and color.b > color.r + 50 }
 
 pub fn is_red(color: TestColor) -> Bool { color.r > 230 and color.g < 90 and color.b < 90 }
-
-// Whether some color that's `inner` has one that's `outer` both before it and after it.
-pub fn is_between(
-  colors: [TestColor],
-  inner: fn(TestColor) -> Bool,
-  outer: fn(TestColor) -> Bool,
-) -> Bool {
-  first = colors.find_where(outer) else return false
-  last = colors.find_last_where(outer) else return false
-  colors[first..last].any(inner)
-}

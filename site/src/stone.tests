@@ -46,3 +46,22 @@ test "a blow anywhere leaves its mineral where it fell" (
     expect 100 < stone.episodes[newest].ticks < 400
   }
 }
+
+// How many strides of some slanting cracks lie inside an older vein of this mineral.
+fn strides_inside(mineral: Mineral) -> Int {
+  var strides = 0
+  for seed in 0..5 {
+    var stone = Stone.new(1)
+    expect stone.strike(blow_at(0, 100, 0, seed: seed), mineral, :stream)
+    expect stone.strike(blow_at(-150, 0, 0.8, seed: seed + 9), :pyrite, :stream)
+    strides += stone.cracks[1].stretches.count(
+      it => crack.vein_at(stone.cracks[..1], it.to) is not none
+    )
+  }
+
+  strides
+}
+
+test "the same blows follow a vein of calcite, and cut one of quartz" {
+  expect strides_inside(:calcite) > 2 * strides_inside(:quartz)
+}
