@@ -48,7 +48,10 @@ pub fn Study.reorder(edit self, guess: List<Int>) {
 
 // Returns whether the guess is right.
 pub fn Study.check(edit self) -> Bool {
-  claim result == (old @verdict() == :accepted)
+  claim result
+    == (puzzle.judge(@guess, @episode_count, @crossings.map(crossing => crossing.cut)) == :accepted)
+  claim @guess == old @guess and identical(@crossings, old @crossings)
+  claim if @objection is some(crossing) { crossing.cut.is_backward_in(@guess) }
 
   verdict = @verdict()
   @checks += 1
