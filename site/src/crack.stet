@@ -114,6 +114,7 @@ pub fn vein_at(cracks: [Crack], point: Vec2) -> Sighting? {
 
   var at = point
   for episode in reverse 0..cracks.size {
+    // `at` is the point as it was before the cracks that have been closed so far.
     invariant identical(at, traced_back(cracks, episode, point))
 
     if cracks[episode].stretch_at(at) is some(stretch) { return Sighting { episode, stretch, at } }

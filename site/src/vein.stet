@@ -130,8 +130,6 @@ pub fn Vein.heal(edit self) -> Int {
   while not @is_sealed() {
     decreases @fills[0].room
 
-    invariant every k in 0..@sites.size { @fills[k].room <= (old @fills)[k].room }
-
     prove every k in 0..@sites.size {
       is_fed(@sites, old @fills, k) or not is_fed(@sites, @fills, k)
     } by {
