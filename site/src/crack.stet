@@ -115,10 +115,12 @@ pub fn vein_at(cracks: [Crack], point: Vec2) -> Sighting? {
   var at = point
   for episode in reverse 0..cracks.size {
     // `at` is the point as it was before the cracks that have been closed so far.
-    invariant identical(at, traced_back(cracks, episode, point))
+    invariant episode == 0 or identical(at, traced_back(cracks, episode, point))
 
     if cracks[episode].stretch_at(at) is some(stretch) { return Sighting { episode, stretch, at } }
-    at = cracks[episode].before_opening(at)
+
+    // Closing a crack is the costly part, and there's nothing to find behind the oldest.
+    if episode > 0 { at = cracks[episode].before_opening(at) }
   }
 
   none

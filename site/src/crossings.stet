@@ -1,6 +1,6 @@
 // Finds the places on a finished stone where one vein can be seen to cut another.
 import shading { Vec2 }
-import ./crack { Stretch, vein_at }
+import ./crack { Crack, Sighting, Stretch, vein_at }
 import ./puzzle { Cut }
 import ./stone { Stone }
 
@@ -13,7 +13,12 @@ const rim: F32 = 15
 // A thin old vein could pass between the ends of a stretch, so each is tried at several points.
 const tries_per_stretch = 4
 
-pub data Crossing { at: Vec2, cut: Cut }
+// How far along the younger vein and out from it the older may be, and still be in the loupe.
+const most_along = 32
+const most_out = 48
+
+// `heading` is the way that the younger vein runs.
+pub data Crossing { at: Vec2, heading: Vec2, cut: Cut }
 
 // A point where a stretch ran through an older vein, as it was at the time. It's bolder the wider
 // both veins are, the nearer it is to the older one's middle, and the farther from the slab's edge.
@@ -26,9 +31,9 @@ pub fn survey(stone: Stone) -> List<Crossing> {
   var found = List<Crossing>()
   for meeting in meetings(stone).sorted_by(it => -it.boldness) {
     if found.any(known => known.cut == meeting.cut) { continue }
-    var at = meeting.at
-    for later in stone.cracks[meeting.cut.younger + 1..] { at = later.after_opening(at) }
-    if meeting.is_visible(stone, at) { found.push(Crossing { at, cut: meeting.cut }) }
+    if meeting.locate(stone) is some(crossing) and crossing.is_visible(stone) {
+      found.push(crossing)
+    }
   }
 
   found.sorted_by(crossing => crossing.at.x)
@@ -36,12 +41,13 @@ pub fn survey(stone: Stone) -> List<Crossing> {
 
 fn meetings(stone: Stone) -> List<Meeting> {
   var found = List<Meeting>()
-  for younger, crack in stone.cracks {
+  for younger in 1..stone.cracks.size {
+    crack = stone.cracks[younger]
     for stretch in crack.stretches {
+      drift = drift_at(crack, stretch)
       for k in 0..tries_per_stretch {
         at = stretch.from.mix(stretch.to, F32(k) / F32(tries_per_stretch))
-        older = vein_at(stone.cracks[..younger], at) else continue
-        if min(stretch.radius(), older.stretch.radius()) < least_radius { continue }
+        older = vein_at(stone.cracks[..younger], at - drift) else continue
         depth = -older.stretch.bearing(older.at).clearance()
         boldness = depth * stretch.radius() * min(stone.outline.depth(at), 80)
         found.push(Meeting { at, cut: Cut { older: older.episode, younger }, stretch, boldness })
@@ -52,25 +58,70 @@ fn meetings(stone: Stone) -> List<Meeting> {
   found
 }
 
-// A crossing can be read if the younger vein still shows there, with the older on both sides of it.
-// That rules out one that's on the slab's rim or beyond it, or that a third vein has broken up.
-fn Meeting.is_visible(self, stone: Stone, at: Vec2) -> Bool {
-  stone.outline.depth(at) > rim
-    and stone.vein_at(at)?.episode == @cut.younger
-    and @shows_older(stone, at, 1)
-    and @shows_older(stone, at, -1)
+// How far both walls of a stretch were moved together, as they are beside a broader branch.
+fn drift_at(crack: Crack, stretch: Stretch) -> Vec2 {
+  (middle, out) = (stretch.middle(), stretch.heading().perpendicular() * stretch.radius())
+  middle - crack.before_opening(middle + out).mix(crack.before_opening(middle - out), 0.5)
 }
 
-// The walls have slipped, so the older vein may be some way along either of them. They swell and
-// kink too, so this looks at a few distances out.
-fn Meeting.shows_older(self, stone: Stone, at: Vec2, side: F32) -> Bool {
+// Where a meeting is on the finished stone, if the younger vein is still wide enough to see there.
+// Where a later vein has split it down the middle, this is in one of the halves.
+fn Meeting.locate(self, stone: Stone) -> Crossing? {
   heading = @stretch.heading()
-  for out in 1..=3 {
-    wall = at + heading.perpendicular() * (side * (@stretch.radius() + F32(out) * 3))
-    for k in -16..=16 {
-      if stone.vein_at(wall + heading * (F32(k) * 2))?.episode == @cut.older { return true }
+  for half in [0, 1, -1] {
+    var at = @at + heading.perpendicular() * (F32(half) * @stretch.radius() / 2)
+    for later in stone.cracks[@cut.younger + 1..] { at = later.after_opening(at) }
+    crossing = Crossing { at, heading, cut: @cut }
+    if [0, -1, 1].all(out => crossing.look(stone, 0, out)?.episode == @cut.younger) {
+      return crossing
     }
   }
 
+  none
+}
+
+// A crossing can be read if the younger vein has the older on both sides of it. That rules out one
+// that's on the slab's rim or beyond it, or that a third vein has broken up.
+fn Crossing.is_visible(self, stone: Stone) -> Bool {
+  stone.outline.depth(@at) > rim and @shows_older(stone, 1) and @shows_older(stone, -1)
+}
+
+// The walls have slipped, so the older vein may be some way along either of them.
+fn Crossing.shows_older(self, stone: Stone, side: Int) -> Bool {
+  for along in 0..=most_along by 2 {
+    if @meets_older(stone, along, side) or @meets_older(stone, -along, side) { return true }
+  }
+
   false
+}
+
+// Whether the younger vein ends against the older at this place on one of its walls.
+fn Crossing.meets_older(self, stone: Stone, along: Int, side: Int) -> Bool {
+  wall = @find_wall(stone, along, side) else return false
+  if @look(stone, along, side * wall)?.episode != @cut.older { return false }
+  if @look(stone, along, side * (wall - 1))?.episode != @cut.younger { return false }
+
+  // It has to be more than a sliver or a hairline, though it may come in at a slant.
+  for slant in -8..=8 {
+    seen = @look(stone, along + slant, side * (wall + 2)) else continue
+    if seen.episode == @cut.older and seen.stretch.radius() >= least_radius { return true }
+  }
+
+  false
+}
+
+// How far out the younger vein ends, beyond any later ones that have split it.
+fn Crossing.find_wall(self, stone: Stone, along: Int, side: Int) -> Int? {
+  var out = 0
+  while @look(stone, along, side * out) is some(seen) and seen.episode >= @cut.younger {
+    // It goes only halfway to this vein's wall, since later cracks may have squeezed the vein.
+    out += (-seen.stretch.bearing(seen.at).clearance() / 2).to_int_clamped(1, most_out)
+    if out > most_out { return none }
+  }
+
+  if out > 0 { out } else { none }
+}
+
+fn Crossing.look(self, stone: Stone, along: Int, out: Int) -> Sighting? {
+  stone.vein_at(@at + @heading * F32(along) + @heading.perpendicular() * F32(out))
 }

@@ -1,6 +1,9 @@
+import random
 import shading { vec2 }
 import ./fracture { Blow }
+import ./game { Game }
 import ./minerals { Mineral }
+import ./onlooker
 import ./stone { blow_at }
 
 fn struck(blows: [Blow]) -> Stone {
@@ -36,7 +39,8 @@ test "a crossing isn't counted where a third vein has broken it up" {
   meeting = meetings(stone).max_by(it => it.boldness) else panic("the veins cross")
   broken =
     struck([gentle(-100, 0, 0), gentle(0, -100, 1.57), blow_at(meeting.at.x, meeting.at.y, 0.8)])
-  expect meeting.is_visible(stone, meeting.at) and not meeting.is_visible(broken, meeting.at)
+  expect meeting.locate(stone)?.is_visible(stone) == true
+  expect meeting.locate(broken)?.is_visible(broken) != true
 }
 
 test "at every crossing the younger vein shows, with the older close by" {
@@ -79,4 +83,54 @@ test "wherever a vein is plainly cut in two, the survey has those veins in that 
   }
 
   expect not plain.is_empty() and plain.all(cut => cuts.has(cut))
+}
+
+pub fn puzzle_stone(seed: Int) -> Stone {
+  var game = Game.new(seed)
+  game.find_puzzle()
+  game.stone
+}
+
+// All eight minerals, struck close together as a player might.
+pub fn knotted(seed: Int) -> Stone {
+  var stone = Stone.new(seed), rng = random.new(seed)
+  while rng.choice(stone.unused_minerals()) is some(mineral) {
+    blow = Blow {
+      at: vec2(F32(rng.float()), F32(rng.float())) * 300 - 150,
+      angle: F32(rng.float()) * 6.28,
+      force: F32(rng.float()),
+      seed: rng.below(1_000_000),
+    }
+
+    expect stone.strike(blow, mineral, :stream)
+  }
+
+  stone
+}
+
+fn expect_rings_on_plain_cuts(stone: Stone) {
+  ringed = survey(stone).map(crossing => crossing.cut)
+  plain = onlooker.plain_cuts(stone)
+  expect plain.size >= 5 and plain.filter(cut => not ringed.has(cut)) == []
+}
+
+// The survey once missed a crossing on each of the first seven stones, most of them where the
+// younger vein had been split lengthwise.
+test "every pair of veins that an onlooker sees cross has a ring" {
+  set_time_limit(2m)
+  expect_rings_on_plain_cuts(puzzle_stone(each(3, 51, 98, 137, 152, 212, 219, 0, 1, 2)))
+}
+
+test "so does every pair in a knot of eight, where later cracks have squeezed the veins" {
+  set_time_limit(2m)
+  expect_rings_on_plain_cuts(knotted(each(1029, 1077)))
+}
+
+// A ring was once well off its crossing on each of the first five stones.
+test "an onlooker can read every ring" {
+  set_time_limit(2m)
+  stone = puzzle_stone(each(5, 7, 75, 101, 124, 137, 152, 212))
+  rings = survey(stone)
+  expect rings.size >= 5
+  expect rings.filter(ring => not onlooker.can_read(stone, ring.at, ring.cut)) == []
 }

@@ -65,6 +65,16 @@ test "an order that isn't the real one is still right if the crossings allow it"
   expect outcome(game) == :solved(checks: 2, answers: 2, is_history: false)
 }
 
+test "a crossing still counts when its younger vein has been split lengthwise" {
+  var game = Game.new(152)
+  game.find_puzzle()
+  game.reorder([0, 2, 1, 3, 4, 5])
+  game.check()
+  :studying(study) = game.phase else panic("the azurite cuts the quartz")
+  ring = study.objection else panic("a wrong order is shown a crossing")
+  expect (ring.cut.older, ring.cut.younger) == (1, 2) and (ring.at - vec2(-47, 322)).length() < 32
+}
+
 test "a stone that's being studied has healed, and can't be struck" {
   var game = studying_ladder()
   game.tap(vec2(300, 0))
