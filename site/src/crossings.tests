@@ -1,10 +1,11 @@
 import random
 import shading { vec2 }
+import ./crack { level, straight, upright }
 import ./fracture { Blow }
 import ./game { Game }
 import ./minerals { Mineral }
 import ./onlooker
-import ./stone { blow_at }
+import ./stone { blow_at, with_cracks }
 
 fn struck(blows: [Blow]) -> Stone {
   var stone = Stone.new(1)
@@ -133,4 +134,83 @@ test "an onlooker can read every ring" {
   rings = survey(stone)
   expect rings.size >= 5
   expect rings.filter(ring => not onlooker.can_read(stone, ring.at, ring.cut)) == []
+}
+
+// ## What counts as visible, on cracks that are drawn by hand
+
+// Each ring's older and younger episode.
+fn ringed(cracks: List<Crack>) -> List<(Int, Int)> {
+  survey(with_cracks(cracks)).map(ring => (Int(ring.cut.older), Int(ring.cut.younger))).sorted()
+}
+
+test "a vein that's cut has a ring, however far its halves have slipped" {
+  cracks = [
+    upright(0, radius: each(1.6, 10)),
+    level(0, slip: each(-1, 0, 1), radius: each(1.6, 25)),
+  ]
+  [ring] = survey(with_cracks(cracks)) else panic("there's one crossing")
+  expect ring.cut == Cut { older: 0, younger: 1 } and ring.at.length() < 3
+}
+
+test "so does a thin one that's cut at a slant" {
+  older = straight(vec2(-400, -200), vec2(400, 200), radius: 1.1)
+  expect ringed([older, level(0, radius: 4)]) == [(0, 1)]
+}
+
+test "a vein that's split lengthwise has a ring" {
+  expect ringed([level(0), straight(vec2(-50, 0), vec2(50, 0), radius: 3)]) == [(0, 1)]
+}
+
+test "an older vein on only one side has none, and nor does a sliver of it on the other" {
+  side: F32 = each(-1, 1)
+
+  // Its round end reaches this far past the line where the younger vein opens.
+  past: F32 = each(1.5, 8)
+  older = straight(vec2(0, side * -400), vec2(0, side * (past - 10)))
+  stone = with_cracks([older, level(0)])
+  expect not meetings(stone).is_empty() and stone.vein_at(vec2(0, side * 10.2))?.episode == 0
+  expect survey(stone).size == if past > 3 { 1 } else { 0 }
+}
+
+test "a hairline has no ring, whether it's the older vein or the younger" {
+  expect ringed([upright(0, radius: 0.9), level(0)]) == []
+  expect ringed([upright(0), level(0, radius: 0.9)]) == []
+  expect ringed([upright(0, radius: 1.1), level(0, radius: 1.1)]) == [(0, 1)]
+}
+
+// Two thin veins that cross this far inside the slab's right edge.
+fn crossed_at_depth(depth: F32) -> List<Crack> {
+  var x: F32 = 500
+  while Stone.new(1).outline.depth(vec2(x, 0)) > depth { x += 0.25 }
+  [upright(x, radius: 1.6), straight(vec2(500, 0), vec2(900, 0), radius: 1.6)]
+}
+
+test "a crossing on the slab's rim or beyond it has no ring" {
+  expect ringed(crossed_at_depth(each(-10, 5, 13))) == []
+  expect ringed(crossed_at_depth(17)) == [(0, 1)]
+}
+
+test "a third vein inside the younger leaves the crossing, wherever it runs" {
+  third = level(each(-6, 0, 3), slip: each(-1, 1), radius: each(2, 9))
+  expect ringed([upright(0), level(0), third]) == [(0, 1), (1, 2)]
+}
+
+test "a third vein that parts the younger from the older leaves no crossing of those two" {
+  third = level(each(-10, 10), radius: 4)
+  expect not ringed([upright(0), level(0), third]).has((0, 1))
+}
+
+test "a pair that crosses twice has one ring, at the bolder place" {
+  side: F32 = each(-1, 1)
+  forked = Crack {
+    stretches: upright(side * -250, radius: 3).stretches + upright(side * 250).stretches,
+  }
+
+  [ring] = survey(with_cracks([forked, level(0)])) else panic("a pair has one ring")
+  expect (ring.at - vec2(side * 250, 0)).length() < 3
+}
+
+test "the rings are listed from left to right, which gives away nothing of their ages" {
+  rings = survey(with_cracks([upright(0), upright(250), upright(-250), level(0)]))
+  expect rings.map(ring => ring.cut.older) == [2, 0, 1]
 }

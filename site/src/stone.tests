@@ -4,6 +4,19 @@ pub fn blow_at(x: F32, y: F32, angle: F32, seed: Int = 1) -> Blow {
   Blow { at: vec2(x, y), angle, force: 0.7, seed }
 }
 
+// A stone whose cracks were drawn by hand, from oldest to youngest.
+pub fn with_cracks(cracks: List<Crack>) -> Stone {
+  healed = Vein.new([vein.Site { upstream: 0, width: 0, left_rate: 1, right_rate: 1 }])
+  episodes = List.filled_by(cracks.size, k => Episode {
+    mineral: Mineral.all[k],
+    blow: blow_at(0, 0, 0),
+    vein: healed,
+    ticks: 0,
+  })
+
+  Stone { ..Stone.new(1), episodes, cracks }
+}
+
 // The share of a crack that's left as gaps, averaged over ten stones.
 fn share_left_open(feed: Feed) -> F64 {
   var open = 0, whole = 0
