@@ -28,8 +28,14 @@ data Meeting { at: Vec2, cut: Cut, stretch: Stretch, boldness: F32 }
 // boldest crossing of each pair. They're listed from left to right, which says nothing of their
 // ages.
 pub fn survey(stone: Stone) -> List<Crossing> {
+  // A ring that can't be read would refuse an order for no reason that a player can see.
+  claim every ring in result { can_be_read(stone, ring) }
+  claim every ring in result { result.count(other => other.cut == ring.cut) == 1 }
+
   var found = List<Crossing>()
   for meeting in meetings(stone).sorted_by(it => -it.boldness) {
+    invariant every ring in found { can_be_read(stone, ring) }
+
     if found.any(known => known.cut == meeting.cut) { continue }
     if meeting.locate(stone) is some(crossing) and crossing.is_visible(stone) {
       found.push(crossing)
@@ -37,6 +43,32 @@ pub fn survey(stone: Stone) -> List<Crossing> {
   }
 
   found.sorted_by(crossing => crossing.at.x)
+}
+
+// The younger vein shows at the ring, clear of the rim, and ends against the older on both sides.
+// The limits are written out again, so that a slip in the survey's own can't change them here.
+pub spec fn can_be_read(stone: Stone, ring: Crossing) -> Bool {
+  stone.outline.depth(ring.at) > 15
+    and shows(stone, ring, 0, 0, ring.cut.younger)
+    and ends_against_older(stone, ring, 1)
+    and ends_against_older(stone, ring, -1)
+}
+
+spec fn ends_against_older(stone: Stone, ring: Crossing, side: Int) -> Bool {
+  any along in -32..=32 { touch(stone, ring, along, side) }
+}
+
+spec fn touch(stone: Stone, ring: Crossing, along: Int, side: Int) -> Bool {
+  any out in 1..=48 {
+    shows(stone, ring, along, side * (out - 1), ring.cut.younger)
+      and shows(stone, ring, along, side * out, ring.cut.older)
+  }
+}
+
+spec fn shows(stone: Stone, ring: Crossing, along: Int, out: Int, episode: Int) -> Bool {
+  if along.abs() > 32 or out.abs() > 48 { return false }
+  place = ring.at + ring.heading * F32(along) + ring.heading.perpendicular() * F32(out)
+  stone.vein_at(place)?.episode == episode
 }
 
 fn meetings(stone: Stone) -> List<Meeting> {
@@ -67,6 +99,8 @@ fn drift_at(crack: Crack, stretch: Stretch) -> Vec2 {
 // Where a meeting is on the finished stone, if the younger vein is still wide enough to see there.
 // Where a later vein has split it down the middle, this is in one of the halves.
 fn Meeting.locate(self, stone: Stone) -> Crossing? {
+  claim if result is some(ring) { ring.cut == @cut and shows(stone, ring, 0, 0, @cut.younger) }
+
   heading = @stretch.heading()
   for half in [0, 1, -1] {
     var at = @at + heading.perpendicular() * (F32(half) * @stretch.radius() / 2)
@@ -88,6 +122,9 @@ fn Crossing.is_visible(self, stone: Stone) -> Bool {
 
 // The walls have slipped, so the older vein may be some way along either of them.
 fn Crossing.shows_older(self, stone: Stone, side: Int) -> Bool {
+  proved require side == 1 or side == -1
+  claim if result { ends_against_older(stone, self, side) }
+
   for along in 0..=most_along by 2 {
     if @meets_older(stone, along, side) or @meets_older(stone, -along, side) { return true }
   }
@@ -97,6 +134,9 @@ fn Crossing.shows_older(self, stone: Stone, side: Int) -> Bool {
 
 // Whether the younger vein ends against the older at this place on one of its walls.
 fn Crossing.meets_older(self, stone: Stone, along: Int, side: Int) -> Bool {
+  proved require along.abs() <= most_along and (side == 1 or side == -1)
+  claim if result { touch(stone, self, along, side) }
+
   wall = @find_wall(stone, along, side) else return false
   if @look(stone, along, side * wall)?.episode != @cut.older { return false }
   if @look(stone, along, side * (wall - 1))?.episode != @cut.younger { return false }
@@ -112,6 +152,8 @@ fn Crossing.meets_older(self, stone: Stone, along: Int, side: Int) -> Bool {
 
 // How far out the younger vein ends, beyond any later ones that have split it.
 fn Crossing.find_wall(self, stone: Stone, along: Int, side: Int) -> Int? {
+  claim if result is some(wall) { 1 <= wall <= most_out }
+
   var out = 0
   while @look(stone, along, side * out) is some(seen) and seen.episode >= @cut.younger {
     // It goes only halfway to this vein's wall, since later cracks may have squeezed the vein.

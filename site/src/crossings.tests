@@ -153,7 +153,8 @@ test "a vein that's cut has a ring, however far its halves have slipped" {
 }
 
 test "so does a thin one that's cut at a slant" {
-  older = straight(vec2(-400, -200), vec2(400, 200), radius: 1.1)
+  x = F32(each(0..8)) * 0.3
+  older = straight(vec2(x - 300, -300), vec2(x + 300, 300), radius: 1.1)
   expect ringed([older, level(0, radius: 4)]) == [(0, 1)]
 }
 

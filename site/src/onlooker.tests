@@ -64,7 +64,9 @@ fn trace_veins(stone: Stone) -> Tracing {
     if tracing.cells.has((x, y)) { continue }
     seen = plain_vein_at(stone, vec2(F32(x), F32(y)) * cell_size)
     tracing.cells[(x, y)] = seen
-    if seen != rock { waiting.extend([(x + 1, y), (x - 1, y), (x, y + 1), (x, y - 1)]) }
+    if seen != rock {
+      waiting.extend([(x + 1, y), (x - 1, y), (x, y + 1), (x, y - 1)])
+    }
   }
 
   tracing

@@ -66,6 +66,11 @@ pub fn Stone.strike(edit self, blow: Blow, mineral: Mineral, feed: Feed) -> Bool
 }
 
 pub fn Stone.vein_at(self, point: Vec2) -> Sighting? {
+  claim identical(
+    result,
+    if @outline.depth(point) < 0 { none } else { crack.vein_at(@cracks, point) },
+  )
+
   if @outline.depth(point) < 0 { return none }
   crack.vein_at(@cracks, point)
 }
