@@ -35,6 +35,9 @@ pub type Game {
   rested: F32 = 0,
   rng: Rng,
 }
+  // No blow can be on its way to a stone that's finished, from a player or from the sea.
+  claim @aim is none or (@phase is :making and not @is_left_to_sea)
+  claim not (@phase is :studying(_) and @is_left_to_sea)
 
 pub fn Game.new(seed: Int) -> Game { Game { stone: Stone.new(seed), rng: random.new(seed) } }
 
@@ -117,6 +120,8 @@ pub fn Game.cancel_aim(edit self) { @aim = none }
 
 // If the last crack is still healing, it's finished at once.
 fn Game.strike(edit self, at: Vec2, angle: F32, force: F32) {
+  proved require @phase is :making
+
   mineral = @mineral else return
   blow = Blow { at, angle, force, seed: @rng.below(1 << 30) }
   if not @stone.strike(blow, mineral, @feed) { return }
@@ -132,7 +137,9 @@ fn Game.replace_used_mineral(edit self) {
 // ## Leaving it to the sea
 
 // A player who does anything but look takes the stone back.
-pub fn Game.leave_to_sea(edit self, is_left: Bool) { @is_left_to_sea = is_left }
+pub fn Game.leave_to_sea(edit self, is_left: Bool) {
+  if @phase is :making { (@aim, @is_left_to_sea) = (none, is_left) }
+}
 
 fn Game.is_still(self) -> Bool {
   is_moving = @phase is :replaying(replay) and replay.motion != :paused
@@ -142,6 +149,8 @@ fn Game.is_still(self) -> Bool {
 // The sea strikes a stone until it's full of veins, then polishes it, and in the end brings
 // another.
 fn Game.let_sea_work(edit self) {
+  proved require @is_left_to_sea
+
   if @phase is :replaying(_) {
     if @rested > admiring_seconds {
       self = Game { ..Game.new(@rng.below(1 << 30)), is_left_to_sea: true }
@@ -156,6 +165,8 @@ fn Game.let_sea_work(edit self) {
 
 // Has the sea strike a few times, with no wait for the cracks to heal.
 fn Game.weather(edit self, blows: Int) {
+  proved require @phase is :making
+
   for _ in 0..blows { sea.strike(edit @stone, edit @rng) }
   @playback.seek(@stone, F32(@stone.episodes.size))
   @replace_used_mineral()

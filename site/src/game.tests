@@ -118,6 +118,23 @@ test "a blow takes the stone back from the sea, but a look doesn't" {
   expect game.stone.episodes.size == 3
 }
 
+test "a blow that's held while the sea takes over can't land on the polished slab" {
+  var game = Game.on_the_beach(1)
+  game.press(vec2(0, 0))
+  game.leave_to_sea(true)
+  run_for(edit game, 46)
+  expect game.polish() == 1
+  game.release()
+  expect game.stone.episodes.size == 6
+}
+
+test "the sea can't be given a stone that's being studied" {
+  var game = studying_ladder()
+  game.leave_to_sea(true)
+  run_for(edit game, 3)
+  expect game.stone.episodes.size == 3 and game.phase is :studying(_)
+}
+
 test "a puzzle that's found has six veins, and isn't solved already" {
   var game = Game.new(each(1..4))
   game.find_puzzle()
@@ -127,6 +144,8 @@ test "a puzzle that's found has six veins, and isn't solved already" {
 
 type Move =
   | drag(i8, i8, i8, i8)
+  | press
+  | release
   | choose(Mineral)
   | wait(u8)
   | leave_to_sea(Bool)
@@ -145,9 +164,11 @@ fn make(edit game: Game, move: Move) {
       from = vec2(F32(x), F32(y)) * 6
       drag(edit game, from, from + vec2(F32(dx), F32(dy)) * 4)
     }
+    :press => game.press(vec2(0, 0))
+    :release => game.release()
     :choose(mineral) => game.choose(mineral)
     :wait(quarters) => for _ in 0..quarters % 40 { game.step(0.25) }
-    :leave_to_sea(is_left) => if game.phase is :making { game.leave_to_sea(is_left) }
+    :leave_to_sea(is_left) => game.leave_to_sea(is_left)
     :start_over => game.start_over()
     :hand_over => game.hand_over()
     :next_crossing => game.visit_next_crossing()
