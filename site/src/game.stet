@@ -7,6 +7,7 @@ import ./fracture { Blow }
 import ./loupe { Loupe }
 import ./minerals { Mineral }
 import ./playback { Playback, episode_seconds }
+import ./puzzle
 import ./replay { Replay }
 import ./sea
 import ./stone { Stone }
@@ -38,6 +39,8 @@ pub type Game {
   // No blow can be on its way to a stone that's finished, from a player or from the sea.
   claim @aim is none or (@phase is :making and not @is_left_to_sea)
   claim not (@phase is :studying(_) and @is_left_to_sea)
+  // A guess is judged by the rings of the very stone that's on the beach.
+  claim if @phase is :studying(study) { study.is_of(@stone) }
 
 pub fn Game.new(seed: Int) -> Game { Game { stone: Stone.new(seed), rng: random.new(seed) } }
 
@@ -53,6 +56,9 @@ pub fn Game.on_the_beach(seed: Int) -> Game {
 pub fn Game.start_over(edit self) { self = Game { ..Game.new(@rng.below(1 << 30)), feed: @feed } }
 
 pub fn Game.step(edit self, seconds: F32) {
+  // Time alone never ends a study, or changes it.
+  claim if old @phase is :studying(_) { identical(@phase, old @phase) }
+
   @loupe.step(seconds)
   if edit @phase is :replaying(replay) {
     before = @playback.showing?.instant.episode
@@ -200,10 +206,32 @@ pub fn Game.visit_next_crossing(edit self) {
 }
 
 pub fn Game.reorder(edit self, guess: List<Int>) {
+  claim if old @phase is :studying(_) { @phase is :studying(study) and study.guess == guess }
+
   if edit @phase is :studying(study) { study.reorder(guess) }
 }
 
 pub fn Game.check(edit self) {
+  claim identical(@stone, old @stone)
+  claim if old @phase is not :studying(_) { identical(self, old self) }
+
+  // A right order ends the study as solved. Any other leaves it open, and a full one gets a reason.
+  claim if old @phase is :studying(before) {
+    if before.is_right() {
+      @phase is :replaying(replay) and replay.outcome is :solved(_, _, _)
+    } else {
+      @phase is :studying(after)
+        and after.guess == before.guess
+        and (after.objection is not none)
+          == puzzle.lists_each_once(after.guess, @stone.episodes.size)
+    }
+  }
+
+  // Whatever the survey found, what really happened is never called wrong.
+  claim if old @phase is :studying(before) and before.is_history() {
+    @phase is :replaying(replay) and replay.outcome is :solved(_, _, true)
+  }
+
   if edit @phase is :studying(study) {
     is_right = study.check()
     if study.objection is some(crossing) { @loupe.look_at(crossing.at) }

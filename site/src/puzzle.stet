@@ -7,12 +7,12 @@ pub data Cut { older: Size, younger: Size } where older < younger
 // `contradicted` holds the position of a cut that the guess has backward.
 pub type Verdict = accepted | incomplete | contradicted(Size)
 
-spec fn lists_each_once(guess: [Int], episode_count: Int) -> Bool {
+pub spec fn lists_each_once(guess: [Int], episode_count: Int) -> Bool {
   guess.size == episode_count and every episode in 0..episode_count { guess.has(episode) }
 }
 
 // Whether the guess puts a vein before one that it cuts.
-spec fn has_backward(guess: [Int], cut: Cut) -> Bool {
+pub spec fn has_backward(guess: [Int], cut: Cut) -> Bool {
   any later in 0..guess.size {
     guess[later] == cut.older and any earlier in 0..later { guess[earlier] == cut.younger }
   }
@@ -23,6 +23,7 @@ pub fn judge(guess: [Int], episode_count: Size, cuts: [Cut]) -> Verdict {
   claim (result == :accepted)
     == (lists_each_once(guess, episode_count)
       and every cut in cuts { not has_backward(guess, cut) })
+  claim (result == :incomplete) == not lists_each_once(guess, episode_count)
 
   // A guess is only shown a crossing that really does speak against it.
   claim if result is :contradicted(at) { at < cuts.size and has_backward(guess, cuts[at]) }

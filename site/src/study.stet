@@ -11,11 +11,28 @@ pub type Study {
   pub readonly guess: List<Int>,
   pub readonly objection: Crossing? = none,
   pub readonly checks: Int = 0,
-  episode_count: Size,
+  pub readonly episode_count: Size,
   visited: Int = -1,
+}
+  // The red ring is always one of the crossings, and one that the guess has backward.
+  claim if @objection is some(red) {
+    puzzle.has_backward(@guess, red.cut) and any crossing in @crossings { identical(crossing, red) }
+  }
+
+pub spec fn Study.is_of(self, stone: Stone) -> Bool {
+  @episode_count == stone.episodes.size and identical(@crossings, crossings.survey(stone))
+}
+
+// The guess names each episode once, and agrees with every crossing.
+pub spec fn Study.is_right(self) -> Bool {
+  puzzle.lists_each_once(@guess, @episode_count)
+    and every crossing in @crossings { not puzzle.has_backward(@guess, crossing.cut) }
 }
 
 pub fn Study.new(stone: Stone, edit rng: Rng) -> Study {
+  claim result.is_of(stone) and puzzle.lists_each_once(result.guess, result.episode_count)
+  claim result.crossings.is_empty() or not result.is_right()
+
   count = stone.episodes.size
   var study = Study {
     crossings: crossings.survey(stone),
@@ -38,20 +55,27 @@ fn Study.verdict(self) -> puzzle.Verdict { puzzle.judge(@guess, @episode_count, 
 
 pub fn Study.count_answers(self) -> Int { puzzle.count_orders(@episode_count, @cuts()) }
 
-pub fn Study.is_history(self) -> Bool { @guess == List.filled_by(@episode_count, k => k) }
+pub fn Study.is_history(self) -> Bool {
+  claim result == (@guess.size == @episode_count and every k, episode in @guess { episode == k })
+
+  @guess == List.filled_by(@episode_count, k => k)
+}
 
 // An objection stands until the guess agrees with it.
 pub fn Study.reorder(edit self, guess: List<Int>) {
+  claim identical(self, Study { ..old self, guess, objection: @objection })
+
   @guess = guess
   if @objection is some(crossing) and not crossing.cut.is_backward_in(@guess) { @objection = none }
 }
 
 // Returns whether the guess is right.
 pub fn Study.check(edit self) -> Bool {
-  claim result
-    == (puzzle.judge(@guess, @episode_count, @crossings.map(crossing => crossing.cut)) == :accepted)
-  claim @guess == old @guess and identical(@crossings, old @crossings)
-  claim if @objection is some(crossing) { crossing.cut.is_backward_in(@guess) }
+  claim result == @is_right()
+  claim identical(self, Study { ..old self, objection: @objection, checks: old @checks + 1 })
+
+  // A full order that's refused is always told why.
+  claim (@objection is not none) == (not result and puzzle.lists_each_once(@guess, @episode_count))
 
   verdict = @verdict()
   @checks += 1
@@ -61,6 +85,8 @@ pub fn Study.check(edit self) -> Bool {
 
 // Goes through the crossings in turn.
 pub fn Study.visit_next(edit self) -> Crossing? {
+  claim identical(self, Study { ..old self, visited: @visited })
+
   if @crossings.is_empty() { return none }
   @visited = (@visited + 1) % @crossings.size
   @crossings[@visited]
