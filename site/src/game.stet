@@ -6,7 +6,7 @@ import ./feed { Feed }
 import ./fracture { Blow }
 import ./loupe { Loupe }
 import ./minerals { Mineral }
-import ./playback { Playback, episode_seconds }
+import ./playback { Ledger, Playback, episode_seconds }
 import ./puzzle
 import ./replay { Replay }
 import ./sea
@@ -41,6 +41,8 @@ pub type Game {
   claim not (@phase is :studying(_) and @is_left_to_sea)
   // A guess is judged by the rings of the very stone that's on the beach.
   claim if @phase is :studying(study) { study.is_of(@stone) }
+  // What's played back, and so what the ledger counts, is this stone's history too.
+  claim @playback.is_of(@stone)
 
 pub fn Game.new(seed: Int) -> Game { Game { stone: Stone.new(seed), rng: random.new(seed) } }
 
@@ -72,6 +74,12 @@ pub fn Game.step(edit self, seconds: F32) {
 
   @rested = if @is_still() { @rested + seconds } else { 0 }
   if @is_left_to_sea { @let_sea_work() }
+}
+
+pub fn Game.ledger(self) -> Ledger {
+  claim result.is_total_of(@playback.supplied_veins(@stone))
+
+  @playback.ledger(@stone)
 }
 
 // The mouth of a crack is the last place to seal, so it's the best place to watch.

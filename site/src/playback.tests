@@ -1,3 +1,5 @@
+import random
+import ./sea
 import ./stone { blow_at }
 
 fn twice_struck() -> Stone {
@@ -43,4 +45,24 @@ test "mineral is supplied when a crack has opened, and then moves into the vein"
     == Ledger { supplied: first.supplied, left_over: first.supplied }
   expect 0 < playback_at(stone, 0.6).ledger(stone).in_veins < first.deposited()
   expect playback_at(stone, 2).ledger(stone).in_veins == first.deposited() + second.deposited()
+}
+
+test "milligrams that are split between the two parts are counted once" {
+  ledger = Ledger { supplied: 2_000_000, in_veins: 1_234_500, left_over: 765_500 }
+  expect ledger.in_milligrams() == Milligrams { supplied: 2000, in_veins: 1234, left_over: 766 }
+}
+
+test "however a history is scrubbed, each episode ends as it did" (seed: u8, positions: [u8]) {
+  var stone = Stone.new(seed), rng = random.new(seed), playback = Playback.new()
+  for _ in 0..3 { sea.strike(edit stone, edit rng) }
+  for position in positions[..min(positions.size, 4)] {
+    playback.seek(stone, F32(position % 64) / 20)
+    expect playback == playback_at(stone, playback.position)
+
+    ended = Int(position) % 3 + 1
+    playback.seek(stone, F32(ended))
+    veins = stone.episodes[..ended].map(episode => episode.vein)
+    expect playback.showing?.vein == veins.last()
+    expect playback.ledger(stone).in_veins == veins.sum(vein => vein.deposited())
+  }
 }

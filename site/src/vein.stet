@@ -5,7 +5,7 @@
 // that seals off whatever lies beyond.
 
 // Mineral is counted in micrograms, and supplied in whole grams.
-const gram = 1_000_000
+pub const gram = 1_000_000
 
 pub type Amount = Int where 0 <= it <= 1_000_000
 pub type Rate = Int where 1 <= it <= 1_000_000
@@ -25,6 +25,7 @@ pub type Vein {
   claim @fills.size == @sites.size > 0 and is_tree(@sites)
   // Mineral supplied equals mineral in the vein plus mineral left over.
   claim @supplied == @fills.sum(mineral_in) + @left_over
+  claim @supplied % gram == 0
   // Crystals never outgrow their crack.
   claim every k in 0..@sites.size { mineral_in(@fills[k]) + @fills[k].room == @sites[k].width }
   // The supply never runs dry before the crack has sealed.
@@ -59,7 +60,7 @@ pub fn Vein.new(sites: List<Site>) -> Vein {
 
 // This is counted from the crystals themselves, and not worked out from the other two figures.
 pub fn Vein.deposited(self) -> Int {
-  claim result + @left_over == @supplied
+  claim result == @fills.sum(fill => fill.left + fill.right) and result + @left_over == @supplied
 
   @fills.sum(mineral_in)
 }

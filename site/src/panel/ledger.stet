@@ -1,8 +1,8 @@
 import ../playback { Ledger }
 
-// The figures are in milligrams. Mineral is supplied in whole grams, so with one part rounded down
-// and the other up, they still add up exactly.
 pub view Balance(ledger: Ledger) {
+  live figures = ledger.in_milligrams()
+
   <section class="ledger" aria-label="Mineral">
     <meter
       aria-label="Share in veins"
@@ -10,9 +10,9 @@ pub view Balance(ledger: Ledger) {
       value={ledger.in_veins}
     ></meter>
     <dl>
-      <div><dt>"Supplied"</dt><dd>"{(ledger.supplied / 1000).with_commas()} mg"</dd></div>
-      <div><dt>"In veins"</dt><dd>"{(ledger.in_veins / 1000).with_commas()} mg"</dd></div>
-      <div><dt>"Left over"</dt><dd>"{ledger.left_over.ceil_div(1000).with_commas()} mg"</dd></div>
+      <div><dt>"Supplied"</dt><dd>"{@figures.supplied.with_commas()} mg"</dd></div>
+      <div><dt>"In veins"</dt><dd>"{@figures.in_veins.with_commas()} mg"</dd></div>
+      <div><dt>"Left over"</dt><dd>"{@figures.left_over.with_commas()} mg"</dd></div>
     </dl>
   </section>
 }

@@ -37,7 +37,7 @@ pub view Making(edit game: Game) {
     </div>
     <p class="hint">"A faster flow chokes the narrow places, and seals off gaps behind them."</p>
   </section>
-  <Balance ledger={@game.playback.ledger(@game.stone)}/>
+  <Balance ledger={@game.ledger()}/>
   <label>
     <input
       type="checkbox"

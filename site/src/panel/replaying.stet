@@ -47,7 +47,7 @@ pub view Replaying(edit game: Game, replay: Replay) {
     </div>
     <p class="hint caption">{caption(@game, replay)}</p>
   </section>
-  <Balance ledger={@game.playback.ledger(@game.stone)}/>
+  <Balance ledger={@game.ledger()}/>
 
   // These wait for the polishing, so that a double click on the last screen can't lose the stone.
   <footer>
