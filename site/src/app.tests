@@ -1,9 +1,9 @@
-import shading { Vec2, vec2 }
+import shading { Vec2, direction, vec2 }
 import test_tabs { BrowserTab, TestColor, css, wait }
 import ./helpers {
   arrange, brightest_near, color_at, column, drag, is_blue, is_fluid, is_hollow, is_orange, is_red,
-  is_sand, is_sea, is_white, ledger, lens_center, listed, open_beach, open_page, point_at, redraw,
-  status,
+  is_sand, is_sea, is_white, ledger, lens_center, listed, mineral_of, open_beach, open_page,
+  point_at, redraw, status,
 }
 
 with test_tabs
@@ -173,6 +173,63 @@ test "the right order polishes the slab, which then replays its veins one by one
   redraw(tab)
   expect tab.is_visible("Play")
   expect is_white(color_at(tab, vec2(-130, 0))) and not is_blue(color_at(tab, vec2(130, 0)))
+}
+
+// Places where the picture plainly has one mineral or the rock, since the pixels on every side
+// agree.
+fn plain_places(tab: BrowserTab) -> Map<Text, List<Vec2>> {
+  var places = Map<Text, List<Vec2>>()
+  for k in 0..40 * 30 {
+    place = vec2(F32(k % 40) - 20, F32(k / 40) - 15) * 19
+    name = mineral_of(color_at(tab, place)) else continue
+
+    // Each look is slow, and most of the slab is rock.
+    if name == "" and k % 23 != 0 { continue }
+    around = [vec2(4, 0), vec2(-4, 0), vec2(0, 4), vec2(0, -4)]
+    if around.all(step => mineral_of(color_at(tab, place + step)) == name) {
+      places.get_or_insert(name, []).push(place)
+    }
+  }
+
+  places
+}
+
+fn named_at(tab: BrowserTab, place: Vec2) -> Text {
+  point_at(tab, place)
+  tab.texts(css(".order li:has(small) .name")).join("")
+}
+
+test "with eight veins, the picture has each mineral where the panel says that it's in the loupe" {
+  set_time_limit(8m)
+  tab = open_page()
+  tab.click("Trickle")
+  names = [
+    "Pyrite", "Calcite", "Quartz", "Chrysocolla", "Carnelian", "Amethyst", "Malachite", "Azurite",
+  ]
+  for k, name in names {
+    tab.click(name)
+    from = direction(F32(k) * 2.4) * 170
+    drag(tab, from, from + direction(F32(k) * 2.4 + 1.2) * 400)
+  }
+
+  wait(8s)
+  redraw(tab)
+  places = plain_places(tab)
+  expect places.size == 9
+
+  tab.click("Hand it to a friend")
+  var wrong = List<Text>()
+  for name, all in places {
+    for place in all {
+      // A pixel is nearly four units wide, so it can hide the thin wedge of rock in a fork.
+      within_pixel = [place, place + vec2(1.8, 0), place + vec2(0, 1.8)]
+      if not within_pixel.any(point => named_at(tab, point) == name) {
+        wrong.push("{name} at {place.x}, {place.y}")
+      }
+    }
+  }
+
+  expect wrong == []
 }
 
 // How many of some points across the middle of the slab are too bright or colorful to be rock.

@@ -1,6 +1,7 @@
 import random
 import shading { vec2 }
 import ./crack { level, straight, upright }
+import ./feed { Feed }
 import ./fracture { Blow }
 import ./game { Game }
 import ./minerals { Mineral }
@@ -93,7 +94,7 @@ pub fn puzzle_stone(seed: Int) -> Stone {
 }
 
 // All eight minerals, struck close together as a player might.
-pub fn knotted(seed: Int) -> Stone {
+pub fn knotted(seed: Int, feed: Feed = :stream) -> Stone {
   var stone = Stone.new(seed), rng = random.new(seed)
   while rng.choice(stone.unused_minerals()) is some(mineral) {
     blow = Blow {
@@ -103,7 +104,7 @@ pub fn knotted(seed: Int) -> Stone {
       seed: rng.below(1_000_000),
     }
 
-    expect stone.strike(blow, mineral, :stream)
+    expect stone.strike(blow, mineral, feed)
   }
 
   stone

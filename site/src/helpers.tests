@@ -114,3 +114,24 @@ pub fn is_orange(color: TestColor) -> Bool {
 pub fn is_blue(color: TestColor) -> Bool { color.b > 110 and color.b > color.r + 50 }
 
 pub fn is_red(color: TestColor) -> Bool { color.r > 230 and color.g < 90 and color.b < 90 }
+
+// Which mineral a color is, by its hue. It's "" for the rock, and none if it's too dim to tell.
+pub fn mineral_of(color: TestColor) -> Text? {
+  TestColor { r, g, b, .. } = color
+  (most, least) = (max(r, max(g, b)), min(r, min(g, b)))
+  if most < 70 { return "" }
+  if most < 105 { return none }
+  if (most - least) * 7 < most { return "Quartz" }
+
+  hue = (F64(g - b) * 1.732).atan2(F64(2 * r - g - b)).to_degrees().to_int_clamped()
+  match hue {
+    -110..=-65 => "Amethyst"
+    -30..=2 => "Calcite"
+    6..=30 => "Carnelian"
+    36..=60 => "Pyrite"
+    120..=160 => "Malachite"
+    170..=180 | -180..=-165 => "Chrysocolla"
+    -150..=-125 => "Azurite"
+    else => none
+  }
+}
