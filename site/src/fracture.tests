@@ -8,13 +8,15 @@ fn strike_bare(force: F32, seed: Int) -> Fracture {
 }
 
 // How many strides a crack spends inside an old vein, on average, each time that it runs into it.
-// The vein is two strides wide, and the cracks meet it at about 45 degrees.
+// The vein is two strides wide, and the cracks meet it at about 45 degrees. It lies between an
+// older vein and a younger, which are out of reach and have the opposite strength.
 fn strides_inside(strength: Strength) -> F64 {
-  old_veins = [level(100)]
+  old_veins = [level(-2000), level(100), level(2000)]
+  strengths: List<Strength> = [6 - strength, strength, 6 - strength]
   var strides = 0, meetings = 0
   for seed in 0..20 {
     blow = Blow { at: vec2(-150, 0), angle: 0.8, force: 0.2, seed }
-    made = fracture(Target { outline: slab, cracks: old_veins, strengths: [strength] }, blow)
+    made = fracture(Target { outline: slab, cracks: old_veins, strengths }, blow)
     inside = made.crack.stretches.filter(stretch => vein_at(old_veins, stretch.to) is not none)
     strides += inside.size
     meetings += inside.count(stretch => vein_at(old_veins, stretch.from) is none)
@@ -26,6 +28,15 @@ fn strides_inside(strength: Strength) -> F64 {
 test "a crack cuts through a strong vein, and runs along a weak one" {
   expect 2 <= strides_inside(5) <= 5
   expect strides_inside(1) >= 12
+}
+
+test "a middling vein turns a crack that meets it at under 40 degrees, from any side" {
+  cracks = [level(0)]
+  vein = vein_at(cracks, vec2(5, 0)) else panic("the vein runs through the middle")
+  degrees: F32 = each(5, 38, 42, 90)
+  heading = direction(degrees * pi / 180) * vec2(each(-1, 1), each(-1, 1))
+  expect is_turned_by(vein, heading, Target { outline: slab, cracks, strengths: [3] })
+    == (degrees < 40)
 }
 
 test "a crack runs both ways along the line of the blow" (seed: u8) {

@@ -40,5 +40,8 @@ claim every strength in 1..=greatest_strength {
 claim every angle in 0..=90 { not deflects(greatest_strength, angle) }
 claim every strength in 1..=greatest_strength { not deflects(strength, 90) }
 
+// Every other vein turns a crack that grazes it.
+claim every strength in 1..greatest_strength { deflects(strength, 10) }
+
 expect deflects(1, 79) and not deflects(1, 80)
 expect deflects(4, 19) and not deflects(4, 20)

@@ -17,6 +17,7 @@ pub type Stone {
   pub readonly cracks: List<Crack> = [],
 }
   claim @cracks.size == @episodes.size
+  claim every k, episode in @episodes { episode.vein.sites.size == @cracks[k].stretches.size }
   // Every crack in the stone has sealed.
   claim every episode in @episodes { episode.vein.is_sealed() }
   // No two episodes have the same mineral, so a vein can be told by its color.

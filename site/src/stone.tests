@@ -60,6 +60,23 @@ test "a blow anywhere leaves its mineral where it fell" (
   }
 }
 
+test "a vein is fed along its own crack, and holds as much as there's room for" (
+  seed: u8,
+  feed: Feed,
+) {
+  var stone = Stone.new(seed)
+  expect stone.strike(blow_at(0, 0, 0, seed: seed), :quartz, feed)
+  stretches = stone.cracks[0].stretches
+  for k, site in stone.episodes[0].vein.sites {
+    feeder = stretches[site.upstream]
+    expect if stretches[k].along == 0 { site.upstream == 0 } else { stretches[k].from == feeder.to }
+
+    // A square unit holds 200 micrograms, and a width is rounded to a whole number of ticks.
+    area = (stretches[k].from_radius + stretches[k].to_radius) * 10
+    expect (F32(site.width) - area * 200).abs() <= 500
+  }
+}
+
 // How many strides of some slanting cracks lie inside an older vein of this mineral.
 fn strides_inside(mineral: Mineral) -> Int {
   var strides = 0
