@@ -65,6 +65,33 @@ test "an order that isn't the real one is still right if the crossings allow it"
   expect outcome(game) == :solved(checks: 2, answers: 2, is_history: false)
 }
 
+// Every way to put the episodes in order.
+fn all_orders(count: Int) -> List<List<Int>> {
+  if count == 0 { return [[]] }
+  all_orders(count - 1)
+    .flat_map(order => List.filled_by(count, at => order[..at] + [count - 1] + order[at..]))
+}
+
+test "of all the orders, the button takes just those that fit the rings, and counts them" {
+  set_time_limit(2m)
+  (seed, least_fitting) = each((2, 3), (152, 1))
+  var game = Game.new(seed)
+  game.find_puzzle()
+  :studying(study) = game.phase else panic("a puzzle is studied")
+  fitting = all_orders(6).filter(order => study.crossings.all(ring => {
+    (order.find(ring.cut.older) else 9) < (order.find(ring.cut.younger) else -1)
+  }))
+
+  expect fitting.size >= least_fitting
+  for order in all_orders(6) {
+    var tried = copy game
+    tried.reorder(order)
+    tried.check()
+    solved = replay.Outcome.solved(1, fitting.size, order == [0, 1, 2, 3, 4, 5])
+    expect outcome(tried) == if fitting.has(order) { some(solved) } else { none }
+  }
+}
+
 test "a crossing still counts when its younger vein has been split lengthwise" {
   var game = Game.new(152)
   game.find_puzzle()
@@ -73,6 +100,7 @@ test "a crossing still counts when its younger vein has been split lengthwise" {
   :studying(study) = game.phase else panic("the azurite cuts the quartz")
   ring = study.objection else panic("a wrong order is shown a crossing")
   expect (ring.cut.older, ring.cut.younger) == (1, 2) and (ring.at - vec2(-47, 322)).length() < 32
+  expect game.loupe.goal == ring.at
 }
 
 test "a stone that's being studied has healed, and can't be struck" {
@@ -180,11 +208,21 @@ fn make(edit game: Game, move: Move) {
   }
 }
 
-test "no run of moves offers a used mineral, or studies half a stone" (seed: u8, moves: [Move]) {
+test "no run of moves offers a used mineral, studies half a stone or alters a finished one" (
+  seed: u8,
+  moves: [Move],
+) {
   set_time_limit(2m)
   var game = Game.on_the_beach(seed)
   for move in moves[..min(moves.size, 12)] {
+    finished = if game.phase is :making or game.is_left_to_sea {
+      none
+    } else {
+      some(copy game.stone)
+    }
+
     make(edit game, move)
+    if finished is some(stone) and move != :start_over { expect game.stone == stone }
     unused = game.stone.unused_minerals()
     expect if game.mineral is some(mineral) { unused.has(mineral) } else { unused.is_empty() }
     if game.phase is :studying(_) { expect game.playback.is_at_end(game.stone) }
