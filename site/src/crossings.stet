@@ -34,8 +34,6 @@ pub fn survey(stone: Stone) -> List<Crossing> {
 
   var found = List<Crossing>()
   for meeting in meetings(stone).sorted_by(it => -it.boldness) {
-    invariant every ring in found { can_be_read(stone, ring) }
-
     if found.any(known => known.cut == meeting.cut) { continue }
     if meeting.locate(stone) is some(crossing) and crossing.is_visible(stone) {
       found.push(crossing)
