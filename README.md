@@ -18,28 +18,48 @@ from both walls until the crack seals. Then someone else works out what happened
 
 ### Proved
 
+Each proof is about calls that return, and none says what a view draws.
+
 - **Mineral supplied equals mineral in veins plus mineral left over.** That holds for each vein at
-  every tick, and for the totals that the panel is given. (vein.stet, playback.stet)
+  every tick. The ledger's figures are the totals of the episodes that have played, and of the one
+  that's showing once its crack has opened. The milligrams that the panel is given add up exactly too,
+  and each is within one of its total. Which moment is showing is only tested. (vein.stet,
+  playback.stet)
 - **A sealed-off gap gets no more.** A place in a crack grows if and only if the whole way to it
   from the blow is open. It grows from both walls, except perhaps in the tick that closes it. A later
-  episode never adds to an older vein, even where it breaks into a gap. (vein.stet, stone.stet)
+  episode never adds to an older vein, even where it breaks into a gap. That this way follows the
+  crack's shape is only tested. (vein.stet, feed.stet, stone.stet)
 - **Every crack seals.** Growth comes to an end with the mouth closed, the supply never runs out
   first, and crystals never outgrow their crack. (vein.stet)
 - **The younger vein cuts the older.** At any point of the slab, the vein that the game finds is the
   youngest that passes there. The geometry that says whether one passes is only tested. (crack.stet)
-- **An ordering is accepted if and only if it names each episode once and agrees with all the
-  crossings that were found.** So the true order is never refused, and a wrong one is only shown a
-  crossing that it has backward. Finding the crossings is only tested. (puzzle.stet, study.stet)
-- **Strength decides a deflection.** A weaker vein or a shallower angle never makes one less likely,
-  and the strongest veins turn no crack. That cracks follow this rule is only tested. (minerals.stet)
+- **Every ring is on its younger vein, which touches the older on both sides,** and is clear of the
+  rim. The survey checks that of each ring as it finds it, and no pair of veins has two. The sides are
+  taken across a heading that's only tested. So is finding the crossings, since a survey that found
+  none would keep this rule. (crossings.stet)
+- **Checking an order solves the puzzle if and only if it names each episode once and agrees with all
+  of that stone's rings.** So the true order is never refused. A wrong one leaves the study open, and
+  is shown a ring that it has backward. The list never begins as an answer, unless there are no rings.
+  (puzzle.stet, study.stet, game.stet)
+- **No blow lands on a stone that's being studied or replayed,** from a player or from the sea.
+  (game.stet)
+- **Strength decides a deflection.** A weaker vein or a shallower angle never makes one less likely.
+  The strongest veins turn no crack, and any other turns one that grazes it. That cracks follow this
+  rule is only tested, and a vein that's under 0.7 mm wide turns none. (minerals.stet)
 
 ### Only tested
 
-- Where cracks run, how they move the stone, and that those of one blow never cross each other.
-- That the crossings which are found can be seen, and that a plainly cut vein isn't missed.
+- Where cracks run, how they move the stone, how much mineral they hold, and that those of one blow
+  never cross each other.
+- That a visible crossing isn't missed, and that a hairline or a sliver gets no ring. Each limit is
+  tried on cracks that are drawn by hand. On some whole stones, the rings are compared with what a
+  slow model sees (onlooker.tests). It looks only along straight lines, so on other stones it can't
+  read about one ring in 600.
 - That a replay grows the same veins, and the count of orders that fit.
-- The picture and the page. The shader has its own copy of the walk from the youngest vein to the
-  oldest, which no proof covers. Page tests look in the picture for the crack, the fluid, the
+- The shader's own copy of the walk from the youngest vein to the oldest. On stones with eight veins,
+  it draws the vein that the game finds, except within 0.2 mm of a wall and for specks in a fork.
+  That's tried at thousands of points on the CPU, and at about 200 in the real picture.
+- The rest of the picture, and the page. Page tests look in the picture for the crack, the fluid, the
   crystals, gaps, slip, a crossing, the rings, the loupe, the polish and the beach.
 
 It has only been run on Chromium's software GPU, so its frame rate on a real one hasn't been measured.
@@ -48,9 +68,12 @@ It has only been run on Chromium's software GPU, so its frame rate on a real one
 
 - Mineral enters a crack only where the blow fell, even if the crack reaches the slab's edge.
 - A crossing is visible if the younger vein shows there with the older on both sides of it, which
-  includes a vein that splits another lengthwise. Each pair of veins gets one ring, at its boldest
-  crossing, and only the ringed crossings count.
+  includes a vein that splits another lengthwise. A third vein may run inside the younger, but not
+  between it and the older. Both have to be 0.2 mm wide, and the crossing over 1.5 mm from the slab's
+  edge. A gap counts as part of its vein. Each pair of veins gets one ring, at its boldest crossing,
+  and only the ringed crossings count.
 - A blow that lands while the last crack is still healing finishes that one at once.
+- Giving the stone to the sea drops a blow that's being aimed.
 
 ## The code
 

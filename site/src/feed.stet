@@ -21,7 +21,8 @@ const density: F32 = 200
 
 // One site for each stretch of the crack, in the same order.
 pub fn Feed.sites(self, made: Fracture) -> List<Site> {
-  // Mineral takes the way that the crack took, so a gap can't be fed round the place that sealed it.
+  // Mineral takes the way that the crack took, so a gap can't be fed round the place that sealed
+  // it.
   claim result.size == made.crack.stretches.size
   claim every k, site in result { site.upstream == made.upstream[k] }
 
