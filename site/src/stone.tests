@@ -95,3 +95,11 @@ fn strides_inside(mineral: Mineral) -> Int {
 test "the same blows follow a vein of calcite, and cut one of quartz" {
   expect strides_inside(:calcite) > 2 * strides_inside(:quartz)
 }
+
+test "the hardest blow on a weak vein runs far along the stone" {
+  var stone = Stone.new(192)
+  expect stone.strike(Blow { ..blow_at(0, 0, 0, seed: 192), force: 0.75 }, :calcite, :trickle)
+  blow = Blow { at: vec2(109, -9), angle: 1.925, force: 1, seed: 1192 }
+  expect stone.vein_at(blow.at)?.episode == 0 and stone.strike(blow, :pyrite, :trickle)
+  expect stone.cracks[1].extent() > 500
+}
