@@ -73,3 +73,55 @@ fn expect_no_crossing(seed: Int) {
 fn straddles(a: Stretch, b: Stretch) -> Bool {
   a.heading().cross(b.from - a.from) * a.heading().cross(b.to - a.from) < -0.01
 }
+
+// The stretches of each unbranched crack, in the order that it ran. A branch sets out with a width
+// of its own, where its parent goes on with the width that it had.
+fn strands(made: Fracture) -> List<List<Stretch>> {
+  var all = List<List<Stretch>>(), strand_of = List<Int>()
+  for k, stretch in made.crack.stretches {
+    feeder = made.upstream[k]
+    goes_on = stretch.along > 0 and stretch.from_radius == made.crack.stretches[feeder].to_radius
+    if not goes_on { all.push([]) }
+    strand_of.push(if goes_on { strand_of[feeder] } else { all.size - 1 })
+    all[strand_of[k]].push(stretch)
+  }
+
+  all
+}
+
+// A blow on or beside an old vein, which may draw several of its cracks along together.
+fn strike_by_vein(y: i8, angle: u8, force: u8, strength: Strength, seed: u16) -> Fracture {
+  blow = Blow { at: vec2(0, F32(y) / 4), angle: F32(angle), force: F32(force) / 255, seed }
+  fracture(Target { outline: slab, cracks: [level(0)], strengths: [strength] }, blow)
+}
+
+test "a crack tapers away, leaves the slab, or runs into one that set out at least as broad" (
+  y: i8,
+  angle: u8,
+  force: u8,
+  strength: Strength,
+  seed: u16,
+) {
+  all = strands(strike_by_vein(y, angle, force, strength, seed))
+  for strand in all {
+    end = strand[strand.size - 1]
+    if end.to_radius < 1 or slab.depth(end.to) < 0 { continue }
+    broad = all.filter(other => other[0].from_radius >= strand[0].from_radius).flat_map(it => it)
+    expect broad.any(
+      other => other != end and other.to != end.from and other.bearing(end.to).across.abs() < 10.1
+    )
+  }
+}
+
+test "whatever it lands on, a blow sends a broad crack as far as its force allows" (
+  y: i8,
+  angle: u8,
+  force: u8,
+  strength: Strength,
+  seed: u16,
+) {
+  all = strands(strike_by_vein(y, angle, force, strength, seed))
+  main = all.max_by(strand => strand[0].from_radius) else panic("every blow makes a crack")
+  end = main[main.size - 1]
+  expect end.along > 340 + F32(force) * 3.5 or slab.depth(end.to) < 0
+}
