@@ -116,11 +116,11 @@ fn expect_rings_on_plain_cuts(stone: Stone) {
   expect plain.size >= 5 and plain.filter(cut => not ringed.has(cut)) == []
 }
 
-// The survey once missed a crossing on each of the first seven stones, most of them where the
-// younger vein had been split lengthwise.
+// Each of the first seven stones has a crossing that's easy to miss, as where the younger vein has
+// been split lengthwise.
 test "every pair of veins that an onlooker sees cross has a ring" {
   set_time_limit(2m)
-  expect_rings_on_plain_cuts(puzzle_stone(each(3, 51, 98, 137, 152, 212, 219, 0, 1, 2)))
+  expect_rings_on_plain_cuts(puzzle_stone(each(2, 42, 107, 127, 200, 228, 244, 0, 1, 3)))
 }
 
 test "so does every pair in a knot of eight, where later cracks have squeezed the veins" {
@@ -128,10 +128,10 @@ test "so does every pair in a knot of eight, where later cracks have squeezed th
   expect_rings_on_plain_cuts(knotted(each(1029, 1077)))
 }
 
-// A ring was once well off its crossing on each of the first five stones.
+// On each of the first five stones, a crossing has been pushed well away from where it was made.
 test "an onlooker can read every ring" {
   set_time_limit(2m)
-  stone = puzzle_stone(each(5, 7, 75, 101, 124, 137, 152, 212))
+  stone = puzzle_stone(each(23, 41, 46, 57, 100, 137, 152, 212))
   rings = survey(stone)
   expect rings.size >= 5
   expect rings.filter(ring => not onlooker.can_read(stone, ring.at, ring.cut)) == []

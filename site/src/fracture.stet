@@ -54,14 +54,19 @@ pub fn fracture(target: Target, blow: Blow) -> Fracture {
   var rng = random.new(blow.seed)
   slip = between(edit rng, 0.45, 1.0) * either_way(edit rng)
   var run = Run { rng, slip }
-  var tips = run.first_tips(blow)
+  var waiting = run.first_tips(blow)
+  var spare_tips = most_tips - waiting.size
 
-  // The tips take turns, so that they all spread from the blow at the same speed.
-  while tips.any(tip => tip.left > 0) {
-    for k in 0..tips.size {
-      if tips[k].left <= 0 { continue }
-      run.advance(edit tips[k], target)
-      if tips.size < most_tips and run.fork(tips[k]) is some(branch) { tips.push(branch) }
+  // The broadest runs first, and to its end, so that no thinner crack can stand in its way.
+  while not waiting.is_empty() {
+    waiting.sort_by(tip => -tip.girth)
+    var tip = waiting.remove(0)
+    while tip.left > 0 {
+      run.advance(edit tip, target)
+      if spare_tips > 0 and run.fork(tip) is some(branch) {
+        waiting.push(branch)
+        spare_tips -= 1
+      }
     }
   }
 
@@ -141,10 +146,14 @@ fn Run.advance(edit self, edit tip: Tip, target: Target) {
   (tip.at, tip.radius, tip.along) = (to, radius, tip.along + stride)
 }
 
-// Whether a tip is heading for another crack of the same blow.
+// Whether a tip is heading for another crack of the same blow. They all spread at one speed, so
+// only what's as near the blow is there yet.
 fn Run.is_crowded(self, tip: Tip) -> Bool {
   ahead = tip.at + tip.heading * (elbow_room + 3 * stride)
-  @stretches.any(other => (other.to - ahead).length() < elbow_room * 0.6 + other.to_radius * 0.5)
+  @stretches.any(other => {
+    other.along <= tip.along
+      and (other.to - ahead).length() < elbow_room * 0.6 + other.to_radius * 0.5
+  })
 }
 
 // A crack pinches and swells as it goes, and tapers to nothing at its end. As its walls slide, a

@@ -74,7 +74,7 @@ fn all_orders(count: Int) -> List<List<Int>> {
 
 test "of all the orders, the button takes just those that fit the rings, and counts them" {
   set_time_limit(2m)
-  (seed, least_fitting) = each((2, 3), (152, 1))
+  (seed, least_fitting) = each((1, 3), (152, 1))
   var game = Game.new(seed)
   game.find_puzzle()
   :studying(study) = game.phase else panic("a puzzle is studied")
@@ -93,13 +93,13 @@ test "of all the orders, the button takes just those that fit the rings, and cou
 }
 
 test "a crossing still counts when its younger vein has been split lengthwise" {
-  var game = Game.new(152)
+  var game = Game.new(200)
   game.find_puzzle()
-  game.reorder([0, 2, 1, 3, 4, 5])
+  game.reorder([0, 1, 2, 4, 3, 5])
   game.check()
-  :studying(study) = game.phase else panic("the azurite cuts the quartz")
+  :studying(study) = game.phase else panic("the fifth vein cuts the fourth")
   ring = study.objection else panic("a wrong order is shown a crossing")
-  expect (ring.cut.older, ring.cut.younger) == (1, 2) and (ring.at - vec2(-47, 322)).length() < 32
+  expect (ring.cut.older, ring.cut.younger) == (3, 4) and (ring.at - vec2(-304, -249)).length() < 32
   expect game.loupe.goal == ring.at
 }
 
