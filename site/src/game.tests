@@ -103,6 +103,15 @@ test "a crossing still counts when its younger vein has been split lengthwise" {
   expect game.loupe.goal == ring.at
 }
 
+test "an order isn't refused for a crossing that the picture doesn't show" {
+  (seed, order) = each((733, [1, 0, 2, 3, 4, 5]), (1092, [0, 1, 2, 3, 5, 4]))
+  var game = Game.new(seed)
+  game.find_puzzle()
+  game.reorder(copy order[..])
+  game.check()
+  expect outcome(game) is some(:solved(_, _, false))
+}
+
 test "a stone that's being studied has healed, and can't be struck" {
   var game = studying_ladder()
   game.tap(vec2(300, 0))
