@@ -43,8 +43,9 @@ pub fn survey(stone: Stone) -> List<Crossing> {
   found.sorted_by(crossing => crossing.at.x)
 }
 
-// The younger vein shows at the ring, clear of the rim, and ends against the older on both sides.
-// The limits are written out again, so that a slip in the survey's own can't change them here.
+// The younger vein shows at the ring, clear of the rim. On both sides it ends against the older,
+// which goes on into the open. The limits are written out again, so that a slip in the survey's own
+// can't change them here.
 pub spec fn can_be_read(stone: Stone, ring: Crossing) -> Bool {
   stone.outline.depth(ring.at) > 15
     and shows(stone, ring, 0, 0, ring.cut.younger)
@@ -60,13 +61,37 @@ spec fn touch(stone: Stone, ring: Crossing, along: Int, side: Int) -> Bool {
   any out in 1..=48 {
     shows(stone, ring, along, side * (out - 1), ring.cut.younger)
       and shows(stone, ring, along, side * out, ring.cut.older)
+      and goes_on(stone, ring, along, out, side)
   }
 }
 
+spec fn goes_on(stone: Stone, ring: Crossing, along: Int, wall: Int, side: Int) -> Bool {
+  any beyond in 3..=15 {
+    any slant in -12..=12 { is_in_open(stone, ring, along + slant, side * (wall + beyond)) }
+  }
+}
+
+// The older vein is here, and neither a younger one nor the slab's edge is close enough to hide it.
+spec fn is_in_open(stone: Stone, ring: Crossing, along: Int, out: Int) -> Bool {
+  shows(stone, ring, along, out, ring.cut.older)
+    and stone.outline.depth(place_by(ring, along, out)) > 5
+    and not has_younger(stone, ring, along - 2, out)
+    and not has_younger(stone, ring, along + 2, out)
+    and not has_younger(stone, ring, along, out - 2)
+    and not has_younger(stone, ring, along, out + 2)
+}
+
+spec fn has_younger(stone: Stone, ring: Crossing, along: Int, out: Int) -> Bool {
+  stone.vein_at(place_by(ring, along, out)) is some(seen) and seen.episode > ring.cut.older
+}
+
 spec fn shows(stone: Stone, ring: Crossing, along: Int, out: Int, episode: Int) -> Bool {
-  if along.abs() > 32 or out.abs() > 48 { return false }
-  place = ring.at + ring.heading * F32(along) + ring.heading.perpendicular() * F32(out)
-  stone.vein_at(place)?.episode == episode
+  stone.vein_at(place_by(ring, along, out))?.episode == episode
+}
+
+spec fn place_by(ring: Crossing, along: Int, out: Int) -> Vec2 {
+  if along.abs() > 100 or out.abs() > 100 { return ring.at }
+  ring.at + ring.heading * F32(along) + ring.heading.perpendicular() * F32(out)
 }
 
 fn meetings(stone: Stone) -> List<Meeting> {

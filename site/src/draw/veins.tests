@@ -1,7 +1,7 @@
 // These run the shader's own code on the CPU, and compare what it draws with crack.vein_at.
 import shading { direction, vec2 }
 import ../crack
-import ../crossings { knotted, survey }
+import ../crossings { Crossing, knotted, puzzle_stone, survey }
 import ../playback { Playback }
 
 const rock = -1
@@ -88,4 +88,32 @@ test "at every ring the shader draws the younger vein" {
   rings = survey(stone)
   expect rings.size >= 12
   expect rings.filter(ring => drawn_at(veins, ring.at) != ring.cut.younger) == []
+}
+
+// How many square units of the older vein the loupe shows brightly on one side of a ring. The dark
+// line along a wall dims it, and so does a gap.
+fn older_drawn(edit veins: Veins, stone: Stone, ring: Crossing, side: F32) -> Int {
+  veins.habits = gpu.Buffer.of(List.filled_by(stone.episodes.size, episode => {
+    dye = rgb(if episode == ring.cut.older { 1000 } else { 0 }, 0, 0)
+    Habit { early: dye, late: dye, breadth: 5, point: 1, banding: 0, luster: 0 }
+  }))
+
+  List
+    .filled_by(89 * 60, k => vec2(F32(k % 89 - 44), F32(k / 89 + 1) * side).rotate(ring.heading))
+    .filter(offset => offset.length() < 60 and stone.outline.depth(ring.at + offset) > 0)
+    .count(offset => veins.inlay_at(ring.at + offset, 0.5, 0).color.r > 400)
+}
+
+// Each of these stones has a place where the older vein is only a sliver on one side.
+test "at every ring the shader draws the older vein on both sides" {
+  set_time_limit(2m)
+  stone = each(puzzle_stone(8), puzzle_stone(485), puzzle_stone(1301), knotted(77), knotted(141))
+  var veins = Veins.new()
+  show_dyed(edit veins, stone, stone.episodes.size)
+  rings = survey(stone)
+  expect rings.size >= 5
+  for ring in rings {
+    expect older_drawn(edit veins, stone, ring, 1) >= 10
+    expect older_drawn(edit veins, stone, ring, -1) >= 10
+  }
 }
