@@ -7,8 +7,13 @@ import ./stone { Stone }
 // The last of a crack's tip is too fine to make out.
 const least_radius: F32 = 1
 
-// The slab is in shadow this near its edge, where it curves away.
+// The slab is in shadow this near its edge, where it curves away, and at the brink it shows
+// nothing.
 const rim: F32 = 15
+const brink: F32 = 5
+
+// The width of the dark line that's drawn along each wall of a vein.
+const wall_line = 2
 
 // A thin old vein could pass between the ends of a stretch, so each is tried at several points.
 const tries_per_stretch = 4
@@ -67,7 +72,9 @@ spec fn touch(stone: Stone, ring: Crossing, along: Int, side: Int) -> Bool {
 
 spec fn goes_on(stone: Stone, ring: Crossing, along: Int, wall: Int, side: Int) -> Bool {
   any beyond in 3..=15 {
-    any slant in -12..=12 { is_in_open(stone, ring, along + slant, side * (wall + beyond)) }
+    any slant in -12..=12 {
+      is_in_open(stone, ring, along + slant, side * (wall + beyond))
+    }
   }
 }
 
@@ -166,11 +173,49 @@ fn Crossing.meets_older(self, stone: Stone, along: Int, side: Int) -> Bool {
 
   // It has to be more than a sliver or a hairline, though it may come in at a slant.
   for slant in -8..=8 {
-    seen = @look(stone, along + slant, side * (wall + 2)) else continue
-    if seen.episode == @cut.older and seen.stretch.radius() >= least_radius { return true }
+    if @has_older(stone, along + slant, side * (wall + 2)) {
+      return @older_goes_on(stone, along, wall, side)
+    }
   }
 
   false
+}
+
+// The picture has a dark line along each wall, which hides whatever is older just beside it. So the
+// older vein has to come out into the open, if only beyond another that cuts it close by.
+fn Crossing.older_goes_on(self, stone: Stone, along: Int, wall: Int, side: Int) -> Bool {
+  proved require along.abs() <= most_along and 1 <= wall <= most_out and (side == 1 or side == -1)
+  claim if result { goes_on(stone, self, along, wall, side) }
+
+  for beyond in 3..=15 by 4 {
+    for slant in -12..=12 {
+      if @has_older_in_open(stone, along + slant, side * (wall + beyond)) { return true }
+    }
+  }
+
+  false
+}
+
+fn Crossing.has_older_in_open(self, stone: Stone, along: Int, out: Int) -> Bool {
+  proved require along.abs() <= 90 and out.abs() <= 90
+  claim if result { is_in_open(stone, self, along, out) }
+
+  @has_older(stone, along, out)
+    and stone.outline.depth(@place(along, out)) > brink
+    and not @has_later(stone, along - wall_line, out)
+    and not @has_later(stone, along + wall_line, out)
+    and not @has_later(stone, along, out - wall_line)
+    and not @has_later(stone, along, out + wall_line)
+}
+
+fn Crossing.has_older(self, stone: Stone, along: Int, out: Int) -> Bool {
+  seen = @look(stone, along, out) else return false
+  seen.episode == @cut.older and seen.stretch.radius() >= least_radius
+}
+
+// Whether any vein that came after the older shows here.
+fn Crossing.has_later(self, stone: Stone, along: Int, out: Int) -> Bool {
+  @look(stone, along, out) is some(seen) and seen.episode > @cut.older
 }
 
 // How far out the younger vein ends, beyond any later ones that have split it.
@@ -188,5 +233,9 @@ fn Crossing.find_wall(self, stone: Stone, along: Int, side: Int) -> Int? {
 }
 
 fn Crossing.look(self, stone: Stone, along: Int, out: Int) -> Sighting? {
-  stone.vein_at(@at + @heading * F32(along) + @heading.perpendicular() * F32(out))
+  stone.vein_at(@place(along, out))
+}
+
+fn Crossing.place(self, along: Int, out: Int) -> Vec2 {
+  @at + @heading * F32(along) + @heading.perpendicular() * F32(out)
 }

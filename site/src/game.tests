@@ -104,10 +104,9 @@ test "a crossing still counts when its younger vein has been split lengthwise" {
 }
 
 test "an order isn't refused for a crossing that the picture doesn't show" {
-  (seed, order) = each((733, [1, 0, 2, 3, 4, 5]), (1092, [0, 1, 2, 3, 5, 4]))
-  var game = Game.new(seed)
+  var game = Game.new(1092)
   game.find_puzzle()
-  game.reorder(copy order[..])
+  game.reorder([0, 1, 2, 3, 5, 4])
   game.check()
   expect outcome(game) is some(:solved(_, _, false))
 }

@@ -104,16 +104,17 @@ fn older_drawn(edit veins: Veins, stone: Stone, ring: Crossing, side: F32) -> In
     .count(offset => veins.inlay_at(ring.at + offset, 0.5, 0).color.r > 400)
 }
 
-// Each of these stones has a place where the older vein is only a sliver on one side.
+// The first of these stones has the least that can be seen, which is the very tip of a crack. Each
+// of the others has a place where the older vein is only a sliver on one side.
 test "at every ring the shader draws the older vein on both sides" {
   set_time_limit(2m)
-  stone = each(puzzle_stone(8), puzzle_stone(485), puzzle_stone(1301), knotted(77), knotted(141))
+  stone = each(puzzle_stone(each(485, 8, 733, 1301)), knotted(each(77, 141)))
   var veins = Veins.new()
   show_dyed(edit veins, stone, stone.episodes.size)
   rings = survey(stone)
   expect rings.size >= 5
   for ring in rings {
-    expect older_drawn(edit veins, stone, ring, 1) >= 10
-    expect older_drawn(edit veins, stone, ring, -1) >= 10
+    expect older_drawn(edit veins, stone, ring, 1) >= 7
+    expect older_drawn(edit veins, stone, ring, -1) >= 7
   }
 }

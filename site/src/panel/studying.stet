@@ -56,6 +56,6 @@ fn status(stone: Stone, study: Study) -> Text {
     return "Not yet. At the red ring the {younger.name} cuts the {older.name}, so it's the younger."
   }
 
-  if study.crossings.is_empty() { return "These veins never cross, so any order will do." }
+  if study.crossings.is_empty() { return "No crossing can be made out, so any order will do." }
   "A younger vein cuts through an older one. Study the {study.crossings.size.with_noun("ringed crossing", "ringed crossings")}, and drag the veins into order."
 }
