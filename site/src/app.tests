@@ -3,7 +3,7 @@ import test_tabs { BrowserTab, TestColor, css, wait }
 import ./helpers {
   arrange, brightest_near, color_at, column, drag, is_blue, is_fluid, is_hollow, is_orange, is_red,
   is_sand, is_sea, is_white, ledger, lens_center, listed, mineral_of, open_beach, open_page,
-  point_at, redraw, status,
+  pixel_at, point_at, redraw, status,
 }
 
 with test_tabs
@@ -355,4 +355,16 @@ test "a new crack slides the halves of an old vein out of line" {
   wait(8s)
   redraw(tab)
   expect (carnelian_step(tab) - step_before).abs() >= 4
+}
+
+test "a second finger can't let go the blow that the first is aiming" {
+  set_time_limit(8m)
+  tab = open_page()
+  (x, y) = pixel_at(tab, middle)
+  tab.finger_down(css("canvas"), x, y)
+  tab.finger_down(css("canvas"), 5.0, 5.0, finger: 2)
+  tab.finger_up(finger: 2)
+  expect not tab.is_disabled("Quartz")
+  tab.finger_up()
+  expect tab.is_disabled("Quartz")
 }
