@@ -5,7 +5,10 @@ import shading { Vec2, saturate }
 const least_drag: F32 = 30
 const full_drag: F32 = 380
 
-pub data Aim { from: Vec2, to: Vec2 }
+// A mouse, a pen and each finger are all pointers, and each has its own number.
+pub type Hand = pointer(Int) | keys
+
+pub data Aim { hand: Hand, from: Vec2, to: Vec2 }
 
 pub fn Aim.is_tap(self) -> Bool { (@to - @from).length() < least_drag }
 

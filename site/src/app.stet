@@ -26,10 +26,10 @@ fn press_key(event: KeyEvent) {
   stride: F32 = 40
   sight = @game.loupe.goal
   match event.key {
-    "ArrowLeft" => @game.point(sight - vec2(stride, 0))
-    "ArrowRight" => @game.point(sight + vec2(stride, 0))
-    "ArrowUp" => @game.point(sight - vec2(0, stride))
-    "ArrowDown" => @game.point(sight + vec2(0, stride))
+    "ArrowLeft" => @game.point(:keys, sight - vec2(stride, 0))
+    "ArrowRight" => @game.point(:keys, sight + vec2(stride, 0))
+    "ArrowUp" => @game.point(:keys, sight - vec2(0, stride))
+    "ArrowDown" => @game.point(:keys, sight + vec2(0, stride))
     "Enter" | " " => if not event.repeat { @game.tap(sight) }
     else => return
   }
@@ -76,10 +76,10 @@ view Page() {
         aria-label="A dark stone on a beach, with {@game.stone.episodes.size.with_noun("vein", "veins")}"
         on.mount={@screen = element}
         on.keydown={press_key(event)}
-        on.pointerdown={if event.button == 0 { @game.press(place_of(event)) }}
-        on.pointermove={@game.point(place_of(event))}
-        on.pointerup={@game.release()}
-        on.pointercancel={@game.cancel_aim()}
+        on.pointerdown={if event.button == 0 { @game.press(:pointer(event.id), place_of(event)) }}
+        on.pointermove={@game.point(:pointer(event.id), place_of(event))}
+        on.pointerup={@game.release(:pointer(event.id))}
+        on.pointercancel={@game.cancel_aim(:pointer(event.id))}
       ></canvas>
       if @has_gpu == false {
         <p class="alert">"This page needs a browser that has WebGPU."</p>

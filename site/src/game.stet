@@ -1,7 +1,7 @@
 // All that the players can do, and what happens as time passes. It knows nothing of the page.
 import random { Rng }
 import shading { Vec2 }
-import ./aim { Aim }
+import ./aim { Aim, Hand }
 import ./feed { Feed }
 import ./fracture { Blow }
 import ./loupe { Loupe }
@@ -101,14 +101,25 @@ pub fn Game.choose(edit self, mineral: Mineral) {
 
 pub fn Game.set_feed(edit self, feed: Feed) { (@feed, @is_left_to_sea) = (feed, false) }
 
-pub fn Game.press(edit self, at: Vec2) {
-  @point(at)
+// A blow belongs to the hand that began it, and no other can turn it, let it go or drop it.
+fn Game.is_aimed_by_another(self, hand: Hand) -> Bool {
+  claim result == (@aim is some(aim) and aim.hand != hand)
+
+  (@aim?.hand else hand) != hand
+}
+
+pub fn Game.press(edit self, hand: Hand, at: Vec2) {
+  claim if old @is_aimed_by_another(hand) { identical(self, old self) }
+
+  @point(hand, at)
   if @phase is :making and @mineral is not none and @stone.can_be_struck_at(at) {
-    (@aim, @is_left_to_sea) = (Aim { from: at, to: at }, false)
+    (@aim, @is_left_to_sea) = (Aim { hand, from: at, to: at }, false)
   }
 }
 
-pub fn Game.point(edit self, at: Vec2) {
+pub fn Game.point(edit self, hand: Hand, at: Vec2) {
+  claim if old @is_aimed_by_another(hand) { identical(self, old self) }
+
   if edit @aim is some(aim) {
     aim.to = at
   } else if @stone.outline.depth(at) > 0 {
@@ -116,7 +127,9 @@ pub fn Game.point(edit self, at: Vec2) {
   }
 }
 
-pub fn Game.release(edit self) {
+pub fn Game.release(edit self, hand: Hand) {
+  claim if old @is_aimed_by_another(hand) { identical(self, old self) }
+
   aim = @aim.take() else return
   if aim.is_tap() {
     @strike(aim.from, sea.crosswise(@stone, edit @rng), tap_force)
@@ -126,11 +139,15 @@ pub fn Game.release(edit self) {
 }
 
 pub fn Game.tap(edit self, at: Vec2) {
-  @press(at)
-  @release()
+  @press(:keys, at)
+  @release(:keys)
 }
 
-pub fn Game.cancel_aim(edit self) { @aim = none }
+pub fn Game.cancel_aim(edit self, hand: Hand) {
+  claim if old @is_aimed_by_another(hand) { identical(self, old self) }
+
+  @aim = none
+}
 
 // If the last crack is still healing, it's finished at once.
 fn Game.strike(edit self, at: Vec2, angle: F32, force: F32) {

@@ -1,9 +1,11 @@
 import shading { vec2 }
 
+const mouse = Hand.pointer(1)
+
 fn drag(edit game: Game, from: Vec2, to: Vec2) {
-  game.press(from)
-  game.point(to)
-  game.release()
+  game.press(mouse, from)
+  game.point(mouse, to)
+  game.release(mouse)
 }
 
 fn run_for(edit game: Game, seconds: Int) {
@@ -147,7 +149,7 @@ test "left alone, the sea fills a stone with veins, polishes it, and brings anot
 
 test "a blow takes the stone back from the sea, but a look doesn't" {
   var game = Game.on_the_beach(1)
-  game.point(vec2(100, 100))
+  game.point(mouse, vec2(100, 100))
   expect game.is_left_to_sea
   game.tap(vec2(100, 100))
   run_for(edit game, 30)
@@ -156,11 +158,11 @@ test "a blow takes the stone back from the sea, but a look doesn't" {
 
 test "a blow that's held while the sea takes over can't land on the polished slab" {
   var game = Game.on_the_beach(1)
-  game.press(vec2(0, 0))
+  game.press(mouse, vec2(0, 0))
   game.leave_to_sea(true)
   run_for(edit game, 46)
   expect game.polish() == 1
-  game.release()
+  game.release(mouse)
   expect game.stone.episodes.size == 6
 }
 
@@ -200,8 +202,8 @@ fn make(edit game: Game, move: Move) {
       from = vec2(F32(x), F32(y)) * 6
       drag(edit game, from, from + vec2(F32(dx), F32(dy)) * 4)
     }
-    :press => game.press(vec2(0, 0))
-    :release => game.release()
+    :press => game.press(mouse, vec2(0, 0))
+    :release => game.release(mouse)
     :choose(mineral) => game.choose(mineral)
     :wait(quarters) => for _ in 0..quarters % 40 { game.step(0.25) }
     :leave_to_sea(is_left) => game.leave_to_sea(is_left)
