@@ -111,6 +111,7 @@ fn Game.is_aimed_by_another(self, hand: Hand) -> Bool {
 pub fn Game.press(edit self, hand: Hand, at: Vec2) {
   claim if old @is_aimed_by_another(hand) { identical(self, old self) }
 
+  if @is_aimed_by_another(hand) { return }
   @point(hand, at)
   if @phase is :making and @mineral is not none and @stone.can_be_struck_at(at) {
     (@aim, @is_left_to_sea) = (Aim { hand, from: at, to: at }, false)
@@ -120,6 +121,7 @@ pub fn Game.press(edit self, hand: Hand, at: Vec2) {
 pub fn Game.point(edit self, hand: Hand, at: Vec2) {
   claim if old @is_aimed_by_another(hand) { identical(self, old self) }
 
+  if @is_aimed_by_another(hand) { return }
   if edit @aim is some(aim) {
     aim.to = at
   } else if @stone.outline.depth(at) > 0 {
@@ -130,6 +132,7 @@ pub fn Game.point(edit self, hand: Hand, at: Vec2) {
 pub fn Game.release(edit self, hand: Hand) {
   claim if old @is_aimed_by_another(hand) { identical(self, old self) }
 
+  if @is_aimed_by_another(hand) { return }
   aim = @aim.take() else return
   if aim.is_tap() {
     @strike(aim.from, sea.crosswise(@stone, edit @rng), tap_force)
@@ -146,6 +149,7 @@ pub fn Game.tap(edit self, at: Vec2) {
 pub fn Game.cancel_aim(edit self, hand: Hand) {
   claim if old @is_aimed_by_another(hand) { identical(self, old self) }
 
+  if @is_aimed_by_another(hand) { return }
   @aim = none
 }
 

@@ -19,6 +19,27 @@ test "a drag sets the line of a blow and its force" {
   expect blow.at == vec2(50, -20) and blow.angle.is_near(1.571, 0.001) and blow.force == 0.5
 }
 
+test "a blow falls as its own hand aimed it, whatever the others do meanwhile" (
+  others: [(u8, u8)],
+) {
+  var game = Game.new(1)
+  game.press(mouse, vec2(50, -20))
+  game.point(mouse, vec2(50, 170))
+  for (who, what) in others {
+    (hand, at) = (if who == 1 { Hand.keys } else { Hand.pointer(who) }, vec2(F32(what) * 4, 0))
+    match what % 4 {
+      0 => game.press(hand, at)
+      1 => game.point(hand, at)
+      2 => game.release(hand)
+      else => game.cancel_aim(hand)
+    }
+  }
+
+  game.release(mouse)
+  [episode] = game.stone.episodes else panic("there was one blow")
+  expect episode.blow.at == vec2(50, -20) and episode.blow.force == 0.5
+}
+
 test "a press on the sand strikes nothing" {
   var game = Game.new(1)
   drag(edit game, vec2(850, 600), vec2(0, 0))
