@@ -368,3 +368,21 @@ test "a second finger can't let go the blow that the first is aiming" {
   tab.finger_up()
   expect tab.is_disabled("Quartz")
 }
+
+test "holding Enter aims a blow with the arrows, and it falls along that line" {
+  set_time_limit(8m)
+  tab = open_page()
+  tab.click("Trickle")
+  tab.focus(css("canvas"))
+  tab.key_down("enter")
+  for _ in 0..8 { tab.press("down") }
+  tab.key_repeat("enter")
+  expect not tab.is_disabled("Quartz")
+
+  tab.key_up("enter")
+  wait(8s)
+  redraw(tab)
+  for y in [-250, 250] {
+    expect List.filled_by(50, k => color_at(tab, vec2(F32(k) * 4 - 100, F32(y)))).any(is_white)
+  }
+}
