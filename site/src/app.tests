@@ -386,3 +386,50 @@ test "holding Enter aims a blow with the arrows, and it falls along that line" {
     expect List.filled_by(50, k => color_at(tab, vec2(F32(k) * 4 - 100, F32(y)))).any(is_white)
   }
 }
+
+// Whether the dashed line of an aim runs this way from the middle.
+fn is_aimed(tab: BrowserTab, way: Vec2) -> Bool {
+  brightest_near(tab, way * 116) > 200 and brightest_near(tab, way.perpendicular() * 116) < 90
+}
+
+test "the keys can aim any way that a drag can, and drop the blow again" {
+  set_time_limit(8m)
+  tab = open_page()
+  aims = [
+    ("enter", ["right", "right"], vec2(1, 0)),
+    ("space", ["up", "up"], vec2(0, -1)),
+    ("enter", ["left", "down"], vec2(-0.707, 0.707)),
+  ]
+  for (held, arrows, way) in aims {
+    tab.focus(css("canvas"))
+    tab.key_down(held)
+    for _ in 0..4 {
+      for arrow in arrows { tab.press(arrow) }
+    }
+
+    redraw(tab)
+    expect is_aimed(tab, way)
+
+    // A key that's let go somewhere else is never heard, so leaving the stone drops the blow too.
+    if held == "enter" { tab.press("escape") } else { tab.focus(css("aside [role=switch]")) }
+    tab.focus(css("canvas"))
+    tab.key_up(held)
+    expect not tab.is_disabled("Quartz")
+  }
+}
+
+test "with Shift, the arrows bring the loupe to every vein that a pointer finds on their way" {
+  set_time_limit(8m)
+  tab = open_page()
+  make_triangle(tab)
+  tab.click("Hand it to a friend")
+  pointed = List.filled_by(40, k => named_at(tab, vec2(F32(k) * 10 - 200, 0)))
+  expect pointed.has("Quartz") and pointed.has("Azurite")
+
+  point_at(tab, vec2(-200, 0))
+  tab.focus(css("canvas"))
+  for name in pointed {
+    expect tab.texts(css(".order li:has(small) .name")).join("") == name
+    for _ in 0..5 { tab.press("shift+right") }
+  }
+}
