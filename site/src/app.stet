@@ -21,16 +21,20 @@ fn place_of(event: PointerEvent) -> Vec2 {
   camera.place_at(event.x, event.y, event.width, event.height)
 }
 
-// The arrows move the loupe, and Enter or Space strikes where it's looking.
+fn is_hammer(event: KeyEvent) -> Bool { event.key == "Enter" or event.key == " " }
+
+// The arrows stand in for a pointer, and Enter or Space for its button. With Shift their steps are
+// fine enough for the thinnest vein.
 fn press_key(event: KeyEvent) {
-  stride: F32 = 40
-  sight = @game.loupe.goal
+  stride: F32 = if event.shift { 2 } else { 40 }
+  at = @game.aim?.to else @game.loupe.goal
   match event.key {
-    "ArrowLeft" => @game.point(:keys, sight - vec2(stride, 0))
-    "ArrowRight" => @game.point(:keys, sight + vec2(stride, 0))
-    "ArrowUp" => @game.point(:keys, sight - vec2(0, stride))
-    "ArrowDown" => @game.point(:keys, sight + vec2(0, stride))
-    "Enter" | " " => if not event.repeat { @game.tap(sight) }
+    "ArrowLeft" => @game.point(:keys, at - vec2(stride, 0))
+    "ArrowRight" => @game.point(:keys, at + vec2(stride, 0))
+    "ArrowUp" => @game.point(:keys, at - vec2(0, stride))
+    "ArrowDown" => @game.point(:keys, at + vec2(0, stride))
+    "Escape" => @game.cancel_aim(:keys)
+    _ if is_hammer(event) => if not event.repeat { @game.press(:keys, @game.loupe.goal) }
     else => return
   }
 
@@ -72,10 +76,12 @@ view Page() {
       <canvas
         role="application"
         tabindex="0"
-        aria-description="The arrow keys move the loupe, and Enter strikes there."
+        aria-description="The arrow keys move the loupe, finely with Shift. Enter strikes there, and while it's held the arrows aim."
         aria-label="A dark stone on a beach, with {@game.stone.episodes.size.with_noun("vein", "veins")}"
         on.mount={@screen = element}
         on.keydown={press_key(event)}
+        on.keyup={if is_hammer(event) { @game.release(:keys) }}
+        on.blur={@game.cancel_aim(:keys)}
         on.pointerdown={if event.button == 0 { @game.press(:pointer(event.id), place_of(event)) }}
         on.pointermove={@game.point(:pointer(event.id), place_of(event))}
         on.pointerup={@game.release(:pointer(event.id))}

@@ -141,11 +141,6 @@ pub fn Game.release(edit self, hand: Hand) {
   }
 }
 
-pub fn Game.tap(edit self, at: Vec2) {
-  @press(:keys, at)
-  @release(:keys)
-}
-
 pub fn Game.cancel_aim(edit self, hand: Hand) {
   claim if old @is_aimed_by_another(hand) { identical(self, old self) }
 

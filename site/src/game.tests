@@ -8,6 +8,8 @@ fn drag(edit game: Game, from: Vec2, to: Vec2) {
   game.release(mouse)
 }
 
+fn tap(edit game: Game, at: Vec2) { drag(edit game, at, at) }
+
 fn run_for(edit game: Game, seconds: Int) {
   for _ in 0..seconds * 10 { game.step(0.1) }
 }
@@ -48,10 +50,10 @@ test "a press on the sand strikes nothing" {
 
 test "an episode takes eight seconds, unless another blow cuts it short" {
   var game = Game.new(1)
-  game.tap(vec2(0, 0))
+  tap(edit game, vec2(0, 0))
   run_for(edit game, 4)
   expect game.playback.position.is_near(0.501, 0.001)
-  game.tap(vec2(100, 100))
+  tap(edit game, vec2(100, 100))
   expect game.playback.position == 1.001
   run_for(edit game, 20)
   expect game.playback.position == 2
@@ -59,7 +61,7 @@ test "an episode takes eight seconds, unless another blow cuts it short" {
 
 test "each blow takes the next mineral, until there are none" {
   var game = Game.new(1)
-  for k in 0..10 { game.tap(vec2(F32(k) * 100 - 450, 0)) }
+  for k in 0..10 { tap(edit game, vec2(F32(k) * 100 - 450, 0)) }
   expect game.stone.episodes.map(episode => episode.mineral) == Mineral.all
   expect game.mineral is none
 }
@@ -136,7 +138,7 @@ test "an order isn't refused for a crossing that the picture doesn't show" {
 
 test "a stone that's being studied has healed, and can't be struck" {
   var game = studying_ladder()
-  game.tap(vec2(300, 0))
+  tap(edit game, vec2(300, 0))
   expect game.stone.episodes.size == 3 and game.playback.position == 3
 }
 
@@ -172,7 +174,7 @@ test "a blow takes the stone back from the sea, but a look doesn't" {
   var game = Game.on_the_beach(1)
   game.point(mouse, vec2(100, 100))
   expect game.is_left_to_sea
-  game.tap(vec2(100, 100))
+  tap(edit game, vec2(100, 100))
   run_for(edit game, 30)
   expect game.stone.episodes.size == 3
 }

@@ -65,6 +65,10 @@ fn status(game: Game) -> Text {
     return "The sea is breaking and healing this stone. Tap it to take over, or drag across it to aim a blow."
   }
 
+  if game.aim?.hand == :keys {
+    return "Keep holding, and aim with the arrow keys. Let go to strike, or press Escape not to."
+  }
+
   if game.stone.episodes.is_empty() {
     return "Tap the stone to strike it, or drag across it to aim. A longer drag hits harder."
   }
