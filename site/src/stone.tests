@@ -103,3 +103,14 @@ test "the hardest blow on a weak vein runs far along the stone" {
   expect stone.vein_at(blow.at)?.episode == 0 and stone.strike(blow, :pyrite, :trickle)
   expect stone.cracks[1].extent() > 500
 }
+
+test "a blow by the edge leaves no more mineral in its vein than the slab has room for" {
+  var stone = Stone.new(1), x: F32 = 600
+  while stone.can_be_struck_at(vec2(x + 1, 0)) { x += 1 }
+  expect stone.strike(Blow { ..blow_at(x, 0, 1.57), force: 1 }, :quartz, :trickle)
+
+  // Each of these points stands for four square units, which hold 800 micrograms.
+  points = List.filled_by(200 * 600, k => vec2(F32(k % 200) * 2 + 450, F32(k / 200) * 2 - 600))
+  room = points.count(point => stone.vein_at(point) is not none) * 800
+  expect stone.episodes[0].vein.deposited() < room * 5 / 4
+}
