@@ -114,3 +114,39 @@ test "a blow by the edge leaves no more mineral in its vein than the slab has ro
   room = points.count(point => stone.vein_at(point) is not none) * 800
   expect stone.episodes[0].vein.deposited() < room * 5 / 4
 }
+
+// The area of a stretch that's on the slab, counted at 400 points.
+fn area_on_slab(stone: Stone, stretch: crack.Stretch) -> F32 {
+  points = List.filled_by(400, k => {
+    (along, across) = ((F32(k % 20) + 0.5) / 20, (F32(k / 20) - 9.5) / 10)
+    stretch.from.mix(stretch.to, along)
+      + stretch.heading().perpendicular() * (across * stretch.radius())
+  })
+
+  F32(points.count(point => stone.outline.depth(point) > 0)) / 400 * stretch.radius() * 20
+}
+
+test "wherever a blow falls, its vein holds what fits on the slab, and has no gaps off it" (
+  seed: u8,
+  bearing: u8,
+  angle: u8,
+  inset: u8,
+  feed: Feed,
+) {
+  var stone = Stone.new(seed), at = shading.direction(F32(bearing)) * 900
+  while stone.outline.depth(at) < 13 + F32(inset) / 4 { at *= 0.995 }
+  expect stone.strike(
+    Blow { ..blow_at(at.x, at.y, F32(angle), seed: seed), force: 1 },
+    :quartz,
+    feed,
+  )
+
+  vein = stone.episodes[0].vein
+  areas = stone.cracks[0].stretches.map(stretch => area_on_slab(stone, stretch))
+  expect (F32(vein.sites.sum(site => site.width)) / (areas.sum() * 200) - 1).abs() < 0.05
+  expect feed != :trickle or vein.is_solid()
+  for k, stretch in stone.cracks[0].stretches {
+    is_in_the_air = stone.outline.depth(stretch.middle()) < -stretch.radius() * 1.5 - 5
+    expect not is_in_the_air or vein.sites[k].width == 0
+  }
+}
