@@ -34,14 +34,16 @@ pub fn Feed.sites(self, made: Fracture) -> List<Site> {
     by_distance = 1 - 0.7 * stretch.along / farthest
     by_width = 0.15 + 0.85 * stretch.radius() / mouth_radius
     ticks = mouth_ticks * mix(by_distance, by_width, @haste)
-    site_for(stretch, made.upstream[k], ticks.to_int_clamped(1, 1000))
+    site_for(stretch, made.upstream[k], made.on_slab[k], ticks.to_int_clamped(1, 1000))
   })
 }
 
 // A site that closes in just this many ticks. Its width is rounded to suit, since a site that
 // closed a tick early by rounding would seal off a sliver beyond it.
-fn site_for(stretch: Stretch, upstream: Size, ticks: Int) -> Site {
-  width = stretch.radius() * 2 * stretch.length() * density
+fn site_for(stretch: Stretch, upstream: Size, on_slab: F32, ticks: Int) -> Site {
+  if on_slab == 0 { return Site { upstream, width: 0, left_rate: 1, right_rate: 1 } }
+
+  width = stretch.radius() * 2 * stretch.length() * on_slab * density
   rate = (width / F32(ticks)).round().to_int_clamped(2, 1000)
 
   // One wall usually outgrows the other, so the seam where they meet wanders from side to side.

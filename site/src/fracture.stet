@@ -24,8 +24,10 @@ pub data Blow { at: Vec2, angle: F32, force: F32, seed: Int }
 // The slab that's struck. Its cracks have all healed, and `strengths` has the strength of each.
 pub data Target { outline: Outline, cracks: [Crack], strengths: [Strength] }
 
-// For each stretch of the crack, `upstream` has the earlier one that it grew from.
-pub data Fracture { crack: Crack, upstream: List<Size> }
+// For each stretch of the crack, `upstream` has the earlier one that it grew from, and `on_slab`
+// has the share of it that's stone. A crack goes a little past the edge, to put its end out of
+// sight.
+pub data Fracture { crack: Crack, upstream: List<Size>, on_slab: List<F32> }
 
 // The running end of a crack. `course` is the angle that it tends toward, and `kink` is how far off
 // that it's running for now. `girth` is its radius before any swelling, and `left` is how much
@@ -48,7 +50,13 @@ data Tip {
 // The old vein that a tip is following, and for how many more strides.
 data Detour { episode: Int, strides: Int }
 
-type Run { rng: Rng, slip: F32, stretches: List<Stretch> = [], upstream: List<Size> = [] }
+type Run {
+  rng: Rng,
+  slip: F32,
+  stretches: List<Stretch> = [],
+  upstream: List<Size> = [],
+  on_slab: List<F32> = [],
+}
 
 pub fn fracture(target: Target, blow: Blow) -> Fracture {
   var rng = random.new(blow.seed)
@@ -70,7 +78,11 @@ pub fn fracture(target: Target, blow: Blow) -> Fracture {
     }
   }
 
-  Fracture { crack: Crack { stretches: run.stretches }, upstream: run.upstream }
+  Fracture {
+    crack: Crack { stretches: run.stretches },
+    upstream: run.upstream,
+    on_slab: run.on_slab,
+  }
 }
 
 fn between(edit rng: Rng, low: F32, high: F32) -> F32 { mix(low, high, F32(rng.float())) }
@@ -132,18 +144,39 @@ fn Run.advance(edit self, edit tip: Tip, target: Target) {
 
   tip.left = if target.outline.depth(to) < -30 { 0 } else { tip.left - stride }
   radius = tip.next_radius(@slip)
-  @upstream.push(tip.upstream)
-  tip.upstream = @stretches.size
-  @stretches.push(Stretch {
+  stretch = Stretch {
     from: tip.at,
     to,
     from_radius: tip.radius,
     to_radius: radius,
     along: tip.along,
     slip: @slip,
+  }
+
+  // A crack that has left the slab can't come back, since nothing could feed it.
+  on_slab = share_on_slab(stretch, target.outline)
+  if tip.along > 0 and @on_slab[tip.upstream] == 0 and on_slab > 0 {
+    tip.left = 0
+    return
+  }
+
+  @upstream.push(tip.upstream)
+  @on_slab.push(on_slab)
+  tip.upstream = @stretches.size
+  @stretches.push(stretch)
+  (tip.at, tip.radius, tip.along) = (to, radius, tip.along + stride)
+}
+
+// By the edge, this tries five rows of five points.
+fn share_on_slab(stretch: Stretch, outline: Outline) -> F32 {
+  if outline.depth(stretch.middle()) > stretch.radius() * 2 + stride { return 1 }
+
+  aside = stretch.heading().perpendicular() * stretch.radius()
+  points = List.filled_by(25, k => {
+    stretch.from.mix(stretch.to, F32(k % 5) * 0.2 + 0.1) + aside * (F32(k / 5 - 2) * 0.4)
   })
 
-  (tip.at, tip.radius, tip.along) = (to, radius, tip.along + stride)
+  F32(points.count(point => outline.depth(point) > 0)) / 25
 }
 
 // Whether a tip is heading for another crack of the same blow. They all spread at one speed, so

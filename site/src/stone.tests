@@ -71,7 +71,9 @@ test "a vein is fed along its own crack, and holds as much as there's room for" 
     feeder = stretches[site.upstream]
     expect if stretches[k].along == 0 { site.upstream == 0 } else { stretches[k].from == feeder.to }
 
-    // A square unit holds 200 micrograms, and a width is rounded to a whole number of ticks.
+    // A square unit holds 200 micrograms, and a width is rounded to a whole number of ticks. What
+    // fits by the edge has a test of its own.
+    if area_on_slab(stone, stretches[k]) < stretches[k].radius() * 19.99 { continue }
     area = (stretches[k].from_radius + stretches[k].to_radius) * 10
     expect (F32(site.width) - area * 200).abs() <= 500
   }

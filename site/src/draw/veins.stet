@@ -82,14 +82,23 @@ fn progress_at(instant: Instant, extent: F32) -> Progress {
 
 fn pieces_of(crack: Crack, vein: Vein) -> List<Piece> {
   fed = vein.fed_sites()
-  growths = List.filled_by(fed.size, k => {
-    (fill, width) = (vein.fills[k], F32(vein.sites[k].width))
-    Growth {
-      left: F32(fill.left) / width,
-      right: F32(fill.right) / width,
-      wet: if fed[k] { 1 } else { 0 },
-    }
-  })
+  var growths = List<Growth>()
+  for k, site in vein.sites {
+    (fill, width) = (vein.fills[k], F32(site.width))
+
+    // Past the edge a crack holds nothing, so any of it that shows is drawn like the part before.
+    growths.push(
+      if site.width == 0 {
+        copy growths[site.upstream]
+      } else {
+        Growth {
+          left: F32(fill.left) / width,
+          right: F32(fill.right) / width,
+          wet: if fed[k] { 1 } else { 0 },
+        }
+      }
+    )
+  }
 
   List.filled_by(fed.size, k => Piece {
     stretch: crack.stretches[k],
