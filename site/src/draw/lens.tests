@@ -15,3 +15,15 @@ test "in a wide window, the loupe doesn't hide a crossing at the end of the slab
   expect Outline { seed: 1 }.depth(crossing) > 15
   expect not lens_after([crossing], 2.0).covers(crossing)
 }
+
+test "in a window of any shape, the loupe never hides the place that it's looking at" {
+  slab = Outline { seed: F32(each(0..4)) }
+  aspect: F32 = each(0.4, 0.8, 1, 1.2, 1.4, 1.7, 2, 2.4, 4)
+  came_from = vec2(each(-600, 600), 300)
+  places = List.filled_by(85 * 61, k => vec2(F32(k % 85 - 42), F32(k / 85 - 30)) * 20)
+  hidden = places.filter(
+    place => slab.depth(place) > 0 and lens_after([came_from, place], aspect).covers(place)
+  )
+
+  expect hidden == []
+}
