@@ -15,10 +15,12 @@ pub type Loupe {
 
 pub fn Loupe.new() -> Loupe { Loupe {} }
 
-// It moves to the other corner if it would hide what it's looking at.
+// It moves to the other corner if it might hide what it's looking at. The glass reaches up the side
+// of a wide canvas and along the foot of a tall one, so the line that it keeps behind is a slant.
 pub fn Loupe.look_at(edit self, place: Vec2) {
   @goal = place
-  if place.y > 80 and place.x * @corner > 300 { @corner = -@corner }
+  outward = place.x * @corner
+  if outward > 150 and outward + place.y > 620 { @corner = -@corner }
 }
 
 pub fn Loupe.step(edit self, seconds: F32) {
