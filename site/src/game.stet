@@ -152,9 +152,9 @@ pub fn Game.cancel_aim(edit self, hand: Hand) {
 fn Game.strike(edit self, at: Vec2, angle: F32, force: F32) {
   proved require @phase is :making
 
-  mineral = @mineral else return
+  mineral = @mineral else panic("a blow is only aimed while a mineral is left")
   blow = Blow { at, angle, force, seed: @rng.below(1 << 30) }
-  if not @stone.strike(blow, mineral, @feed) { return }
+  if not @stone.strike(blow, mineral, @feed) { panic("a blow is only aimed where it can land") }
 
   @begin_episode(@stone.episodes.size - 1)
   @replace_used_mineral()

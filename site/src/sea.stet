@@ -12,7 +12,7 @@ pub fn crosswise(stone: Stone, edit rng: Rng) -> F32 {
 
 // Strikes with any mineral that's left.
 pub fn strike(edit stone: Stone, edit rng: Rng) {
-  mineral = rng.choice(stone.unused_minerals()) else return
+  mineral = rng.choice(stone.unused_minerals()) else panic("the sea stops before the minerals do")
   angle = crosswise(stone, edit rng)
   blow = Blow {
     at: fresh_place(stone, angle, edit rng),
@@ -21,7 +21,8 @@ pub fn strike(edit stone: Stone, edit rng: Rng) {
     seed: rng.below(1 << 30),
   }
 
-  _ = stone.strike(blow, mineral, Feed.all[rng.below(Feed.all.size)])
+  feed = Feed.all[rng.below(Feed.all.size)]
+  if not stone.strike(blow, mineral, feed) { panic("the sea strikes well inside the slab") }
 }
 
 // Of a few places, the one that's farthest from any earlier blow. They're all off to one side of
