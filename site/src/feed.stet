@@ -41,7 +41,9 @@ pub fn Feed.sites(self, made: Fracture) -> List<Site> {
 // A site that closes in just this many ticks. Its width is rounded to suit, since a site that
 // closed a tick early by rounding would seal off a sliver beyond it.
 fn site_for(stretch: Stretch, upstream: Size, on_slab: F32, ticks: Int) -> Site {
-  if on_slab == 0 { return Site { upstream, width: 0, left_rate: 1, right_rate: 1 } }
+  if on_slab == 0 {
+    return Site { upstream, width: 0, left_rate: 1, right_rate: 1 }
+  }
 
   width = stretch.radius() * 2 * stretch.length() * on_slab * density
   rate = (width / F32(ticks)).round().to_int_clamped(2, 1000)

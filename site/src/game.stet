@@ -61,6 +61,11 @@ pub fn Game.step(edit self, seconds: F32) {
   // Time alone never ends a study, or changes it.
   claim if old @phase is :studying(_) { identical(@phase, old @phase) }
 
+  // Nor does it alter a finished stone, though the sea may bring a new one.
+  claim old @phase is :making
+    or identical(@stone, old @stone)
+    or (old @is_left_to_sea and @phase is :making and @stone.episodes.is_empty())
+
   @loupe.step(seconds)
   if edit @phase is :replaying(replay) {
     before = @playback.showing?.instant.episode
@@ -130,6 +135,7 @@ pub fn Game.point(edit self, hand: Hand, at: Vec2) {
 }
 
 pub fn Game.release(edit self, hand: Hand) {
+  claim old @phase is :making or identical(self, old self)
   claim if old @is_aimed_by_another(hand) { identical(self, old self) }
 
   if @is_aimed_by_another(hand) { return }

@@ -65,7 +65,11 @@ pub fn Vein.deposited(self) -> Int {
   @fills.sum(mineral_in)
 }
 
-pub fn Vein.is_sealed(self) -> Bool { @fills[0].room == 0 }
+pub fn Vein.is_sealed(self) -> Bool {
+  claim result == (@fills[0].left + @fills[0].right == @sites[0].width)
+
+  @fills[0].room == 0
+}
 
 pub fn Vein.is_solid(self) -> Bool { @fills.all(fill => fill.room == 0) }
 
