@@ -9,10 +9,27 @@ from both walls until the crack seals. Then someone else works out what happened
 - **Watch.** At first the sea does the striking, one stone after another.
 - **Strike.** Tap the stone, or drag to set the line and the force of the blow. Each of the eight
   minerals feeds one crack. A trickle fills it solid, and a flood chokes it and leaves gaps.
-- **Look closer.** The loupe follows the pointer. The arrow keys move it too, and Enter strikes there.
+- **Look closer.** The loupe follows the pointer. The arrow keys move it too, finely with Shift.
+  Enter or Space strikes there, and while it's held the arrows aim and Escape drops the blow.
 - **Hand it to a friend,** who drags the veins into order. A wrong order is shown a crossing that
   speaks against it. If you're alone, ask the page to find you a puzzle.
 - **See the truth.** The slab is polished and replays its history, which you can pause and scrub.
+
+## Questions for the owner
+
+1. **Should a stone be kept?** A reload loses it, and "New stone" and "Find me a puzzle" discard it
+   without asking. The page could save its blows, and ask first.
+2. **Should the sea take a stone that a player has made?** If it has six veins, "Let the sea strike it"
+   polishes it at once, which gives the answer away, and later brings another. The sea could stop
+   short on a player's stone instead.
+3. **Should a thin vein turn a crack?** One that's under 0.7 mm wide turns none, however weak it is.
+   That's about half of a stone's veins by length, mostly their branches. Cracks would need finer steps.
+4. **Is it right to leave a doubtful crossing without a ring?** It's never held against a player, so
+   now and then an order is accepted that a sharp eye could fault. That was possible on 2 of 400 stones.
+   Ringing more would refuse some orders for reasons that can't be seen.
+5. **Should mineral come in by other ways?** It enters only where the blow fell, and follows the way
+   that each crack took. So a gap stays empty even if it's open to the slab's edge, or if its branch
+   has run into another that's still fed.
 
 ## The rules that it keeps
 
@@ -34,31 +51,39 @@ Each proof is about calls that return, and none says what a view draws.
 - **The younger vein cuts the older.** At any point of the slab, the vein that the game finds is the
   youngest that passes there. The geometry that says whether one passes is only tested. (crack.stet)
 - **Every ring is on its younger vein, which touches the older on both sides,** and is clear of the
-  rim. The survey checks that of each ring as it finds it, and no pair of veins has two. The sides are
-  taken across a heading that's only tested. So is finding the crossings, since a survey that found
-  none would keep this rule. (crossings.stet)
+  rim. Close by on each side, the older also shows at a point that's 0.5 mm inside the slab, with
+  nothing younger 0.2 mm from it in four directions. The survey checks all that of each ring as it finds
+  it, and no pair of veins has two. The sides are taken across a heading that's only tested. So is
+  finding the crossings, since a survey that found none would keep this rule. (crossings.stet)
 - **Checking an order solves the puzzle if and only if it names each episode once and agrees with all
   of that stone's rings.** So the true order is never refused. A wrong one leaves the study open, and
   is shown a ring that it has backward. The list never begins as an answer, unless there are no rings.
   (puzzle.stet, study.stet, game.stet)
 - **No blow lands on a stone that's being studied or replayed,** from a player or from the sea.
   (game.stet)
+- **While one finger, mouse or keyboard is aiming a blow, no other can turn it, let it go or drop it.**
+  That the page tells them apart is only tested. (game.stet)
 - **Strength decides a deflection.** A weaker vein or a shallower angle never makes one less likely.
   The strongest veins turn no crack, and any other turns one that grazes it. That cracks follow this
   rule is only tested, and a vein that's under 0.7 mm wide turns none. (minerals.stet)
 
 ### Only tested
 
-- Where cracks run, how they move the stone, how much mineral they hold, and that those of one blow
-  never cross each other.
+- Where cracks run and how they move the stone. Those of one blow never cross each other, and none is
+  stopped by one that set out thinner.
+- How much mineral a crack holds, which is what fits in the part that's on the slab. Where its branches
+  overlap, each is counted in full.
 - That a visible crossing isn't missed, and that a hairline or a sliver gets no ring. Each limit is
   tried on cracks that are drawn by hand. On some whole stones, the rings are compared with what a
   slow model sees (onlooker.tests). It looks only along straight lines, so on other stones it can't
-  read about one ring in 600.
+  read about one ring in 300, and it sees about one crossing in 400 that has no ring. Most of both are
+  in knots of eight veins.
+- That the shader draws the older vein on both sides of each ring, on six stones.
 - That a replay grows the same veins, and the count of orders that fit.
 - The shader's own copy of the walk from the youngest vein to the oldest. On stones with eight veins,
   it draws the vein that the game finds, except within 0.2 mm of a wall and for specks in a fork.
   That's tried at thousands of points on the CPU, and at about 200 in the real picture.
+- That the loupe moves off whatever it's looking at, in windows of many shapes.
 - The rest of the picture, and the page. Page tests look in the picture for the crack, the fluid, the
   crystals, gaps, slip, a crossing, the rings, the loupe, the polish and the beach.
 
@@ -66,12 +91,13 @@ It has only been run on Chromium's software GPU, so its frame rate on a real one
 
 ### Where the brief was silent
 
-- Mineral enters a crack only where the blow fell, even if the crack reaches the slab's edge.
+- A crack that has left the slab doesn't come back into it.
 - A crossing is visible if the younger vein shows there with the older on both sides of it, which
   includes a vein that splits another lengthwise. A third vein may run inside the younger, but not
   between it and the older. Both have to be 0.2 mm wide, and the crossing over 1.5 mm from the slab's
-  edge. A gap counts as part of its vein. Each pair of veins gets one ring, at its boldest crossing,
-  and only the ringed crossings count.
+  edge. The older has to come out from under the dark line that's drawn along each wall. A gap counts
+  as part of its vein. Each pair of veins gets one ring, at its boldest crossing, and only the ringed
+  crossings count.
 - A blow that lands while the last crack is still healing finishes that one at once.
 - Giving the stone to the sea drops a blow that's being aimed.
 
