@@ -15,22 +15,6 @@ from both walls until the crack seals. Then someone else works out what happened
   speaks against it. If you're alone, ask the page to find you a puzzle.
 - **See the truth.** The slab is polished and replays its history, which you can pause and scrub.
 
-## Questions for the owner
-
-1. **Should a stone be kept?** A reload loses it, and "New stone" and "Find me a puzzle" discard it
-   without asking. The page could save its blows, and ask first.
-2. **Should the sea take a stone that a player has made?** If it has six veins, "Let the sea strike it"
-   polishes it at once, which gives the answer away, and later brings another. The sea could stop
-   short on a player's stone instead.
-3. **Should a thin vein turn a crack?** One that's under 0.7 mm wide turns none, however weak it is.
-   That's about half of a stone's veins by length, mostly their branches. Cracks would need finer steps.
-4. **Is it right to leave a doubtful crossing without a ring?** It's never held against a player, so
-   now and then an order is accepted that a sharp eye could fault. That was possible on 2 of 400 stones.
-   Ringing more would refuse some orders for reasons that can't be seen.
-5. **Should mineral come in by other ways?** It enters only where the blow fell, and follows the way
-   that each crack took. So a gap stays empty even if it's open to the slab's edge, or if its branch
-   has run into another that's still fed.
-
 ## The rules that it keeps
 
 ### Proved
@@ -65,7 +49,7 @@ Each proof is about calls that return, and none says what a view draws.
   That the page tells them apart is only tested. (game.stet)
 - **Strength decides a deflection.** A weaker vein or a shallower angle never makes one less likely.
   The strongest veins turn no crack, and any other turns one that grazes it. That cracks follow this
-  rule is only tested, and a vein that's under 0.7 mm wide turns none. (minerals.stet)
+  rule is only tested, and the thinnest veins turn none. (minerals.stet)
 
 ### Only tested
 
@@ -89,15 +73,32 @@ Each proof is about calls that return, and none says what a view draws.
 
 It has only been run on Chromium's software GPU, so its frame rate on a real one hasn't been measured.
 
-### Where the brief was silent
+### Other rules and limits
 
+- A stone is a player's once a player has struck it. Choosing a mineral or a flow, or dropping an aim,
+  doesn't make it so.
+- The sea strikes a player's stone up to six veins. When the sixth has healed, its switch turns itself
+  off, and with six or more it can't be turned on. Any other stone it polishes, and then replaces.
+- While a player's stone is being made, "New stone" and "Find me a puzzle" ask before they discard it.
+- A reload loses the stone.
+- A vein that's under 0.7 mm wide turns no crack, however weak it is. That's about half of a stone's
+  veins by length, mostly their branches.
 - A crack that has left the slab doesn't come back into it.
+- Mineral enters only where the blow fell, and follows the way that each crack took. So a gap stays
+  empty even if it's open to the slab's edge, or if its branch has run into another that's still fed.
 - A crossing is visible if the younger vein shows there with the older on both sides of it, which
   includes a vein that splits another lengthwise. A third vein may run inside the younger, but not
   between it and the older. Both have to be 0.2 mm wide, and the crossing over 1.5 mm from the slab's
   edge. The older has to come out from under the dark line that's drawn along each wall. A gap counts
   as part of its vein. Each pair of veins gets one ring, at its boldest crossing, and only the ringed
   crossings count.
+- A doubtful crossing gets no ring, and is never held against a player. So now and then an order is
+  accepted that a sharp eye could fault, as was possible on 2 of 400 stones.
+- During a study, the ring that the loupe's center is in is drawn boldly, and the panel gives its number
+  from the left and its two minerals in alphabetical order. Where rings overlap, the nearest center
+  wins, and a tie goes to the lower number. But "Next crossing" and a refused order name the ring that
+  they went to, until the player moves the loupe.
+- Naming or marking a ring never tells which vein is older.
 - A blow that lands while the last crack is still healing finishes that one at once.
 - Giving the stone to the sea drops a blow that's being aimed.
 
