@@ -170,6 +170,27 @@ test "left alone, the sea fills a stone with veins, polishes it, and brings anot
   expect game.stone.outline != first and game.stone.episodes.size == 1 and game.is_left_to_sea
 }
 
+// A stone that a player has struck a few times, and that has healed.
+fn struck(blows: Int) -> Game {
+  var game = Game.new(1)
+  for k in 0..blows { tap(edit game, vec2(F32(k) * 100 - 350, 0)) }
+  run_for(edit game, 10)
+  game
+}
+
+test "the sea neither polishes a player's stone nor takes it away" {
+  var game = struck(each(2, 6))
+  made = copy game.stone
+  game.leave_to_sea(true)
+  for _ in 0..300 {
+    run_for(edit game, 1)
+    expect game.phase is :making and game.stone.outline == made.outline
+  }
+
+  expect game.stone.episodes.size == 6 and game.stone.episodes[..2] == made.episodes[..2]
+  expect not game.is_left_to_sea
+}
+
 test "a blow takes the stone back from the sea, but a look doesn't" {
   var game = Game.on_the_beach(1)
   game.point(mouse, vec2(100, 100))
