@@ -22,10 +22,11 @@ const admiring_seconds: F32 = 7
 
 pub type Phase = making | studying(Study) | replaying(Replay)
 
-// `mineral` will feed the next crack, and is none once they've all been used. `rested` is how long
-// the stone has lain still.
+// The stone `is_players` once a player has struck it. `mineral` will feed the next crack, and is
+// none once they've all been used. `rested` is how long the stone has lain still.
 pub type Game {
   pub readonly stone: Stone,
+  pub readonly is_players: Bool = false,
   pub readonly phase: Phase = :making,
   pub readonly playback: Playback = Playback.new(),
   pub readonly mineral: Mineral? = :quartz,
@@ -39,6 +40,8 @@ pub type Game {
   // No blow can be on its way to a stone that's finished, from a player or from the sea.
   claim @aim is none or (@phase is :making and not @is_left_to_sea)
   claim not (@phase is :studying(_) and @is_left_to_sea)
+  // The sea never has a player's stone once it's polished, so it can't take one away.
+  claim not (@is_players and @phase is :replaying(_) and @is_left_to_sea)
   // A guess is judged by the rings of the very stone that's on the beach.
   claim if @phase is :studying(study) { study.is_of(@stone) }
   // What's played back, and so what the ledger counts, is this stone's history too.
@@ -57,7 +60,23 @@ pub fn Game.on_the_beach(seed: Int) -> Game {
 
 pub fn Game.start_over(edit self) { self = Game { ..Game.new(@rng.below(1 << 30)), feed: @feed } }
 
+// This is still a player's stone, with every vein that it had before.
+spec fn Game.has_kept(self, before: Stone) -> Bool {
+  @is_players
+    and identical(@stone.outline, before.outline)
+    and @stone.episodes.size >= before.episodes.size
+    and every k, episode in before.episodes { identical(@stone.episodes[k], episode) }
+}
+
 pub fn Game.step(edit self, seconds: F32) {
+  // Time alone never replaces a player's stone, polishes it, or gives it more than six veins.
+  claim @is_players == old @is_players
+  claim if old @is_players {
+    @has_kept(old @stone)
+      and (old @phase is :replaying(_) or identical(@phase, old @phase))
+      and @stone.episodes.size <= max(old @stone.episodes.size, 6)
+  }
+
   // Time alone never ends a study, or changes it.
   claim if old @phase is :studying(_) { identical(@phase, old @phase) }
 
@@ -135,6 +154,8 @@ pub fn Game.point(edit self, hand: Hand, at: Vec2) {
 }
 
 pub fn Game.release(edit self, hand: Hand) {
+  // A blow that lands makes the stone a player's, and letting go of nothing doesn't.
+  claim @is_players == (old @is_players or @stone.episodes.size > old @stone.episodes.size)
   claim old @phase is :making or identical(self, old self)
   claim if old @is_aimed_by_another(hand) { identical(self, old self) }
 
@@ -162,6 +183,7 @@ fn Game.strike(edit self, at: Vec2, angle: F32, force: F32) {
   blow = Blow { at, angle, force, seed: @rng.below(1 << 30) }
   if not @stone.strike(blow, mineral, @feed) { panic("a blow is only aimed where it can land") }
 
+  @is_players = true
   @begin_episode(@stone.episodes.size - 1)
   @replace_used_mineral()
 }
