@@ -3,7 +3,7 @@ import test_tabs { BrowserTab, TestColor, css, wait }
 import ./helpers {
   arrange, brightest_near, color_at, column, drag, is_blue, is_fluid, is_hollow, is_orange, is_red,
   is_sand, is_sea, is_white, ledger, lens_center, listed, mineral_of, open_beach, open_page,
-  pixel_at, point_at, redraw, status,
+  pixel_at, point_at, redraw, status, tap, vein_count,
 }
 
 with test_tabs
@@ -432,4 +432,39 @@ test "with Shift, the arrows bring the loupe to every vein that a pointer finds 
     expect tab.texts(css(".order li:has(small) .name")).join("") == name
     for _ in 0..5 { tab.press("shift+right") }
   }
+}
+
+const sea_switch = "Let the sea strike it"
+
+test "the sea fills a player's stone to six veins, and then leaves it to the player" {
+  set_time_limit(8m)
+  tab = open_page()
+  for (name, at) in [("Pyrite", vec2(-200, 0)), ("Calcite", vec2(200, 0))] {
+    tab.click(name)
+    tap(tab, at)
+  }
+
+  tab.click(sea_switch)
+  wait(5m)
+  expect vein_count(tab) == 6 and status(tab).starts_with("The sea has finished.")
+  expect not tab.is_checked(sea_switch) and tab.is_disabled(sea_switch)
+
+  tap(tab, middle)
+  expect vein_count(tab) == 7 and tab.is_disabled(sea_switch)
+  expect status(tab) == "Cracks run out from the blow, and the stone parts."
+  tab.click("Hand it to a friend")
+  expect listed(tab).size == 7
+  tab.click("Give up")
+  expect tab.texts(css(".history li"))[..2] == ["1. Pyrite", "2. Calcite"]
+}
+
+test "the sea can be called off while the sixth vein heals, and not called back" {
+  set_time_limit(8m)
+  tab = open_page()
+  for k in 0..5 { tap(tab, vec2(F32(k) * 150 - 300, 0)) }
+  tab.click(sea_switch)
+  wait(11s)
+  expect vein_count(tab) == 6 and tab.is_checked(sea_switch)
+  tab.click(sea_switch)
+  expect not tab.is_checked(sea_switch) and tab.is_disabled(sea_switch)
 }

@@ -23,7 +23,8 @@ const admiring_seconds: F32 = 7
 pub type Phase = making | studying(Study) | replaying(Replay)
 
 // The stone `is_players` once a player has struck it. `mineral` will feed the next crack, and is
-// none once they've all been used. `rested` is how long the stone has lain still.
+// none once they've all been used. `has_sea_finished` lasts from when the sea gives a player's
+// stone back until the next blow. `rested` is how long the stone has lain still.
 pub type Game {
   pub readonly stone: Stone,
   pub readonly is_players: Bool = false,
@@ -34,6 +35,7 @@ pub type Game {
   pub readonly aim: Aim? = none,
   pub readonly loupe: Loupe = Loupe.new(),
   pub readonly is_left_to_sea: Bool = false,
+  pub readonly has_sea_finished: Bool = false,
   rested: F32 = 0,
   rng: Rng,
 }
@@ -183,7 +185,7 @@ fn Game.strike(edit self, at: Vec2, angle: F32, force: F32) {
   blow = Blow { at, angle, force, seed: @rng.below(1 << 30) }
   if not @stone.strike(blow, mineral, @feed) { panic("a blow is only aimed where it can land") }
 
-  @is_players = true
+  (@is_players, @has_sea_finished) = (true, false)
   @begin_episode(@stone.episodes.size - 1)
   @replace_used_mineral()
 }
@@ -194,8 +196,16 @@ fn Game.replace_used_mineral(edit self) {
 
 // ## Leaving it to the sea
 
+// All that's left for the sea to do is to polish the stone, and that's up to its player.
+pub fn Game.is_kept_from_sea(self) -> Bool { @is_players and @stone.episodes.size >= sea_episodes }
+
 // A player who does anything but look takes the stone back.
 pub fn Game.leave_to_sea(edit self, is_left: Bool) {
+  claim if is_left and old @is_players and old @stone.episodes.size >= 6 {
+    identical(self, old self)
+  }
+
+  if is_left and @is_kept_from_sea() { return }
   if @phase is :making { (@aim, @is_left_to_sea) = (none, is_left) }
 }
 
@@ -205,7 +215,7 @@ fn Game.is_still(self) -> Bool {
 }
 
 // The sea strikes a stone until it's full of veins, then polishes it, and in the end brings
-// another.
+// another. But it gives a player's stone back as soon as that's full and has healed.
 fn Game.let_sea_work(edit self) {
   proved require @is_left_to_sea
 
@@ -213,6 +223,8 @@ fn Game.let_sea_work(edit self) {
     if @rested > admiring_seconds {
       self = Game { ..Game.new(@rng.below(1 << 30)), is_left_to_sea: true }
     }
+  } else if @is_kept_from_sea() {
+    if @is_still() { (@is_left_to_sea, @has_sea_finished) = (false, true) }
   } else if @rested > rest_seconds and @stone.episodes.size >= sea_episodes {
     @phase = :replaying(Replay.new(:revealed))
   } else if @rested > rest_seconds {

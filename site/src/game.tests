@@ -191,6 +191,27 @@ test "the sea neither polishes a player's stone nor takes it away" {
   expect not game.is_left_to_sea
 }
 
+test "the sea gives a player's stone back just as its sixth vein has healed" {
+  var game = struck(5)
+  game.leave_to_sea(true)
+  run_for(edit game, 7)
+  expect game.stone.episodes.size == 6 and game.is_left_to_sea and not game.has_sea_finished
+  while game.playback.position < 6 { game.step(0.1) }
+  expect game.has_sea_finished and not game.is_left_to_sea
+}
+
+test "choosing a mineral or a flow, or dropping an aim, leaves the stone the sea's to polish" {
+  var game = Game.on_the_beach(1)
+  game.choose(game.stone.unused_minerals()[1])
+  game.set_feed(:flood)
+  game.press(mouse, vec2(0, 0))
+  game.cancel_aim(mouse)
+  game.release(mouse)
+  game.leave_to_sea(true)
+  run_for(edit game, 46)
+  expect game.polish() == 1
+}
+
 test "a blow takes the stone back from the sea, but a look doesn't" {
   var game = Game.on_the_beach(1)
   game.point(mouse, vec2(100, 100))

@@ -52,6 +52,8 @@ pub fn drag(tab: BrowserTab, from: Vec2, to: Vec2) {
   tab.pointer_up()
 }
 
+pub fn tap(tab: BrowserTab, at: Vec2) { drag(tab, at, at) }
+
 // Moves the rows by the keys, as a player can.
 pub fn arrange(tab: BrowserTab, names: [Str]) {
   for place, name in names {
@@ -64,6 +66,11 @@ pub fn arrange(tab: BrowserTab, names: [Str]) {
 }
 
 pub fn status(tab: BrowserTab) -> Text { tab.texts(css("aside > [role=status]")).join("") }
+
+pub fn vein_count(tab: BrowserTab) -> Int {
+  label = tab.attribute(css("canvas"), "aria-label") else panic("the canvas has a label")
+  label.words().list().filter_map(word => word.to_int()).first() else panic("it counts the veins")
+}
 
 // The milligrams that are supplied, in veins and left over.
 pub fn ledger(tab: BrowserTab) -> List<Int> {

@@ -43,6 +43,7 @@ pub view Making(edit game: Game) {
       type="checkbox"
       role="switch"
       checked={@game.is_left_to_sea}
+      disabled={@game.is_kept_from_sea() and not @game.is_left_to_sea}
       on.change={@game.leave_to_sea(checked)}
     />
     "Let the sea strike it"
@@ -67,6 +68,10 @@ fn status(game: Game) -> Text {
 
   if game.aim?.hand == :keys {
     return "Keep holding, and aim with the arrow keys. Let go to strike, or press Escape not to."
+  }
+
+  if game.has_sea_finished {
+    return "The sea has finished. Go on striking the stone, or hand it to a friend."
   }
 
   if game.stone.episodes.is_empty() {
