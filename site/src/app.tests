@@ -468,3 +468,17 @@ test "the sea can be called off while the sixth vein heals, and not called back"
   tab.click(sea_switch)
   expect not tab.is_checked(sea_switch) and tab.is_disabled(sea_switch)
 }
+
+test "a double click, or Enter pressed twice, doesn't discard a player's stone" {
+  set_time_limit(8m)
+  tab = open_page()
+  tap(tab, middle)
+  for button in ["New stone", "Find me a puzzle"] {
+    tab.double_click(button)
+    expect vein_count(tab) == 1
+    tab.press("escape")
+    tab.press_in(button, "enter")
+    tab.press("enter")
+    expect vein_count(tab) == 1
+  }
+}
