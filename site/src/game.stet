@@ -60,7 +60,11 @@ pub fn Game.on_the_beach(seed: Int) -> Game {
   game
 }
 
-pub fn Game.start_over(edit self) { self = Game { ..Game.new(@rng.below(1 << 30)), feed: @feed } }
+pub fn Game.start_over(edit self) {
+  claim if old @is_players and old @phase is :making { identical(@stone, old @stone) }
+
+  self = Game { ..Game.new(@rng.below(1 << 30)), feed: @feed }
+}
 
 // This is still a player's stone, with every vein that it had before.
 spec fn Game.has_kept(self, before: Stone) -> Bool {
@@ -244,6 +248,8 @@ fn Game.weather(edit self, blows: Int) {
 
 // A puzzle for someone who's playing alone, since nobody has seen it being made.
 pub fn Game.find_puzzle(edit self) {
+  claim if old @is_players and old @phase is :making { identical(@stone, old @stone) }
+
   @start_over()
   @weather(sea_episodes)
   @hand_over()

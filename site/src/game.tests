@@ -253,6 +253,7 @@ type Move =
   | wait(u8)
   | leave_to_sea(Bool)
   | start_over
+  | find_puzzle
   | hand_over
   | next_crossing
   | reverse_guess
@@ -273,6 +274,7 @@ fn make(edit game: Game, move: Move) {
     :wait(quarters) => for _ in 0..quarters % 40 { game.step(0.25) }
     :leave_to_sea(is_left) => game.leave_to_sea(is_left)
     :start_over => game.start_over()
+    :find_puzzle => game.find_puzzle()
     :hand_over => game.hand_over()
     :next_crossing => game.visit_next_crossing()
     :reverse_guess => if game.phase is :studying(study) { game.reorder(study.guess.reversed()) }
@@ -297,9 +299,29 @@ test "no run of moves offers a used mineral, studies half a stone or alters a fi
     }
 
     make(edit game, move)
-    if finished is some(stone) and move != :start_over { expect game.stone == stone }
+    if finished is some(stone) and move is not :start_over | :find_puzzle {
+      expect game.stone == stone
+    }
+
     unused = game.stone.unused_minerals()
     expect if game.mineral is some(mineral) { unused.has(mineral) } else { unused.is_empty() }
     if game.phase is :studying(_) { expect game.playback.is_at_end(game.stone) }
+  }
+}
+
+test "no move loses a vein of a stone that a player is making, and only handing it over ends that" (
+  moves: [Move],
+) {
+  set_time_limit(2m)
+  var game = struck(each(1, 5))
+  for move in moves[..min(moves.size, 12)] {
+    made = copy game.stone
+    make(edit game, move)
+    expect game.stone.outline == made.outline
+    expect game.stone.episodes[..made.episodes.size] == made.episodes
+    if game.phase is :studying(_) | :replaying(_) {
+      expect move == :hand_over and game.phase is :studying(_)
+      return
+    }
   }
 }
