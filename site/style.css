@@ -54,6 +54,9 @@ aside footer .primary { flex-basis: 100%; }
 .caption { min-height: 2.7em; }
 aside > .danger[role=status] { color: var(--destructive); }
 
+/* It's at the top of the panel, so that a stray tap on the stone or on the panel's buttons isn't an answer. */
+dialog.question { inset: 1rem 1rem auto auto; width: 19.5rem; margin: 0; }
+
 @media (max-aspect-ratio: 1/1) {
   main { grid-template: minmax(0, min(46%, 100vw)) minmax(0, 1fr) / 100%; }
   aside { gap: 0.7rem; padding: 0.8rem 1rem 0; }
@@ -61,6 +64,7 @@ aside > .danger[role=status] { color: var(--destructive); }
   aside > [role=status] { min-height: 3em; }
   aside footer { padding-bottom: 0.6rem; }
   aside:has(.order) h1 { display: none; }
+  dialog.question { inset: calc(min(46%, 100vw) + 0.5rem) 0 auto; max-height: calc(54% - 1rem); margin-inline: auto; }
   .order { gap: 0.15rem; }
   .order li { padding-block: 0; }
   .tray { grid-template-columns: repeat(4, 1fr); }

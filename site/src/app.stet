@@ -7,6 +7,7 @@ import ./draw/camera
 import ./draw/picture { Picture }
 import ./game { Game }
 import ./panel/making { Making }
+import ./panel/question { Question }
 import ./panel/replaying { Replaying }
 import ./panel/studying { Studying }
 
@@ -94,10 +95,11 @@ view Page() {
     <aside>
       <h1>"Veins That Heal the Rock"</h1>
       match @game.phase {
-        :making => <Making game={edit @game}/>
+        :making | :asking(_) => <Making game={edit @game}/>
         :studying(study) => <Studying game={edit @game} study={study}/>
         :replaying(replay) => <Replaying game={edit @game} replay={replay}/>
       }
     </aside>
+    if @game.phase is :asking(_) { <Question game={edit @game}/> }
   </main>
 }

@@ -20,7 +20,11 @@ const sea_episodes = 6
 const rest_seconds: F32 = 1
 const admiring_seconds: F32 = 7
 
-pub type Phase = making | studying(Study) | replaying(Replay)
+// What a player may want in place of the stone that's on the beach.
+pub type Replacement = bare_stone | puzzle
+
+// While it's `asking`, a player has yet to say whether to keep the stone or discard it.
+pub type Phase = making | asking(Replacement) | studying(Study) | replaying(Replay)
 
 // The stone `is_players` once a player has struck it. `mineral` will feed the next crack, and is
 // none once they've all been used. `has_sea_finished` lasts from when the sea gives a player's
@@ -39,7 +43,8 @@ pub type Game {
   rested: F32 = 0,
   rng: Rng,
 }
-  // No blow can be on its way to a stone that's finished, from a player or from the sea.
+  // No blow can be on its way to a stone that's finished or in question, from a player or from the
+  // sea.
   claim @aim is none or (@phase is :making and not @is_left_to_sea)
   claim not (@phase is :studying(_) and @is_left_to_sea)
   // The sea never has a player's stone once it's polished, so it can't take one away.
@@ -60,12 +65,6 @@ pub fn Game.on_the_beach(seed: Int) -> Game {
   game
 }
 
-pub fn Game.start_over(edit self) {
-  claim if old @is_players and old @phase is :making { identical(@stone, old @stone) }
-
-  self = Game { ..Game.new(@rng.below(1 << 30)), feed: @feed }
-}
-
 // This is still a player's stone, with every vein that it had before.
 spec fn Game.has_kept(self, before: Stone) -> Bool {
   @is_players
@@ -82,6 +81,9 @@ pub fn Game.step(edit self, seconds: F32) {
       and (old @phase is :replaying(_) or identical(@phase, old @phase))
       and @stone.episodes.size <= max(old @stone.episodes.size, 6)
   }
+
+  // No blow lands while the question is open.
+  claim if old @phase is :asking(_) { identical(@stone, old @stone) }
 
   // Time alone never ends a study, or changes it.
   claim if old @phase is :studying(_) { identical(@phase, old @phase) }
@@ -223,6 +225,7 @@ fn Game.is_still(self) -> Bool {
 fn Game.let_sea_work(edit self) {
   proved require @is_left_to_sea
 
+  if @phase is :asking(_) { return }
   if @phase is :replaying(_) {
     if @rested > admiring_seconds {
       self = Game { ..Game.new(@rng.below(1 << 30)), is_left_to_sea: true }
@@ -246,13 +249,52 @@ fn Game.weather(edit self, blows: Int) {
   @replace_used_mineral()
 }
 
-// A puzzle for someone who's playing alone, since nobody has seen it being made.
-pub fn Game.find_puzzle(edit self) {
-  claim if old @is_players and old @phase is :making { identical(@stone, old @stone) }
+// ## Replacing it
 
-  @start_over()
-  @weather(sea_episodes)
-  @hand_over()
+pub fn Game.start_over(edit self) { @ask_for(:bare_stone) }
+
+// A puzzle for someone who's playing alone, since nobody has seen it being made.
+pub fn Game.find_puzzle(edit self) { @ask_for(:puzzle) }
+
+fn Game.ask_for(edit self, replacement: Replacement) {
+  // A player's stone that's being made gets a question, however often it's asked for. No other
+  // does.
+  claim if old @is_players and old @phase is :making | :asking(_) {
+    identical(self, Game { ..old self, aim: none, phase: :asking(replacement) })
+  } else {
+    not @is_players and @phase is not :asking(_)
+  }
+
+  if @is_players and @phase is :making | :asking(_) {
+    (@aim, @phase) = (none, :asking(replacement))
+  } else {
+    @replace_with(replacement)
+  }
+}
+
+// The sea rests again before it goes on, so that the stone is first seen as it was left.
+pub fn Game.keep(edit self) {
+  claim identical(self, Game { ..old self, phase: @phase, rested: @rested })
+  claim if old @phase is :asking(_) { @phase is :making }
+
+  if @phase is :asking(_) { (@phase, @rested) = (:making, 0) }
+}
+
+pub fn Game.discard(edit self) {
+  claim old @phase is :asking(_) or identical(self, old self)
+
+  if @phase is :asking(replacement) { @replace_with(replacement) }
+}
+
+fn Game.replace_with(edit self, replacement: Replacement) {
+  // No caller can skip the question.
+  proved require not (@is_players and @phase is :making)
+
+  self = Game { ..Game.new(@rng.below(1 << 30)), feed: @feed }
+  if replacement == :puzzle {
+    @weather(sea_episodes)
+    @hand_over()
+  }
 }
 
 // ## Studying it

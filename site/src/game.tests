@@ -212,6 +212,17 @@ test "choosing a mineral or a flow, or dropping an aim, leaves the stone the sea
   expect game.polish() == 1
 }
 
+test "a blow that's held when the question comes never lands" {
+  var game = struck(1)
+  game.press(mouse, vec2(0, 0))
+  game.start_over()
+  game.release(mouse)
+  tap(edit game, vec2(0, 0))
+  game.keep()
+  game.release(mouse)
+  expect game.stone.episodes.size == 1 and game.phase is :making
+}
+
 test "a blow takes the stone back from the sea, but a look doesn't" {
   var game = Game.on_the_beach(1)
   game.point(mouse, vec2(100, 100))
@@ -254,6 +265,8 @@ type Move =
   | leave_to_sea(Bool)
   | start_over
   | find_puzzle
+  | keep
+  | discard
   | hand_over
   | next_crossing
   | reverse_guess
@@ -275,6 +288,8 @@ fn make(edit game: Game, move: Move) {
     :leave_to_sea(is_left) => game.leave_to_sea(is_left)
     :start_over => game.start_over()
     :find_puzzle => game.find_puzzle()
+    :keep => game.keep()
+    :discard => game.discard()
     :hand_over => game.hand_over()
     :next_crossing => game.visit_next_crossing()
     :reverse_guess => if game.phase is :studying(study) { game.reorder(study.guess.reversed()) }
@@ -292,7 +307,7 @@ test "no run of moves offers a used mineral, studies half a stone or alters a fi
   set_time_limit(2m)
   var game = Game.on_the_beach(seed)
   for move in moves[..min(moves.size, 12)] {
-    finished = if game.phase is :making or game.is_left_to_sea {
+    finished = if game.phase is :making | :asking(_) or game.is_left_to_sea {
       none
     } else {
       some(copy game.stone)
@@ -309,14 +324,16 @@ test "no run of moves offers a used mineral, studies half a stone or alters a fi
   }
 }
 
-test "no move loses a vein of a stone that a player is making, and only handing it over ends that" (
+test "no run of moves spoils a player's stone before it's handed over or discarded" (
   moves: [Move],
 ) {
   set_time_limit(2m)
   var game = struck(each(1, 5))
   for move in moves[..min(moves.size, 12)] {
-    made = copy game.stone
+    (made, was_asking) = (copy game.stone, game.phase is :asking(_))
     make(edit game, move)
+    if was_asking and move == :discard { return }
+    if was_asking { expect game.stone == made }
     expect game.stone.outline == made.outline
     expect game.stone.episodes[..made.episodes.size] == made.episodes
     if game.phase is :studying(_) | :replaying(_) {

@@ -1,0 +1,16 @@
+// What's asked before a player's stone is discarded.
+import widgets/dialog { AlertDialog }
+import ../game { Game }
+
+// The slip that asked for it may come twice. So a second Enter finds the focus on "Keep it", and a
+// click outside is no answer. Stet itself drops the rest of a double click that falls inside.
+pub view Question(edit game: Game) {
+  <AlertDialog class="question" aria-labelledby="question" on.close={@game.keep()}>
+    <h2 id="question">"Discard this stone?"</h2>
+    <p>"Its {@game.stone.episodes.size.with_noun("vein", "veins")} will be lost."</p>
+    <footer>
+      <button autofocus on.click={@game.keep()}>"Keep it"</button>
+      <button class="danger" on.click={@game.discard()}>"Discard it"</button>
+    </footer>
+  </AlertDialog>
+}
