@@ -574,3 +574,19 @@ test "in a window so short that Discard it comes up under the pointer, a double 
   tab.double_click("Find me a puzzle")
   expect vein_count(tab) == 1 and is_asking(tab)
 }
+
+test "a touch that the browser takes away drops its blow, and the stone still hears a mouse" {
+  set_time_limit(8m)
+  tab = open_page()
+  (x, y) = pixel_at(tab, middle)
+  tab.finger_down(css("canvas"), x, y)
+  tab.finger_move(css("canvas"), x, y + 90)
+  redraw(tab)
+  expect is_aimed(tab, vec2(0, 1))
+
+  tab.cancel_touch()
+  redraw(tab)
+  expect vein_count(tab) == 0 and brightest_near(tab, vec2(0, 116)) < 90
+  tap(tab, vec2(200, 0))
+  expect vein_count(tab) == 1
+}
