@@ -153,11 +153,15 @@ pub fn Game.press(edit self, hand: Hand, at: Vec2) {
 pub fn Game.point(edit self, hand: Hand, at: Vec2) {
   claim if old @is_aimed_by_another(hand) { identical(self, old self) }
 
+  // Once the player has moved the loupe, it no longer matters where it was sent.
+  claim if @phase is :studying(study) { study.sent_to is none or identical(self, old self) }
+
   if @is_aimed_by_another(hand) { return }
   if edit @aim is some(aim) {
     aim.to = at
-  } else if @stone.outline.depth(at) > 0 {
+  } else if @stone.outline.depth(at) > 0 and at != @loupe.goal {
     @loupe.look_at(at)
+    if edit @phase is :studying(study) { study.free_loupe() }
   }
 }
 
@@ -312,9 +316,17 @@ pub fn Game.hand_over(edit self) {
 }
 
 pub fn Game.visit_next_crossing(edit self) {
+  claim if @phase is :studying(study) and not study.crossings.is_empty() {
+    @named_ring() is some(ring) and identical(@loupe.goal, study.crossings[ring].at)
+  }
+
   if edit @phase is :studying(study) and study.visit_next() is some(crossing) {
     @loupe.look_at(crossing.at)
   }
+}
+
+pub fn Game.named_ring(self) -> Size? {
+  if @phase is :studying(study) { study.named_ring(@loupe.goal) } else { none }
 }
 
 pub fn Game.reorder(edit self, guess: List<Int>) {
@@ -337,6 +349,13 @@ pub fn Game.check(edit self) {
         and (after.objection is not none)
           == puzzle.lists_each_once(after.guess, @stone.episodes.size)
     }
+  }
+
+  // A refused order takes the loupe to the red ring, and that's the one that's named.
+  claim if @phase is :studying(after) and after.objection is some(red) {
+    identical(@loupe.goal, red.at)
+      and @named_ring() is some(ring)
+      and identical(after.crossings[ring], red)
   }
 
   // Whatever the survey found, what really happened is never called wrong.

@@ -136,6 +136,20 @@ test "an order isn't refused for a crossing that the picture doesn't show" {
   expect outcome(game) is some(:solved(_, _, false))
 }
 
+test "the ring that the loupe was sent to is named until the player really moves it" {
+  var game = studying_ladder()
+  game.visit_next_crossing()
+  game.point(mouse, vec2(850, 600))
+  game.press(:keys, game.loupe.goal)
+  run_for(edit game, 1)
+  expect game.phase is :studying(study) and study.sent_to == 1 and game.named_ring() == 1
+
+  game.point(:keys, game.loupe.goal + vec2(2, 0))
+  expect game.named_ring() == 1
+  game.point(:keys, game.loupe.goal + vec2(40, 0))
+  expect game.named_ring() is none
+}
+
 test "a stone that's being studied has healed, and can't be struck" {
   var game = studying_ladder()
   tap(edit game, vec2(300, 0))

@@ -1,3 +1,4 @@
+import shading { vec2 }
 import ./crossings { weathered }
 
 fn study_of(stone: Stone, seed: Int = 1) -> Study {
@@ -31,4 +32,36 @@ test "the tour of the crossings takes in each one, and begins again" {
 test "a stone with no crossings has nothing to visit, and no wrong order" {
   var study = study_of(Stone.new(1))
   expect study.visit_next() is none and study.check()
+}
+
+// Rings along a line, each of a different pair of veins. The true order is the only answer.
+fn study_with_rings_at(places: [F32]) -> Study {
+  rings = List.filled_by(places.size, k => Crossing {
+    at: vec2(places[k], 0),
+    heading: vec2(1, 0),
+    cut: Cut { older: k, younger: k + 1 },
+  })
+
+  Study { crossings: rings, guess: [], episode_count: places.size + 1 }
+}
+
+test "the ring with the nearest center is named, and a tie goes to the lower number" {
+  study = study_with_rings_at([0, 20, 200])
+  places: List<F32> = [-33, -31, 9, 10, 11, 51, 53, 200]
+  expect places.map(x => study.named_ring(vec2(x, 0))) == [none, 0, 0, 0, 1, 1, none, 2]
+  expect study.named_ring(vec2(222, 22)) == 2 and study.named_ring(vec2(223, 23)) is none
+}
+
+test "of two rings in one place, the tour and a check name the one that they went to" {
+  var study = study_with_rings_at([0, 0])
+  for ring in [0, 1, 0] {
+    expect study.visit_next() is not none and study.named_ring(vec2(0, 0)) == ring
+  }
+
+  study.reorder([2, 0, 1])
+  expect not study.check() and study.named_ring(vec2(0, 0)) == 1
+  study.reorder([0, 1, 2])
+  expect study.named_ring(vec2(0, 0)) == 1
+  study.free_loupe()
+  expect study.named_ring(vec2(0, 0)) == 0
 }
