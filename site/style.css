@@ -44,6 +44,8 @@ aside footer .primary { flex-basis: 100%; }
 
 .order li { display: flex; align-items: center; gap: 0.55rem; }
 .order small { margin-inline-start: auto; color: var(--muted-foreground); }
+/* It keeps its room while it's empty, and it's in the footer so that it shows however the list is scrolled. */
+.crossing { flex-basis: 100%; min-height: 1.5em; margin: 0; font-size: 0.85rem; line-height: 1.5; text-align: center; }
 .history { display: grid; grid-template-columns: 1fr 1fr; gap: 0.2rem; padding: 0; list-style: none; }
 .history li { margin: 0; }
 .history button { width: 100%; justify-content: start; height: auto; padding: 0.4rem; }
@@ -64,6 +66,7 @@ dialog.question { inset: 1rem 1rem auto auto; width: 19.5rem; margin: 0; }
   aside > [role=status] { min-height: 3em; }
   aside footer { padding-bottom: 0.6rem; }
   aside:has(.order) h1 { display: none; }
+  aside:has(.order) > [role=status] { min-height: 4.5em; }
   dialog.question { inset: calc(min(46%, 100vw) + 0.5rem) 0 auto; max-height: calc(54% - 1rem); margin-inline: auto; }
   .order { gap: 0.15rem; }
   .order li { padding-block: 0; }

@@ -2,8 +2,8 @@ import shading { Vec2, direction, vec2 }
 import test_tabs { BrowserTab, TestColor, becomes_true, css, wait }
 import ./helpers {
   arrange, brightest_near, color_at, column, drag, is_blue, is_fluid, is_hollow, is_orange, is_red,
-  is_sand, is_sea, is_white, ledger, lens_center, listed, mineral_of, open_beach, open_page,
-  pixel_at, point_at, redraw, status, tap, vein_count,
+  is_sand, is_sea, is_white, ledger, lens_center, listed, mineral_of, named_crossing, open_beach,
+  open_page, pixel_at, point_at, redraw, status, tap, vein_count,
 }
 
 with test_tabs
@@ -589,4 +589,82 @@ test "a touch that the browser takes away drops its blow, and the stone still he
   expect vein_count(tab) == 0 and brightest_near(tab, vec2(0, 116)) < 90
   tap(tab, vec2(200, 0))
   expect vein_count(tab) == 1
+}
+
+// How many pixels are as bright as a bold ring, in some columns across the middle of the slab.
+fn count_chalked(tab: BrowserTab) -> Int {
+  List
+    .filled_by(16, k => vec2(F32(k) * 10 - 75, -75))
+    .sum(top => column(tab, top, 42).count(color => color.r > 245 and color.b > 215))
+}
+
+test "a ring is named alike whichever of its veins came first, and only while the loupe is in it" {
+  set_time_limit(8m)
+  (older, younger) = each(("Calcite", "Quartz"), ("Quartz", "Calcite"))
+  tab = open_page()
+  tab.click(older)
+  drag(tab, vec2(-100, 0), vec2(100, 0))
+  tab.click(younger)
+  drag(tab, vec2(0, -100), vec2(0, 100))
+  tab.click("Hand it to a friend")
+  expect named_crossing(tab) == "Crossing 1 of 1: calcite and quartz"
+  expect tab.texts(css(".order li:has(small) .name")) == []
+  wait(1s)
+  redraw(tab)
+
+  // Six of the columns pass through the ring, twice each.
+  expect count_chalked(tab) >= 12
+
+  expect named_at(tab, vec2(-400, -250)) == "" and named_crossing(tab) == ""
+  wait(1s)
+  redraw(tab)
+  expect count_chalked(tab) < 4
+
+  // The cracks wander, so the ring is only near the middle.
+  near_middle = List.filled_by(9, k => vec2(F32(k % 3 - 1), F32(k / 3 - 1)) * 40)
+  expect near_middle.any(place => {
+    point_at(tab, place)
+    named_crossing(tab) == "Crossing 1 of 1: calcite and quartz"
+  })
+}
+
+test "Next crossing names each ring once and tells no ages, and a wrong order names its own ring" {
+  set_time_limit(8m)
+  tab = open_beach()
+  tab.click("Find me a puzzle")
+  expect status(tab).contains("Study the 12 ringed crossings")
+  var pairs = List<Text>()
+  for k in 1..=12 {
+    tab.click("Next crossing")
+    pair =
+      named_crossing(tab).strip_prefix("Crossing {k % 12 + 1} of 12: ") else panic("it's the next")
+    [first, "and", second] = pair.words().list() else panic("it has two minerals")
+    expect first < second and not pairs.has(pair)
+    expect tab.texts(css(".order li:has(small) .name")) == []
+    pairs.push(pair)
+  }
+
+  tab.click("Check this order")
+  expect status(tab).starts_with("Not yet. At the red ring the pyrite cuts the chrysocolla,")
+  expect named_crossing(tab) == "Crossing 2 of 12: chrysocolla and pyrite"
+}
+
+test "the list of veins stays put as a ring's name comes and goes, and the name is in view" {
+  set_time_limit(8m)
+  (width, height) = each((1280, 800), (568, 320), (390, 800), (320, 568))
+  tab = open_beach()
+  tab.click("Find me a puzzle")
+  tab.resize(width, height)
+  for is_scrolled in [false, true] {
+    tab.scroll_by(css("aside"), 0.0, if is_scrolled { 1000.0 } else { 0.0 })
+    point_at(tab, vec2(-500, -200))
+    expect named_crossing(tab) == ""
+    rows = tab.bounding_boxes(css(".order li"))
+    for button in List.filled(12, "Next crossing") + ["Check this order"] {
+      tab.click(button)
+      name = tab.bounding_box(css(".crossing"))
+      expect named_crossing(tab) != "" and name.y + name.height < F64(height)
+      expect tab.bounding_boxes(css(".order li")) == rows
+    }
+  }
 }

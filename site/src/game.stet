@@ -329,6 +329,20 @@ pub fn Game.named_ring(self) -> Size? {
   if @phase is :studying(study) { study.named_ring(@loupe.goal) } else { none }
 }
 
+// The episode whose vein the panel says is in the loupe. A ring's center is on its younger vein, so
+// that's not said of a ring that the loupe was sent to, unless a check has told it already.
+pub fn Game.sighted_vein(self) -> Size? {
+  claim if @phase is :studying(study) and study.sent_to is some(ring) and result is not none {
+    study.objection?.cut == study.crossings[ring].cut
+  }
+
+  if @phase is :studying(study) and study.sent_to is some(ring) {
+    if study.objection?.cut != study.crossings[ring].cut { return none }
+  }
+
+  @stone.vein_at(@loupe.goal)?.episode
+}
+
 pub fn Game.reorder(edit self, guess: List<Int>) {
   claim if old @phase is :studying(_) { @phase is :studying(study) and study.guess == guess }
 

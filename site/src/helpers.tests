@@ -79,6 +79,8 @@ pub fn ledger(tab: BrowserTab) -> List<Int> {
 
 pub fn listed(tab: BrowserTab) -> List<Text> { tab.texts(css(".order .name")) }
 
+pub fn named_crossing(tab: BrowserTab) -> Text { tab.texts(css(".crossing")).join("") }
+
 // ## Looking
 
 pub fn color_at(tab: BrowserTab, place: Vec2) -> TestColor {

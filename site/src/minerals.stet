@@ -15,6 +15,17 @@ pub table Mineral | label: Str    | strength: Strength {
   chrysocolla     | "Chrysocolla" | 1
 }
 
+pub fn alphabetical(one: Mineral, other: Mineral) -> (Mineral, Mineral) {
+  claim (result == (one, other) or result == (other, one)) and result.0.name <= result.1.name
+
+  if one.name <= other.name { (one, other) } else { (other, one) }
+}
+
+// So it can't tell which of two veins is the older.
+claim every older: Mineral {
+  every younger: Mineral { alphabetical(older, younger) == alphabetical(younger, older) }
+}
+
 // The angle between a crack and a vein that it meets, where 90 is head on.
 pub type Degrees = Int where 0 <= it <= 90
 

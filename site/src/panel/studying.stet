@@ -1,13 +1,14 @@
 // The second player's controls.
 import extra/sortable { Sortable }
 import ../game { Game }
+import ../minerals { alphabetical }
 import ../stone { Stone }
 import ../study { Study }
 import ./swatch { Swatch }
 
 pub view Studying(edit game: Game, study: Study) {
   live minerals = @game.stone.episodes.map(episode => episode.mineral)
-  live sighted = @game.stone.vein_at(@game.loupe.goal)?.episode
+  live sighted = @game.sighted_vein()
 
   fn reorder(move: sortable.Move<Int>) {
     var guess = study.guess
@@ -38,6 +39,9 @@ pub view Studying(edit game: Game, study: Study) {
     "A vein that runs along inside another has split it, so it's younger too. Point at the stone to move the loupe."
   </p>
   <footer>
+    <p class="crossing" aria-live="polite">
+      if @game.named_ring() is some(ring) { {describe_ring(@game.stone, study, ring)} }
+    </p>
     <button class="primary" on.click={@game.check()}>"Check this order"</button>
     <button class="ghost" on.click={@game.give_up()}>"Give up"</button>
     <button
@@ -58,4 +62,11 @@ fn status(stone: Stone, study: Study) -> Text {
 
   if study.crossings.is_empty() { return "No crossing can be made out, so any order will do." }
   "A younger vein cuts through an older one. Study the {study.crossings.size.with_noun("ringed crossing", "ringed crossings")}, and drag the veins into order."
+}
+
+fn describe_ring(stone: Stone, study: Study, ring: Size) -> Text {
+  cut = study.crossings[ring].cut
+  (first, second) =
+    alphabetical(stone.episodes[cut.older].mineral, stone.episodes[cut.younger].mineral)
+  "Crossing {ring + 1} of {study.crossings.size}: {first.name} and {second.name}"
 }
