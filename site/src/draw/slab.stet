@@ -1,7 +1,7 @@
 // The slab: dark rock with the veins set in it, lit from the top left.
 import shading {
-  Rgb, Vec2, Vec3, abs, direction, floor, fract, gray, mix, noise, rgb, saturate, sin, smoothstep,
-  sqrt, vec2,
+  Rgb, Vec2, Vec3, abs, direction, exp, floor, fract, gray, mix, noise, rgb, saturate, sin,
+  smoothstep, sqrt, vec2,
 }
 import ../outline { Outline }
 import ./light
@@ -32,15 +32,14 @@ fn rough_color(color: Rgb, normal: Vec3, point: Vec2, blur: F32) -> Rgb {
   dusty * light.falling_on(pitted) + gray(0.036 * light.highlight(pitted, 22))
 }
 
-// A polished one mirrors the sky, with a streak of cloud that drifts across it.
+// A polished one mirrors the sky, as a broad sheen that drifts to and fro. Any edge in it would
+// look like a fault in the rock.
 fn Slab.glossy_color(self, color: Rgb, normal: Vec3, point: Vec2) -> Rgb {
-  mirrored = normal.xy().dot(vec2(-0.75, -0.66)) - point.dot(vec2(0.00016, 0.0002))
-  streak = mirrored - 0.12 - sin(@time * 0.21) * 0.045
-  cloud = smoothstep(0, 0.004, streak) * smoothstep(0.11, 0, streak)
-    + smoothstep(-0.03, -0.027, streak) * smoothstep(-0.014, -0.017, streak) * 0.6
-  sky = cloud * 0.05 + saturate(1 - normal.z).powi(2) * 0.14
-  sun = light.highlight(normal, 130)
-  color * light.falling_on(normal) + rgb(0.6, 0.78, 1) * sky + gray(sun * 0.2)
+  mirrored = normal.xy().dot(vec2(-0.1, -0.09)) - point.dot(vec2(0.00016, 0.0002))
+  from_sheen = (mirrored - 0.14 - sin(@time * 0.21) * 0.025) / 0.085
+  sky = exp(-from_sheen * from_sheen) * 0.04 + saturate(1 - normal.z).powi(2) * 0.14
+  sun = light.highlight(normal, 24)
+  color * light.falling_on(normal) + rgb(0.6, 0.78, 1) * sky + gray(sun * 0.03)
 }
 
 // The milky, glittering paste at the edge of the polishing.
