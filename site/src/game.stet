@@ -229,13 +229,14 @@ fn Game.is_still(self) -> Bool {
 fn Game.let_sea_work(edit self) {
   proved require @is_left_to_sea
 
-  if @phase is :asking(_) { return }
   if @phase is :replaying(_) {
     if @rested > admiring_seconds {
       self = Game { ..Game.new(@rng.below(1 << 30)), is_left_to_sea: true }
     }
   } else if @is_kept_from_sea() {
     if @is_still() { (@is_left_to_sea, @has_sea_finished) = (false, true) }
+  } else if @phase is :asking(_) {
+    return
   } else if @rested > rest_seconds and @stone.episodes.size >= sea_episodes {
     @phase = :replaying(Replay.new(:revealed))
   } else if @rested > rest_seconds {
@@ -279,7 +280,7 @@ fn Game.ask_for(edit self, replacement: Replacement) {
 // The sea rests again before it goes on, so that the stone is first seen as it was left.
 pub fn Game.keep(edit self) {
   claim identical(self, Game { ..old self, phase: @phase, rested: @rested })
-  claim if old @phase is :asking(_) { @phase is :making }
+  claim if old @phase is :asking(_) { @phase is :making } else { identical(self, old self) }
 
   if @phase is :asking(_) { (@phase, @rested) = (:making, 0) }
 }

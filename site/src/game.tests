@@ -205,11 +205,12 @@ test "the sea neither polishes a player's stone nor takes it away" {
   expect not game.is_left_to_sea
 }
 
-test "the sea gives a player's stone back just as its sixth vein has healed" {
+test "the sea gives a player's stone back just as its sixth vein has healed, even during the question" {
   var game = struck(5)
   game.leave_to_sea(true)
   run_for(edit game, 7)
   expect game.stone.episodes.size == 6 and game.is_left_to_sea and not game.has_sea_finished
+  if each(false, true) { game.start_over() }
   while game.playback.position < 6 { game.step(0.1) }
   expect game.has_sea_finished and not game.is_left_to_sea
 }
