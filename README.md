@@ -11,8 +11,9 @@ from both walls until the crack seals. Then someone else works out what happened
   minerals feeds one crack. A trickle fills it solid, and a flood chokes it and leaves gaps.
 - **Look closer.** The loupe follows the pointer. The arrow keys move it too, finely with Shift.
   Enter or Space strikes there, and while it's held the arrows aim and Escape drops the blow.
-- **Hand it to a friend,** who drags the veins into order. A wrong order is shown a crossing that
-  speaks against it. If you're alone, ask the page to find you a puzzle.
+- **Hand it to a friend,** who drags the veins into order. The panel names the ring that the loupe
+  is in, and a wrong order is shown a crossing that speaks against it. If you're alone, ask the page to
+  find you a puzzle.
 - **See the truth.** The slab is polished and replays its history, which you can pause and scrub.
 
 ## The rules that it keeps
@@ -43,8 +44,19 @@ Each proof is about calls that return, and none says what a view draws.
   of that stone's rings.** So the true order is never refused. A wrong one leaves the study open, and
   is shown a ring that it has backward. The list never begins as an answer, unless there are no rings.
   (puzzle.stet, study.stet, game.stet)
-- **No blow lands on a stone that's being studied or replayed,** from a player or from the sea.
-  (game.stet)
+- **No blow lands on a stone that's being studied or replayed,** or while the page asks whether to
+  discard it, from a player or from the sea. (game.stet)
+- **Neither time nor the sea ever polishes or replaces a player's stone,** or takes it past six veins.
+  A blow that a player lets go makes it a player's. That no other control undoes that is only tested, and
+  so is that the sea strikes it at all, and then switches itself off. (game.stet)
+- **Asking for a new stone or a puzzle only opens a question, if a player's stone is being made.** No
+  other stone gets one, and keeping the stone leaves it as it was. That a double click or a second Enter
+  doesn't discard it is only tested. (game.stet)
+- **The ring that's named is the one that "Next crossing" or a refused order went to.** Once the player
+  moves the loupe, it's the nearest that the loupe's center is inside, if any, and a tie goes to the
+  lower number. Its two minerals are put in alphabetical order, whichever is older. The distances, the
+  numbering from the left, and that the name lasts until the loupe is moved are only tested.
+  (study.stet, game.stet, minerals.stet)
 - **While one finger, mouse or keyboard is aiming a blow, no other can turn it, let it go or drop it.**
   That the page tells them apart is only tested. (game.stet)
 - **Strength decides a deflection.** A weaker vein or a shallower angle never makes one less likely.
@@ -68,6 +80,10 @@ Each proof is about calls that return, and none says what a view draws.
   it draws the vein that the game finds, except within 0.2 mm of a wall and for specks in a fork.
   That's tried at thousands of points on the CPU, and at about 200 in the real picture.
 - That the loupe moves off whatever it's looking at, in windows of many shapes.
+- That just the named ring is bold, and that the list of veins stays put as its name comes and goes, in
+  four sizes of window.
+- That a touch which the browser takes away drops its blow.
+- That the polish has a sheen, with no hard edge except at the slab's rim.
 - The rest of the picture, and the page. Page tests look in the picture for the crack, the fluid, the
   crystals, gaps, slip, a crossing, the rings, the loupe, the polish and the beach.
 
@@ -80,6 +96,8 @@ It has only been run on Chromium's software GPU, so its frame rate on a real one
 - The sea strikes a player's stone up to six veins. When the sixth has healed, its switch turns itself
   off, and with six or more it can't be turned on. Any other stone it polishes, and then replaces.
 - While a player's stone is being made, "New stone" and "Find me a puzzle" ask before they discard it.
+  The question drops a blow that's being aimed. A crack goes on healing behind it, and only "Keep it",
+  Escape or "Discard it" closes it.
 - A reload loses the stone.
 - A vein that's under 0.7 mm wide turns no crack, however weak it is. That's about half of a stone's
   veins by length, mostly their branches.
@@ -87,18 +105,19 @@ It has only been run on Chromium's software GPU, so its frame rate on a real one
 - Mineral enters only where the blow fell, and follows the way that each crack took. So a gap stays
   empty even if it's open to the slab's edge, or if its branch has run into another that's still fed.
 - A crossing is visible if the younger vein shows there with the older on both sides of it, which
-  includes a vein that splits another lengthwise. A third vein may run inside the younger, but not
-  between it and the older. Both have to be 0.2 mm wide, and the crossing over 1.5 mm from the slab's
-  edge. The older has to come out from under the dark line that's drawn along each wall. A gap counts
-  as part of its vein. Each pair of veins gets one ring, at its boldest crossing, and only the ringed
-  crossings count.
+  includes a vein that splits another lengthwise. Both have to be 0.2 mm wide, and the crossing over
+  1.5 mm from the slab's edge. The older has to come out from under the dark line that's drawn along
+  each wall. Each pair of veins gets one ring, at its boldest crossing, and only the ringed crossings
+  count.
+- A gap is part of its vein.
+- A third vein between two spoils their crossing, though one may run inside the younger.
 - A doubtful crossing gets no ring, and is never held against a player. So now and then an order is
   accepted that a sharp eye could fault, as was possible on 2 of 400 stones.
 - During a study, the ring that the loupe's center is in is drawn boldly, and the panel gives its number
-  from the left and its two minerals in alphabetical order. Where rings overlap, the nearest center
-  wins, and a tie goes to the lower number. But "Next crossing" and a refused order name the ring that
-  they went to, until the player moves the loupe.
-- Naming or marking a ring never tells which vein is older.
+  from the left and its two minerals. It's the white ring that counts, and not the red one round it.
+- Naming or marking a ring never tells which vein is older. A ring's center is on its younger vein, so
+  when the page sends the loupe there, no vein is marked "in the loupe" unless the ring is red. A player
+  who moves the loupe is still told which vein is under it, inside a ring too.
 - A blow that lands while the last crack is still healing finishes that one at once.
 - Giving the stone to the sea drops a blow that's being aimed.
 
@@ -112,7 +131,7 @@ Nothing in the stone is ever moved or painted over. To find what's at a point, b
 shader close the cracks again, youngest first, until the point falls inside one. That's what offsets
 the old veins, keeps the loupe sharp, and lets a replay start anywhere.
 
-The page uses Stet's look, its icons and extra/sortable. It leaves out these parts:
+The page uses Stet's look, its icons, widgets/dialog and extra/sortable. It leaves out these parts:
 
 - extra/zoomable enlarges markup, which would blur a canvas. It and extra/gestures also take the drag
   that aims a blow.
