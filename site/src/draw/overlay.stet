@@ -25,7 +25,7 @@ fn rings(study: Study, named: Size?, time: F32) -> List<Mark> {
     crossing => marks.ring(crossing.at, ring_radius, 1.3, chalk.with_alpha(0.75))
   )
   if named is some(ring) {
-    all.push(marks.ring(study.crossings[ring].at, ring_radius, 4.5, chalk.opaque()))
+    all.push(marks.ring(study.crossings[ring].at, ring_radius, 6, chalk.opaque()))
   }
 
   if study.objection is some(crossing) {
