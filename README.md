@@ -96,8 +96,8 @@ It has only been run on Chromium's software GPU, so its frame rate on a real one
 - The sea strikes a player's stone up to six veins. When the sixth has healed, its switch turns itself
   off, and with six or more it can't be turned on. Any other stone it polishes, and then replaces.
 - While a player's stone is being made, "New stone" and "Find me a puzzle" ask before they discard it.
-  The question drops a blow that's being aimed. A crack goes on healing behind it, and only "Keep it",
-  Escape or "Discard it" closes it.
+  The question drops a blow that's being aimed. A crack goes on healing behind it, Escape keeps the
+  stone, and a tap outside the question is no answer.
 - A reload loses the stone.
 - A vein that's under 0.7 mm wide turns no crack, however weak it is. That's about half of a stone's
   veins by length, mostly their branches.
