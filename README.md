@@ -98,7 +98,7 @@ It has only been run on Chromium's software GPU, so its frame rate on a real one
 - While a player's stone is being made, "New stone" and "Find me a puzzle" ask before they discard it.
   The question drops a blow that's being aimed. A crack goes on healing behind it, Escape keeps the
   stone, and a tap outside the question is no answer.
-- A reload loses the stone.
+- "Give up" asks in the same way before it shows the answer.
 - A vein that's under 0.7 mm wide turns no crack, however weak it is. That's about half of a stone's
   veins by length, mostly their branches.
 - A crack that has left the slab doesn't come back into it.
@@ -120,6 +120,31 @@ It has only been run on Chromium's software GPU, so its frame rate on a real one
   who moves the loupe is still told which vein is under it, inside a ring too.
 - A blow that lands while the last crack is still healing finishes that one at once.
 - Giving the stone to the sea drops a blow that's being aimed.
+
+### Sending, keeping and opening a stone
+
+- A link or a reload gives the very same stone, on any screen and in every later version of the page.
+  So the same blows must always make the same veins, rings and verdicts.
+- "Copy a link" works on any stone with two veins or more, and leaves it as it was. The link holds the
+  healed stone in at most 300 letters and digits, and the same stone always has the same link. If the
+  browser won't copy it, it's shown. While the stone is being made, the page also counts its crossings
+  and the orders that fit.
+- The browser keeps one stone: the latest that was a player's or was studied, other than a link's. One
+  that was being made comes back healed, with its mineral and flow, the sea off and no question open. A
+  study has its list and its tries, and a polished slab has its verdict. A stone that was discarded or
+  replaced stays gone. If the browser won't save, the page says so and plays on.
+- With two tabs, the stone that a player last struck or studied is kept. Moving a vein, checking and
+  giving up all count as studying. The sea's blows, a choice of mineral or flow, and a discard only
+  count while that tab's stone is the kept one.
+- A link begins a study, and never opens on its answer. The last link's unfinished study resumes, with
+  its list as the player left it, and a finished one begins afresh.
+- Opening a link, sound or damaged, asks nothing and never loses the kept stone. "Back to my stone"
+  returns to it, and takes the place of "New stone" and "Find me a puzzle". Leaving a link's stone takes
+  the link out of the address.
+- A link that's cut short, has a character changed or describes an impossible stone is damaged, and so
+  is one with fewer than two veins. The page says so, takes it out of the address, and goes on as it
+  would with no link there.
+- On a phone of 390 by 780, the flow buttons and a study's sixth vein show without scrolling.
 
 ## The code
 
