@@ -1,0 +1,58 @@
+// A link holds only a stone's blows, so it's the same stone only while those blows make the same
+// veins. If a test here fails, links that people have sent are broken: mend the code, and not the
+// figures.
+import crc
+import shading { vec2 }
+import ./crossings
+import ./feed { Feed }
+import ./game { Game }
+import ./stone { Stone }
+
+// A checksum of every bit of a stone's edge, cracks, crystals, gaps and rings.
+fn fingerprint(stone: Stone) -> Int {
+  var lengths = List.filled_by(12, k => stone.outline.depth(shading.direction(F32(k)) * 500))
+  var counts = List<Int>()
+  for k, episode in stone.episodes {
+    for it in stone.cracks[k].stretches {
+      lengths.extend([
+        it.from.x,
+        it.from.y,
+        it.to.x,
+        it.to.y,
+        it.from_radius,
+        it.to_radius,
+        it.slip,
+      ])
+    }
+
+    counts.extend([episode.ticks, episode.vein.supplied, episode.vein.left_over])
+    for fill in episode.vein.fills { counts.extend([fill.left, fill.right, fill.room]) }
+  }
+
+  for ring in crossings.survey(stone) {
+    lengths.extend([ring.at.x, ring.at.y])
+    counts.extend([ring.cut.older, ring.cut.younger])
+  }
+
+  counts.append(lengths.map(length => Int(length.bits())))
+  crc.crc32(0, counts.map(count => "{count}").join(" "))
+}
+
+// Six of the sea's blows, and then a drag and a tap.
+fn full_stone(seed: Int) -> Stone {
+  var game = Game.on_the_beach(seed)
+  while game.stone.episodes.size < 6 { game.step(0.25) }
+  for (from, to) in [(vec2(-310.5, 120.25), vec2(-95, -33)), (vec2(205, -77.7), vec2(205, -77.7))] {
+    game.set_feed(Feed.all[(seed + game.stone.episodes.size) % 3])
+    game.press(:keys, from)
+    game.point(:keys, to)
+    game.release(:keys)
+  }
+
+  game.stone
+}
+
+test "the same blows make the same veins and rings as they always have" {
+  expect [1, 2, 3, 4].map(seed => fingerprint(full_stone(seed)))
+    == [1771200650, 1834713104, 1228807139, 2173217281]
+}
