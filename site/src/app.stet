@@ -7,7 +7,7 @@ import ./draw/camera
 import ./draw/picture { Picture }
 import ./game { Game }
 import ./panel/making { Making }
-import ./panel/question { Question }
+import ./panel/question { GivingUp, Question }
 import ./panel/replaying { Replaying }
 import ./panel/studying { Studying }
 
@@ -101,5 +101,6 @@ view Page() {
       }
     </aside>
     if @game.phase is :asking(_) { <Question game={edit @game}/> }
+    if @game.is_giving_up() { <GivingUp game={edit @game}/> }
   </main>
 }

@@ -264,6 +264,7 @@ test "a player who's alone can find a puzzle, and give up on it" {
   tab.click("Find me a puzzle")
   names = listed(tab)
   tab.click("Give up")
+  tab.click("Show me")
   history = tab.texts(css(".history li")).map(row => copy row[3..])
   expect history.size == 6 and history != names and history.sorted() == names.sorted()
 }
@@ -456,6 +457,7 @@ test "the sea fills a player's stone to six veins, and then leaves it to the pla
   tab.click("Hand it to a friend")
   expect listed(tab).size == 7
   tab.click("Give up")
+  tab.click("Show me")
   expect tab.texts(css(".history li"))[..2] == ["1. Pyrite", "2. Calcite"]
 }
 
@@ -499,6 +501,7 @@ test "a stone that no player has struck is replaced with no question, and so is 
   make_triangle(tab)
   tab.click("Hand it to a friend")
   tab.click("Give up")
+  tab.click("Show me")
   wait(5s)
   tab.click("New stone")
   expect vein_count(tab) == 0 and not is_asking(tab)
@@ -667,4 +670,31 @@ test "the list of veins stays put as a ring's name comes and goes, and the name 
       expect tab.bounding_boxes(css(".order li")) == rows
     }
   }
+}
+
+test "Give up asks first, and no slip of the hand answers it" {
+  set_time_limit(8m)
+  tab = open_beach()
+  tab.click("Find me a puzzle")
+  tab.click("Check this order")
+  (names, refusal) = (listed(tab), status(tab))
+  tab.double_click("Give up")
+  expect tab.is_visible("Show the answer?") and tab.count(css(".history")) == 0
+  tab.press("escape")
+  tab.press_in("Give up", "enter")
+  tab.press("enter")
+  expect tab.is_focused("Give up") and not tab.is_visible("Show the answer?")
+
+  for (width, height) in [(1280, 800), (568, 320), (390, 780), (320, 568)] {
+    tab.resize(width, height)
+    asking = tab.bounding_box("Give up")
+    tab.click("Give up")
+    expect not tab.bounding_box("Show me").overlaps(asking)
+    tab.click("Keep trying")
+  }
+
+  expect listed(tab) == names and status(tab) == refusal
+  tab.click("Give up")
+  tab.click("Show me")
+  expect status(tab) == "The polished slab tells its own story."
 }

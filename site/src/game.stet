@@ -388,8 +388,30 @@ pub fn Game.check(edit self) {
   }
 }
 
+pub fn Game.is_giving_up(self) -> Bool { @phase is :studying(study) and study.is_giving_up }
+
+// This is still the study that it was before, with the same list and the same count of tries.
+spec fn Game.is_still_studying(self, before: Study) -> Bool {
+  @phase is :studying(study) and study.guess == before.guess and study.checks == before.checks
+}
+
 pub fn Game.give_up(edit self) {
-  if @phase is :studying(_) { @phase = :replaying(Replay.new(:revealed)) }
+  // It only opens a question, however often it's asked for.
+  claim if old @phase is :studying(before) { @is_still_studying(before) and @is_giving_up() }
+
+  if edit @phase is :studying(study) { study.set_giving_up(true) }
+}
+
+pub fn Game.keep_trying(edit self) {
+  claim if old @phase is :studying(before) { @is_still_studying(before) and not @is_giving_up() }
+
+  if edit @phase is :studying(study) { study.set_giving_up(false) }
+}
+
+pub fn Game.show_answer(edit self) {
+  claim if old @is_giving_up() { @phase is :replaying(_) } else { identical(self, old self) }
+
+  if @is_giving_up() { @phase = :replaying(Replay.new(:revealed)) }
 }
 
 // ## Replaying it

@@ -159,6 +159,7 @@ test "a stone that's being studied has healed, and can't be struck" {
 test "the slab is polished, wound back and played through, and then rests" {
   var game = studying_ladder()
   game.give_up()
+  game.show_answer()
   run_for(edit game, 2)
   expect game.polish().is_near(0.5, 0.01) and game.playback.position == 3
   run_for(edit game, 4)
@@ -287,6 +288,8 @@ type Move =
   | reverse_guess
   | check
   | give_up
+  | keep_trying
+  | show_answer
   | play_or_pause
   | scrub(u8)
 
@@ -310,6 +313,8 @@ fn make(edit game: Game, move: Move) {
     :reverse_guess => if game.phase is :studying(study) { game.reorder(study.guess.reversed()) }
     :check => game.check()
     :give_up => game.give_up()
+    :keep_trying => game.keep_trying()
+    :show_answer => game.show_answer()
     :play_or_pause => game.play_or_pause()
     :scrub(position) => game.scrub(F32(position) / 30)
   }

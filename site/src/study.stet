@@ -9,7 +9,8 @@ pub const ring_radius: F32 = 32
 
 // `guess` lists the episodes from oldest to youngest. `objection` is a crossing that spoke against
 // it when it was last checked, and `visited` is how far the tour of them has come. `sent_to` is the
-// one that the tour or a check sent the loupe to, until the player moves it.
+// one that the tour or a check sent the loupe to, until the player moves it. While
+// `is_giving_up`, the player has yet to say whether to be shown the answer.
 pub type Study {
   pub readonly crossings: List<Crossing>,
   pub readonly guess: List<Int>,
@@ -17,6 +18,7 @@ pub type Study {
   pub readonly checks: Int = 0,
   pub readonly episode_count: Size,
   pub readonly sent_to: Size? = none,
+  pub readonly is_giving_up: Bool = false,
   visited: Int = -1,
 }
   claim if @sent_to is some(ring) { ring < @crossings.size }
@@ -107,6 +109,8 @@ pub fn Study.visit_next(edit self) -> Crossing? {
   @sent_to = @visited
   @crossings[@visited]
 }
+
+pub fn Study.set_giving_up(edit self, is_giving_up: Bool) { @is_giving_up = is_giving_up }
 
 pub fn Study.free_loupe(edit self) { @sent_to = none }
 

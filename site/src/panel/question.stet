@@ -1,4 +1,4 @@
-// What's asked before a player's stone is discarded.
+// What's asked before a player's stone is discarded, or a study's answer is shown.
 import widgets/dialog { AlertDialog }
 import ../game { Game }
 
@@ -11,6 +11,17 @@ pub view Question(edit game: Game) {
     <footer>
       <button autofocus on.click={@game.keep()}>"Keep it"</button>
       <button class="danger" on.click={@game.discard()}>"Discard it"</button>
+    </footer>
+  </AlertDialog>
+}
+
+pub view GivingUp(edit game: Game) {
+  <AlertDialog class="question" aria-labelledby="question" on.close={@game.keep_trying()}>
+    <h2 id="question">"Show the answer?"</h2>
+    <p>"The slab will be polished, and tell what really happened."</p>
+    <footer>
+      <button autofocus on.click={@game.keep_trying()}>"Keep trying"</button>
+      <button class="danger" on.click={@game.show_answer()}>"Show me"</button>
     </footer>
   </AlertDialog>
 }
