@@ -3,9 +3,11 @@
 // figures.
 import crc
 import shading { vec2 }
+import ./code
 import ./crossings
 import ./feed { Feed }
 import ./game { Game }
+import ./recipe { Recipe }
 import ./stone { Stone }
 
 // A checksum of every bit of a stone's edge, cracks, crystals, gaps and rings.
@@ -39,7 +41,7 @@ fn fingerprint(stone: Stone) -> Int {
 }
 
 // Six of the sea's blows, and then a drag and a tap.
-fn full_stone(seed: Int) -> Stone {
+pub fn full_stone(seed: Int) -> Stone {
   var game = Game.on_the_beach(seed)
   while game.stone.episodes.size < 6 { game.step(0.25) }
   for (from, to) in [(vec2(-310.5, 120.25), vec2(-95, -33)), (vec2(205, -77.7), vec2(205, -77.7))] {
@@ -55,4 +57,22 @@ fn full_stone(seed: Int) -> Stone {
 test "the same blows make the same veins and rings as they always have" {
   expect [1, 2, 3, 4].map(seed => fingerprint(full_stone(seed)))
     == [1771200650, 1834713104, 1228807139, 2173217281]
+}
+
+// It has every mineral and every feed.
+pub const eight_veins = "AEEEDR5CYALEDZFR6TBPZQX7XUAXM4B7EDQAEGDFKNZQ3Q6TYISEGEZK7Q74B7EUH52MVIQFEYYLAAKDQAQ22QZTOD6UAEHXPM7UGA6HBWIG7LA4IO4QNN6C7UUQMQDJBBLD6QQKSYUYXD7FATBZ4WHMYIXU4J2AUMEQUP2MHILCRLAGXYJMF6PKKRBS3KQHIDD7WVJ7LKLHIOMLKJBATQ43IAAEF4EAAC7R4P6SH4ZCKRZZQDJPAGSDJUAABQU3MZTD5GT5JY7UAAAAFPOZ3KUCZGU5S"
+
+test "a code of the first format still makes its stone, and that stone still has that code" {
+  stone = code.read(eight_veins)?.make() else panic("it was written by the page")
+  expect fingerprint(stone) == 1771200650 and code.write(Recipe.of(stone)) == eight_veins
+  expect stone.episodes.map(it => "{it.mineral.name} {it.feed.name}") == [
+    "calcite flood",
+    "pyrite stream",
+    "quartz stream",
+    "chrysocolla trickle",
+    "carnelian trickle",
+    "malachite flood",
+    "azurite stream",
+    "amethyst flood",
+  ]
 }

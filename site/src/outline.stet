@@ -4,6 +4,8 @@ import shading { Vec2, abs, noise, sqrt, vec2 }
 // No slab reaches farther than this from its middle.
 pub const half_size: Vec2 = vec2(840, 600)
 
+pub const seed_limit: F32 = 100
+
 pub data Outline { seed: F32 }
 
 // About how far a point is inside the edge. It's negative outside.

@@ -8,7 +8,7 @@ import ./outline { Outline }
 import ./vein { Vein }
 
 // `vein` has healed already, which took `ticks`. Its sites match the crack's stretches.
-pub data Episode { mineral: Mineral, blow: Blow, vein: Vein, ticks: Int }
+pub data Episode { mineral: Mineral, feed: Feed, blow: Blow, vein: Vein, ticks: Int }
 
 // The episodes are listed from oldest to youngest, and `cracks` has the crack of each.
 pub type Stone {
@@ -28,8 +28,10 @@ pub type Stone {
 pub fn Stone.new(seed: Int) -> Stone {
   claim result.episodes.is_empty()
 
-  Stone { outline: Outline { seed: shading.random(seed) * 100 } }
+  Stone.bare(Outline { seed: shading.random(seed) * outline.seed_limit })
 }
+
+pub fn Stone.bare(outline: Outline) -> Stone { Stone { outline } }
 
 pub fn Stone.has(self, mineral: Mineral) -> Bool {
   @episodes.any(episode => episode.mineral == mineral)
@@ -61,7 +63,7 @@ pub fn Stone.strike(edit self, blow: Blow, mineral: Mineral, feed: Feed) -> Bool
   made = fracture.fracture(Target { outline: @outline, cracks: @cracks, strengths }, blow)
   var vein = Vein.new(feed.sites(made))
   ticks = vein.heal()
-  @episodes.push(Episode { mineral, blow, vein, ticks })
+  @episodes.push(Episode { mineral, feed, blow, vein, ticks })
   @cracks.push(made.crack)
   true
 }

@@ -9,6 +9,7 @@ pub fn with_cracks(cracks: List<Crack>) -> Stone {
   healed = Vein.new([vein.Site { upstream: 0, width: 0, left_rate: 1, right_rate: 1 }])
   episodes = List.filled_by(cracks.size, k => Episode {
     mineral: Mineral.all[k],
+    feed: :stream,
     blow: blow_at(0, 0, 0),
     vein: healed,
     ticks: 0,
