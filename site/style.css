@@ -21,7 +21,7 @@ aside h1 { font-size: 1.4rem; font-weight: 500; letter-spacing: 0; }
 aside h2 { font: 600 0.72rem var(--font-sans); letter-spacing: 0.08em; text-transform: uppercase; color: var(--muted-foreground); }
 aside > [role=status] { flex: none; min-height: 4.5em; color: var(--primary-text); }
 aside footer { position: sticky; bottom: 0; display: flex; flex-wrap: wrap; gap: 0.4rem; margin-top: auto; padding-block: 0.6rem 1.2rem; background: var(--sidebar); }
-aside footer button { flex: 1; }
+aside footer button { flex: auto; padding-inline: 0.4rem; }
 aside footer .primary { flex-basis: 100%; }
 .hint { font-size: 0.8rem; line-height: 1.35; color: var(--muted-foreground); }
 .segmented { display: flex; width: 100%; }
@@ -58,6 +58,9 @@ aside > .danger[role=status] { color: var(--destructive); }
 
 /* It's at the top of the panel, so that a stray tap on the stone or on the panel's buttons isn't an answer. */
 dialog.question { inset: 1rem 1rem auto auto; width: 19.5rem; margin: 0; }
+.uncopied textarea { width: 100%; font: 0.8rem var(--font-mono, monospace); word-break: break-all; }
+/* It lies over the title, where it hides no control. */
+.toasts { --toasts-inset: 0.6rem 0.75rem auto auto; width: 20rem; }
 
 @media (max-aspect-ratio: 1/1) {
   main { grid-template: minmax(0, min(46%, 100vw)) minmax(0, 1fr) / 100%; }
@@ -68,6 +71,7 @@ dialog.question { inset: 1rem 1rem auto auto; width: 19.5rem; margin: 0; }
   aside:has(.order) h1 { display: none; }
   aside:has(.order) > [role=status] { min-height: 4.5em; }
   dialog.question { inset: calc(min(46%, 100vw) + 0.5rem) 0 auto; max-height: calc(54% - 1rem); margin-inline: auto; }
+  .toasts { --toasts-inset: calc(min(46%, 100vw) + 0.5rem) 1rem auto; width: auto; }
   .order { gap: 0.15rem; }
   .order li { padding-block: 0; }
   .tray { grid-template-columns: repeat(4, 1fr); }

@@ -3,13 +3,17 @@ import browser
 import gpu
 import graphics
 import shading { Vec2, vec2 }
+import widgets/toasts { ToastList }
 import ./draw/camera
 import ./draw/picture { Picture }
 import ./game { Game }
 import ./panel/making { Making }
 import ./panel/question { GivingUp, Question }
 import ./panel/replaying { Replaying }
+import ./panel/sending { BrowserCopier, Copier, UncopiedLink }
 import ./panel/studying { Studying }
+
+with Copier = BrowserCopier {}
 
 // The picture is costly for each pixel, so a very fine screen gets a slightly coarser one.
 const most_pixels = 2_600_000
@@ -102,5 +106,7 @@ view Page() {
     </aside>
     if @game.phase is :asking(_) { <Question game={edit @game}/> }
     if @game.is_giving_up() { <GivingUp game={edit @game}/> }
+    <UncopiedLink/>
+    <ToastList/>
   </main>
 }

@@ -8,13 +8,13 @@ import ./loupe { Loupe }
 // ## Playing
 
 // The software GPU is slow, so the window is small, and the tab draws only when a test looks.
-pub fn open_beach() -> BrowserTab {
-  tab = open_blank_tab()
+pub fn open_beach(address: Str = "/", browser: Str = "tab") -> BrowserTab {
+  tab = open_blank_tab(browser: browser)
   tab.add_gpu()
   tab.resize(820, 380)
   tab.set_frame_rate(5)
   tab.set_gpu_drawing(false)
-  tab.visit("/")
+  tab.visit(address)
   wait(400ms)
   tab
 }
@@ -80,6 +80,15 @@ pub fn ledger(tab: BrowserTab) -> List<Int> {
 pub fn listed(tab: BrowserTab) -> List<Text> { tab.texts(css(".order .name")) }
 
 pub fn named_crossing(tab: BrowserTab) -> Text { tab.texts(css(".crossing")).join("") }
+
+// Presses the button, and gives the link as an address on this site.
+pub fn copy_link(tab: BrowserTab) -> Text {
+  tab.set_clipboard("")
+  tab.click("Copy a link")
+  (site, some(code)) = (tab.copied() else "").cut('#') else panic("a link has a #")
+  if not (site.starts_with("http") and site.ends_with("/")) { panic("it's a whole address") }
+  "/#{code}"
+}
 
 // ## Looking
 

@@ -4,6 +4,7 @@ import ../game { Game }
 import ../minerals { Mineral, greatest_strength }
 import ./ledger { Balance }
 import ./narration
+import ./sending { CopyLink }
 import ./swatch { Swatch }
 
 pub view Making(edit game: Game) {
@@ -52,6 +53,7 @@ pub view Making(edit game: Game) {
     <button class="primary" disabled={not @game.can_hand_over()} on.click={@game.hand_over()}>
       "Hand it to a friend"
     </button>
+    <CopyLink game={@game}/>
     <button class="ghost" on.click={@game.start_over()}>"New stone"</button>
     <button class="ghost" on.click={@game.find_puzzle()}>"Find me a puzzle"</button>
   </footer>

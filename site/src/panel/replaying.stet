@@ -4,6 +4,7 @@ import ../game { Game }
 import ../replay { Outcome, Replay }
 import ./ledger { Balance }
 import ./narration
+import ./sending { CopyLink }
 import ./swatch { Swatch }
 
 pub view Replaying(edit game: Game, replay: Replay) {
@@ -57,6 +58,7 @@ pub view Replaying(edit game: Game, replay: Replay) {
     <button class="ghost" disabled={replay.polish < 1} on.click={@game.find_puzzle()}>
       "Find me a puzzle"
     </button>
+    <CopyLink game={@game}/>
   </footer>
 }
 

@@ -4,6 +4,7 @@ import ../game { Game }
 import ../minerals { alphabetical }
 import ../stone { Stone }
 import ../study { Study }
+import ./sending { CopyLink }
 import ./swatch { Swatch }
 
 pub view Studying(edit game: Game, study: Study) {
@@ -51,6 +52,7 @@ pub view Studying(edit game: Game, study: Study) {
     >
       "Next crossing"
     </button>
+    <CopyLink game={@game}/>
   </footer>
 }
 

@@ -1,0 +1,30 @@
+// What a link holds, and what its sender is told.
+import ./code
+import ./crossings
+import ./puzzle
+import ./recipe { Recipe }
+import ./stone { Stone }
+
+// With fewer veins there's nothing to put in order.
+pub fn can_hold(stone: Stone) -> Bool { stone.episodes.size >= 2 }
+
+// The part of a link that follows its #, which a browser sends to no server.
+pub fn code_of(stone: Stone) -> Text { code.write(Recipe.of(stone)) }
+
+// What a friend would get to work with.
+pub fn describe(stone: Stone) -> Text {
+  cuts = crossings.survey(stone).map(crossing => crossing.cut)
+  describe_counts(cuts.size, puzzle.count_orders(stone.episodes.size, cuts))
+}
+
+fn describe_counts(rings: Int, orders: Int) -> Text {
+  if rings == 0 { return "No crossings, so any order fits." }
+  "{rings.with_noun("crossing", "crossings")}, and {orders.with_noun("order fits", "orders fit")}."
+}
+
+test describe_counts {
+  5, 3     => "5 crossings, and 3 orders fit."
+  1, 1     => "1 crossing, and 1 order fits."
+  1, 20160 => "1 crossing, and 20,160 orders fit."
+  0, 2     => "No crossings, so any order fits."
+}

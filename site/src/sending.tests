@@ -1,0 +1,54 @@
+// The page's tests of sending a stone by a link.
+import shading { vec2 }
+import test_tabs { wait }
+import ./helpers { copy_link, drag, ledger, listed, open_beach, open_page, status, vein_count }
+import ./panel/sending { Copier }
+
+with test_tabs
+
+test "a link is copied while a crack heals, which goes on healing, and is the same once it has" {
+  set_time_limit(8m)
+  tab = open_page()
+  expect tab.is_disabled("Copy a link")
+  tab.click("Calcite")
+  drag(tab, vec2(-100, 0), vec2(100, 0))
+  expect tab.is_disabled("Copy a link")
+  drag(tab, vec2(0, -100), vec2(0, 100))
+  wait(4s)
+  link = copy_link(tab)
+  expect tab.is_visible("Link copied. 1 crossing, and 1 order fits.")
+  expect status(tab) == "Quartz grows from both walls." and tab.address() == "/"
+  wait(9s)
+  expect copy_link(tab) == link
+}
+
+test "copying a link leaves the sea at work, and tells a study nothing" {
+  set_time_limit(8m)
+  tab = open_beach()
+  _ = copy_link(tab)
+  wait(9s)
+  expect tab.is_checked("Let the sea strike it") and vein_count(tab) == 3
+
+  tab.click("Find me a puzzle")
+  names = listed(tab)
+  _ = copy_link(tab)
+  expect tab.is_visible("Link copied.") and listed(tab) == names
+}
+
+type RefusingCopier {}
+
+RefusingCopier is Copier {
+  fn write(self, _text: Str) -> Copier.write { :refused }
+}
+
+test "a link that the browser won't copy is shown" with Copier = RefusingCopier {} {
+  set_time_limit(8m)
+  tab = open_page()
+  drag(tab, vec2(0, -300), vec2(60, -300))
+  drag(tab, vec2(0, 300), vec2(60, 300))
+  tab.double_click("Copy a link")
+  expect tab.is_visible("No crossings, so any order fits.") and not tab.screen().contains("copied")
+  expect tab.is_focused("Link") and tab.value("Link").contains("/#AEB")
+  tab.click("Done")
+  expect vein_count(tab) == 2 and not tab.is_visible("Link")
+}
