@@ -21,7 +21,7 @@ aside h1 { font-size: 1.4rem; font-weight: 500; letter-spacing: 0; }
 aside h2 { font: 600 0.72rem var(--font-sans); letter-spacing: 0.08em; text-transform: uppercase; color: var(--muted-foreground); }
 aside > [role=status] { flex: none; min-height: 4.5em; color: var(--primary-text); }
 aside footer { position: sticky; bottom: 0; display: flex; flex-wrap: wrap; gap: 0.4rem; margin-top: auto; padding-block: 0.6rem 1.2rem; background: var(--sidebar); }
-aside footer button { flex: auto; padding-inline: 0.4rem; }
+aside footer .ghost { flex: auto; padding-inline: 0.2rem; font-size: 0.85rem; }
 aside footer .primary { flex-basis: 100%; }
 .hint { font-size: 0.8rem; line-height: 1.35; color: var(--muted-foreground); }
 .segmented { display: flex; width: 100%; }
