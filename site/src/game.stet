@@ -2,12 +2,15 @@
 import random { Rng }
 import shading { Vec2 }
 import ./aim { Aim, Hand }
+import ./code
 import ./feed { Feed }
 import ./fracture { Blow }
+import ./kept { Kept, Progress }
 import ./loupe { Loupe }
 import ./minerals { Mineral }
 import ./playback { Ledger, Playback, episode_seconds }
 import ./puzzle
+import ./recipe { Recipe }
 import ./replay { Replay }
 import ./sea
 import ./stone { Stone }
@@ -26,12 +29,14 @@ pub type Replacement = bare_stone | puzzle
 // While it's `asking`, a player has yet to say whether to keep the stone or discard it.
 pub type Phase = making | asking(Replacement) | studying(Study) | replaying(Replay)
 
-// The stone `is_players` once a player has struck it. `mineral` will feed the next crack, and is
-// none once they've all been used. `has_sea_finished` lasts from when the sea gives a player's
-// stone back until the next blow. `rested` is how long the stone has lain still.
+// The stone `is_players` once a player has struck it, and `was_studied` once a study of it has
+// begun. `mineral` will feed the next crack, and is none once they've all been used.
+// `has_sea_finished` lasts from when the sea gives a player's stone back until the next blow.
+// `rested` is how long the stone has lain still.
 pub type Game {
   pub readonly stone: Stone,
   pub readonly is_players: Bool = false,
+  pub readonly was_studied: Bool = false,
   pub readonly phase: Phase = :making,
   pub readonly playback: Playback = Playback.new(),
   pub readonly mineral: Mineral? = :quartz,
@@ -306,13 +311,18 @@ fn Game.replace_with(edit self, replacement: Replacement) {
 
 pub fn Game.can_hand_over(self) -> Bool { @phase is :making and @stone.episodes.size >= 2 }
 
+pub fn Game.hand_over(edit self) {
+  if @can_hand_over() { @begin_study(Study.new(@stone, edit @rng)) }
+}
+
 // A crack that's still healing would give itself away, so it's finished at once. The loupe is moved
 // off the last blow for the same reason.
-pub fn Game.hand_over(edit self) {
-  if not @can_hand_over() { return }
+fn Game.begin_study(edit self, take study: Study) {
+  proved require study.is_of(@stone)
+
   @playback.seek(@stone, F32(@stone.episodes.size))
   (@aim, @loupe, @is_left_to_sea) = (none, Loupe.new(), false)
-  @phase = :studying(Study.new(@stone, edit @rng))
+  (@phase, @was_studied) = (:studying(study), true)
   @visit_next_crossing()
 }
 
@@ -441,4 +451,59 @@ pub fn Game.replay_episode(edit self, episode: Int) {
     replay.play(false)
     @begin_episode(episode)
   }
+}
+
+// ## Keeping it
+
+// What it takes to come back to this stone. One that's only ever been the sea's isn't kept.
+pub fn Game.kept(self) -> Kept? {
+  claim (result is not none) == (@is_players or @was_studied)
+
+  if not (@is_players or @was_studied) { return none }
+  Kept { code: code.write(Recipe.of(@stone)), progress: @progress() }
+}
+
+fn Game.progress(self) -> Progress {
+  match @phase {
+    :making | :asking(_) => :making(@mineral, @feed)
+    :studying(study) => :studying(study.guess, study.checks)
+    :replaying(replay) => :polished(replay.outcome)
+  }
+}
+
+// This is none if what was kept can't be read.
+pub fn Game.resume(kept: Kept, seed: Int) -> Game? {
+  claim (result is none) == (kept.recipe() is none)
+  claim if result is some(game) {
+    identical(some(Recipe.of(game.stone)), kept.recipe()) and game.progress() == kept.progress
+  }
+
+  // It has healed, the sea is off and no question is open. If it was being made, it's a player's.
+  claim if result is some(game) {
+    game.playback.is_at_end(game.stone)
+      and not game.is_left_to_sea
+      and game.phase is not :asking(_)
+      and not game.is_giving_up()
+      and if game.phase is :making { game.is_players } else { game.was_studied }
+  }
+
+  var game = Game.healed((try kept.recipe()).make(), seed)
+  match kept.progress {
+    :making(mineral, feed) => {
+      (game.is_players, game.mineral, game.feed) = (true, mineral, feed)
+      game.look_at_blow()
+    }
+    :studying(guess, checks) => game.begin_study(Study.resume(game.stone, guess, checks))
+    :polished(outcome) =>
+      (game.phase, game.was_studied) = (:replaying(Replay.finished(outcome)), true)
+  }
+
+  game
+}
+
+fn Game.healed(take stone: Stone, seed: Int) -> Game {
+  var game = Game { stone, rng: random.new(seed) }
+  game.playback.seek(game.stone, F32(game.stone.episodes.size))
+  game.replace_used_mineral()
+  game
 }

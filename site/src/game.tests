@@ -8,9 +8,9 @@ fn drag(edit game: Game, from: Vec2, to: Vec2) {
   game.release(mouse)
 }
 
-fn tap(edit game: Game, at: Vec2) { drag(edit game, at, at) }
+pub fn tap(edit game: Game, at: Vec2) { drag(edit game, at, at) }
 
-fn run_for(edit game: Game, seconds: Int) {
+pub fn run_for(edit game: Game, seconds: Int) {
   for _ in 0..seconds * 10 { game.step(0.1) }
 }
 
@@ -186,7 +186,7 @@ test "left alone, the sea fills a stone with veins, polishes it, and brings anot
 }
 
 // A stone that a player has struck a few times, and that has healed.
-fn struck(blows: Int) -> Game {
+pub fn struck(blows: Int) -> Game {
   var game = Game.new(1)
   for k in 0..blows { tap(edit game, vec2(F32(k) * 100 - 350, 0)) }
   run_for(edit game, 10)
@@ -272,7 +272,7 @@ test "a puzzle that's found has six veins, and isn't solved already" {
   expect game.stone.episodes.size == 6 and game.phase is :studying(_)
 }
 
-type Move =
+pub type Move =
   | drag(i8, i8, i8, i8)
   | press
   | release
@@ -293,7 +293,7 @@ type Move =
   | play_or_pause
   | scrub(u8)
 
-fn make(edit game: Game, move: Move) {
+pub fn make(edit game: Game, move: Move) {
   match move {
     :drag(x, y, dx, dy) => {
       from = vec2(F32(x), F32(y)) * 6

@@ -41,12 +41,7 @@ pub fn Study.new(stone: Stone, edit rng: Rng) -> Study {
   claim result.is_of(stone) and puzzle.lists_each_once(result.guess, result.episode_count)
   claim result.crossings.is_empty() or not result.is_right()
 
-  count = stone.episodes.size
-  var study = Study {
-    crossings: crossings.survey(stone),
-    guess: List.filled_by(count, k => k),
-    episode_count: count,
-  }
+  var study = Study.resume(stone, List.filled_by(stone.episodes.size, k => k), 0)
 
   // The list mustn't begin as an answer, unless every order is one.
   rng.shuffle(edit study.guess)
@@ -55,6 +50,10 @@ pub fn Study.new(stone: Stone, edit rng: Rng) -> Study {
   }
 
   study
+}
+
+pub fn Study.resume(stone: Stone, guess: List<Int>, checks: Int) -> Study {
+  Study { crossings: crossings.survey(stone), guess, checks, episode_count: stone.episodes.size }
 }
 
 fn Study.cuts(self) -> List<Cut> { @crossings.map(crossing => crossing.cut) }

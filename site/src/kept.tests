@@ -1,0 +1,69 @@
+import ./game { Game, Move, make, run_for, struck }
+
+fn kept_of(game: Game) -> Kept {
+  game.kept() else panic("it's a player's or has been studied")
+}
+
+test "after any run of moves, what's kept brings back that very stone, as far as it had come" (
+  seed: u8,
+  moves: [Move],
+) {
+  set_time_limit(2m)
+  var game = if each(false, true) { struck(3) } else { Game.on_the_beach(seed) }
+  for move in moves[..min(moves.size, 12)] { make(edit game, move) }
+  kept = game.kept() else {
+    expect not game.is_players and game.phase is not :studying(_)
+    return
+  }
+
+  back = Game.resume(kept, 99) else panic("the page can read what it keeps")
+  expect back.stone == game.stone and back.kept() == kept
+}
+
+test "a stone that was healing and in question comes back healed, with its ledger and choices" {
+  var game = struck(2)
+  game.leave_to_sea(true)
+  run_for(edit game, 1)
+  game.choose(:chrysocolla)
+  game.set_feed(:flood)
+  game.leave_to_sea(true)
+  game.start_over()
+  expect game.stone.episodes.size == 3 and not game.playback.is_at_end(game.stone)
+
+  back = Game.resume(kept_of(game), 99) else panic("it can be read")
+  run_for(edit game, 10)
+  expect back.ledger() == game.ledger() and (back.mineral, back.feed) == (:chrysocolla, :flood)
+  expect back.phase is :making and back.is_players and not back.is_left_to_sea
+}
+
+test "a slab that the sea polished isn't kept, but one that was given up on is" {
+  var game = Game.on_the_beach(1)
+  run_for(edit game, 46)
+  game.play_or_pause()
+  expect game.polish() == 1 and game.kept() is none
+
+  game.find_puzzle()
+  game.give_up()
+  game.show_answer()
+  expect kept_of(game).progress == :polished(:revealed)
+  expect Game.resume(kept_of(game), 99)?.polish() == 1
+}
+
+test "what the page couldn't have kept can't be read" {
+  three = kept_of(struck(3))
+  for progress in [
+    Progress.making(:quartz, :stream),
+    :making(none, :stream),
+    :studying([0, 1], 0),
+    :studying([0, 1, 1], 0),
+    :studying([0, 1, 3], 0),
+    :studying([2, 1, 0], -1),
+  ] {
+    expect Kept { ..three, progress }.recipe() is none
+  }
+
+  expect Kept { ..three, progress: :studying([2, 1, 0], 4) }.recipe() is not none
+  expect Kept { ..three, code: three.code[1..] }.recipe() is none
+  expect Kept { ..kept_of(struck(1)), progress: :studying([0], 0) }.recipe() is none
+  expect kept_of(struck(8)).recipe() is not none
+}
