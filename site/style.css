@@ -12,7 +12,9 @@
 main { position: fixed; inset: 0; display: grid; grid-template: 100% / minmax(0, 1fr) 21.5rem; }
 .beach { position: relative; min-height: 0; background: #8d8169; }
 .beach canvas { position: absolute; inset: 0; width: 100%; height: 100%; touch-action: none; cursor: crosshair; outline-offset: -4px; }
-.beach .alert { position: absolute; inset: 1rem 1rem auto; }
+/* A tap goes through these to the stone. */
+.notices { position: absolute; inset: 0.4rem 0.5rem auto; display: grid; justify-items: center; gap: 0.3rem; pointer-events: none; }
+.notices .alert { margin: 0; padding: 0.3rem 0.7rem; background: var(--sidebar); }
 
 aside { display: flex; flex-direction: column; gap: 1.1rem; padding: 1.4rem 1.4rem 0; overflow-y: auto; background: var(--sidebar); }
 aside > *, aside section > * { margin: 0; }

@@ -6,7 +6,7 @@ import shading { Vec2, vec2 }
 import widgets/toasts { ToastList }
 import ./draw/camera
 import ./draw/picture { Picture }
-import ./game { Game }
+import ./keeping
 import ./panel/making { Making }
 import ./panel/question { GivingUp, Question }
 import ./panel/replaying { Replaying }
@@ -20,7 +20,7 @@ const most_pixels = 2_600_000
 
 var screen: HTMLCanvasElement? = none
 var has_gpu: Bool? = none
-var game = Game.on_the_beach(Random.below(1 << 30))
+var game = keeping.home()
 
 fn place_of(event: PointerEvent) -> Vec2 {
   camera.place_at(event.x, event.y, event.width, event.height)
@@ -44,6 +44,12 @@ fn press_key(event: KeyEvent) {
   }
 
   event.prevent_default()
+}
+
+task keep_stone {
+  restart on @game.kept()
+
+  keeping.save(@game)
 }
 
 // A browser may take its GPU away, as after a long sleep, and then have none for a while.
@@ -92,9 +98,14 @@ view Page() {
         on.pointerup={@game.release(:pointer(event.id))}
         on.pointercancel={@game.cancel_aim(:pointer(event.id))}
       ></canvas>
-      if @has_gpu == false {
-        <p class="alert">"This page needs a browser that has WebGPU."</p>
-      }
+      <div class="notices" role="alert">
+        if @has_gpu == false {
+          <p class="alert">"This page needs a browser that has WebGPU."</p>
+        }
+        if keeping.cannot_keep(@game) {
+          <p class="alert">"This browser won't save, so the stone can't be kept."</p>
+        }
+      </div>
     </div>
     <aside>
       <h1>"Veins That Heal the Rock"</h1>

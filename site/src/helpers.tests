@@ -19,6 +19,11 @@ pub fn open_beach(address: Str = "/", browser: Str = "tab") -> BrowserTab {
   tab
 }
 
+pub fn reload(tab: BrowserTab) {
+  tab.reload()
+  wait(400ms)
+}
+
 pub fn open_page() -> BrowserTab {
   tab = open_beach()
   tab.click("New stone")
@@ -54,6 +59,14 @@ pub fn drag(tab: BrowserTab, from: Vec2, to: Vec2) {
 
 pub fn tap(tab: BrowserTab, at: Vec2) { drag(tab, at, at) }
 
+// Leaves three healed veins, with chrysocolla and Flood chosen for the next.
+pub fn make_three_veins(tab: BrowserTab) {
+  for k in 0..3 { tap(tab, vec2(F32(k) * 150 - 150, F32(k % 2) * 120)) }
+  wait(9s)
+  tab.click("Chrysocolla")
+  tab.click("Flood")
+}
+
 // Moves the rows by the keys, as a player can.
 pub fn arrange(tab: BrowserTab, names: [Str]) {
   for place, name in names {
@@ -78,6 +91,11 @@ pub fn ledger(tab: BrowserTab) -> List<Int> {
 }
 
 pub fn listed(tab: BrowserTab) -> List<Text> { tab.texts(css(".order .name")) }
+
+// The chosen mineral and flow.
+pub fn choices(tab: BrowserTab) -> List<Text> {
+  tab.texts(css("[aria-pressed=true]")).map(text => text.replace("●", "").replace("○", "").trim())
+}
 
 pub fn named_crossing(tab: BrowserTab) -> Text { tab.texts(css(".crossing")).join("") }
 

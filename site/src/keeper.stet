@@ -1,0 +1,40 @@
+// Which stone the browser keeps, when each of its tabs may have another.
+import ./game { Game }
+import ./kept { Kept }
+
+// Each tab has one. `noted` is its stone as it was when the keeper last looked.
+pub type Keeper { pub readonly noted: Kept? }
+
+pub fn Keeper.new(noted: Kept?) -> Keeper { Keeper { noted } }
+
+// Looks at this tab's game again, and returns what the browser should keep in place of `kept`.
+pub fn Keeper.choose(edit self, game: Game, kept: Kept?) -> Kept? {
+  spec was = old @noted
+  spec is_now = game.kept()
+  spec is_struck = game.phase is :making | :asking(_) and is_now?.code != was?.code
+  spec is_studied = game.phase is :studying(_) | :replaying(_) and is_now != was
+  spec is_played = is_now is not none and not game.is_left_to_sea and (is_struck or is_studied)
+  claim @noted == is_now
+
+  // An idle tab overwrites nothing, and a stone that a player has just struck or studied is kept.
+  claim if is_now == was { result == kept }
+  claim if is_played { result == is_now }
+
+  // Whatever becomes of the kept stone in its own tab is kept, so one that's discarded is gone.
+  claim if kept is not none and kept == was { result == is_now }
+
+  // Nothing else costs another tab its stone: not the sea, a choice of mineral, or a discard.
+  claim if not is_played and kept?.code != was?.code { result == kept }
+
+  now = game.kept()
+  before = replace(edit @noted, now)
+  if now == before { return kept }
+  is_choice = is_being_made(now) and now?.code == before?.code
+  if now is not none and not is_choice and not game.is_left_to_sea { return now }
+
+  // Another tab may have gone on to study this very stone, and only a discard undoes that.
+  is_this_stone = kept is not none and kept?.code == before?.code
+  if is_this_stone and (now is none or kept == before or is_being_made(kept)) { now } else { kept }
+}
+
+fn is_being_made(kept: Kept?) -> Bool { kept?.progress is some(:making(_, _)) }

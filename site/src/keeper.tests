@@ -1,0 +1,57 @@
+import shading { vec2 }
+import ./game { Move, make, run_for, struck, tap }
+
+type Tab { game: Game, keeper: Keeper }
+
+fn tab_with(game: Game) -> Tab { Tab { game, keeper: Keeper.new(game.kept()) } }
+
+fn Tab.play(edit self, edit kept: Kept?, moves: [Move]) {
+  for move in moves {
+    make(edit @game, move)
+    kept = @keeper.choose(@game, kept)
+  }
+}
+
+const blow = Move.drag(0, 20, 30, 0)
+
+test "one tab keeps its own stone, or none, whatever is played" (seed: u8, moves: [Move]) {
+  set_time_limit(2m)
+  var tab = tab_with(Game.on_the_beach(seed)), kept: Kept? = none
+  for move in moves[..min(moves.size, 12)] {
+    tab.play(edit kept, [move])
+    expect kept == tab.game.kept()
+  }
+}
+
+test "of two tabs, the one that was last struck or studied has the kept stone" {
+  var first = tab_with(Game.new(1)), second = tab_with(Game.new(2)), kept: Kept? = none
+  first.play(edit kept, [blow, blow])
+  second.play(edit kept, [blow])
+  first.play(edit kept, [:choose(:amethyst), :leave_to_sea(true), :wait(39), :start_over, :keep])
+  expect first.game.stone.episodes.size == 3 and kept == second.game.kept()
+
+  for move in [blow, :hand_over, :check, :reverse_guess] {
+    second.play(edit kept, [blow])
+    first.play(edit kept, [move])
+    expect kept == first.game.kept()
+  }
+
+  second.play(edit kept, [:start_over, :discard])
+  expect second.game.kept() is none and kept == first.game.kept()
+}
+
+test "two tabs that have the same stone" {
+  var first = tab_with(struck(2)), second = tab_with(struck(2)), kept = struck(2).kept()
+  first.play(edit kept, [:choose(:amethyst)])
+  second.play(edit kept, [:choose(:pyrite)])
+  expect kept == second.game.kept()
+
+  // A choice doesn't undo a study, and a stone that's discarded isn't brought back by the sea.
+  first.play(edit kept, [:hand_over])
+  second.play(edit kept, [:choose(:calcite)])
+  expect kept == first.game.kept()
+  second.play(edit kept, [:start_over, :discard])
+  var third = tab_with(struck(2))
+  third.play(edit kept, [:leave_to_sea(true), :wait(39)])
+  expect third.game.stone.episodes.size > 2 and kept is none
+}

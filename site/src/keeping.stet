@@ -1,0 +1,35 @@
+// What's in the browser's storage.
+import json { Json }
+import storage
+import ./game { Game }
+import ./keeper { Keeper }
+import ./kept { Kept }
+
+data Shelf is Json { kept: Kept? = none }
+
+const stone_key = "stone"
+
+// If the browser won't save, a slot still holds its value until the page is closed.
+live own = storage.slot(stone_key, Shelf {}, shows_notice: false)
+live readable = if @own.value.kept?.recipe() is none { none } else { @own.value.kept }
+
+var keeper = Keeper.new(@readable)
+
+pub fn cannot_keep(game: Game) -> Bool { @own.has_failed and (game.is_players or game.was_studied) }
+
+// The kept stone, or else one that the sea is working on.
+pub fn home() -> Game {
+  seed = Random.below(1 << 30)
+  kept = @readable else return Game.on_the_beach(seed)
+  Game.resume(kept, seed) else panic("it can be read")
+}
+
+pub fn save(game: Game) {
+  @own.read_again()
+  kept = @keeper.choose(game, @own.value.kept)
+  if kept == @own.value.kept { return }
+  @own.set(Shelf { kept })
+
+  // A browser that's too full to save will still forget.
+  if kept is none and @own.has_failed { _ = Storage.set(:local, stone_key, none) }
+}
