@@ -6,6 +6,7 @@ import ./code
 import ./feed { Feed }
 import ./fracture { Blow }
 import ./kept { Kept, Progress }
+import ./link
 import ./loupe { Loupe }
 import ./minerals { Mineral }
 import ./playback { Ledger, Playback, episode_seconds }
@@ -37,6 +38,7 @@ pub type Game {
   pub readonly stone: Stone,
   pub readonly is_players: Bool = false,
   pub readonly was_studied: Bool = false,
+  pub readonly is_from_link: Bool = false,
   pub readonly phase: Phase = :making,
   pub readonly playback: Playback = Playback.new(),
   pub readonly mineral: Mineral? = :quartz,
@@ -54,6 +56,10 @@ pub type Game {
   claim not (@phase is :studying(_) and @is_left_to_sea)
   // The sea never has a player's stone once it's polished, so it can't take one away.
   claim not (@is_players and @phase is :replaying(_) and @is_left_to_sea)
+  // A link's stone is only studied and replayed. Nobody strikes it, and the sea doesn't take it.
+  claim if @is_from_link {
+    @phase is :studying(_) | :replaying(_) and not @is_left_to_sea
+  }
   // A guess is judged by the rings of the very stone that's on the beach.
   claim if @phase is :studying(study) { study.is_of(@stone) }
   // What's played back, and so what the ledger counts, is this stone's history too.
@@ -501,7 +507,46 @@ pub fn Game.resume(kept: Kept, seed: Int) -> Game? {
   game
 }
 
+// A study of a link's stone, or none if the link is damaged. `last` is the last link's stone, as it
+// was left.
+pub fn Game.open_link(text: Str, last: Kept?, seed: Int) -> Game? {
+  claim (result is not none) == (code.read(text) is some(recipe) and recipe.strikes.size >= 2)
+  claim if result is some(game) {
+    identical(some(Recipe.of(game.stone)), code.read(text))
+      and game.is_from_link
+      and game.playback.is_at_end(game.stone)
+      and game.phase is :studying(_)
+  }
+
+  // It's the study that was left unfinished, or else a fresh one that doesn't begin as an answer.
+  claim if result is some(game) and game.phase is :studying(study) {
+    if last is some(left)
+        and left.code == text
+        and left.recipe() is not none
+        and left.progress is :studying(guess, checks) {
+      study.guess == guess and study.checks == checks
+    } else {
+      study.checks == 0 and (study.crossings.is_empty() or not study.is_right())
+    }
+  }
+
+  var game = Game.healed(try link.stone_in(text), seed)
+  if last is some(left)
+      and left.code == text
+      and left.recipe() is not none
+      and left.progress is :studying(guess, checks) {
+    game.begin_study(Study.resume(game.stone, guess, checks))
+  } else {
+    game.hand_over()
+  }
+
+  game.is_from_link = true
+  game
+}
+
 fn Game.healed(take stone: Stone, seed: Int) -> Game {
+  claim result.playback.is_at_end(result.stone)
+
   var game = Game { stone, rng: random.new(seed) }
   game.playback.seek(game.stone, F32(game.stone.episodes.size))
   game.replace_used_mineral()

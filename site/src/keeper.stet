@@ -2,7 +2,7 @@
 import ./game { Game }
 import ./kept { Kept }
 
-// Each tab has one. `noted` is its stone as it was when the keeper last looked.
+// Each tab has one. `noted` is its own stone as it was when the keeper last looked.
 pub type Keeper { pub readonly noted: Kept? }
 
 pub fn Keeper.new(noted: Kept?) -> Keeper { Keeper { noted } }
@@ -10,21 +10,29 @@ pub fn Keeper.new(noted: Kept?) -> Keeper { Keeper { noted } }
 // Looks at this tab's game again, and returns what the browser should keep in place of `kept`.
 pub fn Keeper.choose(edit self, game: Game, kept: Kept?) -> Kept? {
   spec was = old @noted
-  spec is_now = game.kept()
+  spec is_now = if game.is_from_link { none } else { game.kept() }
   spec is_struck = game.phase is :making | :asking(_) and is_now?.code != was?.code
   spec is_studied = game.phase is :studying(_) | :replaying(_) and is_now != was
   spec is_played = is_now is not none and not game.is_left_to_sea and (is_struck or is_studied)
   claim @noted == is_now
+
+  // A link's stone is never kept, and opening one never loses the stone that is.
+  claim if game.is_from_link { result == kept }
 
   // An idle tab overwrites nothing, and a stone that a player has just struck or studied is kept.
   claim if is_now == was { result == kept }
   claim if is_played { result == is_now }
 
   // Whatever becomes of the kept stone in its own tab is kept, so one that's discarded is gone.
-  claim if kept is not none and kept == was { result == is_now }
+  claim if kept is not none and kept == was and not game.is_from_link { result == is_now }
 
   // Nothing else costs another tab its stone: not the sea, a choice of mineral, or a discard.
   claim if not is_played and kept?.code != was?.code { result == kept }
+
+  if game.is_from_link {
+    @noted = none
+    return kept
+  }
 
   now = game.kept()
   before = replace(edit @noted, now)

@@ -1,5 +1,5 @@
-import shading { vec2 }
 import ./game { Move, make, run_for, struck, tap }
+import ./link
 
 type Tab { game: Game, keeper: Keeper }
 
@@ -54,4 +54,19 @@ test "two tabs that have the same stone" {
   var third = tab_with(struck(2))
   third.play(edit kept, [:leave_to_sea(true), :wait(39)])
   expect third.game.stone.episodes.size > 2 and kept is none
+}
+
+test "the kept stone outlasts a link to itself, until another stone is struck or studied" (
+  moves: [Move],
+) {
+  set_time_limit(2m)
+  var tab = tab_with(struck(2)), kept = struck(2).kept()
+  before = copy kept
+  tab.game = Game.open_link(link.code_of(tab.game.stone), none, 1) else panic("it's sound")
+  tab.play(edit kept, [:release])
+  for move in moves[..min(moves.size, 12)] {
+    tab.play(edit kept, [move])
+    if not tab.game.is_from_link and tab.game.kept() is not none { return }
+    expect kept == before
+  }
 }

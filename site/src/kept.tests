@@ -1,4 +1,5 @@
 import ./game { Game, Move, make, run_for, struck }
+import ./link
 
 fn kept_of(game: Game) -> Kept {
   game.kept() else panic("it's a player's or has been studied")
@@ -66,4 +67,25 @@ test "what the page couldn't have kept can't be read" {
   expect Kept { ..three, code: three.code[1..] }.recipe() is none
   expect Kept { ..kept_of(struck(1)), progress: :studying([0], 0) }.recipe() is none
   expect kept_of(struck(8)).recipe() is not none
+}
+
+fn progress_on_opening(code: Str, last: Kept?) -> Progress? {
+  Game.open_link(code, last, 1)?.kept()?.progress
+}
+
+test "a link resumes its own unfinished study, and begins afresh after any other" {
+  code = link.code_of(struck(3).stone)
+  fresh = progress_on_opening(code, none)
+  expect fresh is some(:studying(_, 0))
+
+  left = Kept { code, progress: :studying([0, 1, 2], 4) }
+  expect progress_on_opening(code, left) == left.progress
+  expect progress_on_opening(code, Kept { code, progress: :polished(:revealed) }) == fresh
+  expect progress_on_opening(code, Kept { code, progress: :studying([0, 7], 4) }) == fresh
+  expect progress_on_opening(code, Kept { ..left, code: kept_of(struck(4)).code }) == fresh
+}
+
+test "a link to a stone with fewer than two veins is damaged" {
+  veins = each(0..3)
+  expect (Game.open_link(link.code_of(struck(veins).stone), none, 1) is none) == (veins < 2)
 }

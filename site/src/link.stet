@@ -6,10 +6,18 @@ import ./recipe { Recipe }
 import ./stone { Stone }
 
 // With fewer veins there's nothing to put in order.
-pub fn can_hold(stone: Stone) -> Bool { stone.episodes.size >= 2 }
+const fewest_veins = 2
+
+pub fn can_hold(stone: Stone) -> Bool { stone.episodes.size >= fewest_veins }
 
 // The part of a link that follows its #, which a browser sends to no server.
 pub fn code_of(stone: Stone) -> Text { code.write(Recipe.of(stone)) }
+
+// This is none if the link is damaged.
+pub fn stone_in(text: Str) -> Stone? {
+  recipe = try code.read(text)
+  if recipe.strikes.size >= fewest_veins { recipe.make() } else { none }
+}
 
 // What a friend would get to work with.
 pub fn describe(stone: Stone) -> Text {

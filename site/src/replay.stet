@@ -22,7 +22,9 @@ pub type Replay {
 pub fn Replay.new(outcome: Outcome) -> Replay { Replay { outcome } }
 
 // A slab that was polished on an earlier visit.
-pub fn Replay.finished(outcome: Outcome) -> Replay { Replay { outcome, motion: :paused, polish: 1 } }
+pub fn Replay.finished(outcome: Outcome) -> Replay {
+  Replay { outcome, motion: :paused, polish: 1 }
+}
 
 pub fn Replay.step(edit self, edit playback: Playback, stone: Stone, seconds: F32) {
   @polish = min(@polish + seconds / polish_seconds, 1)
