@@ -4,6 +4,7 @@ import widgets/dialog { AlertDialog }
 import widgets/toasts
 import ../game { Game }
 import ../link
+import ../stone { Stone }
 
 // The clipboard is behind a port so that a test can have it refuse.
 pub port Copier {
@@ -24,26 +25,28 @@ data Parcel { address: Text, about: Text? }
 
 var uncopied: Parcel? = none
 
-action send(parcel: Parcel) {
+pub fn put_away() { @uncopied = none }
+
+// A browser only copies just after a press, so that comes before the slow count of crossings.
+action send(stone: Stone, is_being_made: Bool) {
   restart if running
 
-  if (await Copier.write(parcel.address)) != :copied {
-    @uncopied = parcel
-    return
-  }
-
-  toasts.show(if parcel.about is some(about) { "Link copied. {about}" } else { "Link copied." })
-}
-
-fn parcel_of(game: Game) -> Parcel {
-  Parcel {
-    address: "{window.origin}{window.location.pathname}#{link.code_of(game.stone)}",
-    about: if game.phase is :making { link.describe(game.stone) } else { none },
+  address = "{window.origin}{window.location.pathname}#{link.code_of(stone)}"
+  is_copied = (await Copier.write(address)) == :copied
+  about = if is_being_made { link.describe(stone) } else { none }
+  if is_copied {
+    toasts.show(if about is some(counts) { "Link copied. {counts}" } else { "Link copied." })
+  } else {
+    @uncopied = Parcel { address, about }
   }
 }
 
 pub view CopyLink(game: Game) {
-  <button class="ghost" disabled={not link.can_hold(game.stone)} on.click={send(parcel_of(game))}>
+  <button
+    class="ghost"
+    disabled={not link.can_hold(game.stone)}
+    on.click={send(game.stone, game.phase is :making)}
+  >
     "Copy a link"
   </button>
 }
@@ -51,7 +54,7 @@ pub view CopyLink(game: Game) {
 pub view UncopiedLink() {
   parcel = @uncopied else return
 
-  <AlertDialog class="uncopied" aria-labelledby="uncopied" on.close={@uncopied = none}>
+  <AlertDialog class="uncopied" aria-labelledby="uncopied" on.close={put_away()}>
     <h2 id="uncopied">"Copy this link by hand"</h2>
     <textarea
       aria-label="Link"
@@ -61,6 +64,6 @@ pub view UncopiedLink() {
       on.mount={element.select()}
     ></textarea>
     if parcel.about is some(about) { <p>{about}</p> }
-    <footer><button on.click={@uncopied = none}>"Done"</button></footer>
+    <footer><button on.click={put_away()}>"Done"</button></footer>
   </AlertDialog>
 }
