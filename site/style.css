@@ -24,7 +24,9 @@ aside h2 { font: 600 0.72rem var(--font-sans); letter-spacing: 0.08em; text-tran
 aside > [role=status] { flex: none; min-height: 4.5em; color: var(--primary-text); }
 aside footer { position: sticky; bottom: 0; display: flex; flex-wrap: wrap; gap: 0.4rem; margin-top: auto; padding-block: 0.6rem 1.2rem; background: var(--sidebar); }
 aside footer .ghost { flex: auto; padding-inline: 0.2rem; font-size: 0.85rem; }
-aside footer .primary { flex-basis: 100%; }
+aside footer .primary { flex: 1 1 100%; }
+aside footer .primary:has(+ .back) { flex-basis: 55%; }
+aside footer .back { flex-basis: 40%; }
 .hint { font-size: 0.8rem; line-height: 1.35; color: var(--muted-foreground); }
 .segmented { display: flex; width: 100%; }
 .segmented button { flex: 1; }

@@ -2,6 +2,7 @@
 import browser
 import gpu
 import graphics
+import router
 import shading { Vec2, vec2 }
 import widgets/toasts { ToastList }
 import ./draw/camera
@@ -20,7 +21,8 @@ const most_pixels = 2_600_000
 
 var screen: HTMLCanvasElement? = none
 var has_gpu: Bool? = none
-var game = keeping.home()
+var game = keeping.open(router.fragment()) else keeping.home()
+var is_link_damaged = router.fragment() != "" and not @game.is_from_link
 
 fn place_of(event: PointerEvent) -> Vec2 {
   camera.place_at(event.x, event.y, event.width, event.height)
@@ -47,9 +49,34 @@ fn press_key(event: KeyEvent) {
 }
 
 task keep_stone {
-  restart on @game.kept()
+  restart on @game.kept(), @game.is_from_link
 
   keeping.save(@game)
+  drop_unused_link()
+}
+
+// The address has a link only while that link's stone is on the beach.
+fn drop_unused_link() {
+  if @game.is_from_link or router.fragment() == "" { return }
+  router.replace(Href.on_this_site(router.url.cut('#').0) else "/")
+}
+
+// This hears Back and Forward, and a link that's pasted in, even if it's the one that's there.
+task follow_address {
+  loop {
+    await Window.wait_for(["popstate"])
+    go_to(router.fragment())
+  }
+}
+
+fn go_to(link: Text) {
+  if @game.is_from_link and @game.phase is :studying(_) and @game.kept()?.code == link { return }
+
+  opened = keeping.open(link)
+  @is_link_damaged = link != "" and opened is none
+  if opened is none and not @game.is_from_link { return drop_unused_link() }
+  @game = opened else keeping.home()
+  sending.put_away()
 }
 
 // A browser may take its GPU away, as after a long sleep, and then have none for a while.
@@ -82,7 +109,11 @@ task play {
 }
 
 view Page() {
-  <main class="dark">
+  <main
+    class="dark"
+    on.pointerdown={@is_link_damaged = false}
+    on.keydown={@is_link_damaged = false}
+  >
     <div class="beach">
       <canvas
         role="application"
@@ -102,6 +133,7 @@ view Page() {
         if @has_gpu == false {
           <p class="alert">"This page needs a browser that has WebGPU."</p>
         }
+        if @is_link_damaged { <p class="alert">"This link is damaged"</p> }
         if keeping.cannot_keep(@game) {
           <p class="alert">"This browser won't save, so the stone can't be kept."</p>
         }

@@ -24,6 +24,12 @@ pub fn reload(tab: BrowserTab) {
   wait(400ms)
 }
 
+// Pastes an address into a tab that's open.
+pub fn visit(tab: BrowserTab, address: Str) {
+  tab.visit(address)
+  wait(400ms)
+}
+
 pub fn open_page() -> BrowserTab {
   tab = open_beach()
   tab.click("New stone")
@@ -103,7 +109,8 @@ pub fn named_crossing(tab: BrowserTab) -> Text { tab.texts(css(".crossing")).joi
 pub fn copy_link(tab: BrowserTab) -> Text {
   tab.set_clipboard("")
   tab.click("Copy a link")
-  (site, some(code)) = (tab.copied() else "").cut('#') else panic("a link has a #")
+  (site, some(code)) =
+    (tab.copied() else "").cut('#') else panic("a link is copied: {tab.screen()}")
   if not (site.starts_with("http") and site.ends_with("/")) { panic("it's a whole address") }
   "/#{code}"
 }

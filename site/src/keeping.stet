@@ -1,4 +1,4 @@
-// What's in the browser's storage.
+// What's in the browser's storage: the kept stone, and apart from it the last link's.
 import json { Json }
 import storage
 import ./game { Game }
@@ -11,11 +11,17 @@ const stone_key = "stone"
 
 // If the browser won't save, a slot still holds its value until the page is closed.
 live own = storage.slot(stone_key, Shelf {}, shows_notice: false)
+live last_link = storage.slot("link", Shelf {}, shows_notice: false)
 live readable = if @own.value.kept?.recipe() is none { none } else { @own.value.kept }
 
 var keeper = Keeper.new(@readable)
 
-pub fn cannot_keep(game: Game) -> Bool { @own.has_failed and (game.is_players or game.was_studied) }
+pub fn cannot_keep(game: Game) -> Bool {
+  if game.is_from_link { return @last_link.has_failed }
+  @own.has_failed and (game.is_players or game.was_studied)
+}
+
+pub fn is_stone_waiting(game: Game) -> Bool { game.is_from_link and @readable is not none }
 
 // The kept stone, or else one that the sea is working on.
 pub fn home() -> Game {
@@ -24,7 +30,14 @@ pub fn home() -> Game {
   Game.resume(kept, seed) else panic("it can be read")
 }
 
+// This is none if the link is damaged, or there's no link.
+pub fn open(link: Str) -> Game? {
+  Game.open_link(link, @last_link.value.kept, Random.below(1 << 30))
+}
+
 pub fn save(game: Game) {
+  if game.is_from_link { @last_link.set(Shelf { kept: game.kept() }) }
+
   @own.read_again()
   kept = @keeper.choose(game, @own.value.kept)
   if kept == @own.value.kept { return }

@@ -1,6 +1,7 @@
 // The controls for the polished slab's history.
 import icons { Icon }
 import ../game { Game }
+import ../keeping
 import ../replay { Outcome, Replay }
 import ./ledger { Balance }
 import ./narration
@@ -50,14 +51,19 @@ pub view Replaying(edit game: Game, replay: Replay) {
   </section>
   <Balance ledger={@game.ledger()}/>
 
-  // These wait for the polishing, so that a double click on the last screen can't lose the stone.
   <footer>
-    <button class="primary" disabled={replay.polish < 1} on.click={@game.start_over()}>
-      "New stone"
-    </button>
-    <button class="ghost" disabled={replay.polish < 1} on.click={@game.find_puzzle()}>
-      "Find me a puzzle"
-    </button>
+    if keeping.is_stone_waiting(@game) {
+      <button class="primary" on.click={@game = keeping.home()}>"Back to my stone"</button>
+    } else {
+      // These wait for the polishing, so that a double click on the last screen can't lose the
+      // stone.
+      <button class="primary" disabled={replay.polish < 1} on.click={@game.start_over()}>
+        "New stone"
+      </button>
+      <button class="ghost" disabled={replay.polish < 1} on.click={@game.find_puzzle()}>
+        "Find me a puzzle"
+      </button>
+    }
     <CopyLink game={@game}/>
   </footer>
 }

@@ -1,6 +1,7 @@
 // The second player's controls.
 import extra/sortable { Sortable }
 import ../game { Game }
+import ../keeping
 import ../minerals { alphabetical }
 import ../stone { Stone }
 import ../study { Study }
@@ -44,6 +45,9 @@ pub view Studying(edit game: Game, study: Study) {
       if @game.named_ring() is some(ring) { {describe_ring(@game.stone, study, ring)} }
     </p>
     <button class="primary" on.click={@game.check()}>"Check this order"</button>
+    if keeping.is_stone_waiting(@game) {
+      <button class="ghost back" on.click={@game = keeping.home()}>"Back to my stone"</button>
+    }
     <button class="ghost" on.click={@game.give_up()}>"Give up"</button>
     <button
       class="ghost"

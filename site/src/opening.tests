@@ -1,0 +1,195 @@
+// The page's tests of opening a link.
+import shading { vec2 }
+import test_tabs { BrowserTab, becomes_true, css, wait }
+import ./helpers {
+  arrange, choices, copy_link, drag, ledger, listed, make_three_veins, named_crossing, open_beach,
+  open_page, reload, status, tap, vein_count, visit,
+}
+import ./keeping { solve_across_a_reload }
+import ./lasting { eight_veins }
+
+with test_tabs
+
+const back = "Back to my stone"
+const damaged = "This link is damaged"
+
+// Calcite, and then a flood of quartz across it.
+const crossed =
+  "/#AEBEFLEZPQK4FSAAAAAAAAAAAAAAAAB7A26J6DVHOE3QEAAAAAAMFSAAAA74SD63H4DLZIREB45GVROB6M5A"
+
+test "a friend's phone opens the stone as it was when the link was copied" {
+  set_time_limit(8m)
+  tab = open_page()
+  tab.click("Calcite")
+  drag(tab, vec2(-100, 0), vec2(100, 0))
+  tab.click("Flood")
+  drag(tab, vec2(0, -100), vec2(0, 100))
+  wait(2s)
+  address = copy_link(tab)
+  wait(7s)
+  noted = ledger(tab)
+  tap(tab, vec2(200, 100))
+  tab.close()
+  expect address == crossed
+
+  phone = open_beach(address, browser: "phone")
+  phone.resize(390, 780)
+  expect listed(phone) == ["Quartz", "Calcite"] and not phone.is_visible(back)
+  expect named_crossing(phone) == "Crossing 1 of 1: calcite and quartz"
+  arrange(phone, ["Calcite", "Quartz"])
+  phone.click("Check this order")
+  expect status(phone).starts_with("Right, at the first try!")
+  expect becomes_true(10s, () => ledger(phone) != noted)
+  expect becomes_true(20s, () => phone.is_visible("Play")) and ledger(phone) == noted
+
+  // No stone waits, so these stay, and they leave the link behind.
+  expect phone.is_enabled("New stone") and phone.address() == address
+  phone.click("Find me a puzzle")
+  expect phone.address() == "/" and listed(phone).size == 6 and not phone.is_visible(back)
+}
+
+fn tour(tab: BrowserTab) -> List<Text> {
+  List.filled_by(28, _ => {
+    tab.click("Next crossing")
+    named_crossing(tab)
+  })
+}
+
+test "a stone of eight veins has one link while it's made, studied and polished" {
+  set_time_limit(8m)
+  tab = open_page()
+  tap(tab, vec2(0, 0))
+  tab.click("Let the sea strike it")
+  expect becomes_true(2m, () => status(tab).starts_with("The sea has finished."))
+  for x in [-200, 200] { tap(tab, vec2(F32(x), 100)) }
+  address = copy_link(tab)
+  expect address[2..].size <= 300
+
+  tab.click("Hand it to a friend")
+  rings = tour(tab)
+  tab.click("Check this order")
+  expect status(tab).starts_with("Not yet.") and copy_link(tab) == address
+  tab.click("Give up")
+  tab.click("Show me")
+  history = tab.texts(css(".history li")).map(row => copy row[3..])
+  expect copy_link(tab) == address
+  tab.close()
+
+  other = open_beach(address, browser: "other")
+  expect listed(other).size == 8 and tour(other) == rings
+  arrange(other, history)
+  other.click("Check this order")
+  expect status(other).starts_with("Right, at the first try!")
+}
+
+fn has_three_veins(tab: BrowserTab, figures: [Int]) -> Bool {
+  vein_count(tab) == 3
+    and ledger(tab) == figures
+    and choices(tab) == ["Chrysocolla", "Flood"]
+    and tab.address() == "/"
+}
+
+test "the kept stone waits behind a link that's pasted in" {
+  set_time_limit(8m)
+  tab = open_page()
+  make_three_veins(tab)
+  figures = ledger(tab)
+  always(() => tab.count(css("dialog")) == 0, () => visit(tab, crossed))
+  expect listed(tab) == ["Quartz", "Calcite"] and tab.is_visible(back)
+  tab.click("Check this order")
+  tab.click("Give up")
+  tab.click("Show me")
+  wait(5s)
+  expect not tab.is_visible("New stone") and not tab.is_visible("Find me a puzzle")
+
+  tab.click(back)
+  expect has_three_veins(tab, figures)
+  reload(tab)
+  expect has_three_veins(tab, figures)
+
+  // A finished study begins afresh, even if its link is still in the address.
+  for _ in 0..2 {
+    visit(tab, crossed)
+    arrange(tab, ["Calcite", "Quartz"])
+    tab.click("Check this order")
+    expect status(tab).starts_with("Right, at the first try!")
+  }
+
+  tab.double_click(back)
+  expect has_three_veins(tab, figures)
+}
+
+test "a damaged link says so, and shows the kept stone, whether it's pasted in or loaded" {
+  set_time_limit(8m)
+  tab = open_page()
+  make_three_veins(tab)
+  figures = ledger(tab)
+  changed = crossed[..40] + (if crossed[40] == 'A' { "B" } else { "A" }) + crossed[41..]
+  for address in [copy crossed[..crossed.size - 1], changed] {
+    visit(tab, address)
+    expect tab.is_visible(damaged) and has_three_veins(tab, figures)
+    visit(tab, crossed)
+    expect not tab.is_visible(damaged)
+    visit(tab, address)
+    expect tab.is_visible(damaged) and has_three_veins(tab, figures)
+  }
+
+  tab.close()
+  later = open_beach(changed)
+  expect later.is_visible(damaged) and has_three_veins(later, figures)
+  tap(later, vec2(0, -150))
+  expect vein_count(later) == 4 and not later.is_visible(damaged)
+  later.close()
+
+  stranger = open_beach("/#%E0%A4%A", browser: "other")
+  expect stranger.is_visible(damaged) and stranger.is_checked("Let the sea strike it")
+}
+
+test "a link's study resumes after a reload, until it's finished" {
+  set_time_limit(8m)
+  tab = open_beach("/#{eight_veins}")
+  solve_across_a_reload(tab)
+  reload(tab)
+  expect listed(tab).size == 8 and not tab.is_visible(back)
+  solve_across_a_reload(tab)
+}
+
+test "only the last link's study resumes, and the browser's Back leaves it for the kept stone" {
+  set_time_limit(8m)
+  tab = open_page()
+  make_three_veins(tab)
+  figures = ledger(tab)
+  tab.click("New stone")
+  visit(tab, crossed)
+  tab.click("Check this order")
+  tab.back()
+  expect has_three_veins(tab, figures) and not tab.is_visible("Discard this stone?")
+  tab.forward()
+  arrange(tab, ["Calcite", "Quartz"])
+  tab.click(back)
+  visit(tab, crossed)
+  tab.click("Check this order")
+  expect status(tab).starts_with("Right, after 2 tries!")
+
+  // The next link comes while a row that its stone hasn't got is being moved.
+  visit(tab, crossed)
+  tab.click("Check this order")
+  visit(tab, "/#{eight_veins}")
+  tab.press_in("Move Amethyst", "space")
+  tab.press("up")
+  visit(tab, crossed)
+  arrange(tab, ["Calcite", "Quartz"])
+  tab.click("Check this order")
+  expect status(tab).starts_with("Right, at the first try!")
+}
+
+test "a stone that the browser won't save still waits behind a link" {
+  set_time_limit(8m)
+  tab = open_page()
+  tab.set_storage_full(true)
+  make_three_veins(tab)
+  figures = ledger(tab)
+  visit(tab, crossed)
+  tab.click(back)
+  expect has_three_veins(tab, figures)
+}
