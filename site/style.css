@@ -14,7 +14,7 @@ main { position: fixed; inset: 0; display: grid; grid-template: 100% / minmax(0,
 .beach canvas { position: absolute; inset: 0; width: 100%; height: 100%; touch-action: none; cursor: crosshair; outline-offset: -4px; }
 /* A tap goes through these to the stone. */
 .notices { position: absolute; inset: 0.4rem 0.5rem auto; display: grid; justify-items: center; gap: 0.3rem; pointer-events: none; }
-.notices .alert { margin: 0; padding: 0.3rem 0.7rem; background: var(--sidebar); }
+.notices .alert { margin: 0; padding: 0.3rem 0.7rem; font-size: 0.85rem; background: var(--sidebar); }
 
 aside { display: flex; flex-direction: column; gap: 1.1rem; padding: 1.4rem 1.4rem 0; overflow-y: auto; background: var(--sidebar); }
 aside > *, aside section > * { margin: 0; }
@@ -64,20 +64,21 @@ aside > .danger[role=status] { color: var(--destructive); }
 dialog.question { inset: 1rem 1rem auto auto; width: 19.5rem; margin: 0; }
 .uncopied textarea { width: 100%; font: 0.8rem var(--font-mono, monospace); word-break: break-all; }
 /* It lies over the title, where it hides no control. */
-.toasts { --toasts-inset: 0.6rem 0.75rem auto auto; width: 20rem; }
+.toasts { --toasts-inset: 0.6rem 0.75rem auto auto; width: 20rem; font-size: 0.9rem; }
 
 @media (max-aspect-ratio: 1/1) {
-  main { grid-template: minmax(0, min(46%, 100vw)) minmax(0, 1fr) / 100%; }
-  aside { gap: 0.7rem; padding: 0.8rem 1rem 0; }
+  main { --beach-height: min(43%, 100vw); grid-template: minmax(0, var(--beach-height)) minmax(0, 1fr) / 100%; }
+  /* At 390 by 780, there's just room for the flow buttons or six veins above the footer. */
+  aside { gap: 0.4rem; padding: 0.5rem 1rem 0; }
   aside h1 { font-size: 1.1rem; }
-  aside > [role=status] { min-height: 3em; }
-  aside footer { padding-bottom: 0.6rem; }
+  aside > [role=status] { min-height: 2.7em; font-size: 0.9rem; line-height: 1.35; }
+  aside footer { row-gap: 0.1rem; padding-block: 0.2rem; }
   aside:has(.order) h1 { display: none; }
-  aside:has(.order) > [role=status] { min-height: 4.5em; }
-  dialog.question { inset: calc(min(46%, 100vw) + 0.5rem) 0 auto; max-height: calc(54% - 1rem); margin-inline: auto; }
-  .toasts { --toasts-inset: calc(min(46%, 100vw) + 0.5rem) 1rem auto; width: auto; }
+  aside:has(.order) > [role=status] { min-height: 4.05em; }
+  dialog.question { inset: calc(var(--beach-height) + 0.5rem) 0 auto; max-height: calc(57% - 1rem); margin-inline: auto; }
+  .toasts { --toasts-inset: var(--beach-height) 0.75rem auto; width: auto; }
   .order { gap: 0.15rem; }
   .order li { padding-block: 0; }
   .tray { grid-template-columns: repeat(4, 1fr); }
-  .tray button { flex-direction: column; gap: 0.1rem; padding-inline: 0; font-size: 0.75rem; text-align: center; }
+  .tray button { flex-direction: column; gap: 0.1rem; padding: 0.2rem 0; font-size: 0.75rem; text-align: center; }
 }

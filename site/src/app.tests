@@ -1,9 +1,9 @@
 import shading { Vec2, direction, vec2 }
 import test_tabs { BrowserTab, TestColor, becomes_true, css, wait }
 import ./helpers {
-  arrange, brightest_near, color_at, column, drag, is_blue, is_fluid, is_hollow, is_orange, is_red,
-  is_sand, is_sea, is_white, ledger, lens_center, listed, mineral_of, named_crossing, open_beach,
-  open_page, pixel_at, point_at, redraw, status, tap, vein_count,
+  arrange, brightest_near, color_at, column, copy_link, drag, is_blue, is_fluid, is_hollow,
+  is_orange, is_red, is_sand, is_sea, is_white, ledger, lens_center, listed, mineral_of,
+  named_crossing, open_beach, open_page, pixel_at, point_at, redraw, status, tap, vein_count,
 }
 
 with test_tabs
@@ -697,4 +697,37 @@ test "Give up asks first, and no slip of the hand answers it" {
   tab.click("Give up")
   tab.click("Show me")
   expect status(tab) == "The polished slab tells its own story."
+}
+
+// Whether these all show without scrolling, above a footer whose buttons are all in the window.
+fn is_clear_of_footer(tab: BrowserTab, selector: Str) -> Bool {
+  (footer, panel) = (tab.bounding_box(css("aside footer")), tab.bounding_box(css("aside")))
+  tab.bounding_boxes(css(selector)).all(it => panel.y <= it.y and it.y + it.height <= footer.y)
+    and tab.bounding_boxes(css("aside footer button")).all(it => it.y + it.height <= 780)
+    and tab.bounding_box(css("aside > [role=status]")).y >= panel.y
+    and not tab.overflows_horizontally(css("aside"))
+}
+
+test "on a phone of 390 by 780, the flow buttons and a study's six veins show without scrolling" {
+  set_time_limit(8m)
+  tab = open_beach(has_touch: each(false, true))
+  tab.resize(390, 780)
+  expect is_clear_of_footer(tab, ".segmented button")
+
+  // This has the longest status.
+  tab.click("New stone")
+  tab.click("Chrysocolla")
+  tab.click("Flood")
+  drag(tab, middle, vec2(400, 0))
+  wait(9s)
+  expect status(tab).ends_with("never fill. Now strike across it.")
+  expect is_clear_of_footer(tab, ".segmented button")
+
+  tab.click("Find me a puzzle")
+  tab.click("Discard it")
+  expect listed(tab).size == 6 and is_clear_of_footer(tab, ".order li")
+  tab.visit(copy_link(tab))
+  expect tab.is_visible("Back to my stone") and is_clear_of_footer(tab, ".order li")
+  tab.click("Check this order")
+  expect status(tab).starts_with("Not yet.") and is_clear_of_footer(tab, ".order li")
 }

@@ -8,8 +8,9 @@ import ./loupe { Loupe }
 // ## Playing
 
 // The software GPU is slow, so the window is small, and the tab draws only when a test looks.
-pub fn open_beach(address: Str = "/", browser: Str = "tab") -> BrowserTab {
+pub fn open_beach(address: Str = "/", browser: Str = "tab", has_touch: Bool = false) -> BrowserTab {
   tab = open_blank_tab(browser: browser)
+  if has_touch { tab.add_touch_screen() }
   tab.add_gpu()
   tab.resize(820, 380)
   tab.set_frame_rate(5)
