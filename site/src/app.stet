@@ -21,7 +21,7 @@ const most_pixels = 2_600_000
 
 var screen: HTMLCanvasElement? = none
 var has_gpu: Bool? = none
-var game = keeping.open(router.fragment()) else keeping.home()
+var game = keeping.first_game(router.fragment())
 var is_link_damaged = router.fragment() != "" and not @game.is_from_link
 
 fn place_of(event: PointerEvent) -> Vec2 {
@@ -72,10 +72,10 @@ task follow_address {
 fn go_to(link: Text) {
   if @game.is_from_link and @game.phase is :studying(_) and @game.kept()?.code == link { return }
 
-  opened = keeping.open(link)
+  opened = keeping.open_link(link)
   @is_link_damaged = link != "" and opened is none
   if opened is none and not @game.is_from_link { return drop_unused_link() }
-  @game = opened else keeping.home()
+  @game = opened else keeping.leave_link()
   sending.put_away()
 }
 

@@ -23,16 +23,30 @@ pub fn cannot_keep(game: Game) -> Bool {
 
 pub fn is_stone_waiting(game: Game) -> Bool { game.is_from_link and @readable is not none }
 
+pub fn first_game(link: Str) -> Game { link_game(link) else own_game() }
+
 // The kept stone, or else one that the sea is working on.
-pub fn home() -> Game {
+fn own_game() -> Game {
   seed = Random.below(1 << 30)
   kept = @readable else return Game.on_the_beach(seed)
   Game.resume(kept, seed) else panic("it can be read")
 }
 
 // This is none if the link is damaged, or there's no link.
-pub fn open(link: Str) -> Game? {
-  Game.open_link(link, @last_link.value.kept, Random.below(1 << 30))
+fn link_game(link: Str) -> Game? { Game.open_link(link, @last_link.value.kept, Random.below(1 << 30)) }
+
+// These two read again, since a tab that's been asleep may have missed another's save.
+pub fn open_link(link: Str) -> Game? {
+  @last_link.read_again()
+  link_game(link)
+}
+
+pub fn leave_link() -> Game {
+  @own.read_again()
+
+  // Coming back to a stone isn't striking or studying it.
+  @keeper = Keeper.new(@readable)
+  own_game()
 }
 
 pub fn save(game: Game) {

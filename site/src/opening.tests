@@ -193,3 +193,17 @@ test "a stone that the browser won't save still waits behind a link" {
   tab.click(back)
   expect has_three_veins(tab, figures)
 }
+
+test "going back gives the latest kept stone, even if this tab was asleep when it was struck" {
+  set_time_limit(8m)
+  tab = open_page()
+  tap(tab, vec2(0, 0))
+  one_vein = tab.stored(:local, "stone")
+  tap(tab, vec2(100, 0))
+  two_veins = tab.stored(:local, "stone")
+  visit(tab, crossed)
+  tab.store(:local, "stone", one_vein)
+  tab.store(:local, "stone", two_veins, is_heard: false)
+  tab.click(back)
+  expect vein_count(tab) == 2 and tab.stored(:local, "stone") == two_veins
+}

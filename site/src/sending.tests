@@ -41,14 +41,28 @@ RefusingCopier is Copier {
   fn write(self, _text: Str) -> Copier.write { :refused }
 }
 
-test "a link that the browser won't copy is shown" with Copier = RefusingCopier {} {
+test "a browser that will neither copy nor save shows the link, and plays on"
+    with Copier = RefusingCopier {} {
   set_time_limit(8m)
   tab = open_page()
+  tab.set_storage_full(true)
   drag(tab, vec2(0, -300), vec2(60, -300))
   drag(tab, vec2(0, 300), vec2(60, 300))
+  expect tab.is_visible("This browser won't save, so the stone can't be kept.")
   tab.double_click("Copy a link")
   expect tab.is_visible("No crossings, so any order fits.") and not tab.screen().contains("copied")
   expect tab.is_focused("Link") and tab.value("Link").contains("/#AEB")
   tab.click("Done")
   expect vein_count(tab) == 2 and not tab.is_visible("Link")
+
+  tab.click("Hand it to a friend")
+  tab.double_click("Give up")
+  expect tab.is_visible("Show the answer?")
+  tab.press("escape")
+  expect listed(tab).size == 2 and not tab.is_visible("Show the answer?")
+
+  // The link that's shown works, and pasting it in puts it away.
+  tab.click("Copy a link")
+  tab.visit("/#{tab.value("Link").cut('#').1 else ""}")
+  expect tab.is_visible("Back to my stone") and not tab.is_visible("Link")
 }

@@ -53,7 +53,7 @@ pub view Replaying(edit game: Game, replay: Replay) {
 
   <footer>
     if keeping.is_stone_waiting(@game) {
-      <button class="primary" on.click={@game = keeping.home()}>"Back to my stone"</button>
+      <button class="primary" on.click={@game = keeping.leave_link()}>"Back to my stone"</button>
     } else {
       // These wait for the polishing, so that a double click on the last screen can't lose the
       // stone.

@@ -46,7 +46,7 @@ pub view Studying(edit game: Game, study: Study) {
     </p>
     <button class="primary" on.click={@game.check()}>"Check this order"</button>
     if keeping.is_stone_waiting(@game) {
-      <button class="ghost back" on.click={@game = keeping.home()}>"Back to my stone"</button>
+      <button class="ghost back" on.click={@game = keeping.leave_link()}>"Back to my stone"</button>
     }
     <button class="ghost" on.click={@game.give_up()}>"Give up"</button>
     <button
