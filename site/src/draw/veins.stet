@@ -3,6 +3,7 @@ import gpu
 import shading { Rgb, Vec2, black, exp, mix, noise, rgb, smoothstep }
 import ../crack { Crack, Stretch }
 import ../playback { Instant, Showing }
+import ../recipe { Recipe }
 import ../stone { Stone }
 import ../vein { Vein }
 import ./chart { Chart, Mesh }
@@ -23,10 +24,11 @@ const finished = Progress { length: 100_000, opening: 1, wetted: 0 }
 const hairline: F32 = 1.3
 
 // `plotted` is the cracks that the chart has, and `count` is how many of them show. `pieces` was
-// made for the instant `shown`.
+// made for the instant `shown` of the stone that has this `recipe`.
 pub type Veins {
   chart: Chart,
   plotted: List<Crack> = [],
+  recipe: Recipe? = none,
   shown: Instant? = none,
   pieces: gpu.Buffer<Piece>,
   habits: gpu.Buffer<Habit>,
@@ -43,7 +45,7 @@ pub fn Veins.new() -> Veins {
 }
 
 pub fn Veins.show(edit self, stone: Stone, showing: Showing?) {
-  if @plotted != stone.cracks { @plot(stone) }
+  if @plotted != stone.cracks or @recipe != Recipe.of(stone) { @plot(stone) }
   if @shown == showing?.instant { return }
   (@shown, @count) = (showing?.instant, 0)
   Showing { instant, vein, .. } = showing else return
@@ -67,7 +69,7 @@ fn Veins.plot(edit self, stone: Stone) {
   }
 
   @habits = gpu.Buffer.of(stone.episodes.map(episode => habits.habit(episode.mineral)))
-  (@plotted, @shown, @count) = (stone.cracks, none, 0)
+  (@plotted, @recipe, @shown, @count) = (stone.cracks, Recipe.of(stone), none, 0)
 }
 
 // The crack's glow trails behind its tips, so it goes on running a while after they've stopped.

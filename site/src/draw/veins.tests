@@ -2,7 +2,9 @@
 import shading { direction, vec2 }
 import ../crack
 import ../crossings { Crossing, knotted, puzzle_stone, survey }
+import ../feed { Feed }
 import ../playback { Playback }
+import ../stone { blow_at }
 
 const rock = -1
 
@@ -116,5 +118,18 @@ test "at every ring the shader draws the older vein on both sides" {
   for ring in rings {
     expect older_drawn(edit veins, stone, ring, 1) >= 7
     expect older_drawn(edit veins, stone, ring, -1) >= 7
+  }
+}
+
+test "a stone that has the last one's cracks is drawn with its own gaps" {
+  var veins = Veins.new()
+  for feed in [Feed.trickle, :flood] {
+    var stone = Stone.new(1)
+    expect stone.strike(blow_at(0, 0, 0), :quartz, feed)
+    var playback = Playback.new()
+    playback.seek(stone, 1)
+    veins.show(stone, playback.showing)
+    has_gaps = veins.pieces.items().any(piece => piece.to.left + piece.to.right < 0.9)
+    expect has_gaps == (feed == :flood)
   }
 }
