@@ -14,7 +14,17 @@ from both walls until the crack seals. Then someone else works out what happened
 - **Hand it to a friend,** who drags the veins into order. The panel names the ring that the loupe
   is in, and a wrong order is shown a crossing that speaks against it. If you're alone, ask the page to
   find you a puzzle.
+- **Or send it.** "Copy a link" gives a link that opens as a study on any screen, such as
+  [this stone of eight veins](http://127.0.0.1:8080/#AEEEDR5CYALEDZFR6TBPZQX7XUAXM4B7EDQAEGDFKNZQ3Q6TYISEGEZK7Q74B7EUH52MVIQFEYYLAAKDQAQ22QZTOD6UAEHXPM7UGA6HBWIG7LA4IO4QNN6C7UUQMQDJBBLD6QQKSYUYXD7FATBZ4WHMYIXU4J2AUMEQUP2MHILCRLAGXYJMF6PKKRBS3KQHIDD7WVJ7LKLHIOMLKJBATQ43IAAEF4EAAC7R4P6SH4ZCKRZZQDJPAGSDJUAABQU3MZTD5GT5JY7UAAAAFPOZ3KUCZGU5S).
+  A link hides its order from a glance, but not from a decoder, since it lists the blows as they fell.
 - **See the truth.** The slab is polished and replays its history, which you can pause and scrub.
+- **Come back.** The browser keeps your latest stone through a reload.
+
+## An open question
+
+- If two tabs have different stones, only the one that was last struck or studied is kept. So a link
+  that's pasted into the other tab replaces that tab's stone with no question, as a reload would, and
+  "Back to my stone" goes to the kept one. Should it go back to that tab's own stone?
 
 ## The rules that it keeps
 
@@ -42,8 +52,8 @@ Each proof is about calls that return, and none says what a view draws.
   finding the crossings, since a survey that found none would keep this rule. (crossings.stet)
 - **Checking an order solves the puzzle if and only if it names each episode once and agrees with all
   of that stone's rings.** So the true order is never refused. A wrong one leaves the study open, and
-  is shown a ring that it has backward. The list never begins as an answer, unless there are no rings.
-  (puzzle.stet, study.stet, game.stet)
+  is shown a ring that it has backward. A fresh list never begins as an answer, unless there are no
+  rings. (puzzle.stet, study.stet, game.stet)
 - **No blow lands on a stone that's being studied or replayed,** or while the page asks whether to
   discard it, from a player or from the sea. (game.stet)
 - **Neither time nor the sea ever polishes or replaces a player's stone,** or takes it past six veins.
@@ -52,6 +62,21 @@ Each proof is about calls that return, and none says what a view draws.
 - **Asking for a new stone or a puzzle only opens a question, if a player's stone is being made.** No
   other stone gets one, and keeping the stone leaves it as it was. That a double click or a second Enter
   doesn't discard it is only tested. (game.stet)
+- **"Give up" only opens a question,** and "Keep trying" closes it with the list and the tries as they
+  were. "Show me" does nothing unless it's open. Double clicks and Escape are only tested. (game.stet)
+- **A link holds up to eight veins in at most 300 letters and digits.** (code.stet)
+- **A link that opens is a study of a healed stone, which nobody can strike.** The stone has just the
+  outline, blows, minerals and flows that were read from the link. The study is the one that was left
+  unfinished, or else has no tries and a list that isn't an answer, unless there are no rings. That a
+  link reads back as it was written, and that a damaged one is refused, is only tested. (game.stet,
+  recipe.stet)
+- **A kept stone that can be read comes back healed,** with the sea off and no question open, and with
+  the mineral and flow, the list and tries, or the verdict that was kept. That the page can read all that
+  it keeps is only tested. (game.stet)
+- **A link's stone never changes which stone is kept, and nor does an idle tab.** A stone that a player
+  has just struck or studied is kept, and discarding the kept stone forgets it. The sea, a choice or a
+  discard never costs another tab a different stone. That's the rule that chooses. That the page asks it
+  after each change, and saves its answer, is only tested. (keeper.stet)
 - **The ring that's named is the one that "Next crossing" or a refused order went to.** Once the player
   moves the loupe, it's the nearest that the loupe's center is inside, if any, and a tie goes to the
   lower number. Its two minerals are put in alphabetical order, whichever is older. The distances, the
@@ -82,6 +107,11 @@ Each proof is about calls that return, and none says what a view draws.
 - That the loupe moves off whatever it's looking at, in windows of many shapes.
 - That just the named ring is bold, and that the list of veins stays put as its name comes and goes, in
   four sizes of window.
+- That the same blows make the same stone. Four stones of eight veins are pinned bit for bit, and so is
+  the link above (lasting.tests). A change that fails those tests breaks links that have been sent.
+- That every cut and every change of one character is refused, on links of each length.
+- Copying, the address, two tabs, a browser that won't copy or save, and the fit on a phone. All of that
+  has only been tried in Chromium.
 - That a touch which the browser takes away drops its blow.
 - That the polish has a sheen, with no hard edge except at the slab's rim.
 - The rest of the picture, and the page. Page tests look in the picture for the crack, the fluid, the
@@ -143,21 +173,27 @@ It has only been run on Chromium's software GPU, so its frame rate on a real one
   the link out of the address.
 - A link that's cut short, has a character changed or describes an impossible stone is damaged, and so
   is one with fewer than two veins. The page says so, takes it out of the address, and goes on as it
-  would with no link there.
+  would with no link there. So one that's pasted over another link's stone leaves that stone. The notice
+  goes at the next press.
+- The browser's Back and Forward leave a link's stone and open it again.
 - On a phone of 390 by 780, the flow buttons and a study's sixth vein show without scrolling.
 
 ## The code
 
 It's all in site/src. Start with stone.stet, where a blow becomes an episode: fracture.stet runs the
 cracks, feed.stet sets their rates of growth, and vein.stet heals them. game.stet has what the players
-can do, panel/ has the controls, and draw/ has the shaders, beginning with picture.stet.
+can do, panel/ has the controls, and draw/ has the shaders, beginning with picture.stet. code.stet
+gives a link's format, keeper.stet chooses the stone to keep, and keeping.stet saves it.
 
 Nothing in the stone is ever moved or painted over. To find what's at a point, both the game and the
 shader close the cracks again, youngest first, until the point falls inside one. That's what offsets
 the old veins, keeps the loupe sharp, and lets a replay start anywhere.
 
-The page uses Stet's look, its icons, widgets/dialog and extra/sortable. It leaves out these parts:
+The page uses Stet's look, its icons, widgets/dialog, widgets/toasts and extra/sortable. It leaves out
+these parts:
 
 - extra/zoomable enlarges markup, which would blur a canvas. It and extra/gestures also take the drag
   that aims a blow.
+- widgets/toasts says that a link was copied, but not that one is damaged or that the browser won't
+  save. Those have to go when they stop being true, and a toast can't be taken back.
 - widgets/shortcuts is for commands across a page, and the only keys here belong to the canvas.
