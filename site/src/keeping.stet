@@ -23,22 +23,24 @@ pub fn cannot_keep(game: Game) -> Bool {
 
 pub fn is_stone_waiting(game: Game) -> Bool { game.is_from_link and @readable is not none }
 
-pub fn first_game(link: Str) -> Game { link_game(link) else own_game() }
+fn new_seed() -> Int { Random.below(1 << 30) }
+
+pub fn first_game(link: Str) -> Game {
+  seed = new_seed()
+  Game.open_link(link, @last_link.value.kept, seed) else own_game(seed)
+}
 
 // The kept stone, or else one that the sea is working on.
-fn own_game() -> Game {
-  seed = Random.below(1 << 30)
+fn own_game(seed: Int) -> Game {
   kept = @readable else return Game.on_the_beach(seed)
   Game.resume(kept, seed) else panic("it can be read")
 }
 
 // This is none if the link is damaged, or there's no link.
-fn link_game(link: Str) -> Game? { Game.open_link(link, @last_link.value.kept, Random.below(1 << 30)) }
-
-// These two read again, since a tab that's been asleep may have missed another's save.
 pub fn open_link(link: Str) -> Game? {
+  // A tab that's been asleep may have missed another's save.
   @last_link.read_again()
-  link_game(link)
+  Game.open_link(link, @last_link.value.kept, new_seed())
 }
 
 pub fn leave_link() -> Game {
@@ -46,7 +48,7 @@ pub fn leave_link() -> Game {
 
   // Coming back to a stone isn't striking or studying it.
   @keeper = Keeper.new(@readable)
-  own_game()
+  own_game(new_seed())
 }
 
 pub fn save(game: Game) {

@@ -15,7 +15,7 @@ const damaged = "This link is damaged"
 
 // Calcite, and then a flood of quartz across it.
 const crossed =
-  "/#AEBEFLEZPQK4FSAAAAAAAAAAAAAAAAB7A26J6DVHOE3QEAAAAAAMFSAAAA74SD63H4DLZIREB45GVROB6M5A"
+  "/#AEBEFOA7LIK4FSAAAAAAAAAAAAAAAAB7A26J6EULZRAQEAAAAAAMFSAAAA74SD63H4DLZIR7PDYMUGQGKEXA"
 
 test "a friend's phone opens the stone as it was when the link was copied" {
   set_time_limit(8m)
