@@ -9,6 +9,7 @@ from both walls until the crack seals. Then someone else works out what happened
 - **Watch.** At first the sea does the striking, one stone after another.
 - **Strike.** Tap the stone, or drag to set the line and the force of the blow. Each of the eight
   minerals feeds one crack. A trickle fills it solid, and a flood chokes it and leaves gaps.
+  "Ease off" turns a stream or a flood down to a trickle while its crack heals.
 - **Look closer.** The loupe follows the pointer. The arrow keys move it too, finely with Shift.
   Enter or Space strikes there, and while it's held the arrows aim and Escape drops the blow.
 - **Hand it to a friend,** who drags the veins into order. The panel names the ring that the loupe
@@ -19,12 +20,6 @@ from both walls until the crack seals. Then someone else works out what happened
   A link hides its order from a glance, but not from a decoder, since it lists the blows as they fell.
 - **See the truth.** The slab is polished and replays its history, which you can pause and scrub.
 - **Come back.** The browser keeps your latest stone through a reload.
-
-## An open question
-
-- If two tabs have different stones, only the one that was last struck or studied is kept. So a link
-  that's pasted into the other tab replaces that tab's stone with no question, as a reload would, and
-  "Back to my stone" goes to the kept one. Should it go back to that tab's own stone?
 
 ## The rules that it keeps
 
@@ -151,6 +146,19 @@ It has only been run on Chromium's software GPU, so its frame rate on a real one
 - A blow that lands while the last crack is still healing finishes that one at once.
 - Giving the stone to the sea drops a blow that's being aimed.
 
+### Easing off
+
+- "Ease off" can be pressed once for each crack, from a player's blow with Stream or Flood until that
+  crack has sealed, and never for the sea's blows. At any other time while the stone is being made, it's
+  there but can't be pressed.
+- Before any crystal has grown, it gives just the vein that Trickle would have. Later, the crystals at
+  each place grow from then on at the pace that a trickle has there, so the sooner it's pressed, the
+  more solid the vein.
+- The crack seals when it would have, and until then the page says "The flow eases to a trickle."
+- It moves no crack and changes no older vein. It leaves the chosen mineral, the chosen flow and the
+  sea's switch as they are, and the flow buttons choose only for the next blow.
+- A link, a reload and a replay all give the vein as it was eased off.
+
 ### Sending, keeping and opening a stone
 
 - A link or a reload gives the very same stone, on any screen and in every later version of the page.
@@ -166,6 +174,8 @@ It has only been run on Chromium's software GPU, so its frame rate on a real one
 - With two tabs, the stone that a player last struck or studied is kept. Moving a vein, checking and
   giving up all count as studying. The sea's blows, a choice of mineral or flow, and a discard only
   count while that tab's stone is the kept one.
+- "Back to my stone" goes to the kept stone, even in a tab that had another. So a link that's pasted
+  into that tab replaces its stone with no question, as a reload would.
 - A link begins a study, and never opens on its answer. The last link's unfinished study resumes, with
   its list as the player left it, and a finished one begins afresh.
 - Opening a link, sound or damaged, asks nothing and never loses the kept stone. "Back to my stone"
@@ -176,7 +186,7 @@ It has only been run on Chromium's software GPU, so its frame rate on a real one
   would with no link there. So one that's pasted over another link's stone leaves that stone. The notice
   goes at the next press.
 - The browser's Back and Forward leave a link's stone and open it again.
-- On a phone of 390 by 780, the flow buttons and a study's sixth vein show without scrolling.
+- On a phone of 390 by 780, the flow buttons, "Ease off" and a study's sixth vein show without scrolling.
 
 ## The code
 
