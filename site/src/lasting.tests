@@ -27,7 +27,7 @@ fn fingerprint(stone: Stone) -> Int {
       ])
     }
 
-    counts.extend([episode.ticks, episode.vein.supplied, episode.vein.left_over])
+    counts.extend([episode.vein.ticks, episode.vein.supplied, episode.vein.left_over])
     for fill in episode.vein.fills { counts.extend([fill.left, fill.right, fill.room]) }
   }
 

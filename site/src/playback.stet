@@ -27,8 +27,8 @@ pub fn Instant.progress(self, stage: Stage) -> F32 {
   saturate((@share - stage.begins) / (stage.ends - stage.begins))
 }
 
-// The newest episode that shows, and its vein after `ticks` of growth.
-pub data Showing { instant: Instant, vein: Vein, ticks: Int }
+// The newest episode that shows, and its vein as far as it has grown.
+pub data Showing { instant: Instant, vein: Vein }
 
 // `position` counts episodes, so at 2.5 two have ended and the third is half over. A Playback
 // belongs to one stone.
@@ -54,17 +54,17 @@ pub fn Playback.seek(edit self, stone: Stone, position: F32) {
 
   episode = @position.ceil().to_int_clamped() - 1
   instant = Instant { episode, share: @position - F32(episode) }
-  healed = stone.episodes[episode]
+  healed = stone.episodes[episode].vein
   ticks = (instant.progress(:growing) * F32(healed.ticks)).to_int_clamped()
 
   // Crystals can't shrink, so going backward means growing the vein again from the start.
   var showing = match take before {
-    some(kept) if kept.instant.episode == episode and kept.ticks <= ticks => kept
-    else => Showing { instant, vein: Vein.new(healed.vein.sites), ticks: 0 }
+    some(kept) if kept.instant.episode == episode and kept.vein.ticks <= ticks => kept
+    else => Showing { instant, vein: Vein.new(healed.sites) }
   }
 
-  for _ in showing.ticks..ticks { showing.vein.grow() }
-  (showing.instant, showing.ticks) = (instant, ticks)
+  for _ in showing.vein.ticks..ticks { showing.vein.grow() }
+  showing.instant = instant
   @showing = showing
 }
 

@@ -7,8 +7,8 @@ import ./minerals { Mineral }
 import ./outline { Outline }
 import ./vein { Vein }
 
-// `vein` has healed already, which took `ticks`. Its sites match the crack's stretches.
-pub data Episode { mineral: Mineral, feed: Feed, blow: Blow, vein: Vein, ticks: Int }
+// `vein` has healed already. Its sites match the crack's stretches.
+pub data Episode { mineral: Mineral, feed: Feed, blow: Blow, vein: Vein }
 
 // The episodes are listed from oldest to youngest, and `cracks` has the crack of each.
 pub type Stone {
@@ -62,8 +62,8 @@ pub fn Stone.strike(edit self, blow: Blow, mineral: Mineral, feed: Feed) -> Bool
   strengths = @episodes.map(episode => episode.mineral.strength)
   made = fracture.fracture(Target { outline: @outline, cracks: @cracks, strengths }, blow)
   var vein = Vein.new(feed.sites(made))
-  ticks = vein.heal()
-  @episodes.push(Episode { mineral, feed, blow, vein, ticks })
+  vein.heal()
+  @episodes.push(Episode { mineral, feed, blow, vein })
   @cracks.push(made.crack)
   true
 }

@@ -12,7 +12,6 @@ pub fn with_cracks(cracks: List<Crack>) -> Stone {
     feed: :stream,
     blow: blow_at(0, 0, 0),
     vein: healed,
-    ticks: 0,
   })
 
   Stone { ..Stone.new(1), episodes, cracks }
@@ -57,7 +56,7 @@ test "a blow anywhere leaves its mineral where it fell" (
     newest = stone.episodes.size - 1
     expect stone.vein_at(at)?.episode == newest
     expect stone.episodes[newest].vein.sites.size == stone.cracks[newest].stretches.size
-    expect 100 < stone.episodes[newest].ticks < 400
+    expect 100 < stone.episodes[newest].vein.ticks < 400
   }
 }
 

@@ -16,11 +16,13 @@ pub data Site { upstream: Size, width: Amount, left_rate: Rate, right_rate: Rate
 // The crystals on the two walls of a site, and the room that's still open between them.
 pub data Fill { left: Size = 0, right: Size = 0, room: Size }
 
+// It has grown for `ticks` so far.
 pub type Vein {
   pub readonly sites: List<Site>,
   pub readonly fills: List<Fill>,
   pub readonly supplied: Int,
   pub readonly left_over: Int,
+  pub readonly ticks: Int = 0,
 }
   claim @fills.size == @sites.size > 0 and is_tree(@sites)
   // Mineral supplied equals mineral in the vein plus mineral left over.
@@ -107,6 +109,8 @@ pub fn Vein.grow(edit self) {
     @left_over -= @fills[k].room - grown.room
     @fills[k] = grown
   }
+
+  @ticks += 1
 }
 
 spec fn has_grown(before: Fill, after: Fill) -> Bool {
@@ -121,8 +125,8 @@ fn Fill.after_tick(self, site: Site) -> Fill {
   Fill { left: @left + on_left, right: @right + on_right, room: @room - on_left - on_right }
 }
 
-// Grows until the mouth has closed, and returns how many ticks that took.
-pub fn Vein.heal(edit self) -> Int {
+// Grows until the mouth has closed.
+pub fn Vein.heal(edit self) {
   claim terminates
   claim @is_sealed() and @sites == old @sites and @supplied == old @supplied
 
@@ -131,7 +135,6 @@ pub fn Vein.heal(edit self) -> Int {
     if not is_fed(@sites, old @fills, k) { @fills[k] == (old @fills)[k] }
   }
 
-  var ticks = 0
   while not @is_sealed() {
     decreases @fills[0].room
 
@@ -142,10 +145,7 @@ pub fn Vein.heal(edit self) -> Int {
     }
 
     @grow()
-    ticks += 1
   }
-
-  ticks
 }
 
 // Growth only takes room away, so it can't open a way to a site that had none.

@@ -10,7 +10,8 @@ fn straight(widths: [Amount]) -> Vein {
 
 test "a crack that tapers fills completely, and evenly from both walls" {
   var vein = straight([8, 6, 2])
-  expect vein.heal() == 4 and vein.is_solid()
+  vein.heal()
+  expect vein.ticks == 4 and vein.is_solid()
   expect vein.fills.map(fill => (fill.left, fill.right, fill.room))
     == [(4, 4, 0), (3, 3, 0), (1, 1, 0)]
   expect (vein.supplied, vein.deposited(), vein.left_over) == (1_000_000, 16, 999_984)
@@ -18,7 +19,7 @@ test "a crack that tapers fills completely, and evenly from both walls" {
 
 test "a narrow place seals first, and leaves a gap beyond it" {
   var vein = straight([20, 4, 10])
-  _ = vein.heal()
+  vein.heal()
   expect vein.fills.map(fill => fill.room) == [0, 0, 6] and not vein.is_solid()
 }
 
@@ -27,7 +28,7 @@ test "a branch that's sealed off doesn't stop the one beside it" {
   var vein = Vein.new([site, Site { ..site, width: 2 }, Site { ..site, upstream: 1 }, site])
   vein.grow()
   expect vein.fed_sites() == [true, false, false, true]
-  _ = vein.heal()
+  vein.heal()
   expect vein.fills.map(fill => fill.room) == [0, 0, 8, 0]
 }
 
@@ -43,7 +44,8 @@ test "any crack seals, with all of its mineral accounted for" (drawn: [(u8, u8, 
   }
 
   var vein = Vein.new(sites)
-  expect vein.heal() == 100
+  vein.heal()
+  expect vein.ticks == 100
   expect not vein.fed_sites().has(true)
   expect vein.deposited() + vein.left_over == vein.supplied
 }

@@ -48,7 +48,7 @@ pub fn Veins.show(edit self, stone: Stone, showing: Showing?) {
   if @plotted != stone.cracks or @recipe != Recipe.of(stone) { @plot(stone) }
   if @shown == showing?.instant { return }
   (@shown, @count) = (showing?.instant, 0)
-  Showing { instant, vein, .. } = showing else return
+  Showing { instant, vein } = showing else return
 
   var pieces = List<Piece>()
   for k in 0..instant.episode {
