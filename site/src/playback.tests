@@ -54,7 +54,11 @@ test "milligrams that are split between the two parts are counted once" {
 
 test "however a history is scrubbed, each episode ends as it did" (seed: u8, positions: [u8]) {
   var stone = Stone.new(seed), rng = random.new(seed), playback = Playback.new()
-  for _ in 0..3 { sea.strike(edit stone, edit rng) }
+  for _ in 0..3 {
+    sea.strike(edit stone, edit rng)
+    if stone.can_be_eased_off() and rng.chance(0.5) { stone.ease_off(rng.below(280)) }
+  }
+
   for position in positions[..min(positions.size, 4)] {
     playback.seek(stone, F32(position % 64) / 20)
     expect playback == playback_at(stone, playback.position)

@@ -5,10 +5,11 @@ import ./feed { Feed }
 import ./fracture { Blow, Target }
 import ./minerals { Mineral }
 import ./outline { Outline }
-import ./vein { Vein }
+import ./vein { Easing, Site, Vein }
 
-// `vein` has healed already. Its sites match the crack's stretches.
-pub data Episode { mineral: Mineral, feed: Feed, blow: Blow, vein: Vein }
+// `vein` has healed already. Its sites match the crack's stretches, and so do those in `trickle`,
+// which are the ones that a trickle would have given it.
+pub data Episode { mineral: Mineral, feed: Feed, blow: Blow, vein: Vein, trickle: List<Site> }
 
 // The episodes are listed from oldest to youngest, and `cracks` has the crack of each.
 pub type Stone {
@@ -18,6 +19,7 @@ pub type Stone {
 }
   claim @cracks.size == @episodes.size
   claim every k, episode in @episodes { episode.vein.sites.size == @cracks[k].stretches.size }
+  claim every episode in @episodes { episode.trickle.size == episode.vein.sites.size }
   // Every crack in the stone has sealed.
   claim every episode in @episodes { episode.vein.is_sealed() }
   // No two episodes have the same mineral, so a vein can be told by its color.
@@ -61,11 +63,47 @@ pub fn Stone.strike(edit self, blow: Blow, mineral: Mineral, feed: Feed) -> Bool
 
   strengths = @episodes.map(episode => episode.mineral.strength)
   made = fracture.fracture(Target { outline: @outline, cracks: @cracks, strengths }, blow)
-  var vein = Vein.new(feed.sites(made))
-  vein.heal()
-  @episodes.push(Episode { mineral, feed, blow, vein })
+  vein = healed(feed.sites(made), none)
+  @episodes.push(Episode { mineral, feed, blow, vein, trickle: Feed.trickle.sites(made) })
   @cracks.push(made.crack)
   true
+}
+
+fn healed(sites: List<Site>, easing: Easing?) -> Vein {
+  var vein = Vein.new(sites, easing: easing)
+  vein.heal()
+  vein
+}
+
+// Whether the newest crack is fed by more than a trickle, to the end.
+pub fn Stone.can_be_eased_off(self) -> Bool {
+  @episodes.last() is some(newest) and newest.feed != :trickle and newest.vein.easing is none
+}
+
+// Heals the newest crack again, with its flow turned down to a trickle after `tick` ticks of
+// growth.
+pub fn Stone.ease_off(edit self, tick: Size) {
+  proved require @can_be_eased_off()
+  claim @is_same_but_newest_vein(old self) and not @can_be_eased_off()
+
+  edit newest = @episodes[@episodes.size - 1]
+  if tick == 0 {
+    // Nothing has grown, so it's a trickle from start to end.
+    (newest.feed, newest.vein) = (:trickle, healed(newest.trickle, none))
+  } else {
+    newest.vein = healed(newest.vein.sites, Easing { tick, trickle: newest.trickle })
+  }
+}
+
+// It has the same outline, cracks, blows and minerals, and every older vein is as it was.
+pub spec fn Stone.is_same_but_newest_vein(self, before: Stone) -> Bool {
+  identical(@outline, before.outline)
+    and identical(@cracks, before.cracks)
+    and every k, was in before.episodes {
+      identical(@episodes[k].blow, was.blow)
+        and @episodes[k].mineral == was.mineral
+        and (k == before.episodes.size - 1 or identical(@episodes[k], was))
+    }
 }
 
 pub fn Stone.vein_at(self, point: Vec2) -> Sighting? {

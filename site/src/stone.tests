@@ -6,12 +6,13 @@ pub fn blow_at(x: F32, y: F32, angle: F32, seed: Int = 1) -> Blow {
 
 // A stone whose cracks were drawn by hand, from oldest to youngest.
 pub fn with_cracks(cracks: List<Crack>) -> Stone {
-  healed = Vein.new([vein.Site { upstream: 0, width: 0, left_rate: 1, right_rate: 1 }])
+  sealed = Vein.new([Site { upstream: 0, width: 0, left_rate: 1, right_rate: 1 }])
   episodes = List.filled_by(cracks.size, k => Episode {
     mineral: Mineral.all[k],
     feed: :stream,
     blow: blow_at(0, 0, 0),
-    vein: healed,
+    vein: sealed,
+    trickle: sealed.sites,
   })
 
   Stone { ..Stone.new(1), episodes, cracks }
@@ -151,4 +152,97 @@ test "wherever a blow falls, its vein holds what fits on the slab, and has no ga
     is_in_the_air = stone.outline.depth(stretch.middle()) < -stretch.radius() * 1.5 - 5
     expect not is_in_the_air or vein.sites[k].width == 0
   }
+}
+
+// A stone with one old vein, and a newer crack that's fed like this. A blow that would miss is
+// moved in to the slab's edge.
+fn struck_with(feed: Feed, blow: Blow) -> Stone {
+  var stone = Stone.new(blow.seed)
+  expect stone.strike(blow_at(0, 0, 0, seed: blow.seed), :calcite, :flood)
+  var at = blow.at
+  while not stone.can_be_struck_at(at) { at *= 0.99 }
+  expect stone.strike(Blow { ..blow, at }, :quartz, feed)
+  stone
+}
+
+fn any_blow(drawn: (i8, i8, u8, u8, u8)) -> Blow {
+  (x, y, angle, force, seed) = drawn
+  Blow { at: vec2(F32(x) * 6.6, F32(y) * 4.7), angle: F32(angle), force: F32(force) / 255, seed }
+}
+
+type Tick = Int where 1 <= it <= 280
+
+fn eased_at(stone: Stone, tick: Size) -> Stone {
+  var eased = copy stone
+  eased.ease_off(tick)
+  eased
+}
+
+test "easing off before any crystal has grown gives the very stone that a trickle would have" (
+  drawn: (i8, i8, u8, u8, u8),
+) {
+  set_time_limit(2m)
+  blow = any_blow(drawn)
+  expect eased_at(struck_with(each(:stream, :flood), blow), 0) == struck_with(:trickle, blow)
+}
+
+// Where a crack only grazes the slab, each wall gains the least that it can, so it can't slow down.
+fn is_past_graze(episode: Episode, k: Size) -> Bool {
+  site = episode.trickle[k]
+  site.left_rate + site.right_rate == 2 or (k > 0 and is_past_graze(episode, site.upstream))
+}
+
+test "easing off seals a crack in the same tick, and never leaves it less solid" (
+  drawn: (i8, i8, u8, u8, u8),
+  tick: Tick,
+) {
+  set_time_limit(2m)
+  stone = struck_with(each(:stream, :flood), any_blow(drawn))
+  (alone, eased) = (stone.episodes[1].vein, eased_at(stone, tick).episodes[1].vein)
+  expect eased.ticks == alone.ticks and eased.supplied == alone.supplied
+  expect eased.deposited() >= alone.deposited()
+  for k, fill in eased.fills {
+    expect fill.room <= alone.fills[k].room or is_past_graze(stone.episodes[1], k)
+  }
+}
+
+test "a branch that grazes the rim is sealed off as soon as it would be, but its vein still gains" {
+  var stone = Stone.new(228)
+  blow = Blow { at: vec2(284.2091, -507.93738), angle: 3.2181852, force: 0.51070964, seed: 228 }
+  expect stone.strike(blow, :quartz, :flood)
+  (alone, eased) = (stone.episodes[0].vein, eased_at(stone, 39).episodes[0].vein)
+  expect eased.fills[125].room > alone.fills[125].room and is_past_graze(stone.episodes[0], 125)
+  expect eased.deposited() > alone.deposited() + 200_000
+}
+
+test "the sooner a hard flood is eased off, the more solid its vein" {
+  stone = struck_with(:flood, Blow { ..blow_at(50, 50, 1.2, seed: each(0..6)), force: 1 })
+  stones = [0, 30, 60, 90, 120, 150].map(tick => eased_at(stone, tick)) + [stone]
+  gaps = stones.map(it => it.episodes[1].vein.fills.sum(fill => fill.room))
+  expect gaps[0] == 0
+  for k in 1..gaps.size { expect gaps[k - 1] < gaps[k] }
+}
+
+// A place is fed for the whole of the tick in which it's sealed off, so a later press may gain
+// that.
+test "no place loses more than a tick's growth by being eased off sooner" (
+  drawn: (i8, i8, u8, u8, u8),
+  one: Tick,
+  other: Tick,
+) {
+  set_time_limit(2m)
+  stone = struck_with(each(:stream, :flood), any_blow(drawn))
+  sooner = eased_at(stone, min(one, other)).episodes[1].vein
+  later = eased_at(stone, max(one, other)).episodes[1].vein
+  for k, site in stone.episodes[1].trickle {
+    expect sooner.fills[k].room <= later.fills[k].room + site.left_rate + site.right_rate
+      or is_past_graze(stone.episodes[1], k)
+  }
+}
+
+test "a stream that would have sealed solid still does, whenever it's eased off" {
+  var stone = Stone.new(11)
+  blow = Blow { at: vec2(150, -120), angle: 11, force: 0, seed: 11 }
+  expect stone.strike(blow, :quartz, :stream) and stone.episodes[0].vein.is_solid()
+  for tick in 0..=280 { expect eased_at(stone, tick).episodes[0].vein.is_solid() }
 }

@@ -16,9 +16,13 @@ pub data Site { upstream: Size, width: Amount, left_rate: Rate, right_rate: Rate
 // The crystals on the two walls of a site, and the room that's still open between them.
 pub data Fill { left: Size = 0, right: Size = 0, room: Size }
 
+// After `tick` ticks of growth, each site takes up the pace that it has in `trickle`.
+pub data Easing { tick: Size, trickle: List<Site> }
+
 // It has grown for `ticks` so far.
 pub type Vein {
   pub readonly sites: List<Site>,
+  pub readonly easing: Easing?,
   pub readonly fills: List<Fill>,
   pub readonly supplied: Int,
   pub readonly left_over: Int,
@@ -51,13 +55,13 @@ spec fn is_fed(sites: [Site], fills: [Fill], k: Size) -> Bool {
 }
 
 // An empty crack, with enough grams to fill it and some to spare.
-pub fn Vein.new(sites: List<Site>) -> Vein {
+pub fn Vein.new(sites: List<Site>, easing: Easing? = none) -> Vein {
   require sites.size > 0 and is_tree(sites)
-  claim result.sites == sites and result.left_over == result.supplied
+  claim result.sites == sites and result.easing == easing and result.left_over == result.supplied
 
   fills = sites.map(site => Fill { room: site.width })
   supplied = (fills.sum(room_in) / gram + 1) * gram
-  Vein { sites, fills, supplied, left_over: supplied }
+  Vein { sites, easing, fills, supplied, left_over: supplied }
 }
 
 // This is counted from the crystals themselves, and not worked out from the other two figures.
@@ -90,7 +94,7 @@ pub fn Vein.fed_sites(self) -> List<Bool> {
 
 // One tick of growth.
 pub fn Vein.grow(edit self) {
-  claim @sites == old @sites and @supplied == old @supplied
+  claim @sites == old @sites and @easing == old @easing and @supplied == old @supplied
 
   // A sealed-off gap gets no more.
   claim every k in 0..@sites.size {
@@ -102,10 +106,24 @@ pub fn Vein.grow(edit self) {
     if is_fed(@sites, old @fills, k) { has_grown((old @fills)[k], @fills[k]) }
   }
 
+  // Unless the flow has been eased off by now, it grows at its own rates.
+  claim every k in 0..@sites.size {
+    if is_fed(@sites, old @fills, k)
+        and not (@easing is some(easing) and easing.tick <= old @ticks) {
+      @fills[k] == (old @fills)[k].after_tick(@sites[k])
+    }
+  }
+
   fed = @fed_sites()
   for k, site in @sites {
     if not fed[k] { continue }
-    grown = @fills[k].after_tick(site)
+    paced = if @easing is some(easing) and easing.tick <= @ticks {
+      site.at_pace_of(easing.trickle[k], @ticks - easing.tick)
+    } else {
+      site
+    }
+
+    grown = @fills[k].after_tick(paced)
     @left_over -= @fills[k].room - grown.room
     @fills[k] = grown
   }
@@ -125,10 +143,25 @@ fn Fill.after_tick(self, site: Site) -> Fill {
   Fill { left: @left + on_left, right: @right + on_right, room: @room - on_left - on_right }
 }
 
+// This site with its rates for one tick, `since` ticks after the flow was eased off.
+//
+// Each feed rounds a site's width in its own way, so the pace is the share of the width that a
+// trickle fills, and fractions carry over from tick to tick. At the trickle's own rates a site
+// could close early, and seal off a sliver that even a flood would have filled.
+fn Site.at_pace_of(self, trickle: Site, since: Int) -> Site {
+  rate = trickle.left_rate + trickle.right_rate
+  due = @width * rate * (since + 1) / trickle.width - @width * rate * since / trickle.width
+
+  // As with any feed, each wall gains something in every tick.
+  left_rate = max(due * trickle.left_rate / rate, 1)
+  Site { ..self, left_rate, right_rate: max(due - left_rate, 1) }
+}
+
 // Grows until the mouth has closed.
 pub fn Vein.heal(edit self) {
   claim terminates
-  claim @is_sealed() and @sites == old @sites and @supplied == old @supplied
+  claim @is_sealed() and @sites == old @sites and @easing == old @easing
+  claim @supplied == old @supplied
 
   // However long the rest takes, a gap that was already sealed off is left just as it was.
   claim every k in 0..@sites.size {

@@ -49,3 +49,22 @@ test "any crack seals, with all of its mineral accounted for" (drawn: [(u8, u8, 
   expect not vein.fed_sites().has(true)
   expect vein.deposited() + vein.left_over == vein.supplied
 }
+
+test "once it's eased off, each place fills at a trickle's pace, however that rounded its width" {
+  // A flood closes these in 10, 4 and 10 ticks, and a trickle in 10, 8 and 5.
+  flood = straight([200, 80, 100]).sites.map(it => Site { ..it, left_rate: 10, right_rate: 10 })
+  sites = flood[..2] + [Site { ..flood[2], left_rate: 5, right_rate: 5 }]
+  trickle = [
+    flood[0],
+    Site { upstream: 0, width: 88, left_rate: 5, right_rate: 6 },
+    Site { upstream: 1, width: 100, left_rate: 15, right_rate: 5 },
+  ]
+
+  var vein = Vein.new(sites, easing: Easing { tick: 3, trickle })
+  for _ in 0..3 { vein.grow() }
+  expect vein.fills.map(fill => (fill.left, fill.right)) == [(30, 30), (30, 30), (15, 15)]
+  vein.grow()
+  expect vein.fills.map(fill => (fill.left, fill.right)) == [(40, 40), (34, 36), (30, 20)]
+  vein.heal()
+  expect vein.ticks == 10 and vein.fills.map(room_in) == [0, 0, 30]
+}
