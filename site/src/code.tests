@@ -1,6 +1,6 @@
 import math { pi }
 import ./game { Game }
-import ./lasting { full_stone }
+import ./lasting { eased_recipe, full_stone }
 import ./stone { blow_at }
 
 const letters_and_digits = "ABCDEFGHIJKLMNOPQRSTUVWXYZabcdefghijklmnopqrstuvwxyz0123456789"
@@ -36,14 +36,15 @@ test "the angles at both ends of what a player can reach are possible" {
   expect read(write(Recipe.of(game.stone))) == Recipe.of(game.stone)
 }
 
-test "the longest code is 285 letters and digits" {
-  code = write(Recipe.of(full_stone(1)))
-  expect code.size == 285 and code.bytes.all(it => letters_and_digits.has(it))
+test "the longest code is 285 letters and digits, or 298 if a flow was eased off" {
+  (recipe, size) = each((Recipe.of(full_stone(1)), 285), (eased_recipe(), 298))
+  code = write(recipe)
+  expect code.size == size and code.bytes.all(it => letters_and_digits.has(it))
 }
 
 test "a code can't be read if it's cut short, is added to, or has any one character changed" {
   set_time_limit(2m)
-  whole = Recipe.of(full_stone(2))
+  whole = if each(false, true) { eased_recipe() } else { Recipe.of(full_stone(2)) }
   code = write(Recipe { ..whole, strikes: whole.strikes[..each(1..=8)] })
   expect read(code) is not none
   for at in 0..code.size {
@@ -78,11 +79,31 @@ test "nor can one that describes an impossible stone, though its checksum is rig
   }
 }
 
+fn with_easing(feed: Feed, tick: Size) -> Recipe {
+  var recipe = with_blow(blow_at(10, 10, 1))
+  (recipe.strikes[1].feed, recipe.strikes[1].eased_at) = (feed, tick)
+  recipe
+}
+
+test "a stream or a flood can have been eased off at any tick of its growth, and at no other" {
+  for tick in 1..2048 {
+    for feed in Feed.all {
+      recipe = with_easing(feed, tick)
+      expect read(write(recipe))
+        == if feed != :trickle and tick <= 280 { some(recipe) } else { none }
+    }
+  }
+
+  // This is written in format 2 with nothing eased off, which would give its stone a second link.
+  expect read(write(with_easing(:flood, 0))) is none
+}
+
 test "a forged code is refused, or else it makes a stone that has that very code" (
   changes: [(u8, u8)],
 ) {
   set_time_limit(2m)
-  whole = codec.from_base32(write(with_blow(blow_at(10, 10, 1)))) else panic("a code is base32")
+  sound = each(with_blow(blow_at(10, 10, 1)), with_easing(:flood, 100))
+  whole = codec.from_base32(write(sound)) else panic("a code is base32")
   var bytes = copy whole[..whole.size - 4]
   for (at, byte) in changes[..min(changes.size, 3)] { bytes[Int(at) % bytes.size] = byte }
   bytes.put_be32(crc.crc32(0, bytes))

@@ -13,8 +13,8 @@ pub table Feed | label: Str | haste: F32 {
   flood        | "Flood"    | 0.85
 }
 
-// About how long the mouth takes to close.
-const mouth_ticks: F32 = 280
+// How long the mouth takes to close.
+pub const mouth_ticks = 280
 
 // This many micrograms of mineral fill one square unit of crack.
 const density: F32 = 200
@@ -33,7 +33,7 @@ pub fn Feed.sites(self, made: Fracture) -> List<Site> {
     stretch = stretches[k]
     by_distance = 1 - 0.7 * stretch.along / farthest
     by_width = 0.15 + 0.85 * stretch.radius() / mouth_radius
-    ticks = mouth_ticks * mix(by_distance, by_width, @haste)
+    ticks = F32(mouth_ticks) * mix(by_distance, by_width, @haste)
     site_for(stretch, made.upstream[k], made.on_slab[k], ticks.to_int_clamped(1, 1000))
   })
 }

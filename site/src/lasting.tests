@@ -76,3 +76,18 @@ test "a code of the first format still makes its stone, and that stone still has
     "amethyst flood",
   ]
 }
+
+// The same blows, with two of its floods and two of its streams eased off.
+pub fn eased_recipe() -> Recipe {
+  var recipe = code.read(eight_veins) else panic("it was written by the page")
+  for (k, tick) in [(0, 30), (1, 1), (6, 280), (7, 111)] { recipe.strikes[k].eased_at = tick }
+  recipe
+}
+
+const eased_veins = "AIEEDR5CYAB5MQPEWH2MF7GC766QC5TQH4QOAAQYMVJXGABNYPJ4EJCDCMVPYP6A7SKD65GKUICSMMFQAAAUHABBVVBTG4H5IAIPO6Z7IMB4ODMQN6WAAHCDXEDLPQX5FEDEA2IIKY7UECUWFGFY7ZIAATBZ4WHMYIXU4J2AUMEQUP2MHILCRLAGXYABFQXZ5JKEGLNKA5AMP62VH5NJM5BZRNJEEIYJYONUAACC6CAABPY6H7JD6MRFI44YBUXQBX5EGTIAADBJWZTGH2NH2TR7IAAAAK65TWVMCPBMJM"
+
+test "so does a code of the second format, whose flows were eased off" {
+  stone = code.read(eased_veins)?.make() else panic("it was written by the page")
+  expect fingerprint(stone) == 2403536467 and code.write(Recipe.of(stone)) == eased_veins
+  expect Recipe.of(stone) == eased_recipe()
+}
