@@ -30,6 +30,9 @@ pub type Replacement = bare_stone | puzzle
 // While it's `asking`, a player has yet to say whether to keep the stone or discard it.
 pub type Phase = making | asking(Replacement) | studying(Study) | replaying(Replay)
 
+// A player's blow with a stream or a flood leaves the newest crack's flow `within_reach`.
+type Valve = out_of_reach | within_reach | eased_off
+
 // The stone `is_players` once a player has struck it, and `was_studied` once a study of it has
 // begun. `mineral` will feed the next crack, and is none once they've all been used.
 // `has_sea_finished` lasts from when the sea gives a player's stone back until the next blow.
@@ -47,6 +50,7 @@ pub type Game {
   pub readonly loupe: Loupe = Loupe.new(),
   pub readonly is_left_to_sea: Bool = false,
   pub readonly has_sea_finished: Bool = false,
+  valve: Valve = :out_of_reach,
   rested: F32 = 0,
   rng: Rng,
 }
@@ -64,6 +68,7 @@ pub type Game {
   claim if @phase is :studying(study) { study.is_of(@stone) }
   // What's played back, and so what the ledger counts, is this stone's history too.
   claim @playback.is_of(@stone)
+  claim if @valve == :within_reach { @is_players and @stone.can_be_eased_off() }
 
 pub fn Game.new(seed: Int) -> Game { Game { stone: Stone.new(seed), rng: random.new(seed) } }
 
@@ -103,6 +108,11 @@ pub fn Game.step(edit self, seconds: F32) {
   claim old @phase is :making
     or identical(@stone, old @stone)
     or (old @is_left_to_sea and @phase is :making and @stone.episodes.is_empty())
+
+  // The sea's blows can't be eased off, and waiting never gives a second chance.
+  claim if @can_ease_off() {
+    old @valve == :within_reach and identical(@stone, old @stone)
+  }
 
   @loupe.step(seconds)
   if edit @phase is :replaying(replay) {
@@ -180,6 +190,10 @@ pub fn Game.release(edit self, hand: Hand) {
   // A blow that lands makes the stone a player's, and letting go of nothing doesn't.
   claim @is_players == (old @is_players or @stone.episodes.size > old @stone.episodes.size)
   claim old @phase is :making or identical(self, old self)
+  claim if @stone.episodes.size > old @stone.episodes.size {
+    (@valve == :within_reach) == (old @feed != :trickle)
+  }
+
   claim if old @is_aimed_by_another(hand) { identical(self, old self) }
 
   if @is_aimed_by_another(hand) { return }
@@ -207,12 +221,39 @@ fn Game.strike(edit self, at: Vec2, angle: F32, force: F32) {
   if not @stone.strike(blow, mineral, @feed) { panic("a blow is only aimed where it can land") }
 
   (@is_players, @has_sea_finished) = (true, false)
+  @valve = if @feed == :trickle { :out_of_reach } else { :within_reach }
   @begin_episode(@stone.episodes.size - 1)
   @replace_used_mineral()
 }
 
 fn Game.replace_used_mineral(edit self) {
   if @mineral is some(chosen) and @stone.has(chosen) { @mineral = @stone.unused_minerals().first() }
+}
+
+// ## Easing off
+
+fn Game.is_healing(self) -> Bool {
+  @playback.showing is some(showing) and showing.instant.stage() != :sealed
+}
+
+pub fn Game.can_ease_off(self) -> Bool {
+  @phase is :making and @valve == :within_reach and @is_healing()
+}
+
+pub fn Game.is_easing_off(self) -> Bool { @valve == :eased_off and @is_healing() }
+
+pub fn Game.ease_off(edit self) {
+  claim if old @can_ease_off() { @valve == :eased_off } else { identical(self, old self) }
+
+  // It moves no crack and changes no older vein, and it leaves the choices and the sea as they are.
+  claim @stone.is_same_but_newest_vein(old @stone)
+  claim identical(self, Game { ..old self, stone: @stone, playback: @playback, valve: @valve })
+
+  if not @can_ease_off() { return }
+  showing = @playback.showing else panic("a crack is healing")
+  @stone.ease_off(showing.vein.ticks)
+  @playback.refresh(@stone)
+  @valve = :eased_off
 }
 
 // ## Leaving it to the sea
@@ -260,6 +301,7 @@ fn Game.let_sea_work(edit self) {
 fn Game.weather(edit self, blows: Int) {
   proved require @phase is :making
 
+  @valve = :out_of_reach
   for _ in 0..blows { sea.strike(edit @stone, edit @rng) }
   @playback.seek(@stone, F32(@stone.episodes.size))
   @replace_used_mineral()

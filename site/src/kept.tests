@@ -37,6 +37,17 @@ test "a stone that was healing and in question comes back healed, with its ledge
   expect back.phase is :making and back.is_players and not back.is_left_to_sea
 }
 
+test "a stone comes back as it was eased off, at any moment, and can't be eased off then" {
+  var game = struck(2)
+  make(edit game, :drag(0, 20, 90, 0))
+  game.step(each(0, 2.98, 4, 7.59))
+  if each(false, true) { game.ease_off() }
+
+  back = Game.resume(kept_of(game), 99) else panic("it can be read")
+  expect back.stone == game.stone and not back.can_ease_off() and not back.is_easing_off()
+  expect Game.open_link(link.code_of(game.stone), none, 1)?.stone == game.stone
+}
+
 test "a slab that the sea polished isn't kept, but one that was given up on is" {
   var game = Game.on_the_beach(1)
   run_for(edit game, 46)

@@ -68,6 +68,14 @@ pub fn Playback.seek(edit self, stone: Stone, position: F32) {
   @showing = showing
 }
 
+// Stays where it is in a history that has changed.
+pub fn Playback.refresh(edit self, stone: Stone) {
+  claim @is_of(stone)
+
+  @showing = none
+  @seek(stone, @position)
+}
+
 // The mineral of all the episodes so far, in micrograms.
 pub type Ledger {
   pub readonly supplied: Int = 0,

@@ -26,7 +26,7 @@ pub type Vein {
   pub readonly fills: List<Fill>,
   pub readonly supplied: Int,
   pub readonly left_over: Int,
-  pub readonly ticks: Int = 0,
+  pub readonly ticks: Size = 0,
 }
   claim @fills.size == @sites.size > 0 and is_tree(@sites)
   // Mineral supplied equals mineral in the vein plus mineral left over.
