@@ -1,4 +1,6 @@
 // Which stone the browser keeps, when each of its tabs may have another.
+import ./code
+import ./fracture { Blow }
 import ./game { Game }
 import ./kept { Kept }
 
@@ -11,7 +13,7 @@ pub fn Keeper.new(noted: Kept?) -> Keeper { Keeper { noted } }
 pub fn Keeper.choose(edit self, game: Game, kept: Kept?) -> Kept? {
   spec was = old @noted
   spec is_now = if game.is_from_link { none } else { game.kept() }
-  spec is_struck = game.phase is :making | :asking(_) and is_now?.code != was?.code
+  spec is_struck = game.phase is :making | :asking(_) and not has_same_blows(is_now, was)
   spec is_studied = game.phase is :studying(_) | :replaying(_) and is_now != was
   spec is_played = is_now is not none and not game.is_left_to_sea and (is_struck or is_studied)
   claim @noted == is_now
@@ -26,7 +28,7 @@ pub fn Keeper.choose(edit self, game: Game, kept: Kept?) -> Kept? {
   // Whatever becomes of the kept stone in its own tab is kept, so one that's discarded is gone.
   claim if kept is not none and kept == was and not game.is_from_link { result == is_now }
 
-  // Nothing else costs another tab its stone: not the sea, a choice of mineral, or a discard.
+  // Nothing else costs another tab its stone: not the sea, a choice, easing off or a discard.
   claim if not is_played and kept?.code != was?.code { result == kept }
 
   if game.is_from_link {
@@ -37,7 +39,7 @@ pub fn Keeper.choose(edit self, game: Game, kept: Kept?) -> Kept? {
   now = game.kept()
   before = replace(edit @noted, now)
   if now == before { return kept }
-  is_choice = is_being_made(now) and now?.code == before?.code
+  is_choice = is_being_made(now) and has_same_blows(now, before)
   if now is not none and not is_choice and not game.is_left_to_sea { return now }
 
   // Another tab may have gone on to study this very stone, and only a discard undoes that.
@@ -46,3 +48,13 @@ pub fn Keeper.choose(edit self, game: Game, kept: Kept?) -> Kept? {
 }
 
 fn is_being_made(kept: Kept?) -> Bool { kept?.progress is some(:making(_, _)) }
+
+// Easing off changes a stone's code, but it isn't a blow.
+fn has_same_blows(one: Kept?, other: Kept?) -> Bool {
+  one?.code == other?.code or (blows_in(one) is some(blows) and blows_in(other) == blows)
+}
+
+fn blows_in(kept: Kept?) -> List<Blow>? {
+  recipe = try code.read(try kept?.code)
+  recipe.strikes.map(strike => strike.blow)
+}

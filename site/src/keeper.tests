@@ -40,6 +40,18 @@ test "of two tabs, the one that was last struck or studied has the kept stone" {
   expect second.game.kept() is none and kept == first.game.kept()
 }
 
+test "easing off is kept, even with the sea on, but doesn't cost another tab its stone" {
+  var first = tab_with(Game.new(1)), second = tab_with(Game.new(2)), kept: Kept? = none
+  easing: List<Move> = [:leave_to_sea(each(false, true)), :wait(each(0, 16)), :ease_off]
+  first.play(edit kept, [blow] + easing)
+  expect first.game.is_easing_off() and kept == first.game.kept()
+
+  first.play(edit kept, [blow])
+  second.play(edit kept, [blow])
+  first.play(edit kept, easing)
+  expect first.game.is_easing_off() and kept == second.game.kept()
+}
+
 test "two tabs that have the same stone" {
   var first = tab_with(struck(2)), second = tab_with(struck(2)), kept = struck(2).kept()
   first.play(edit kept, [:choose(:amethyst)])
