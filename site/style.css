@@ -28,8 +28,10 @@ aside footer .primary { flex: 1 1 100%; }
 aside footer .primary:has(+ .back) { flex-basis: 55%; }
 aside footer .back { flex-basis: 40%; }
 .hint { font-size: 0.8rem; line-height: 1.35; color: var(--muted-foreground); }
-.segmented { display: flex; width: 100%; }
-.segmented button { flex: 1; }
+.flows { display: flex; gap: 0.4rem; }
+.flows > button { padding-inline: 0.6rem; }
+.segmented { display: flex; flex: 1; }
+.segmented button { flex: 1; padding-inline: 0.2rem; }
 
 .swatch { flex: none; width: 1.6rem; height: 1.6rem; }
 .tray { display: grid; grid-template-columns: 1fr 1fr; gap: 0.35rem; }

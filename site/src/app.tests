@@ -1,8 +1,8 @@
 import shading { Vec2, direction, vec2 }
 import test_tabs { BrowserTab, TestColor, becomes_true, css, wait }
 import ./helpers {
-  arrange, brightest_near, color_at, column, copy_link, drag, is_blue, is_fluid, is_hollow,
-  is_orange, is_red, is_sand, is_sea, is_white, ledger, lens_center, listed, mineral_of,
+  arrange, brightest_near, color_at, column, copy_link, drag, is_blue, is_clear_of_footer, is_fluid,
+  is_hollow, is_orange, is_red, is_sand, is_sea, is_white, ledger, lens_center, listed, mineral_of,
   named_crossing, open_beach, open_page, pixel_at, point_at, redraw, status, tap, vein_count,
 }
 
@@ -330,6 +330,21 @@ test "a flood seals off gaps, which go dark while the rest is still fed, and sta
   wait(2s)
   redraw(tab)
   expect count_dried(flooded, cross_sections(tab)) >= 3
+}
+
+test "a flood that's eased off in time leaves none of those gaps in the picture" {
+  set_time_limit(8m)
+  tab = open_page()
+  tab.click("Flood")
+  drag(tab, middle, vec2(400, 0))
+  wait(2800ms)
+  redraw(tab)
+  flooded = cross_sections(tab)
+  tab.click("Ease off")
+
+  wait(6s)
+  redraw(tab)
+  expect flooded.count(is_fluid) > 50 and count_dried(flooded, cross_sections(tab)) == 0
 }
 
 // How many pixels lower the top of the carnelian is on the right than on the left, added up over
@@ -699,20 +714,11 @@ test "Give up asks first, and no slip of the hand answers it" {
   expect status(tab) == "The polished slab tells its own story."
 }
 
-// Whether these all show without scrolling, above a footer whose buttons are all in the window.
-fn is_clear_of_footer(tab: BrowserTab, selector: Str) -> Bool {
-  (footer, panel) = (tab.bounding_box(css("aside footer")), tab.bounding_box(css("aside")))
-  tab.bounding_boxes(css(selector)).all(it => panel.y <= it.y and it.y + it.height <= footer.y)
-    and tab.bounding_boxes(css("aside footer button")).all(it => it.y + it.height <= 780)
-    and tab.bounding_box(css("aside > [role=status]")).y >= panel.y
-    and not tab.overflows_horizontally(css("aside"))
-}
-
 test "on a phone of 390 by 780, the flow buttons and a study's six veins show without scrolling" {
   set_time_limit(8m)
   tab = open_beach(has_touch: each(false, true))
   tab.resize(390, 780)
-  expect is_clear_of_footer(tab, ".segmented button")
+  expect is_clear_of_footer(tab, ".flows button")
 
   // This has the longest status.
   tab.click("New stone")
@@ -721,7 +727,7 @@ test "on a phone of 390 by 780, the flow buttons and a study's six veins show wi
   drag(tab, middle, vec2(400, 0))
   wait(9s)
   expect status(tab).ends_with("never fill. Now strike across it.")
-  expect is_clear_of_footer(tab, ".segmented button")
+  expect is_clear_of_footer(tab, ".flows button")
 
   tab.click("Find me a puzzle")
   tab.click("Discard it")

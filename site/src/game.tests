@@ -309,6 +309,17 @@ test "easing off later takes back nothing that has grown, and the crack seals wh
   expect eased.ledger().in_veins >= alone.ledger().in_veins
 }
 
+test "a hard flood that's eased off half a second into its growth has more in veins" {
+  var alone = struck_hard(:flood)
+  alone.step(3.46)
+  var eased = copy alone
+  eased.ease_off()
+  run_for(edit alone, 5)
+  run_for(edit eased, 5)
+  (more, less) = (eased.ledger().in_milligrams(), alone.ledger().in_milligrams())
+  expect more.in_veins > less.in_veins and more.left_over < less.left_over
+}
+
 test "a player's blow can be eased off with the sea on, and the sea's next blow can't" {
   var game = struck_hard(:flood)
   game.leave_to_sea(true)

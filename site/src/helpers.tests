@@ -118,6 +118,15 @@ pub fn copy_link(tab: BrowserTab) -> Text {
 
 // ## Looking
 
+// Whether these all show without scrolling, above a footer whose buttons are all in the window.
+pub fn is_clear_of_footer(tab: BrowserTab, selector: Str) -> Bool {
+  (footer, panel) = (tab.bounding_box(css("aside footer")), tab.bounding_box(css("aside")))
+  tab.bounding_boxes(css(selector)).all(it => panel.y <= it.y and it.y + it.height <= footer.y)
+    and tab.bounding_boxes(css("aside footer button")).all(it => it.y + it.height <= 780)
+    and tab.bounding_box(css("aside > [role=status]")).y >= panel.y
+    and not tab.overflows_horizontally(css("aside"))
+}
+
 pub fn color_at(tab: BrowserTab, place: Vec2) -> TestColor {
   (x, y) = pixel_at(tab, place)
   tab.color_at(css("canvas"), x, y)

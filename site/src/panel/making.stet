@@ -29,12 +29,15 @@ pub view Making(edit game: Game) {
     </p>
   </section>
   <section>
-    <div class="segmented" role="group" aria-label="Flow">
-      for feed in Feed.all {
-        <button aria-pressed={@game.feed == feed} on.click={@game.set_feed(feed)}>
-          {feed.label}
-        </button>
-      }
+    <div class="flows">
+      <div class="segmented" role="group" aria-label="Flow">
+        for feed in Feed.all {
+          <button aria-pressed={@game.feed == feed} on.click={@game.set_feed(feed)}>
+            {feed.label}
+          </button>
+        }
+      </div>
+      <button disabled={not @game.can_ease_off()} on.click={@game.ease_off()}>"Ease off"</button>
     </div>
     <p class="hint">"A faster flow chokes the narrow places, and seals off gaps behind them."</p>
   </section>
@@ -64,12 +67,13 @@ fn pips(mineral: Mineral) -> Text {
 }
 
 fn status(game: Game) -> Text {
-  if game.is_left_to_sea {
-    return "The sea is breaking and healing this stone. Tap it to take over, or drag across it to aim a blow."
-  }
-
   if game.aim?.hand == :keys {
     return "Keep holding, and aim with the arrow keys. Let go to strike, or press Escape not to."
+  }
+
+  if game.is_easing_off() { return "The flow eases to a trickle." }
+  if game.is_left_to_sea {
+    return "The sea is breaking and healing this stone. Tap it to take over, or drag across it to aim a blow."
   }
 
   if game.has_sea_finished {

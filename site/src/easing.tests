@@ -1,0 +1,132 @@
+// The page's tests of easing off a flood.
+import shading { vec2 }
+import test_tabs { BrowserTab, becomes_true, css, wait }
+import ./helpers {
+  choices, copy_link, drag, is_clear_of_footer, ledger, open_beach, open_page, pixel_at, reload,
+  status, tap, vein_count,
+}
+
+with test_tabs
+
+const ease_off = "Ease off"
+const eases = "The flow eases to a trickle."
+const sea_switch = "Let the sea strike it"
+
+fn strike_hard(tab: BrowserTab, flow: Str) {
+  tab.click(flow)
+  drag(tab, vec2(0, 0), vec2(400, 0))
+}
+
+fn wait_until_said(tab: BrowserTab, words: Str) {
+  expect becomes_true(9s, () => status(tab).contains(words))
+}
+
+test "a flood that's eased off while the water flows in seals solid, and Flood is still chosen" {
+  set_time_limit(8m)
+  tab = open_page()
+  expect tab.is_disabled(ease_off)
+  strike_hard(tab, "Flood")
+  wait_until_said(tab, "Water flows in")
+  tab.click(ease_off)
+  while not status(tab).contains("sealed") {
+    expect status(tab) == eases and tab.is_disabled(ease_off)
+    wait(200ms)
+  }
+
+  expect status(tab) == "The quartz has sealed the crack solid. Now strike across it."
+  expect choices(tab) == ["Carnelian", "Flood"] and tab.is_disabled(ease_off)
+}
+
+test "it can be pressed for a player's stream until that has sealed, and for no other blow" {
+  set_time_limit(8m)
+  tab = open_page()
+  strike_hard(tab, "Trickle")
+  always(() => tab.is_disabled(ease_off), () => wait(9s))
+
+  strike_hard(tab, "Stream")
+  always(() => tab.is_disabled(ease_off) == status(tab).contains("has sealed"), () => wait(9s))
+  expect status(tab).contains("has sealed")
+
+  tab.click(sea_switch)
+  always(() => tab.is_disabled(ease_off), () => wait(40s))
+  expect vein_count(tab) == 6
+}
+
+test "choosing Trickle while a flood heals only feeds the next blow" {
+  set_time_limit(8m)
+  tab = open_page()
+  strike_hard(tab, "Flood")
+  wait_until_said(tab, "Water flows in")
+  tab.click("Trickle")
+  expect tab.is_enabled(ease_off)
+  wait_until_said(tab, "The quartz has sealed the crack, and shut in gaps")
+
+  drag(tab, vec2(0, -100), vec2(0, 300))
+  wait_until_said(tab, "The carnelian has sealed the crack solid.")
+}
+
+test "a second blow finishes an eased vein solid, and can be eased off in its turn" {
+  set_time_limit(8m)
+  tab = open_page()
+  strike_hard(tab, "Flood")
+  tab.click(ease_off)
+  wait(400ms)
+  drag(tab, vec2(0, -100), vec2(0, 300))
+  expect ledger(tab)[1] > 0 and tab.is_enabled(ease_off)
+  expect status(tab) == "Cracks run out from the blow, and the stone parts."
+
+  tab.click("Hand it to a friend")
+  tab.click("Give up")
+  tab.click("Show me")
+  tab.type("Time", "100")
+  expect tab.texts(css(".caption")) == ["The quartz has sealed the crack solid."]
+}
+
+test "on a phone, it's pressed without scrolling, and nothing shifts" {
+  set_time_limit(8m)
+  tab = open_beach(has_touch: true)
+  tab.resize(390, 780)
+  tab.click("New stone")
+  tab.click("Flood")
+  buttons = css(".flows button, aside footer .primary")
+  before = tab.bounding_boxes(buttons)
+  expect before.size == 5 and is_clear_of_footer(tab, ".flows button")
+
+  always(
+    () => tab.bounding_boxes(buttons) == before,
+    () => {
+      (x, y) = pixel_at(tab, vec2(0, 0))
+      tab.finger_down(css("canvas"), x, y)
+      tab.finger_up()
+      wait(2s)
+      tab.finger_down(ease_off, 20.0, 15.0)
+      tab.finger_up()
+      expect status(tab) == eases
+      wait(7s)
+    },
+  )
+}
+
+test "it leaves the sea on, and a reload and a link both give the vein as it was eased off" {
+  set_time_limit(8m)
+  tab = open_page()
+  tap(tab, vec2(100, 100))
+  strike_hard(tab, "Flood")
+  tab.click(sea_switch)
+  wait(3600ms)
+  unslowed = copy_link(tab)
+  tab.click(ease_off)
+  expect status(tab) == eases and tab.is_checked(sea_switch)
+  address = copy_link(tab)
+  wait_until_said(tab, "The sea is breaking")
+  figures = ledger(tab)
+
+  reload(tab)
+  expect ledger(tab) == figures and copy_link(tab) == address and address != unslowed
+  tab.close()
+
+  friend = open_beach(address, browser: "friend")
+  friend.click("Give up")
+  friend.click("Show me")
+  expect ledger(friend) == figures
+}
