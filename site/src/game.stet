@@ -367,6 +367,7 @@ pub fn Game.hand_over(edit self) {
 // off the last blow for the same reason.
 fn Game.begin_study(edit self, take study: Study) {
   proved require study.is_of(@stone)
+  claim @playback.is_at_end(@stone)
 
   @playback.seek(@stone, F32(@stone.episodes.size))
   (@aim, @loupe, @is_left_to_sea) = (none, Loupe.new(), false)

@@ -37,7 +37,9 @@ pub fn Recipe.is_possible(self) -> Bool {
     if not could_land or @strikes[..k].any(earlier => earlier.mineral == mineral) { return false }
 
     // A flow that's eased off before anything grows is recorded as a trickle.
-    if eased_at is some(tick) and (feed == :trickle or not (0 < tick <= mouth_ticks)) { return false }
+    if eased_at is some(tick) and (feed == :trickle or not (0 < tick <= mouth_ticks)) {
+      return false
+    }
   }
 
   true

@@ -54,6 +54,8 @@ pub fn Stone.strike(edit self, blow: Blow, mineral: Mineral, feed: Feed) -> Bool
     @episodes.size == old @episodes.size + 1 and @episodes[@episodes.size - 1].mineral == mineral
   }
 
+  claim if result { @episodes[@episodes.size - 1].vein.easing is none }
+
   // A new episode adds nothing to an older vein, not even where it breaks into a gap.
   claim every k in 0..old @episodes.size {
     identical(@episodes[k], (old @episodes)[k]) and identical(@cracks[k], (old @cracks)[k])
