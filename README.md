@@ -38,6 +38,11 @@ Each proof is about calls that return, and none says what a view draws.
   crack's shape is only tested. (vein.stet, feed.stet, stone.stet)
 - **Every crack seals.** Growth comes to an end with the mouth closed, the supply never runs out
   first, and crystals never outgrow their crack. (vein.stet)
+- **Easing off moves no crack and changes no older vein,** nor the chosen mineral, the chosen flow or the
+  sea's switch. It's done at most once for a crack, and never for a trickle or a blow of the sea's. The
+  three rules above hold for an eased vein too. Until it's eased off, a vein grows at its own rates.
+  That it can be pressed until the crack has sealed, and the pace afterward, are only tested.
+  (game.stet, stone.stet, vein.stet)
 - **The younger vein cuts the older.** At any point of the slab, the vein that the game finds is the
   youngest that passes there. The geometry that says whether one passes is only tested. (crack.stet)
 - **Every ring is on its younger vein, which touches the older on both sides,** and is clear of the
@@ -61,17 +66,18 @@ Each proof is about calls that return, and none says what a view draws.
   were. "Show me" does nothing unless it's open. Double clicks and Escape are only tested. (game.stet)
 - **A link holds up to eight veins in at most 300 letters and digits.** (code.stet)
 - **A link that opens is a study of a healed stone, which nobody can strike.** The stone has just the
-  outline, blows, minerals and flows that were read from the link. The study is the one that was left
-  unfinished, or else has no tries and a list that isn't an answer, unless there are no rings. That a
-  link reads back as it was written, and that a damaged one is refused, is only tested. (game.stet,
-  recipe.stet)
+  outline, blows, minerals, flows and moments of easing off that were read from the link. The study is
+  the one that was left unfinished, or else has no tries and a list that isn't an answer, unless there
+  are no rings. That a link reads back as it was written, and that a damaged one is refused, is only
+  tested. (game.stet, recipe.stet)
 - **A kept stone that can be read comes back healed,** with the sea off and no question open, and with
   the mineral and flow, the list and tries, or the verdict that was kept. That the page can read all that
   it keeps is only tested. (game.stet)
 - **A link's stone never changes which stone is kept, and nor does an idle tab.** A stone that a player
   has just struck or studied is kept, and discarding the kept stone forgets it. The sea, a choice or a
   discard never costs another tab a different stone. That's the rule that chooses. That the page asks it
-  after each change, and saves its answer, is only tested. (keeper.stet)
+  after each change and saves its answer, and that easing off is told from a blow, is only tested.
+  (keeper.stet)
 - **The ring that's named is the one that "Next crossing" or a refused order went to.** Once the player
   moves the loupe, it's the nearest that the loupe's center is inside, if any, and a tie goes to the
   lower number. Its two minerals are put in alphabetical order, whichever is older. The distances, the
@@ -95,6 +101,8 @@ Each proof is about calls that return, and none says what a view draws.
   read about one ring in 300, and it sees about one crossing in 400 that has no ring. Most of both are
   in knots of eight veins.
 - That the shader draws the older vein on both sides of each ring, on six stones.
+- That easing off at once gives Trickle's very stone, and that easing off later takes back nothing that
+  has grown, seals the crack in the same tick, and leaves the vein no less solid.
 - That a replay grows the same veins, and the count of orders that fit.
 - The shader's own copy of the walk from the youngest vein to the oldest. On stones with eight veins,
   it draws the vein that the game finds, except within 0.2 mm of a wall and for specks in a fork.
@@ -102,8 +110,9 @@ Each proof is about calls that return, and none says what a view draws.
 - That the loupe moves off whatever it's looking at, in windows of many shapes.
 - That just the named ring is bold, and that the list of veins stays put as its name comes and goes, in
   four sizes of window.
-- That the same blows make the same stone. Four stones of eight veins are pinned bit for bit, and so is
-  the link above (lasting.tests). A change that fails those tests breaks links that have been sent.
+- That the same blows make the same stone. Four stones of eight veins are pinned bit for bit, and so are
+  the link above and one with flows eased off (lasting.tests). So a crack that isn't eased off heals as
+  it always has. A change that fails those tests breaks links that have been sent.
 - That every cut and every change of one character is refused, on links of each length.
 - Copying, the address, two tabs, a browser that won't copy or save, and the fit on a phone. All of that
   has only been tried in Chromium.
@@ -153,11 +162,17 @@ It has only been run on Chromium's software GPU, so its frame rate on a real one
   there but can't be pressed.
 - Before any crystal has grown, it gives just the vein that Trickle would have. Later, the crystals at
   each place grow from then on at the pace that a trickle has there, so the sooner it's pressed, the
-  more solid the vein.
-- The crack seals when it would have, and until then the page says "The flow eases to a trickle."
+  more solid the vein. Crystals grow in whole ticks, so of two presses that make almost the same vein,
+  the later can come out ahead by a sliver, which was at most about 0.1% on 400 stones.
+- A place where a crack only grazes the rim can't grow any slower, so the branch beyond it may keep a
+  larger gap. That was so on 1 of 6,000 stones, whose vein still gained as a whole.
+- The crack seals when it would have, and until then the page says "The flow eases to a trickle." It
+  says so with the sea on too, and gives way only to the help for aiming by the keys.
+- It can't be pressed while the page asks whether to discard the stone.
 - It moves no crack and changes no older vein. It leaves the chosen mineral, the chosen flow and the
   sea's switch as they are, and the flow buttons choose only for the next blow.
-- A link, a reload and a replay all give the vein as it was eased off.
+- A link, a reload and a replay all give the vein as it was eased off, though a replay's captions don't
+  mention it. A link that was copied before the press has the vein as it would have been.
 
 ### Sending, keeping and opening a stone
 
