@@ -360,6 +360,12 @@ fn Game.replace_with(edit self, replacement: Replacement) {
 pub fn Game.can_hand_over(self) -> Bool { @phase is :making and @stone.episodes.size >= 2 }
 
 pub fn Game.hand_over(edit self) {
+  claim if old @can_hand_over() {
+    @phase is :studying(study)
+      and study.checks == 0
+      and (study.crossings.is_empty() or not study.is_right())
+  }
+
   if @can_hand_over() { @begin_study(Study.new(@stone, edit @rng)) }
 }
 
