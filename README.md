@@ -25,58 +25,59 @@ from both walls until the crack seals. Then someone else works out what happened
 
 ### Proved
 
-Each proof is about calls that return, and none says what a view draws.
+The proofs are about the game's rules, and don't rule out a panic or a hang. Two things are only
+tested throughout: that each button and key is tied to the right rule, and what the page draws.
 
 - **Mineral supplied equals mineral in veins plus mineral left over.** That holds for each vein at
-  every tick. The ledger's figures are the totals of the episodes that have played, and of the one
-  that's showing once its crack has opened. The milligrams that the panel is given add up exactly too,
-  and each is within one of its total. Which moment is showing is only tested. (vein.stet,
-  playback.stet)
+  every tick of its growth. The ledger totals the veins that have healed so far, and the next once its
+  crack has opened. Its milligrams add up exactly too, and rounding moves each figure by less than one.
+  That it's the ledger for the right moment is only tested. (vein.stet, playback.stet)
 - **A sealed-off gap gets no more.** A place in a crack grows if and only if the whole way to it
   from the blow is open. It grows from both walls, except perhaps in the tick that closes it. A later
-  episode never adds to an older vein, even where it breaks into a gap. That this way follows the
+  blow never adds to an older vein, even where it breaks into a gap. That the way to a place follows the
   crack's shape is only tested. (vein.stet, feed.stet, stone.stet)
-- **Every crack seals.** Growth comes to an end with the mouth closed, the supply never runs out
+- **Every crack seals.** Growth ends with the crack closed where the blow fell. The supply never runs out
   first, and crystals never outgrow their crack. (vein.stet)
 - **Easing off moves no crack and changes no older vein,** nor the chosen mineral, the chosen flow or the
   sea's switch. It's done at most once for a crack, and never for a trickle or a blow of the sea's. The
-  three rules above hold for an eased vein too. Until it's eased off, a vein grows at its own rates.
-  That it can be pressed until the crack has sealed, and the pace afterward, are only tested.
-  (game.stet, stone.stet, vein.stet)
+  eased vein still seals, and its mineral adds up. The rest is only tested: that the press takes back no
+  crystal and fills no gap that was already sealed off, the pace afterward, and that it can be pressed
+  until the crack has sealed. (game.stet, stone.stet, vein.stet)
 - **The younger vein cuts the older.** At any point of the slab, the vein that the game finds is the
   youngest that passes there. The geometry that says whether one passes is only tested. (crack.stet)
 - **Every ring is on its younger vein, which touches the older on both sides,** and is clear of the
-  rim. Close by on each side, the older also shows at a point that's 0.5 mm inside the slab, with
-  nothing younger 0.2 mm from it in four directions. The survey checks all that of each ring as it finds
-  it, and no pair of veins has two. The sides are taken across a heading that's only tested. So is
-  finding the crossings, since a survey that found none would keep this rule. (crossings.stet)
-- **Checking an order solves the puzzle if and only if it names each episode once and agrees with all
+  rim. On each side, at least a speck of the older lies close by, 0.5 mm inside the slab and with
+  nothing younger 0.2 mm from it in four directions. No pair of veins has two rings. The game checks all
+  that of each ring as it finds it. Finding the crossings, which way their sides lie, and whether an eye
+  can read a ring are only tested. (crossings.stet)
+- **Checking an order solves the puzzle if and only if it names each vein once and agrees with all
   of that stone's rings.** So the true order is never refused. A wrong one leaves the study open, and
   is shown a ring that it has backward. A fresh list never begins as an answer, unless there are no
   rings. (puzzle.stet, study.stet, game.stet)
 - **No blow lands on a stone that's being studied or replayed,** or while the page asks whether to
   discard it, from a player or from the sea. (game.stet)
 - **Neither time nor the sea ever polishes or replaces a player's stone,** or takes it past six veins.
-  A blow that a player lets go makes it a player's. That no other control undoes that is only tested, and
+  A player's blow makes a stone a player's. That it stays so whatever else is pressed is only tested, and
   so is that the sea strikes it at all, and then switches itself off. (game.stet)
-- **Asking for a new stone or a puzzle only opens a question, if a player's stone is being made.** No
+- **While a player's stone is being made, asking for a new stone or a puzzle only opens a question.** No
   other stone gets one, and keeping the stone leaves it as it was. That a double click or a second Enter
   doesn't discard it is only tested. (game.stet)
 - **"Give up" only opens a question,** and "Keep trying" closes it with the list and the tries as they
   were. "Show me" does nothing unless it's open. Double clicks and Escape are only tested. (game.stet)
 - **A link holds up to eight veins in at most 300 letters and digits.** (code.stet)
-- **A link that opens is a study of a healed stone, which nobody can strike.** The stone has just the
-  outline, blows, minerals, flows and moments of easing off that were read from the link. The study is
-  the one that was left unfinished, or else has no tries and a list that isn't an answer, unless there
-  are no rings. That a link reads back as it was written, and that a damaged one is refused, is only
-  tested. (game.stet, recipe.stet)
-- **A kept stone that can be read comes back healed,** with the sea off and no question open, and with
-  the mineral and flow, the list and tries, or the verdict that was kept. That the page can read all that
-  it keeps is only tested. (game.stet)
+- **A link that opens is a study of a healed stone, which nobody can strike.** If it's the last link and
+  its study was left unfinished, that resumes. Otherwise it's a fresh study with no tries. That a damaged
+  link is refused is only tested. (game.stet)
+- **A kept stone that can be read comes back healed,** with the sea off and no question open. It has
+  the mineral and flow, the list and tries, or the verdict that was kept. (game.stet)
+- **A link's stone or a kept one is made again from just the blows that were read,** on the outline
+  that was read. That it's the very stone that was sent or kept is only tested: both that a stone reads
+  back as it was written, and that its blows, flows and moments of easing off make the same veins.
+  (game.stet, recipe.stet)
 - **A link's stone never changes which stone is kept, and nor does an idle tab.** A stone that a player
-  has just struck or studied is kept, and discarding the kept stone forgets it. The sea, a choice or a
-  discard never costs another tab a different stone. That's the rule that chooses. That the page asks it
-  after each change and saves its answer, and that easing off is told from a blow, is only tested.
+  has just struck or studied is chosen for keeping, and discarding the kept stone forgets it. The sea, a
+  choice of mineral or flow, or a discard never costs another tab a different stone. That the page saves
+  the chosen stone after each change, and that easing off doesn't count as a blow, is only tested.
   (keeper.stet)
 - **The ring that's named is the one that "Next crossing" or a refused order went to.** Once the player
   moves the loupe, it's the nearest that the loupe's center is inside, if any, and a tie goes to the
@@ -85,9 +86,9 @@ Each proof is about calls that return, and none says what a view draws.
   (study.stet, game.stet, minerals.stet)
 - **While one finger, mouse or keyboard is aiming a blow, no other can turn it, let it go or drop it.**
   That the page tells them apart is only tested. (game.stet)
-- **Strength decides a deflection.** A weaker vein or a shallower angle never makes one less likely.
-  The strongest veins turn no crack, and any other turns one that grazes it. That cracks follow this
-  rule is only tested, and the thinnest veins turn none. (minerals.stet)
+- **A vein's strength decides whether it turns a crack.** A weaker vein or a shallower angle never makes
+  a turn less likely. The strongest veins turn no crack, and any other turns one that grazes it. That
+  cracks follow this rule is only tested, and the thinnest veins turn none. (minerals.stet)
 
 ### Only tested
 
