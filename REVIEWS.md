@@ -53,3 +53,58 @@ as README.md's rule for two tabs allows.
 4. **A vein that's been moved by the keys but not dropped isn't where it seems to be.** Press Space on a
    row's handle and Down twice, and then click "Check this order". The row jumps back, and the old order
    is checked and counted as a try.
+
+## 2027-01-09, a second look, at cae2287
+
+One bug, which loses the kept stone on a slow touch screen. The program hasn't changed since the review
+above, so I looked where that didn't.
+
+### What I tried
+
+- **The built page, in Chromium.** Double taps by touch, with the processor slowed too. Phones on their
+  side, short windows, windows from 1 to 9,000 pixels wide, and forced colors. Drags that end on the
+  panel or outside the window, moving rows by Tab and the arrows or by two taps, and the replay's slider.
+  The page under a folder and with a query, and Back to it from another page.
+- **Time.** Over half an hour of the sea's work, sped up, left the script's memory level. With the clock
+  30 days on, the picture was still sound.
+- **Links in other browsers.** Opening the link of eight veins calls none of the browser's own sine,
+  arctangent or the like, and making those wrong changed neither its count of rings nor its ledger.
+- **Easing off.** 1,000 floods, each eased off before its crystals grew and again just after.
+- **Not tried:** a real GPU, a real phone, or any other browser.
+
+### Bug: a double tap on "Back to my stone" can throw that stone away
+
+- **Input.** On a touch screen of 390 by 780, strike a new stone three times. Press "Hand it to a friend",
+  "Give up" and "Show me", so that the kept stone is a polished slab. Open README.md's link, and solve it
+  or give up. Then tap "Back to my stone" twice, 0.2 seconds apart.
+- **Right answer.** The polished slab comes back, and is still kept. README.md says that opening a link
+  "never loses the kept stone" and that "Back to my stone" returns to it. A double click with a mouse did
+  just that, every time.
+- **What it did.** The second tap pressed "New stone", which comes up in the same place. The page showed a
+  bare stone and asked nothing. The kept stone was gone from the browser's storage, and a reload gave one
+  of the sea's.
+- **How often.** It takes a slow device, where the page is busy for about half a second after the first
+  tap. On the software GPU it happened in 1 of 3 tries, and in 5 of 5 with the drawing skipped. With no
+  GPU, a slab of eight veins was lost with the processor slowed ten times, but not six.
+- **The same double tap does other harm.**
+  - If the kept stone is still being made, it presses "Hand it to a friend", and the stone can never be
+    struck again. That was seen with three veins on the software GPU, with the drawing skipped.
+  - If it's a study, it presses "Check this order", which spends a try and gives away a crossing. So does a
+    double tap on "Hand it to a friend". Both were seen with six ordinary veins, no GPU and the processor
+    slowed only four times, so they don't need the long freeze of the first review.
+
+### For the owner to decide
+
+1. **A flood that's eased off just too late is said to have gaps that nobody can see.** Of 1,000 floods
+   eased off 0.17 seconds into their growth, 615 ended with "… and shut in gaps that will never fill". In
+   521 of those, no place had more than 0.5% of its width open, which is drawn as solid. To see one, put
+   `#AIBECSSR3EAAJQ4WAAAAAAAAAA74AAAAHXGMZTIAAAAAAAKCAAAAAAAAAAAAAPOMZTGT7AAAAAAAAAAAYONYT2I` in the
+   address and give up. The quartz's gaps come to 0.025 mg of 9,489.
+2. **In a short window, the footer hides the list of veins.** On a phone on its side, a study opens with
+   one whole row in sight at 844 by 390, and none at 667 by 331, though the panel can be scrolled. At 1,366
+   by 625, Tab goes to the eighth vein while it's behind the footer, and the panel doesn't scroll to it.
+3. **A tap on the loupe's glass can strike the stone that's hidden under it.** At 390 by 780, tap just
+   inside the top of the glass. A mineral is spent on a place that the player couldn't see.
+4. **"Link copied. 3 crossings, and 1 order fits." stays up for a few seconds after "Hand it to a friend".**
+   That tells the friend how many answers there are, which a study otherwise keeps back. On a phone it also
+   covers the study's instructions.
