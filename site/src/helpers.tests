@@ -20,6 +20,32 @@ pub fn open_beach(address: Str = "/", browser: Str = "tab", has_touch: Bool = fa
   tab
 }
 
+// A touch screen. It's much quicker to test with no GPU, though the game's time then stands still.
+pub fn open_phone(address: Str = "/", has_gpu: Bool = false) -> BrowserTab {
+  tab = open_blank_tab()
+  tab.add_touch_screen()
+  if has_gpu {
+    tab.add_gpu()
+    tab.set_gpu_drawing(false)
+  }
+
+  tab.resize(390, 780)
+  tab.set_frame_rate(20)
+  visit(tab, address)
+  tab
+}
+
+// Taps whatever is at this pixel of the window.
+pub fn touch(tab: BrowserTab, x: F64, y: F64) {
+  tab.finger_down(css("main"), x, y)
+  tab.finger_up()
+}
+
+pub fn middle_of(tab: BrowserTab, target: Str) -> (F64, F64) {
+  box = tab.bounding_box(target)
+  (box.x + box.width / 2, box.y + box.height / 2)
+}
+
 pub fn reload(tab: BrowserTab) {
   tab.reload()
   wait(400ms)
