@@ -37,7 +37,9 @@ pub fn open_phone(address: Str = "/", has_gpu: Bool = false) -> BrowserTab {
 
 // Taps whatever is at this pixel of the window.
 pub fn touch(tab: BrowserTab, x: F64, y: F64) {
-  tab.finger_down(css("main"), x, y)
+  uppermost = css(if tab.count(css("dialog")) > 0 { "dialog" } else { "main" })
+  box = tab.bounding_box(uppermost)
+  tab.finger_down(uppermost, x - box.x, y - box.y)
   tab.finger_up()
 }
 

@@ -1,7 +1,9 @@
 // The page's tests of presses that come too soon to be meant for the screen that gets them.
 import shading { vec2 }
-import test_tabs { BrowserTab, css, wait }
-import ./helpers { arrange, middle_of, open_phone, reload, status, tap, touch, vein_count, visit }
+import test_tabs { BrowserTab, becomes_true, css, wait }
+import ./helpers {
+  arrange, copy_link, middle_of, open_phone, reload, status, tap, touch, vein_count, visit,
+}
 import ./lasting { eight_veins }
 
 with test_tabs
@@ -98,4 +100,116 @@ test "a double tap on a wrong Check this order is one try" {
   arrange(tab, true_order)
   tab.tap(check)
   expect status(tab).starts_with("Right, after 2 tries!")
+}
+
+// ## Every such screen, button and hand
+
+type Arrival = handed_over | solved | link_solved | back_to(Stage)
+
+// It returns as the screen comes up.
+fn arrive(tab: BrowserTab, arrival: Arrival) {
+  match arrival {
+    :handed_over => {
+      keep_stone(tab, :making)
+      tab.click(hand_over)
+    }
+    :solved | :link_solved => {
+      keep_stone(tab, :studying)
+      if arrival == :link_solved { visit(tab, copy_link(tab)) }
+      arrange(tab, true_order)
+      tab.click(check)
+    }
+    :back_to(stage) => {
+      keep_stone(tab, stage)
+      visit(tab, "/#{eight_veins}")
+      tab.click(back)
+    }
+  }
+
+  is_being_made = arrival == :back_to(:making)
+  expect becomes_true(1s, () => vein_count(tab) == 3 and tab.is_visible(hand_over) == is_being_made)
+}
+
+type Hand = finger | mouse | enter | space
+
+fn press(tab: BrowserTab, hand: Hand, button: Str, held_for: Duration = 0s) {
+  match hand {
+    :finger => tab.finger_down(button, 10.0, 10.0)
+    :mouse => {
+      tab.point_at(button, 10.0, 10.0)
+      tab.pointer_down()
+    }
+    :enter | :space => {
+      tab.focus(button)
+      tab.key_down(hand.name)
+    }
+  }
+
+  wait(held_for)
+  match hand {
+    :finger => tab.finger_up()
+    :mouse => tab.pointer_up()
+    :enter | :space => {
+      if held_for > 0s { tab.key_repeat(hand.name) }
+      tab.key_up(hand.name)
+    }
+  }
+}
+
+// All that a button can change.
+fn state(tab: BrowserTab) -> List<Text?> {
+  [tab.screen(), tab.stored(:local, "stone"), tab.stored(:local, "link"), tab.copied()]
+}
+
+test "a footer ignores every press that begins in its first second, and takes the next" {
+  set_time_limit(8m)
+  tab = open_phone()
+  arrive(
+    tab,
+    each(
+      :handed_over,
+      :solved,
+      :link_solved,
+      :back_to(:making),
+      :back_to(:studying),
+      :back_to(:polished),
+    ),
+  )
+  hand = each(Hand.all)
+  tab.set_clipboard("")
+  before = state(tab)
+  buttons = tab.texts(css("aside footer button:enabled"))
+  for pause in [0ms, 600ms, 350ms] {
+    wait(pause)
+    for button in buttons {
+      press(tab, hand, button)
+      expect state(tab) == before
+    }
+  }
+
+  press(tab, hand, buttons[0], held_for: 200ms)
+  wait(200ms)
+  expect state(tab) == before
+  press(tab, hand, "Copy a link")
+  expect tab.copied() != ""
+}
+
+test "in a window of any size, a button that's tapped twice costs no more than if it's tapped once" {
+  set_time_limit(8m)
+  (width, height) = each((390, 780), (844, 390), (667, 331), (1366, 625), (640, 260), (640, 220))
+  tab = open_phone()
+  tab.resize(width, height)
+  tap_twice(tab, "Find me a puzzle", 600ms)
+  tab.press("escape")
+  expect status(tab).starts_with("A younger vein cuts")
+
+  // A question may lie over the footer, and then its answer uncovers a button.
+  for answer in ["Keep trying", "Show me"] {
+    wait(1500ms)
+    tab.click("Give up")
+    wait(1s)
+    tap_twice(tab, answer, 600ms)
+    tab.press("escape")
+    expect not status(tab).starts_with("Not yet") and vein_count(tab) == 6
+  }
 }
