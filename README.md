@@ -117,6 +117,8 @@ tested throughout: that each button and key is tied to the right rule, and what 
 - That every cut and every change of one character is refused, on links of each length.
 - Copying, the address, two tabs, a browser that won't copy or save, and the fit on a phone. All of that
   has only been tried in Chromium.
+- That a double tap costs no stone and no try. Each screen's buttons are pressed too soon by a finger, a
+  mouse and the keys (pressing.tests), and one is tapped while the page is stalled (test/busy_page.mjs).
 - That a touch which the browser takes away drops its blow.
 - That the polish has a sheen, with no hard edge except at the slab's rim.
 - The rest of the picture, and the page. Page tests look in the picture for the crack, the fluid, the
@@ -155,6 +157,15 @@ It has only been run on Chromium's software GPU, so its frame rate on a real one
   who moves the loupe is still told which vein is under it, inside a ring too.
 - A blow that lands while the last crack is still healing finishes that one at once.
 - Giving the stone to the sea drops a blow that's being aimed.
+
+### Double taps
+
+- When "Back to my stone", "Hand it to a friend" or a right "Check this order" brings up a screen, its
+  footer's buttons ignore every press that begins before that screen has shown for **one second**. The
+  second runs from when the screen is painted, and a press counts from when it was made, however long the
+  page was busy. It goes for touch, mouse and keys, with or without WebGPU.
+- The same goes after a dialog's button that lay over the footer, as one can in a short window.
+- Checking the same list again within a second is the same try.
 
 ### Easing off
 

@@ -8,6 +8,7 @@ import widgets/toasts { ToastList }
 import ./draw/camera
 import ./draw/picture { Picture }
 import ./keeping
+import ./panel/footer
 import ./panel/making { Making }
 import ./panel/question { GivingUp, Question }
 import ./panel/replaying { Replaying }
@@ -77,6 +78,7 @@ fn go_to(link: Text) {
   if opened is none and not @game.is_from_link { return drop_unused_link() }
   @game = opened else keeping.leave_link()
   sending.put_away()
+  footer.release()
 }
 
 // A browser may take its GPU away, as after a long sleep, and then have none for a while.
@@ -111,8 +113,15 @@ task play {
 view Page() {
   <main
     class="dark"
-    on.pointerdown={@is_link_damaged = false}
-    on.keydown={@is_link_damaged = false}
+    on.mount={footer.guard(element)}
+    on.pointerdown={
+      @is_link_damaged = false
+      footer.note_press(event.time_stamp)
+    }
+    on.keydown={
+      @is_link_damaged = false
+      if not event.repeat { footer.note_press(event.time_stamp) }
+    }
   >
     <div class="beach">
       <canvas

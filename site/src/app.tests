@@ -1,9 +1,10 @@
 import shading { Vec2, direction, vec2 }
 import test_tabs { BrowserTab, TestColor, becomes_true, css, wait }
 import ./helpers {
-  arrange, brightest_near, color_at, column, copy_link, drag, is_blue, is_clear_of_footer, is_fluid,
-  is_hollow, is_orange, is_red, is_sand, is_sea, is_white, ledger, lens_center, listed, mineral_of,
-  named_crossing, open_beach, open_page, pixel_at, point_at, redraw, status, tap, vein_count,
+  arrange, brightest_near, color_at, column, copy_link, drag, hand_over, is_blue,
+  is_clear_of_footer, is_fluid, is_hollow, is_orange, is_red, is_sand, is_sea, is_white, ledger,
+  lens_center, listed, mineral_of, named_crossing, open_beach, open_page, pixel_at, point_at,
+  redraw, status, tap, vein_count,
 }
 
 with test_tabs
@@ -128,7 +129,7 @@ test "a wrong order is shown a crossing, where the picture has the younger vein 
   tab = open_page()
   expect tab.is_disabled("Hand it to a friend")
   make_triangle(tab)
-  tab.click("Hand it to a friend")
+  hand_over(tab)
   expect status(tab).starts_with("A younger vein cuts through an older one.")
 
   arrange(tab, ["Carnelian", "Azurite", "Quartz"])
@@ -147,7 +148,7 @@ test "the right order polishes the slab, which then replays its veins one by one
   set_time_limit(8m)
   tab = open_page()
   make_triangle(tab)
-  tab.click("Hand it to a friend")
+  hand_over(tab)
   redraw(tab)
   bare = vec2(450, -150)
   rough = color_at(tab, bare)
@@ -218,7 +219,7 @@ test "with eight veins, the picture has each mineral where the panel says that i
   places = plain_places(tab)
   expect places.size == 9
 
-  tab.click("Hand it to a friend")
+  hand_over(tab)
   var wrong = List<Text>()
   for name, all in places {
     for place in all {
@@ -439,7 +440,7 @@ test "with Shift, the arrows bring the loupe to every vein that a pointer finds 
   set_time_limit(8m)
   tab = open_page()
   make_triangle(tab)
-  tab.click("Hand it to a friend")
+  hand_over(tab)
   pointed = List.filled_by(40, k => named_at(tab, vec2(F32(k) * 10 - 200, 0)))
   expect pointed.has("Quartz") and pointed.has("Azurite")
 
@@ -469,7 +470,7 @@ test "the sea fills a player's stone to six veins, and then leaves it to the pla
   tap(tab, middle)
   expect vein_count(tab) == 7 and tab.is_disabled(sea_switch)
   expect status(tab) == "Cracks run out from the blow, and the stone parts."
-  tab.click("Hand it to a friend")
+  hand_over(tab)
   expect listed(tab).size == 7
   tab.click("Give up")
   tab.click("Show me")
@@ -514,7 +515,7 @@ test "a stone that no player has struck is replaced with no question, and so is 
   expect vein_count(tab) == 0 and not is_asking(tab)
 
   make_triangle(tab)
-  tab.click("Hand it to a friend")
+  hand_over(tab)
   tab.click("Give up")
   tab.click("Show me")
   wait(5s)
@@ -624,7 +625,7 @@ test "a ring is named alike whichever of its veins came first, and only while th
   drag(tab, vec2(-100, 0), vec2(100, 0))
   tab.click(younger)
   drag(tab, vec2(0, -100), vec2(0, 100))
-  tab.click("Hand it to a friend")
+  hand_over(tab)
   expect named_crossing(tab) == "Crossing 1 of 1: calcite and quartz"
   expect tab.texts(css(".order li:has(small) .name")) == []
   wait(1s)

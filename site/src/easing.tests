@@ -2,8 +2,8 @@
 import shading { vec2 }
 import test_tabs { BrowserTab, becomes_true, css, wait }
 import ./helpers {
-  choices, copy_link, drag, is_clear_of_footer, ledger, open_beach, open_page, pixel_at, reload,
-  status, tap, vein_count,
+  choices, copy_link, drag, hand_over, is_clear_of_footer, ledger, open_beach, open_page, pixel_at,
+  reload, status, tap, vein_count,
 }
 
 with test_tabs
@@ -75,7 +75,7 @@ test "a second blow finishes an eased vein solid, and can be eased off in its tu
   expect ledger(tab)[1] > 0 and tab.is_enabled(ease_off)
   expect status(tab) == "Cracks run out from the blow, and the stone parts."
 
-  tab.click("Hand it to a friend")
+  hand_over(tab)
   tab.click("Give up")
   tab.click("Show me")
   tab.type("Time", "100")

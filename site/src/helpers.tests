@@ -102,6 +102,12 @@ pub fn make_three_veins(tab: BrowserTab) {
   tab.click("Flood")
 }
 
+// It waits until the study's buttons can be pressed.
+pub fn hand_over(tab: BrowserTab) {
+  tab.click("Hand it to a friend")
+  wait(1600ms)
+}
+
 // Moves the rows by the keys, as a player can.
 pub fn arrange(tab: BrowserTab, names: [Str]) {
   for place, name in names {

@@ -2,8 +2,8 @@
 import shading { vec2 }
 import test_tabs { BrowserTab, becomes_true, css, wait }
 import ./helpers {
-  arrange, choices, copy_link, drag, ledger, listed, make_three_veins, named_crossing, open_beach,
-  open_page, reload, status, tap, vein_count, visit,
+  arrange, choices, copy_link, drag, hand_over, ledger, listed, make_three_veins, named_crossing,
+  open_beach, open_page, reload, status, tap, vein_count, visit,
 }
 import ./keeping { solve_across_a_reload }
 import ./lasting { eight_veins }
@@ -65,7 +65,7 @@ test "a stone of eight veins has one link while it's made, studied and polished"
   address = copy_link(tab)
   expect address[2..].size <= 300
 
-  tab.click("Hand it to a friend")
+  hand_over(tab)
   rings = tour(tab)
   tab.click("Check this order")
   expect status(tab).starts_with("Not yet.") and copy_link(tab) == address
@@ -115,6 +115,7 @@ test "the kept stone waits behind a link that's pasted in" {
     expect status(tab).starts_with("Right, at the first try!")
   }
 
+  wait(1400ms)
   tab.double_click(back)
   expect has_three_veins(tab, figures)
 }

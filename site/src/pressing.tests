@@ -175,23 +175,31 @@ test "a footer ignores every press that begins in its first second, and takes th
       :back_to(:polished),
     ),
   )
-  hand = each(Hand.all)
   tab.set_clipboard("")
   before = state(tab)
   buttons = tab.texts(css("aside footer button:enabled"))
   for pause in [0ms, 600ms, 350ms] {
     wait(pause)
-    for button in buttons {
-      press(tab, hand, button)
+    for hand in Hand.all {
+      for button in buttons { press(tab, hand, button) }
       expect state(tab) == before
     }
   }
 
-  press(tab, hand, buttons[0], held_for: 200ms)
   wait(200ms)
-  expect state(tab) == before
-  press(tab, hand, "Copy a link")
+  tab.tap("Copy a link")
   expect tab.copied() != ""
+}
+
+test "a press that begins in that second is ignored however long it's held" {
+  set_time_limit(8m)
+  (tab, hand) = (open_phone(), each(Hand.all))
+  arrive(tab, :handed_over)
+  wait(950ms)
+  press(tab, hand, check, held_for: 200ms)
+  expect is_studied_afresh(tab)
+  press(tab, hand, check)
+  expect status(tab).starts_with("Not yet.")
 }
 
 test "in a window of any size, a button that's tapped twice costs no more than if it's tapped once" {

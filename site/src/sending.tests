@@ -1,7 +1,9 @@
 // The page's tests of sending a stone by a link.
 import shading { vec2 }
 import test_tabs { wait }
-import ./helpers { copy_link, drag, ledger, listed, open_beach, open_page, status, vein_count }
+import ./helpers {
+  copy_link, drag, hand_over, ledger, listed, open_beach, open_page, status, vein_count,
+}
 import ./panel/sending { Copier }
 
 with test_tabs
@@ -55,7 +57,7 @@ test "a browser that will neither copy nor save shows the link, and plays on"
   tab.click("Done")
   expect vein_count(tab) == 2 and not tab.is_visible("Link")
 
-  tab.click("Hand it to a friend")
+  hand_over(tab)
   tab.double_click("Give up")
   expect tab.is_visible("Show the answer?")
   tab.press("escape")

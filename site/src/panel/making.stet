@@ -2,12 +2,18 @@
 import ../feed { Feed }
 import ../game { Game }
 import ../minerals { Mineral, greatest_strength }
+import ./footer
 import ./ledger { Balance }
 import ./narration
 import ./sending { CopyLink }
 import ./swatch { Swatch }
 
 pub view Making(edit game: Game) {
+  fn hand_over() {
+    @game.hand_over()
+    footer.hold()
+  }
+
   <p role="status">{status(@game)}</p>
   <section aria-labelledby="minerals">
     <h2 id="minerals">"Feed the next crack with"</h2>
@@ -53,7 +59,7 @@ pub view Making(edit game: Game) {
     "Let the sea strike it"
   </label>
   <footer>
-    <button class="primary" disabled={not @game.can_hand_over()} on.click={@game.hand_over()}>
+    <button class="primary" disabled={not @game.can_hand_over()} on.click={hand_over()}>
       "Hand it to a friend"
     </button>
     <CopyLink game={@game}/>

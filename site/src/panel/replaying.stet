@@ -3,6 +3,7 @@ import icons { Icon }
 import ../game { Game }
 import ../keeping
 import ../replay { Outcome, Replay }
+import ./going_back { BackToMyStone }
 import ./ledger { Balance }
 import ./narration
 import ./sending { CopyLink }
@@ -53,7 +54,7 @@ pub view Replaying(edit game: Game, replay: Replay) {
 
   <footer>
     if keeping.is_stone_waiting(@game) {
-      <button class="primary" on.click={@game = keeping.leave_link()}>"Back to my stone"</button>
+      <BackToMyStone class="primary" game={edit @game}/>
     } else {
       // These wait for the polishing, so that a double click on the last screen can't lose the
       // stone.

@@ -5,10 +5,14 @@ import ../keeping
 import ../minerals { alphabetical }
 import ../stone { Stone }
 import ../study { Study }
+import ./footer
+import ./going_back { BackToMyStone }
 import ./sending { CopyLink }
 import ./swatch { Swatch }
 
 pub view Studying(edit game: Game, study: Study) {
+  // The list that was last checked, and when.
+  var checked: (List<Int>, F64)? = none
   live minerals = @game.stone.episodes.map(episode => episode.mineral)
   live sighted = @game.sighted_vein()
 
@@ -16,6 +20,17 @@ pub view Studying(edit game: Game, study: Study) {
     var guess = study.guess
     move.apply(edit guess, episode => episode)
     @game.reorder(guess)
+  }
+
+  // A wrong order brings up no screen, so a double tap's second half finds this very button.
+  fn check(now: F64) {
+    if @checked is some((guess, at)) and guess == study.guess and now < at + footer.double_tap_ms {
+      return
+    }
+
+    @checked = (study.guess, now)
+    @game.check()
+    if @game.phase is :replaying(_) { footer.hold() }
   }
 
   <p role="status" class.danger={study.objection is not none}>{status(@game.stone, study)}</p>
@@ -44,9 +59,9 @@ pub view Studying(edit game: Game, study: Study) {
     <p class="crossing" aria-live="polite">
       if @game.named_ring() is some(ring) { {describe_ring(@game.stone, study, ring)} }
     </p>
-    <button class="primary" on.click={@game.check()}>"Check this order"</button>
+    <button class="primary" on.click={check(event.time_stamp)}>"Check this order"</button>
     if keeping.is_stone_waiting(@game) {
-      <button class="ghost back" on.click={@game = keeping.leave_link()}>"Back to my stone"</button>
+      <BackToMyStone class="ghost back" game={edit @game}/>
     }
     <button class="ghost" on.click={@game.give_up()}>"Give up"</button>
     <button
