@@ -165,7 +165,8 @@ It has only been run on Chromium's software GPU, so its frame rate on a real one
   second runs from when the screen is painted, and a press counts from when it was made, however long the
   page was busy. It goes for touch, mouse and keys, with or without WebGPU.
 - The same goes after a dialog's button that lay over the footer, as one can in a short window.
-- Checking the same list again within a second is the same try.
+- A double click on a wrong "Check this order" is one try, and so are two taps within a second on the
+  same list.
 
 ### Easing off
 

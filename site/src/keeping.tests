@@ -19,7 +19,6 @@ pub fn solve_across_a_reload(tab: BrowserTab) {
   address = copy_link(tab)
   recipe = code.read(address[2..]) else panic("the link is sound")
   tab.click("Check this order")
-  wait(1s)
   tab.click("Check this order")
   before = listed(tab)
   arrange(tab, [before[1]])

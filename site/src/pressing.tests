@@ -91,15 +91,17 @@ test "a double tap on Hand it to a friend or Back to my stone spends no try" {
   expect status(tab).starts_with("Right, at the first try!")
 }
 
-test "a double tap on a wrong Check this order is one try" {
+test "a double tap or a double click on a wrong Check this order is one try" {
   set_time_limit(8m)
   tab = open_phone()
   keep_stone(tab, :studying)
   tap_twice(tab, check, each(200ms, 900ms))
   expect status(tab).starts_with("Not yet.")
+  wait(1s)
+  tab.double_click(check)
   arrange(tab, true_order)
   tab.tap(check)
-  expect status(tab).starts_with("Right, after 2 tries!")
+  expect status(tab).starts_with("Right, after 3 tries!")
 }
 
 // ## Every such screen, button and hand

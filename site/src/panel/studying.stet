@@ -23,12 +23,16 @@ pub view Studying(edit game: Game, study: Study) {
   }
 
   // A wrong order brings up no screen, so a double tap's second half finds this very button.
-  fn check(now: F64) {
-    if @checked is some((guess, at)) and guess == study.guess and now < at + footer.double_tap_ms {
-      return
-    }
+  fn is_second_half(click: PointerEvent) -> Bool {
+    (guess, at) = @checked else return false
+    guess == study.guess
+      and click.time_stamp < at + footer.double_tap_ms
+      and (click.touch or click.click_count > 1)
+  }
 
-    @checked = (study.guess, now)
+  fn check(click: PointerEvent) {
+    if is_second_half(click) { return }
+    @checked = (study.guess, click.time_stamp)
     @game.check()
     if @game.phase is :replaying(_) { footer.hold() }
   }
@@ -59,7 +63,7 @@ pub view Studying(edit game: Game, study: Study) {
     <p class="crossing" aria-live="polite">
       if @game.named_ring() is some(ring) { {describe_ring(@game.stone, study, ring)} }
     </p>
-    <button class="primary" on.click={check(event.time_stamp)}>"Check this order"</button>
+    <button class="primary" on.click={check(event)}>"Check this order"</button>
     if keeping.is_stone_waiting(@game) {
       <BackToMyStone class="ghost back" game={edit @game}/>
     }
