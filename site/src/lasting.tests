@@ -84,7 +84,7 @@ pub fn eased_recipe() -> Recipe {
   recipe
 }
 
-const eased_veins = "AIEEDR5CYAB5MQPEWH2MF7GC766QC5TQH4QOAAQYMVJXGABNYPJ4EJCDCMVPYP6A7SKD65GKUICSMMFQAAAUHABBVVBTG4H5IAIPO6Z7IMB4ODMQN6WAAHCDXEDLPQX5FEDEA2IIKY7UECUWFGFY7ZIAATBZ4WHMYIXU4J2AUMEQUP2MHILCRLAGXYABFQXZ5JKEGLNKA5AMP62VH5NJM5BZRNJEEIYJYONUAACC6CAABPY6H7JD6MRFI44YBUXQBX5EGTIAADBJWZTGH2NH2TR7IAAAAK65TWVMCPBMJM"
+pub const eased_veins = "AIEEDR5CYAB5MQPEWH2MF7GC766QC5TQH4QOAAQYMVJXGABNYPJ4EJCDCMVPYP6A7SKD65GKUICSMMFQAAAUHABBVVBTG4H5IAIPO6Z7IMB4ODMQN6WAAHCDXEDLPQX5FEDEA2IIKY7UECUWFGFY7ZIAATBZ4WHMYIXU4J2AUMEQUP2MHILCRLAGXYABFQXZ5JKEGLNKA5AMP62VH5NJM5BZRNJEEIYJYONUAACC6CAABPY6H7JD6MRFI44YBUXQBX5EGTIAADBJWZTGH2NH2TR7IAAAAK65TWVMCPBMJM"
 
 test "so does a code of the second format, whose flows were eased off" {
   stone = code.read(eased_veins)?.make() else panic("it was written by the page")

@@ -1,7 +1,8 @@
 // The page's tests of what's in sight in the panel.
-import test_tabs { BrowserTab, css }
-import ./helpers { arrange, listed, open_phone, status }
-import ./lasting { eight_veins }
+import shading { vec2 }
+import test_tabs { BrowserTab, css, wait }
+import ./helpers { arrange, copy_link, listed, open_phone, status, tap, visit }
+import ./lasting { eased_veins, eight_veins }
 
 with test_tabs
 
@@ -47,4 +48,63 @@ test "a puzzle that's found from the foot of the first screen opens at its instr
   expect not is_in_sight(tab, opening_words)
   tab.tap("Find me a puzzle")
   expect listed(tab).size == 6 and is_in_sight(tab, "{opening_words}, .order li")
+}
+
+fn click_from_foot(tab: BrowserTab, button: Str) {
+  wait(1500ms)
+  scroll_to_foot(tab)
+  tab.click(button)
+  wait(100ms)
+}
+
+fn visit_from_foot(tab: BrowserTab, address: Str) {
+  scroll_to_foot(tab)
+  visit(tab, address)
+}
+
+test "every screen opens at its opening words, however far the last was scrolled" {
+  set_time_limit(8m)
+  (width, height) = each((390, 780), (320, 568), (667, 331), (1366, 625))
+  tab = open_phone()
+  tab.resize(width, height)
+  click_from_foot(tab, "New stone")
+  expect is_in_sight(tab, opening_words)
+  for k in 0..7 { tap(tab, vec2(F32(k) * 100 - 300, -100)) }
+  click_from_foot(tab, "Hand it to a friend")
+  expect is_in_sight(tab, opening_words)
+
+  // One study follows another: a link of this very stone, and links that share an outline.
+  wait(1500ms)
+  for address in [copy_link(tab), "/#{eight_veins}", "/#{eased_veins}"] {
+    visit_from_foot(tab, address)
+    expect is_in_sight(tab, opening_words)
+  }
+
+  click_from_foot(tab, "Back to my stone")
+  expect is_in_sight(tab, opening_words)
+  click_from_foot(tab, "Give up")
+  tab.click("Show me")
+  expect is_in_sight(tab, opening_words)
+  visit_from_foot(tab, "/#{eight_veins}")
+  expect is_in_sight(tab, opening_words)
+  click_from_foot(tab, "Back to my stone")
+  expect is_in_sight(tab, opening_words) and tab.count(css(".history li")) == 7
+}
+
+test "every answer is in sight, and the toast of a copied link doesn't cover it" {
+  set_time_limit(8m)
+  (width, height) = each((390, 780), (320, 568), (667, 331), (1366, 625))
+  tab = open_phone("/#{eight_veins}")
+  tab.resize(width, height)
+  for order in [true_order.reversed(), true_order.reversed(), true_order] {
+    arrange(tab, order)
+    tab.click("Copy a link")
+    click_from_foot(tab, check)
+    answer = tab.bounding_box(css(opening_words))
+    expect is_in_sight(tab, opening_words)
+    expect not tab.bounding_boxes(css(".toasts > *")).any(toast => toast.overlaps(answer))
+    wait(5s)
+  }
+
+  expect status(tab).starts_with("Right, after 3 tries!")
 }
