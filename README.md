@@ -119,6 +119,7 @@ tested throughout: that each button and key is tied to the right rule, and what 
   has only been tried in Chromium.
 - That a double tap costs no stone and no try. Each screen's buttons are pressed too soon by a finger, a
   mouse and the keys (pressing.tests), and one is tapped while the page is stalled (test/busy_page.mjs).
+- That each screen's opening words and each answer are in sight, in four sizes of window (sight.tests).
 - That a touch which the browser takes away drops its blow.
 - That the polish has a sheen, with no hard edge except at the slab's rim.
 - The rest of the picture, and the page. Page tests look in the picture for the crack, the fluid, the
@@ -166,7 +167,13 @@ It has only been run on Chromium's software GPU, so its frame rate on a real one
   page was busy. It goes for touch, mouse and keys, with or without WebGPU.
 - The same goes after a dialog's button that lay over the footer, as one can in a short window.
 - A double click on a wrong "Check this order" is one try, and so are two taps within a second on the
-  same list.
+  same list, unless the panel was scrolled between them.
+
+### What's in sight
+
+- Each new screen opens at the top of the panel, where its opening words are. Each check takes the panel
+  there too, so its whole answer is in sight. Naming a ring doesn't shift the list.
+- While an answer or a polished slab shows, "Link copied" lies over the beach and not over the panel.
 
 ### Easing off
 

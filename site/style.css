@@ -67,6 +67,8 @@ dialog.question { inset: 1rem 1rem auto auto; width: 19.5rem; margin: 0; }
 .uncopied textarea { width: 100%; font: 0.8rem var(--font-mono, monospace); word-break: break-all; }
 /* It lies over the title, where it hides no control. */
 .toasts { --toasts-inset: 0.6rem 0.75rem auto auto; width: 20rem; font-size: 0.9rem; }
+/* It mustn't cover the answer to a check, so then it's over the beach. */
+main:has(aside > .danger, .history) .toasts { --toasts-inset: 0.6rem auto auto 0.75rem; width: 20rem; }
 
 @media (max-aspect-ratio: 1/1) {
   main { --beach-height: min(43%, 100vw); grid-template: minmax(0, var(--beach-height)) minmax(0, 1fr) / 100%; }

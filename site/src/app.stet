@@ -12,6 +12,7 @@ import ./panel/footer
 import ./panel/making { Making }
 import ./panel/question { GivingUp, Question }
 import ./panel/replaying { Replaying }
+import ./panel/scrolling
 import ./panel/sending { BrowserCopier, Copier, UncopiedLink }
 import ./panel/studying { Studying }
 
@@ -81,6 +82,12 @@ fn go_to(link: Text) {
   footer.release()
 }
 
+task show_opening_words {
+  restart on scrolling.topic(@game)
+
+  scrolling.go_to_top()
+}
+
 // A browser may take its GPU away, as after a long sleep, and then have none for a while.
 task find_gpu {
   loop {
@@ -148,7 +155,7 @@ view Page() {
         }
       </div>
     </div>
-    <aside>
+    <aside id="panel">
       <h1>"Veins That Heal the Rock"</h1>
       match @game.phase {
         :making | :asking(_) => <Making game={edit @game}/>

@@ -674,6 +674,7 @@ test "the list of veins stays put as a ring's name comes and goes, and the name 
   tab = open_beach()
   tab.click("Find me a puzzle")
   tab.resize(width, height)
+  unscrolled = tab.bounding_boxes(css(".order li"))
   for is_scrolled in [false, true] {
     tab.scroll_by(css("aside"), 0.0, if is_scrolled { 1000.0 } else { 0.0 })
     point_at(tab, vec2(-500, -200))
@@ -683,7 +684,10 @@ test "the list of veins stays put as a ring's name comes and goes, and the name 
       tab.click(button)
       name = tab.bounding_box(css(".crossing"))
       expect named_crossing(tab) != "" and name.y + name.height < F64(height)
-      expect tab.bounding_boxes(css(".order li")) == rows
+
+      // A check takes the panel back to the top, where its answer is.
+      expect tab.bounding_boxes(css(".order li"))
+        == if button == "Next crossing" { rows } else { unscrolled }
     }
   }
 }

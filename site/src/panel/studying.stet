@@ -7,6 +7,7 @@ import ../stone { Stone }
 import ../study { Study }
 import ./footer
 import ./going_back { BackToMyStone }
+import ./scrolling
 import ./sending { CopyLink }
 import ./swatch { Swatch }
 
@@ -23,11 +24,13 @@ pub view Studying(edit game: Game, study: Study) {
   }
 
   // A wrong order brings up no screen, so a double tap's second half finds this very button.
+  // Someone who has scrolled away from the answer is asking for it again.
   fn is_second_half(click: PointerEvent) -> Bool {
     (guess, at) = @checked else return false
     guess == study.guess
       and click.time_stamp < at + footer.double_tap_ms
       and (click.touch or click.click_count > 1)
+      and scrolling.is_at_top()
   }
 
   fn check(click: PointerEvent) {
