@@ -91,3 +91,6 @@ test "so does a code of the second format, whose flows were eased off" {
   expect fingerprint(stone) == 2403536467 and code.write(Recipe.of(stone)) == eased_veins
   expect Recipe.of(stone) == eased_recipe()
 }
+
+// Eight full blows from the middle, all the same way.
+pub const along_one_line = "AEEEDR5CYAAQAAAAAAAAAAAAAAAAAAB7QAAAALH4VPNQKAAAAAAAAAAAAAAAAAAAH6AAAABBJ3KWKCIAAAAAAAAAAAAAAAAAAA7YAAAAES7CLVINAAAAAAAAAAAAAAAAAAAD7AAAAAMQXBY6CEAAAAAAAAAAAAAAAAAAAP4AAAACZHUSHAKQAAAAAAAAAAAAAAAAAAB7QAAAACJQJDCBSAAAAAAAAAAAAAAAAAAAH6AAAAAERQATWHIAAAAAAAAAAAAAAAAAAA7YAAAADBSVG42CVGZ7Q"
