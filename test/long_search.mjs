@@ -20,3 +20,50 @@ await withPhone(async (phone) => {
   for (let k = 0; k < 3; k++) ratios.push((await msToOpen(along_one_line)) / (await msToOpen(ordinary)));
   assert(Math.min(...ratios) < 10, `it took ${ratios.map(Math.round)} times as long as an ordinary stone`);
 });
+
+// This runs in the page. A new observer is called just before the frame is painted.
+function recordFrames() {
+  window.painted = [];
+  requestAnimationFrame(function record() {
+    new ResizeObserver((_, observer) => {
+      observer.disconnect();
+      painted.push(document.body?.innerText ?? "");
+    }).observe(document.documentElement);
+    requestAnimationFrame(record);
+  });
+}
+
+await withPhone(async (phone) => {
+  await phone.send("Page.addScriptToEvaluateOnNewDocument", { source: `(${recordFrames})()` });
+  const tap = async (button) => phone.tap(await phone.placeOf(button));
+
+  // Whatever was painted last is what the player sees throughout the search.
+  async function expectNotice(way, outcome, begin) {
+    await phone.run(() => window.painted?.splice(0));
+    await begin();
+    await phone.waitFor(outcome);
+    const frames = await phone.run(() => painted);
+    const before = frames.findLast((text) => !text.includes(outcome)) ?? "";
+    assert(before.includes("Finding the crossings…"), `${way} stalled the page with no word`);
+  }
+
+  const study = "Crossing 1 of 27";
+  await expectNotice("a link", study, () => phone.open(along_one_line));
+
+  const kept = { code: along_one_line, progress: { making: [null, "stream"] } };
+  await phone.run((kept) => localStorage.setItem("stone", JSON.stringify({ kept })), kept);
+  await phone.open("");
+  await phone.waitFor("That was the last mineral.");
+  await expectNotice("copying a link", "27 crossings", () => tap("Copy a link"));
+  await phone.open("");
+  await phone.waitFor("That was the last mineral.");
+  await expectNotice("handing over", study, () => tap("Hand it to a friend"));
+  await expectNotice("a reload", study, () => phone.open(""));
+
+  const paste = (code) => phone.run((code) => (location.hash = code), code);
+  await expectNotice("a pasted link", "Crossing 1 of 25", () => paste(ordinary));
+  await expectNotice("the browser's Back", study, () => phone.run(() => history.back()));
+  await paste(ordinary);
+  await phone.waitFor("Back to my stone");
+  await expectNotice("going back to my stone", study, () => tap("Back to my stone"));
+});

@@ -6,7 +6,9 @@ import shading { vec2 }
 import ./code
 import ./crossings
 import ./feed { Feed }
+import ./fracture { Blow }
 import ./game { Game }
+import ./minerals { Mineral }
 import ./recipe { Recipe }
 import ./stone { Stone }
 
@@ -94,3 +96,19 @@ test "so does a code of the second format, whose flows were eased off" {
 
 // Eight full blows from the middle, all the same way.
 pub const along_one_line = "AEEEDR5CYAAQAAAAAAAAAAAAAAAAAAB7QAAAALH4VPNQKAAAAAAAAAAAAAAAAAAAH6AAAABBJ3KWKCIAAAAAAAAAAAAAAAAAAA7YAAAAES7CLVINAAAAAAAAAAAAAAAAAAAD7AAAAAMQXBY6CEAAAAAAAAAAAAAAAAAAAP4AAAACZHUSHAKQAAAAAAAAAAAAAAAAAAB7QAAAACJQJDCBSAAAAAAAAAAAAAAAAAAAH6AAAAAERQATWHIAAAAAAAAAAAAAAAAAAA7YAAAADBSVG42CVGZ7Q"
+
+fn struck_along(angle: F32) -> Stone {
+  var stone = Stone.new(2)
+  for seed, mineral in Mineral.all.reversed() {
+    expect stone.strike(Blow { at: vec2(-90, 40), angle, force: 1, seed }, mineral, :stream)
+  }
+
+  stone
+}
+
+test "so do blows along one line, where the search for crossings is longest" {
+  set_time_limit(4m)
+  linked = code.read(along_one_line)?.make() else panic("it was written by the page")
+  expect [linked, struck_along(0), struck_along(0.7), struck_along(1.6)].map(fingerprint)
+    == [2574218544, 3678957329, 1350893502, 4012617386]
+}

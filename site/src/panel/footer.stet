@@ -29,9 +29,7 @@ pub fn release() {
 pub fn note_press(time_stamp: F64) { @pressed_at = time_stamp }
 
 // This hears each click before any button does.
-pub fn guard(whole_page: HTMLElement) {
-  whole_page.on_click(click => vet(click), capture: true)
-}
+pub fn guard(whole_page: HTMLElement) { whole_page.on_click(click => vet(click), capture: true) }
 
 fn vet(click: browser.PointerEvent) {
   // A screen reader may click with no press before it.
