@@ -234,6 +234,8 @@ Nothing in the stone is ever moved or painted over. To find what's at a point, b
 shader close the cracks again, youngest first, until the point falls inside one. That's what offsets
 the old veins, keeps the loupe sharp, and lets a replay start anywhere.
 
+The search for crossings runs as Wasm, where it works on four stretches of a crack at once.
+
 The page uses Stet's look, its icons, widgets/dialog, widgets/toasts and extra/sortable. It leaves out
 these parts:
 

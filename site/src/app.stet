@@ -4,6 +4,7 @@ import gpu
 import graphics
 import router
 import shading { Vec2, vec2 }
+import site
 import widgets/toasts { ToastList }
 import ./draw/camera
 import ./draw/picture { Picture }
@@ -17,6 +18,8 @@ import ./panel/sending { BrowserCopier, Copier, UncopiedLink }
 import ./panel/studying { Studying }
 
 with Copier = BrowserCopier {}
+
+const config = site.Config { wasm: ["site/src/crossings"] }
 
 // The picture is costly for each pixel, so a very fine screen gets a slightly coarser one.
 const most_pixels = 2_600_000

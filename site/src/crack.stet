@@ -44,18 +44,73 @@ pub fn Stretch.is_crossed_by(self, from: Vec2, to: Vec2) -> Bool {
 // The distance to the nearer wall, which is negative inside the crack.
 pub fn Bearing.clearance(self) -> F32 { @across.abs() - @radius }
 
-// How far this stretch has moved the stone that's now at `point`. That goes by the angle that the
-// stretch fills as seen from there, which jumps from one side to the other and is smooth everywhere
-// else. So the moves of all the stretches simply add up, even at a fork or a tip.
-pub fn Stretch.shift(self, point: Vec2) -> Vec2 {
-  (to_start, to_end) = (@from - point, @to - point)
-  angle = to_start.cross(to_end).atan2(to_start.dot(to_end) + 0.0001)
-  fade = saturate(1 - (point - @middle()).length_squared() / (reach * reach))
-  heading = @heading()
-  (heading.perpendicular() + heading * @slip) * (@radius() * angle / pi * fade * fade)
+// How far this stretch has moved the stone that's now at `point`.
+pub fn Stretch.shift(self, point: Vec2) -> Vec2 { Wedge.of(self).shift(point) }
+
+// What a stretch's shift depends on, worked out ahead. `way` is the way that its walls part.
+pub data Wedge { from: Vec2, to: Vec2, middle: Vec2, way: Vec2, radius: F32 }
+
+fn Wedge.of(stretch: Stretch) -> Wedge {
+  heading = stretch.heading()
+  way = heading.perpendicular() + heading * stretch.slip
+  Wedge {
+    from: stretch.from,
+    to: stretch.to,
+    middle: stretch.middle(),
+    way,
+    radius: stretch.radius(),
+  }
 }
 
-pub data Crack { stretches: List<Stretch> }
+// The shift goes by the angle that the stretch fills as seen from the point, which jumps from one
+// side to the other and is smooth everywhere else. So the moves of all the stretches simply add up,
+// even at a fork or a tip. Out of reach, it's exactly zero.
+inline fn Wedge.shift(self, point: Vec2) -> Vec2 {
+  (to_start, to_end) = (@from - point, @to - point)
+  angle = to_start.cross(to_end).atan2(to_start.dot(to_end) + 0.0001)
+  fade = saturate(1 - (point - @middle).length_squared() / (reach * reach))
+  @way * (@radius * angle / pi * fade * fade)
+}
+
+// As many F32s as fit in one of Wasm's vectors.
+const bundle_size = 4
+
+// A few stretches in a row, which are passed over together or worked on side by side. Their walls
+// are all within `extent` of `center`. A short bundle is filled up with wedges that move nothing.
+pub data Bundle {
+  center: Vec2,
+  extent: F32,
+  stretches: List<Stretch>,
+  wedges: [Wedge; bundle_size],
+}
+
+fn Bundle.of(stretches: [Stretch]) -> Bundle {
+  first = stretches[0]
+  center = first.from.mix(stretches[stretches.size - 1].to, 0.5)
+  var extent: F32 = 0, wedges = [Wedge { ..Wedge.of(first), radius: 0 }; bundle_size]
+  for k, it in stretches {
+    farthest_end = max((it.from - center).length(), (it.to - center).length())
+
+    // The extra unit is far more than rounding can take.
+    extent = max(extent, farthest_end + max(it.from_radius, it.to_radius) + 1)
+    wedges[k] = Wedge.of(it)
+  }
+
+  Bundle { center, extent, stretches, wedges }
+}
+
+inline fn Bundle.is_within(self, distance: F32, point: Vec2) -> Bool {
+  (point - @center).length_squared() < (@extent + distance) * (@extent + distance)
+}
+
+// `bundles` has the same stretches in the same order, so make one with `Crack.new`.
+pub data Crack { stretches: List<Stretch>, bundles: List<Bundle> }
+
+pub fn Crack.new(take stretches: List<Stretch>) -> Crack {
+  var bundles = List<Bundle>()
+  for few in stretches.chunks(bundle_size) { bundles.push(Bundle.of(few)) }
+  Crack { stretches, bundles }
+}
 
 // How far the crack runs from the blow, by its longest way.
 pub fn Crack.extent(self) -> F32 {
@@ -65,19 +120,29 @@ pub fn Crack.extent(self) -> F32 {
 // The stretch that a point lies deepest in, if it's between the crack's walls.
 pub fn Crack.stretch_at(self, point: Vec2) -> Stretch? {
   var found: Stretch? = none, deepest: F32 = 0
-  for stretch in @stretches {
-    if not stretch.is_within_reach(point) { continue }
-    clearance = stretch.bearing(point).clearance()
-    if clearance < deepest { (found, deepest) = (some(stretch), clearance) }
+  for bundle in @bundles {
+    if not bundle.is_within(0, point) { continue }
+    for stretch in bundle.stretches {
+      clearance = stretch.bearing(point).clearance()
+      if clearance < deepest { (found, deepest) = (some(stretch), clearance) }
+    }
   }
 
   found
 }
 
-fn Crack.shift(self, point: Vec2) -> Vec2 {
+// The shifts are added one by one and in order, since any other way would round differently.
+simd fn Crack.shift(self, point: Vec2) -> Vec2 {
   var total = Vec2.zero()
-  for stretch in @stretches {
-    if stretch.is_within_reach(point) { total += stretch.shift(point) }
+  for bundle in @bundles {
+    if not bundle.is_within(reach, point) { continue }
+    var xs = [F32(0); bundle_size], ys = [F32(0); bundle_size]
+    for k in 0..bundle_size {
+      shift = bundle.wedges[k].shift(point)
+      (xs[k], ys[k]) = (shift.x, shift.y)
+    }
+
+    for k in 0..bundle_size { total += Vec2 { x: xs[k], y: ys[k] } }
   }
 
   total

@@ -38,11 +38,11 @@ test "veins that never meet make none" {
 
 test "a crossing isn't counted where a third vein has broken it up" {
   stone = struck([gentle(-100, 0, 0), gentle(0, -100, 1.57)])
-  meeting = meetings(stone).max_by(it => it.boldness) else panic("the veins cross")
+  meeting = meetings(stone.face()).max_by(it => it.boldness) else panic("the veins cross")
   broken =
     struck([gentle(-100, 0, 0), gentle(0, -100, 1.57), blow_at(meeting.at.x, meeting.at.y, 0.8)])
-  expect meeting.locate(stone)?.is_visible(stone) == true
-  expect meeting.locate(broken)?.is_visible(broken) != true
+  expect meeting.locate(stone.face())?.is_visible(stone.face()) == true
+  expect meeting.locate(broken.face())?.is_visible(broken.face()) != true
 }
 
 test "at every crossing the younger vein shows, with the older close by" {
@@ -170,7 +170,7 @@ test "an older vein on only one side has none, and nor does a sliver of it on th
   past: F32 = each(1.5, 8)
   older = straight(vec2(0, side * -400), vec2(0, side * (past - 10)))
   stone = with_cracks([older, level(0)])
-  expect not meetings(stone).is_empty() and stone.vein_at(vec2(0, side * 10.2))?.episode == 0
+  expect not meetings(stone.face()).is_empty() and stone.vein_at(vec2(0, side * 10.2))?.episode == 0
   expect survey(stone).size == if past > 3 { 1 } else { 0 }
 }
 
@@ -204,10 +204,7 @@ test "a third vein that parts the younger from the older leaves no crossing of t
 
 test "a pair that crosses twice has one ring, at the bolder place" {
   side: F32 = each(-1, 1)
-  forked = Crack {
-    stretches: upright(side * -250, radius: 3).stretches + upright(side * 250).stretches,
-  }
-
+  forked = Crack.new(upright(side * -250, radius: 3).stretches + upright(side * 250).stretches)
   [ring] = survey(with_cracks([forked, level(0)])) else panic("a pair has one ring")
   expect (ring.at - vec2(side * 250, 0)).length() < 3
 }

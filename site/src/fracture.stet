@@ -78,11 +78,7 @@ pub fn fracture(target: Target, blow: Blow) -> Fracture {
     }
   }
 
-  Fracture {
-    crack: Crack { stretches: run.stretches },
-    upstream: run.upstream,
-    on_slab: run.on_slab,
-  }
+  Fracture { crack: Crack.new(run.stretches), upstream: run.upstream, on_slab: run.on_slab }
 }
 
 fn between(edit rng: Rng, low: F32, high: F32) -> F32 { mix(low, high, F32(rng.float())) }

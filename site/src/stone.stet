@@ -114,6 +114,15 @@ pub fn Stone.vein_at(self, point: Vec2) -> Sighting? {
     if @outline.depth(point) < 0 { none } else { crack.vein_at(@cracks, point) },
   )
 
+  @face().vein_at(point)
+}
+
+// All that decides which vein shows where. Unlike a Stone, it can be passed to Wasm.
+pub data Face { outline: Outline, cracks: [Crack] }
+
+pub fn Stone.face(self) -> Face { Face { outline: @outline, cracks: @cracks } }
+
+pub fn Face.vein_at(self, point: Vec2) -> Sighting? {
   if @outline.depth(point) < 0 { return none }
   crack.vein_at(@cracks, point)
 }
