@@ -111,15 +111,18 @@ tested throughout: that each button and key is tied to the right rule, and what 
 - That the loupe moves off whatever it's looking at, in windows of many shapes.
 - That just the named ring is bold, and that the list of veins stays put as its name comes and goes, in
   four sizes of window.
-- That the same blows make the same stone. Four stones of eight veins are pinned bit for bit, and so are
-  the link above and one with flows eased off (lasting.tests). So a crack that isn't eased off heals as
-  it always has. A change that fails those tests breaks links that have been sent.
+- That the same blows make the same stone. Eight stones of eight veins are pinned bit for bit, four of
+  them struck along one line, and so are the link above and one with flows eased off (lasting.tests). So
+  a crack that isn't eased off heals as it always has.
+  A change that fails those tests breaks links that have been sent.
 - That every cut and every change of one character is refused, on links of each length.
 - Copying, the address, two tabs, a browser that won't copy or save, and the fit on a phone. All of that
   has only been tried in Chromium.
 - That a double tap costs no stone and no try. Each screen's buttons are pressed too soon by a finger, a
   mouse and the keys (pressing.tests), and one is tapped while the page is stalled (test/busy_page.mjs).
 - That each screen's opening words and each answer are in sight, in four sizes of window (sight.tests).
+- That the notice is painted before each search of eight veins, and that eight blows along one line open
+  within ten times as long as an ordinary stone (test/long_search.mjs).
 - That a touch which the browser takes away drops its blow.
 - That the polish has a sheen, with no hard edge except at the slab's rim.
 - The rest of the picture, and the page. Page tests look in the picture for the crack, the fluid, the
@@ -174,6 +177,15 @@ It has only been run on Chromium's software GPU, so its frame rate on a real one
 - Each new screen opens at the top of the panel, where its opening words are. Each check takes the panel
   there too, so its whole answer is in sight. Naming a ring doesn't shift the list.
 - While an answer or a polished slab shows, "Link copied" lies over the beach and not over the panel.
+
+### Finding the crossings
+
+- The page stalls while it finds a stone's crossings. With five veins or more it first shows "Finding the
+  crossings…": on handing the stone over, opening its link, coming back to its study, and counting for
+  "Copy a link". A smaller stone and a found puzzle get no notice, since they took 0.2 seconds at most.
+- The wait is longest when the blows fell along one line. Sixty stones of eight such blows took 0.85
+  seconds at the median, on a machine that opens the link above in 0.25. **The longest wait measured was
+  3.2 seconds,** for a reload of the slowest of them. With the processor slowed four times, it was 9.
 
 ### Easing off
 

@@ -88,7 +88,9 @@ class Phone {
   }
 
   async waitFor(words) {
-    while (!(await this.text()).match(words)) await sleep(10);
+    for (const end = Date.now() + 60_000; !(await this.text()).match(words); await sleep(10)) {
+      if (Date.now() > end) throw Error(`the page never said ${words}: ${await this.text()}`);
+    }
   }
 
   // Loads the page afresh.

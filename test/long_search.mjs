@@ -55,6 +55,15 @@ await withPhone(async (phone) => {
   await phone.open("");
   await phone.waitFor("That was the last mineral.");
   await expectNotice("copying a link", "27 crossings", () => tap("Copy a link"));
+
+  // Saving the player's stone while a link waits mustn't take that link out of the address.
+  await phone.run((code) => {
+    location.hash = code;
+    requestAnimationFrame(() => document.querySelector(".segmented button").click());
+  }, ordinary);
+  await phone.waitFor("Crossing 1 of 25");
+  assert.equal(await phone.run(() => location.hash), `#${ordinary}`);
+
   await phone.open("");
   await phone.waitFor("That was the last mineral.");
   await expectNotice("handing over", study, () => tap("Hand it to a friend"));

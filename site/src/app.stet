@@ -8,7 +8,10 @@ import site
 import widgets/toasts { ToastList }
 import ./draw/camera
 import ./draw/picture { Picture }
+import ./finding
+import ./game { Game }
 import ./keeping
+import ./link { veins_in }
 import ./panel/footer
 import ./panel/making { Making }
 import ./panel/question { GivingUp, Question }
@@ -26,8 +29,17 @@ const most_pixels = 2_600_000
 
 var screen: HTMLCanvasElement? = none
 var has_gpu: Bool? = none
-var game = keeping.first_game(router.fragment())
-var is_link_damaged = router.fragment() != "" and not @game.is_from_link
+var is_link_damaged = false
+
+// Until the first stone `is_open`, this is a stand-in that's neither shown nor kept.
+var game = Game.new(0)
+var is_open = false
+
+task open_first_stone {
+  await finding.announce(veins_in(router.fragment()) else keeping.veins_in_kept_study())
+  (@game, @is_open) = (keeping.first_game(router.fragment()), true)
+  @is_link_damaged = router.fragment() != "" and not @game.is_from_link
+}
 
 fn place_of(event: PointerEvent) -> Vec2 {
   camera.place_at(event.x, event.y, event.width, event.height)
@@ -54,10 +66,11 @@ fn press_key(event: KeyEvent) {
 }
 
 task keep_stone {
+  run while @is_open
   restart on @game.kept(), @game.is_from_link
 
   keeping.save(@game)
-  drop_unused_link()
+  if not go_to.running { drop_unused_link() }
 }
 
 // The address has a link only while that link's stone is on the beach.
@@ -68,15 +81,21 @@ fn drop_unused_link() {
 
 // This hears Back and Forward, and a link that's pasted in, even if it's the one that's there.
 task follow_address {
+  run while @is_open
+
   loop {
     await Window.wait_for(["popstate"])
     go_to(router.fragment())
   }
 }
 
-fn go_to(link: Text) {
+action go_to(link: Text) {
+  restart if running
+
   if @game.is_from_link and @game.phase is :studying(_) and @game.kept()?.code == link { return }
 
+  waiting_veins = if @game.is_from_link { keeping.veins_in_kept_study() } else { 0 }
+  await finding.announce(veins_in(link) else waiting_veins)
   opened = keeping.open_link(link)
   @is_link_damaged = link != "" and opened is none
   if opened is none and not @game.is_from_link { return drop_unused_link() }
@@ -134,24 +153,27 @@ view Page() {
     }
   >
     <div class="beach">
-      <canvas
-        role="application"
-        tabindex="0"
-        aria-description="The arrow keys move the loupe, finely with Shift. Enter strikes there, and while it's held the arrows aim."
-        aria-label="A dark stone on a beach, with {@game.stone.episodes.size.with_noun("vein", "veins")}"
-        on.mount={@screen = element}
-        on.keydown={press_key(event)}
-        on.keyup={if is_hammer(event) { @game.release(:keys) }}
-        on.blur={@game.cancel_aim(:keys)}
-        on.pointerdown={if event.button == 0 { @game.press(:pointer(event.id), place_of(event)) }}
-        on.pointermove={@game.point(:pointer(event.id), place_of(event))}
-        on.pointerup={@game.release(:pointer(event.id))}
-        on.pointercancel={@game.cancel_aim(:pointer(event.id))}
-      ></canvas>
+      if @is_open {
+        <canvas
+          role="application"
+          tabindex="0"
+          aria-description="The arrow keys move the loupe, finely with Shift. Enter strikes there, and while it's held the arrows aim."
+          aria-label="A dark stone on a beach, with {@game.stone.episodes.size.with_noun("vein", "veins")}"
+          on.mount={@screen = element}
+          on.keydown={press_key(event)}
+          on.keyup={if is_hammer(event) { @game.release(:keys) }}
+          on.blur={@game.cancel_aim(:keys)}
+          on.pointerdown={if event.button == 0 { @game.press(:pointer(event.id), place_of(event)) }}
+          on.pointermove={@game.point(:pointer(event.id), place_of(event))}
+          on.pointerup={@game.release(:pointer(event.id))}
+          on.pointercancel={@game.cancel_aim(:pointer(event.id))}
+        ></canvas>
+      }
       <div class="notices" role="alert">
         if @has_gpu == false {
           <p class="alert">"This page needs a browser that has WebGPU."</p>
         }
+        if finding.is_announced { <p class="alert">"Finding the crossings…"</p> }
         if @is_link_damaged { <p class="alert">"This link is damaged"</p> }
         if keeping.cannot_keep(@game) {
           <p class="alert">"This browser won't save, so the stone can't be kept."</p>
@@ -161,6 +183,7 @@ view Page() {
     <aside id="panel">
       <h1>"Veins That Heal the Rock"</h1>
       match @game.phase {
+        _ if not @is_open => {}
         :making | :asking(_) => <Making game={edit @game}/>
         :studying(study) => <Studying game={edit @game} study={study}/>
         :replaying(replay) => <Replaying game={edit @game} replay={replay}/>

@@ -23,6 +23,13 @@ pub fn cannot_keep(game: Game) -> Bool {
 
 pub fn is_stone_waiting(game: Game) -> Bool { game.is_from_link and @readable is not none }
 
+// How many veins have to be searched for crossings to come back to the kept stone.
+pub fn veins_in_kept_study() -> Int {
+  @own.read_again()
+  kept = @readable else return 0
+  if kept.progress is :studying(guess, _) { guess.size } else { 0 }
+}
+
 fn new_seed() -> Int { Random.below(1 << 30) }
 
 pub fn first_game(link: Str) -> Game {

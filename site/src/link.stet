@@ -13,6 +13,9 @@ pub fn can_hold(stone: Stone) -> Bool { stone.episodes.size >= fewest_veins }
 // The part of a link that follows its #, which a browser sends to no server.
 pub fn code_of(stone: Stone) -> Text { code.write(Recipe.of(stone)) }
 
+// It runs no cracks, so it's quick. This is none if the link can't be read.
+pub fn veins_in(text: Str) -> Int? { code.read(text)?.strikes.size }
+
 // This is none if the link is damaged.
 pub fn stone_in(text: Str) -> Stone? {
   recipe = try code.read(text)

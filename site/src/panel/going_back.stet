@@ -1,9 +1,13 @@
+import ../finding
 import ../game { Game }
 import ../keeping
 import ./footer
 
 pub view BackToMyStone(edit game: Game, ...button) {
-  fn go_back() {
+  action go_back() {
+    skip if running
+
+    await finding.announce(keeping.veins_in_kept_study())
     @game = keeping.leave_link()
     footer.hold()
   }

@@ -1,5 +1,6 @@
 // The first player's controls.
 import ../feed { Feed }
+import ../finding
 import ../game { Game }
 import ../minerals { Mineral, greatest_strength }
 import ./footer
@@ -9,7 +10,10 @@ import ./sending { CopyLink }
 import ./swatch { Swatch }
 
 pub view Making(edit game: Game) {
-  fn hand_over() {
+  action hand_over() {
+    skip if running
+
+    await finding.announce(@game.stone.episodes.size)
     @game.hand_over()
     footer.hold()
   }

@@ -2,6 +2,7 @@
 import browser
 import widgets/dialog { AlertDialog }
 import widgets/toasts
+import ../finding
 import ../game { Game }
 import ../link
 import ../stone { Stone }
@@ -33,6 +34,7 @@ action send(stone: Stone, is_being_made: Bool) {
 
   address = "{window.origin}{window.location.pathname}#{link.code_of(stone)}"
   is_copied = (await Copier.write(address)) == :copied
+  if is_being_made { await finding.announce(stone.episodes.size) }
   about = if is_being_made { link.describe(stone) } else { none }
   if is_copied {
     toasts.show(if about is some(counts) { "Link copied. {counts}" } else { "Link copied." })
