@@ -45,7 +45,7 @@ pub fn Veins.new() -> Veins {
 }
 
 pub fn Veins.show(edit self, stone: Stone, showing: Showing?) {
-  if @plotted != stone.cracks or @recipe != Recipe.of(stone) { @plot(stone) }
+  if not @has_plotted(stone) { @plot(stone) }
   if @shown == showing?.instant { return }
   (@shown, @count) = (showing?.instant, 0)
   Showing { instant, vein } = showing else return
@@ -59,6 +59,15 @@ pub fn Veins.show(edit self, stone: Stone, showing: Showing?) {
   @pieces = gpu.Buffer.of(pieces)
   @count = u8(instant.episode + 1)
   @newest = progress_at(instant, stone.cracks[instant.episode].extent())
+}
+
+// This is asked on every frame, so it leaves out the bundles, which follow from the stretches.
+fn Veins.has_plotted(self, stone: Stone) -> Bool {
+  for layer, crack in stone.cracks {
+    if @plotted.get(layer)?.stretches != crack.stretches { return false }
+  }
+
+  @recipe == Recipe.of(stone)
 }
 
 fn Veins.plot(edit self, stone: Stone) {
