@@ -1,6 +1,6 @@
 // The page's tests of what's in sight in the panel.
 import shading { vec2 }
-import test_tabs { BrowserTab, css, wait }
+import test_tabs { BrowserTab, css, open_tab, wait }
 import ./helpers { arrange, copy_link, listed, open_phone, status, tap, visit }
 import ./lasting { eased_veins, eight_veins }
 
@@ -107,4 +107,43 @@ test "every answer is in sight, and the toast of a copied link doesn't cover it"
   }
 
   expect status(tab).starts_with("Right, after 3 tries!")
+}
+
+// ## Short windows
+
+fn is_footer_whole(tab: BrowserTab) -> Bool {
+  panel = tab.bounding_box(css("aside"))
+  tab.bounding_boxes(css("aside footer button"))
+      .all(it => it.y + it.height <= panel.y + panel.height)
+    and not tab.overflows_horizontally(css("aside, aside footer button"))
+}
+
+const three_rows = ".order li:nth-child(-n + 3)"
+
+test "on a phone on its side, a study opens with its instructions, three rows and every button" {
+  set_time_limit(8m)
+  tab = open_phone("/#{eight_veins}", has_gpu: true)
+  expect listed(tab)[..3] == ["Quartz", "Pyrite", "Malachite"]
+  for has_kept_stone in [false, true] {
+    if has_kept_stone {
+      visit(tab, "/")
+      tab.click("Find me a puzzle")
+      visit(tab, "/#{eight_veins}")
+    }
+
+    for (width, height) in [(667, 331), (844, 390)] {
+      tab.resize(width, height)
+      expect tab.is_visible("Back to my stone") == has_kept_stone
+      expect is_in_sight(tab, "{opening_words}, {three_rows}") and is_footer_whole(tab)
+    }
+  }
+}
+
+test "at 1,366 by 625, Tab brings the eighth vein clear of the footer" {
+  set_time_limit(8m)
+  tab = open_tab("/#{eight_veins}")
+  tab.resize(1366, 625)
+  tab.focus(css("canvas"))
+  for _ in 0..8 { tab.press("tab") }
+  expect tab.is_focused("Move {listed(tab)[7]}") and is_in_sight(tab, ".order li:last-child")
 }
