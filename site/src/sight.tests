@@ -147,3 +147,48 @@ test "at 1,366 by 625, Tab brings the eighth vein clear of the footer" {
   for _ in 0..8 { tab.press("tab") }
   expect tab.is_focused("Move {listed(tab)[7]}") and is_in_sight(tab, ".order li:last-child")
 }
+
+// Goes through every control by Tab, and back. A control's row or label has to show with it.
+fn expect_tab_to_show_each(tab: BrowserTab) {
+  reached = "aside > :not(footer):has(:focus)"
+  stops = tab.count(css("aside :is(button, input):enabled"))
+  tab.focus(css("canvas"))
+  for key in List.filled(stops, "tab") + List.filled(stops - 1, "shift+tab") {
+    tab.press(key)
+    if tab.count(css(reached)) > 0 {
+      expect is_in_sight(tab, "aside :focus, aside :is(li, label):has(:focus)")
+    } else {
+      expect tab.count(css("aside footer :focus")) == 1 and is_footer_whole(tab)
+    }
+  }
+}
+
+test "on every screen, whatever Tab reaches or the keys move comes into sight" {
+  set_time_limit(8m)
+  (width, height, has_touch) = each(
+    (667, 331, true),
+    (844, 390, true),
+    (844, 390, false),
+    (1366, 625, false),
+    (1366, 625, true),
+    (390, 780, true),
+  )
+  tab = if has_touch { open_phone() } else { open_tab("/") }
+  tab.resize(width, height)
+  expect_tab_to_show_each(tab)
+
+  tab.click("Find me a puzzle")
+  visit(tab, "/#{eight_veins}")
+  expect_tab_to_show_each(tab)
+  moved = listed(tab)[0]
+  tab.press_in("Move {moved}", "space")
+  for key in List.filled(7, "down") + List.filled(7, "up") + ["end", "space"] {
+    tab.press(key)
+    wait(300ms)
+    expect is_in_sight(tab, ".order li:has([aria-label='Move {moved}'])")
+  }
+
+  tab.click("Give up")
+  tab.click("Show me")
+  expect_tab_to_show_each(tab)
+}
