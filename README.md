@@ -120,7 +120,8 @@ tested throughout: that each button and key is tied to the right rule, and what 
   has only been tried in Chromium.
 - That a double tap costs no stone and no try. Each screen's buttons are pressed too soon by a finger, a
   mouse and the keys (pressing.tests), and one is tapped while the page is stalled (test/busy_page.mjs).
-- That each screen's opening words and each answer are in sight, in four sizes of window (sight.tests).
+- That each screen's opening words, each answer and whatever the keys reach are in sight, each in four
+  sizes of window (sight.tests).
 - That the notice is painted before each search of eight veins, and that eight blows along one line open
   within ten times as long as an ordinary stone (test/long_search.mjs).
 - That a touch which the browser takes away drops its blow.
@@ -176,7 +177,11 @@ It has only been run on Chromium's software GPU, so its frame rate on a real one
 
 - Each new screen opens at the top of the panel, where its opening words are. Each check takes the panel
   there too, so its whole answer is in sight. Naming a ring doesn't shift the list.
-- While an answer or a polished slab shows, "Link copied" lies over the beach and not over the panel.
+- On a phone of 390 by 780, the flow buttons, "Ease off" and a study's sixth vein show without scrolling.
+  At 844 by 390 and at 667 by 331, so do a study's instructions, three whole rows and all of its buttons.
+- A control that Tab reaches, or a row that the keys move, is scrolled clear of the footer.
+- "Link copied" lies over the beach, and not over the panel, while an answer or a polished slab shows, and
+  during a study in a short window.
 
 ### Finding the crossings
 
@@ -233,7 +238,6 @@ It has only been run on Chromium's software GPU, so its frame rate on a real one
   would with no link there. So one that's pasted over another link's stone leaves that stone. The notice
   goes at the next press.
 - The browser's Back and Forward leave a link's stone and open it again.
-- On a phone of 390 by 780, the flow buttons, "Ease off" and a study's sixth vein show without scrolling.
 
 ## The code
 

@@ -16,13 +16,15 @@ main { position: fixed; inset: 0; display: grid; grid-template: 100% / minmax(0,
 .notices { position: absolute; inset: 0.4rem 0.5rem auto; display: grid; justify-items: center; gap: 0.3rem; pointer-events: none; }
 .notices .alert { margin: 0; padding: 0.3rem 0.7rem; font-size: 0.85rem; background: var(--sidebar); }
 
-aside { display: flex; flex-direction: column; gap: 1.1rem; padding: 1.4rem 1.4rem 0; overflow-y: auto; background: var(--sidebar); }
+aside { --footer-room: 10.4rem; display: flex; flex-direction: column; gap: 1.1rem; padding: 1.4rem 1.4rem 0; overflow-y: auto; background: var(--sidebar); }
 aside > *, aside section > * { margin: 0; }
 aside section { display: grid; gap: 0.5rem; }
 aside h1 { font-size: 1.4rem; font-weight: 500; letter-spacing: 0; }
 aside h2 { font: 600 0.72rem var(--font-sans); letter-spacing: 0.08em; text-transform: uppercase; color: var(--muted-foreground); }
 aside > [role=status] { flex: none; min-height: 4.5em; color: var(--primary-text); }
 aside footer { position: sticky; bottom: 0; display: flex; flex-wrap: wrap; gap: 0.4rem; margin-top: auto; padding-block: 0.6rem 1.2rem; background: var(--sidebar); }
+/* What the keys reach is scrolled clear of the footer, with its row. As the panel's scroll-padding, this would scroll for the footer's own buttons too. */
+aside > :not(footer) :is(button, input, li) { scroll-margin-block: 0.6rem var(--footer-room); }
 aside footer .ghost { flex: auto; padding-inline: 0.2rem; font-size: 0.85rem; }
 aside footer .primary { flex: 1 1 100%; }
 aside footer .primary:has(+ .back) { flex-basis: 55%; }
@@ -70,19 +72,27 @@ dialog.question { inset: 1rem 1rem auto auto; width: 19.5rem; margin: 0; }
 /* It mustn't cover the answer to a check, so then it's over the beach. */
 main:has(aside > .danger, .history) .toasts { --toasts-inset: 0.6rem auto auto 0.75rem; width: 20rem; }
 
-@media (max-aspect-ratio: 1/1) {
-  main { --beach-height: min(43%, 100vw); grid-template: minmax(0, var(--beach-height)) minmax(0, 1fr) / 100%; }
-  /* At 390 by 780, there's just room for the flow buttons or six veins above the footer. */
-  aside { gap: 0.4rem; padding: 0.5rem 1rem 0; }
+/* At 390 by 780, there's just room for the flow buttons or six veins above the footer, and at 667 by 331 for three veins. */
+@media (max-aspect-ratio: 1/1), (max-height: 30rem) {
+  aside { --footer-room: 8.6rem; gap: 0.4rem; padding: 0.5rem 1rem 0; }
   aside h1 { font-size: 1.1rem; }
   aside > [role=status] { min-height: 2.7em; font-size: 0.9rem; line-height: 1.35; }
   aside footer { row-gap: 0.1rem; padding-block: 0.2rem; }
   aside:has(.order) h1 { display: none; }
   aside:has(.order) > [role=status] { min-height: 4.05em; }
-  dialog.question { inset: calc(var(--beach-height) + 0.5rem) 0 auto; max-height: calc(57% - 1rem); margin-inline: auto; }
-  .toasts { --toasts-inset: var(--beach-height) 0.75rem auto; width: auto; }
   .order { gap: 0.15rem; }
   .order li { padding-block: 0; }
+}
+
+/* A study has no title here for a toast to lie over. */
+@media (max-height: 30rem) {
+  main:has(.order) .toasts { --toasts-inset: 0.6rem auto auto 0.75rem; }
+}
+
+@media (max-aspect-ratio: 1/1) {
+  main { --beach-height: min(43%, 100vw); grid-template: minmax(0, var(--beach-height)) minmax(0, 1fr) / 100%; }
+  dialog.question { inset: calc(var(--beach-height) + 0.5rem) 0 auto; max-height: calc(57% - 1rem); margin-inline: auto; }
+  .toasts { --toasts-inset: var(--beach-height) 0.75rem auto; width: auto; }
   .tray { grid-template-columns: repeat(4, 1fr); }
   .tray button { flex-direction: column; gap: 0.1rem; padding: 0.2rem 0; font-size: 0.75rem; text-align: center; }
 }
