@@ -108,7 +108,8 @@ tested throughout: that each button and key is tied to the right rule, and what 
 - The shader's own copy of the walk from the youngest vein to the oldest. On stones with eight veins,
   it draws the vein that the game finds, except within 0.2 mm of a wall and for specks in a fork.
   That's tried at thousands of points on the CPU, and at about 200 in the real picture.
-- That the loupe moves off whatever it's looking at, in windows of many shapes.
+- That the loupe and its rim move off whatever it's looking at, in windows of many shapes, and that a
+  press on either strikes nothing.
 - That just the named ring is bold, and that the list of veins stays put as its name comes and goes, in
   four sizes of window.
 - That the same blows make the same stone. Eight stones of eight veins are pinned bit for bit, four of
@@ -160,6 +161,9 @@ It has only been run on Chromium's software GPU, so its frame rate on a real one
 - Naming or marking a ring never tells which vein is older. A ring's center is on its younger vein, so
   when the page sends the loupe there, no vein is marked "in the loupe" unless the ring is red. A player
   who moves the loupe is still told which vein is under it, inside a ring too.
+- A press that begins on the loupe's glass or rim, where it's drawn at that moment, aims nothing and
+  strikes nothing. The loupe moves out of the way. A drag from the open stone may end on it, and the keys
+  strike wherever it looks.
 - A blow that lands while the last crack is still healing finishes that one at once.
 - Giving the stone to the sea drops a blow that's being aimed.
 

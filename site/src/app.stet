@@ -6,7 +6,9 @@ import router
 import shading { Vec2, vec2 }
 import site
 import widgets/toasts { ToastList }
+import ./aim { Hand }
 import ./draw/camera
+import ./draw/lens { Lens }
 import ./draw/picture { Picture }
 import ./finding
 import ./game { Game }
@@ -43,6 +45,14 @@ task open_first_stone {
 
 fn place_of(event: PointerEvent) -> Vec2 {
   camera.place_at(event.x, event.y, event.width, event.height)
+}
+
+// The stone under the loupe can't be seen, so a press there only moves the loupe off it. With no GPU,
+// no loupe is drawn.
+fn press_pointer(event: PointerEvent) {
+  (hand, at) = (Hand.pointer(event.id), place_of(event))
+  glass = Lens.new(@game.loupe, camera.framing_of(event.width, event.height))
+  if @has_gpu == true and glass.hides(at) { @game.point(hand, at) } else { @game.press(hand, at) }
 }
 
 fn is_hammer(event: KeyEvent) -> Bool { event.key == "Enter" or event.key == " " }
@@ -163,7 +173,7 @@ view Page() {
           on.keydown={press_key(event)}
           on.keyup={if is_hammer(event) { @game.release(:keys) }}
           on.blur={@game.cancel_aim(:keys)}
-          on.pointerdown={if event.button == 0 { @game.press(:pointer(event.id), place_of(event)) }}
+          on.pointerdown={if event.button == 0 { press_pointer(event) }}
           on.pointermove={@game.point(:pointer(event.id), place_of(event))}
           on.pointerup={@game.release(:pointer(event.id))}
           on.pointercancel={@game.cancel_aim(:pointer(event.id))}

@@ -174,6 +174,9 @@ pub fn Game.press(edit self, hand: Hand, at: Vec2) {
 pub fn Game.point(edit self, hand: Hand, at: Vec2) {
   claim if old @is_aimed_by_another(hand) { identical(self, old self) }
 
+  // Pointing begins no blow, and strikes none.
+  claim (@aim is none) == (old @aim is none) and identical(@stone, old @stone)
+
   // Once the player has moved the loupe, it no longer matters where it was sent.
   claim if @phase is :studying(study) { study.sent_to is none or identical(self, old self) }
 

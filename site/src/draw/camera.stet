@@ -12,7 +12,13 @@ pub fn framing(aspect: F32) -> Camera2d {
 
 // The place on the beach that's `x` and `y` pixels from the corner of a canvas of this size.
 pub fn place_at(x: F64, y: F64, width: F64, height: F64) -> Vec2 {
-  size = vec2(F32(max(width, 1.0)), F32(max(height, 1.0)))
-  camera = framing(size.x / size.y)
-  camera.top_left + vec2(F32(x), F32(y)) / size * camera.size
+  camera = framing_of(width, height)
+  camera.top_left + vec2(F32(x), F32(y)) / canvas_size(width, height) * camera.size
 }
+
+pub fn framing_of(width: F64, height: F64) -> Camera2d {
+  size = canvas_size(width, height)
+  framing(size.x / size.y)
+}
+
+fn canvas_size(width: F64, height: F64) -> Vec2 { vec2(F32(max(width, 1.0)), F32(max(height, 1.0))) }

@@ -5,6 +5,10 @@ import ../loupe { Loupe, field }
 import ../outline
 import ./light { sunward }
 
+// The middle of the rim is this far outside the glass, and the brass reaches this far each way.
+const rim_offset: F32 = 4
+const rim_radius: F32 = 9
+
 pub data Lens { center: Vec2, radius: F32, sight: Vec2 }
 
 // The lens is larger where the canvas has room to spare beside the slab or below it.
@@ -16,6 +20,11 @@ pub fn Lens.new(loupe: Loupe, framing: Camera2d) -> Lens {
 }
 
 pub fn Lens.covers(self, point: Vec2) -> Bool { (point - @center).length() < @radius }
+
+// Whether the glass or its rim lies over this point.
+pub fn Lens.hides(self, point: Vec2) -> Bool {
+  (point - @center).length() < @radius + rim_offset + rim_radius
+}
 
 pub fn Lens.power(self) -> F32 { @radius / field }
 
@@ -36,8 +45,8 @@ pub fn Lens.frame(self, color: Rgb, point: Vec2, blur: F32) -> Rgb {
   }
 
   // The rim is round in section, so its outer side faces the sun where its inner side faces away.
-  across_rim = (distance - @radius - 4) / 9
+  across_rim = (distance - @radius - rim_offset) / rim_radius
   shine = saturate(0.45 + across_rim * sunny * 0.9 - across_rim * across_rim * 0.3)
   brass = rgb(0.1, 0.055, 0.015).mix(rgb(1.1, 0.78, 0.33), shine * shine)
-  behind.mix(brass, smoothstep(9 + blur, 9 - blur, across_rim.abs() * 9))
+  behind.mix(brass, smoothstep(rim_radius + blur, rim_radius - blur, across_rim.abs() * rim_radius))
 }
