@@ -114,13 +114,14 @@ tested throughout: that each button and key is tied to the right rule, and what 
   four sizes of window.
 - That the same blows make the same stone. Eight stones of eight veins are pinned bit for bit, four of
   them struck along one line, and so are the link above and one with flows eased off (lasting.tests). So
-  a crack that isn't eased off heals as it always has.
-  A change that fails those tests breaks links that have been sent.
+  a crack that isn't eased off heals as it always has. A change that fails those tests breaks links that
+  have been sent.
 - That every cut and every change of one character is refused, on links of each length.
 - Copying, the address, two tabs, a browser that won't copy or save, and the fit on a phone. All of that
   has only been tried in Chromium.
 - That a double tap costs no stone and no try. Each screen's buttons are pressed too soon by a finger, a
   mouse and the keys (pressing.tests), and one is tapped while the page is stalled (test/busy_page.mjs).
+- That passing over a crack's distant stretches changes no bit of what's found there (crack.tests).
 - That each screen's opening words, each answer and whatever the keys reach are in sight, each in four
   sizes of window (sight.tests).
 - That the notice is painted before each search of eight veins, and that eight blows along one line open
@@ -191,7 +192,7 @@ It has only been run on Chromium's software GPU, so its frame rate on a real one
 
 - The page stalls while it finds a stone's crossings. With five veins or more it first shows "Finding the
   crossings…": on handing the stone over, opening its link, coming back to its study, and counting for
-  "Copy a link". A smaller stone and a found puzzle get no notice, since they took 0.2 seconds at most.
+  "Copy a link". A smaller stone and "Find me a puzzle" get no notice, since they took 0.2 seconds at most.
 - The wait is longest when the blows fell along one line. Sixty stones of eight such blows took 0.85
   seconds at the median, on a machine that opens the link above in 0.25. **The longest wait measured was
   3.2 seconds,** for a reload of the slowest of them. With the processor slowed four times, it was 9.
@@ -254,7 +255,8 @@ Nothing in the stone is ever moved or painted over. To find what's at a point, b
 shader close the cracks again, youngest first, until the point falls inside one. That's what offsets
 the old veins, keeps the loupe sharp, and lets a replay start anywhere.
 
-The search for crossings runs as Wasm, where it works on four stretches of a crack at once.
+The search for crossings runs as Wasm, where it works on four stretches of a crack at once. The scripts
+in test/ play the built page on the real clock, and need Node and Chromium.
 
 The page uses Stet's look, its icons, widgets/dialog, widgets/toasts and extra/sortable. It leaves out
 these parts:

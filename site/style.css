@@ -74,18 +74,20 @@ main:has(aside > .danger, .history) .toasts { --toasts-inset: 0.6rem auto auto 0
 
 /* At 390 by 780, there's just room for the flow buttons or six veins above the footer, and at 667 by 331 for three veins. */
 @media (max-aspect-ratio: 1/1), (max-height: 30rem) {
-  aside { --footer-room: 8.6rem; gap: 0.4rem; padding: 0.5rem 1rem 0; }
+  aside { --footer-room: 6.5rem; gap: 0.4rem; padding: 0.5rem 1rem 0; }
   aside h1 { font-size: 1.1rem; }
   aside > [role=status] { min-height: 2.7em; font-size: 0.9rem; line-height: 1.35; }
   aside footer { row-gap: 0.1rem; padding-block: 0.2rem; }
+  aside:has(.order) { --footer-room: 7.8rem; }
   aside:has(.order) h1 { display: none; }
   aside:has(.order) > [role=status] { min-height: 4.05em; }
   .order { gap: 0.15rem; }
   .order li { padding-block: 0; }
 }
 
-/* A study has no title here for a toast to lie over. */
 @media (max-height: 30rem) {
+  aside footer { padding-block: 0 0.4rem; }
+  /* A study has no title here for a toast to lie over. */
   main:has(.order) .toasts { --toasts-inset: 0.6rem auto auto 0.75rem; }
 }
 

@@ -47,8 +47,8 @@ fn place_of(event: PointerEvent) -> Vec2 {
   camera.place_at(event.x, event.y, event.width, event.height)
 }
 
-// The stone under the loupe can't be seen, so a press there only moves the loupe off it. With no GPU,
-// no loupe is drawn.
+// The stone under the loupe can't be seen, so a press there only moves the loupe off it. With no
+// GPU, no loupe is drawn.
 fn press_pointer(event: PointerEvent) {
   (hand, at) = (Hand.pointer(event.id), place_of(event))
   glass = Lens.new(@game.loupe, camera.framing_of(event.width, event.height))

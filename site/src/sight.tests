@@ -192,3 +192,13 @@ test "on every screen, whatever Tab reaches or the keys move comes into sight" {
   tab.click("Show me")
   expect_tab_to_show_each(tab)
 }
+
+test "the answer is in sight even if a row was still held by the keys" {
+  set_time_limit(8m)
+  tab = open_phone("/#{eight_veins}")
+  tab.press_in("Move {listed(tab)[7]}", "space")
+  tab.press("up")
+  tab.click(check)
+  wait(1s)
+  expect status(tab).starts_with("Not yet.") and is_in_sight(tab, opening_words)
+}
