@@ -21,4 +21,6 @@ pub fn framing_of(width: F64, height: F64) -> Camera2d {
   framing(size.x / size.y)
 }
 
-fn canvas_size(width: F64, height: F64) -> Vec2 { vec2(F32(max(width, 1.0)), F32(max(height, 1.0))) }
+fn canvas_size(width: F64, height: F64) -> Vec2 {
+  vec2(F32(max(width, 1.0)), F32(max(height, 1.0)))
+}
