@@ -244,6 +244,15 @@ It has only been run on Chromium's software GPU, so its frame rate on a real one
   goes at the next press.
 - The browser's Back and Forward leave a link's stone and open it again.
 
+### Known limits
+
+- In a knot, a ring that can hardly be read can refuse an order. That was so on 1 of 390 stones of eight
+  veins, and on none of the smaller ones.
+- "Find me a puzzle" in another tab replaces the kept stone with no question.
+- A row that's moved by the keys but not dropped jumps back at a check, which counts as a try.
+- A flood that's eased off just too late is said to have gaps, though they're too small to see.
+- "Link copied" and its counts stay up briefly after the hand-over, where the friend can read them.
+
 ## The code
 
 It's all in site/src. Start with stone.stet, where a blow becomes an episode: fracture.stet runs the
