@@ -1,7 +1,7 @@
 import math { pi }
 import ./game { Game }
-import ./lasting { eased_recipe, full_stone }
-import ./stone { blow_at }
+import ./testing/links { eased_recipe }
+import ./testing/stones { blow_at, full_stone }
 
 const letters_and_digits = "ABCDEFGHIJKLMNOPQRSTUVWXYZabcdefghijklmnopqrstuvwxyz0123456789"
 

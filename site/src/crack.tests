@@ -2,29 +2,7 @@ import random
 import shading { vec2 }
 import ./fracture { Blow, Target }
 import ./outline { Outline }
-
-// A straight crack with round ends.
-pub fn straight(from: Vec2, to: Vec2, slip: F32 = 0, radius: F32 = 10) -> Crack {
-  count = ((to - from).length() / 10).to_int_clamped()
-  stretches = List.filled_by(count, k => Stretch {
-    from: from.mix(to, F32(k) / F32(count)),
-    to: from.mix(to, F32(k + 1) / F32(count)),
-    from_radius: radius,
-    to_radius: radius,
-    along: F32(k) * 10,
-    slip,
-  })
-
-  Crack.new(stretches)
-}
-
-pub fn level(y: F32, slip: F32 = 0, radius: F32 = 10) -> Crack {
-  straight(vec2(-400, y), vec2(400, y), slip: slip, radius: radius)
-}
-
-pub fn upright(x: F32, radius: F32 = 10) -> Crack {
-  straight(vec2(x, -400), vec2(x, 400), radius: radius)
-}
+import ./testing/stones { level, upright }
 
 fn episode_at(cracks: [Crack], x: F32, y: F32) -> Int? { vein_at(cracks, vec2(x, y))?.episode }
 

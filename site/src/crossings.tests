@@ -1,46 +1,32 @@
-import random
 import shading { vec2 }
-import ./crack { level, straight, upright }
-import ./feed { Feed }
 import ./fracture { Blow }
-import ./game { Game }
-import ./minerals { Mineral }
 import ./onlooker
-import ./stone { blow_at, with_cracks }
-
-fn struck(blows: [Blow]) -> Stone {
-  var stone = Stone.new(1)
-  for k, blow in blows { expect stone.strike(blow, Mineral.all[k], :stream) }
-  stone
+import ./stone { with_cracks }
+import ./testing/stones {
+  blow_at, knotted, level, puzzle_stone, stone_from, straight, upright, weathered,
 }
 
 fn gentle(x: F32, y: F32, angle: F32) -> Blow { Blow { ..blow_at(x, y, angle), force: 0 } }
 
-// Six blows, scattered over the middle of the slab.
-pub fn weathered(seed: Int) -> Stone {
-  struck(List.filled_by(6, k => {
-    luck = seed * 20 + k * 3
-    (x, y) = (shading.random(luck) * 900 - 450, shading.random(luck + 1) * 500 - 250)
-    blow_at(x, y, shading.random(luck + 2) * 3.14, seed: luck)
-  }))
-}
-
 test "two veins that cross once make one crossing" {
-  found = survey(struck([gentle(-100, 0, 0), gentle(0, -100, 1.57)]))
+  found = survey(stone_from([gentle(-100, 0, 0), gentle(0, -100, 1.57)]))
   expect found.map(crossing => crossing.cut) == [Cut { older: 0, younger: 1 }]
   expect found[0].at.length() < 50
 }
 
 test "veins that never meet make none" {
-  expect survey(struck([gentle(0, -300, 0), gentle(0, 300, 0)])).is_empty()
-  expect survey(struck([])).is_empty()
+  expect survey(stone_from([gentle(0, -300, 0), gentle(0, 300, 0)])).is_empty()
+  expect survey(stone_from([])).is_empty()
 }
 
 test "a crossing isn't counted where a third vein has broken it up" {
-  stone = struck([gentle(-100, 0, 0), gentle(0, -100, 1.57)])
+  stone = stone_from([gentle(-100, 0, 0), gentle(0, -100, 1.57)])
   meeting = meetings(stone.face()).max_by(it => it.boldness) else panic("the veins cross")
-  broken =
-    struck([gentle(-100, 0, 0), gentle(0, -100, 1.57), blow_at(meeting.at.x, meeting.at.y, 0.8)])
+  broken = stone_from([
+    gentle(-100, 0, 0),
+    gentle(0, -100, 1.57),
+    blow_at(meeting.at.x, meeting.at.y, 0.8),
+  ])
   expect meeting.locate(stone.face())?.is_visible(stone.face()) == true
   expect meeting.locate(broken.face())?.is_visible(broken.face()) != true
 }
@@ -85,29 +71,6 @@ test "wherever a vein is plainly cut in two, the survey has those veins in that 
   }
 
   expect not plain.is_empty() and plain.all(cut => cuts.has(cut))
-}
-
-pub fn puzzle_stone(seed: Int) -> Stone {
-  var game = Game.new(seed)
-  game.find_puzzle()
-  game.stone
-}
-
-// All eight minerals, struck close together as a player might.
-pub fn knotted(seed: Int, feed: Feed = :stream) -> Stone {
-  var stone = Stone.new(seed), rng = random.new(seed)
-  while rng.choice(stone.unused_minerals()) is some(mineral) {
-    blow = Blow {
-      at: vec2(F32(rng.float()), F32(rng.float())) * 300 - 150,
-      angle: F32(rng.float()) * 6.28,
-      force: F32(rng.float()),
-      seed: rng.below(1_000_000),
-    }
-
-    expect stone.strike(blow, mineral, feed)
-  }
-
-  stone
 }
 
 fn expect_rings_on_plain_cuts(stone: Stone) {

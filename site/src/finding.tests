@@ -3,7 +3,7 @@
 import shading { vec2 }
 import test_tabs { becomes_true, css, wait }
 import ./helpers { arrange, copy_link, listed, named_crossing, open_phone, status, tap }
-import ./lasting { along_one_line, eight_veins }
+import ./testing/links { along_one_line, eight_veins }
 
 with test_tabs
 

@@ -1,4 +1,4 @@
-import ./crack { level }
+import ./testing/stones { level }
 
 const slab = Outline { seed: 1 }
 

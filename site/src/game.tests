@@ -1,18 +1,5 @@
 import shading { vec2 }
-
-const mouse = Hand.pointer(1)
-
-fn drag(edit game: Game, from: Vec2, to: Vec2) {
-  game.press(mouse, from)
-  game.point(mouse, to)
-  game.release(mouse)
-}
-
-pub fn tap(edit game: Game, at: Vec2) { drag(edit game, at, at) }
-
-pub fn run_for(edit game: Game, seconds: Int) {
-  for _ in 0..seconds * 10 { game.step(0.1) }
-}
+import ./testing/moves { Move, drag, make, mouse, players_game, run_for, tap }
 
 test "a drag sets the line of a blow and its force" {
   var game = Game.new(1)
@@ -185,16 +172,8 @@ test "left alone, the sea fills a stone with veins, polishes it, and brings anot
   expect game.stone.outline != first and game.stone.episodes.size == 1 and game.is_left_to_sea
 }
 
-// A stone that a player has struck a few times, and that has healed.
-pub fn struck(blows: Int) -> Game {
-  var game = Game.new(1)
-  for k in 0..blows { tap(edit game, vec2(F32(k) * 100 - 350, 0)) }
-  run_for(edit game, 10)
-  game
-}
-
 test "the sea neither polishes a player's stone nor takes it away" {
-  var game = struck(each(2, 6))
+  var game = players_game(each(2, 6))
   made = copy game.stone
   game.leave_to_sea(true)
   for _ in 0..300 {
@@ -207,7 +186,7 @@ test "the sea neither polishes a player's stone nor takes it away" {
 }
 
 test "the sea gives a player's stone back just as its sixth vein has healed, even during the question" {
-  var game = struck(5)
+  var game = players_game(5)
   game.leave_to_sea(true)
   run_for(edit game, 7)
   expect game.stone.episodes.size == 6 and game.is_left_to_sea and not game.has_sea_finished
@@ -229,7 +208,7 @@ test "choosing a mineral or a flow, or dropping an aim, leaves the stone the sea
 }
 
 test "a blow that's held when the question comes never lands" {
-  var game = struck(1)
+  var game = players_game(1)
   game.press(mouse, vec2(0, 0))
   game.start_over()
   game.release(mouse)
@@ -345,56 +324,6 @@ test "a crack can't be eased off behind the question, but can once the stone is 
   expect game.can_ease_off()
 }
 
-pub type Move =
-  | drag(i8, i8, i8, i8)
-  | press
-  | release
-  | choose(Mineral)
-  | ease_off
-  | wait(u8)
-  | leave_to_sea(Bool)
-  | start_over
-  | find_puzzle
-  | keep
-  | discard
-  | hand_over
-  | next_crossing
-  | reverse_guess
-  | check
-  | give_up
-  | keep_trying
-  | show_answer
-  | play_or_pause
-  | scrub(u8)
-
-pub fn make(edit game: Game, move: Move) {
-  match move {
-    :drag(x, y, dx, dy) => {
-      from = vec2(F32(x), F32(y)) * 6
-      drag(edit game, from, from + vec2(F32(dx), F32(dy)) * 4)
-    }
-    :press => game.press(mouse, vec2(0, 0))
-    :release => game.release(mouse)
-    :choose(mineral) => game.choose(mineral)
-    :ease_off => game.ease_off()
-    :wait(quarters) => for _ in 0..quarters % 40 { game.step(0.25) }
-    :leave_to_sea(is_left) => game.leave_to_sea(is_left)
-    :start_over => game.start_over()
-    :find_puzzle => game.find_puzzle()
-    :keep => game.keep()
-    :discard => game.discard()
-    :hand_over => game.hand_over()
-    :next_crossing => game.visit_next_crossing()
-    :reverse_guess => if game.phase is :studying(study) { game.reorder(study.guess.reversed()) }
-    :check => game.check()
-    :give_up => game.give_up()
-    :keep_trying => game.keep_trying()
-    :show_answer => game.show_answer()
-    :play_or_pause => game.play_or_pause()
-    :scrub(position) => game.scrub(F32(position) / 30)
-  }
-}
-
 test "no run of moves offers a used mineral, studies half a stone or alters a finished one" (
   seed: u8,
   moves: [Move],
@@ -423,7 +352,7 @@ test "no run of moves spoils a player's stone before it's handed over or discard
   moves: [Move],
 ) {
   set_time_limit(2m)
-  var game = struck(each(1, 5))
+  var game = players_game(each(1, 5))
   for move in moves[..min(moves.size, 12)] {
     (made, was_asking) = (copy game.stone, game.phase is :asking(_))
     spared = made.episodes.size - if move == :ease_off and game.can_ease_off() { 1 } else { 0 }

@@ -1,5 +1,5 @@
-import ./game { Move, make, run_for, struck, tap }
 import ./link
+import ./testing/moves { Move, make, players_game }
 
 type Tab { game: Game, keeper: Keeper }
 
@@ -53,7 +53,9 @@ test "easing off is kept, even with the sea on, but doesn't cost another tab its
 }
 
 test "two tabs that have the same stone" {
-  var first = tab_with(struck(2)), second = tab_with(struck(2)), kept = struck(2).kept()
+  var first = tab_with(players_game(2))
+  var second = tab_with(players_game(2))
+  var kept = players_game(2).kept()
   first.play(edit kept, [:choose(:amethyst)])
   second.play(edit kept, [:choose(:pyrite)])
   expect kept == second.game.kept()
@@ -63,7 +65,7 @@ test "two tabs that have the same stone" {
   second.play(edit kept, [:choose(:calcite)])
   expect kept == first.game.kept()
   second.play(edit kept, [:start_over, :discard])
-  var third = tab_with(struck(2))
+  var third = tab_with(players_game(2))
   third.play(edit kept, [:leave_to_sea(true), :wait(39)])
   expect third.game.stone.episodes.size > 2 and kept is none
 }
@@ -72,7 +74,7 @@ test "the kept stone outlasts a link to itself, until another stone is struck or
   moves: [Move],
 ) {
   set_time_limit(2m)
-  var tab = tab_with(struck(2)), kept = struck(2).kept()
+  var tab = tab_with(players_game(2)), kept = players_game(2).kept()
   before = copy kept
   tab.game = Game.open_link(link.code_of(tab.game.stone), none, 1) else panic("it's sound")
   tab.play(edit kept, [:release])

@@ -1,5 +1,6 @@
-import ./game { Game, Move, make, run_for, struck }
+import ./game { Game }
 import ./link
+import ./testing/moves { Move, make, players_game, run_for }
 
 fn kept_of(game: Game) -> Kept {
   game.kept() else panic("it's a player's or has been studied")
@@ -10,7 +11,7 @@ test "after any run of moves, what's kept brings back that very stone, as far as
   moves: [Move],
 ) {
   set_time_limit(2m)
-  var game = if each(false, true) { struck(3) } else { Game.on_the_beach(seed) }
+  var game = if each(false, true) { players_game(3) } else { Game.on_the_beach(seed) }
   for move in moves[..min(moves.size, 12)] { make(edit game, move) }
   kept = game.kept() else {
     expect not game.is_players and game.phase is not :studying(_)
@@ -22,7 +23,7 @@ test "after any run of moves, what's kept brings back that very stone, as far as
 }
 
 test "a stone that was healing and in question comes back healed, with its ledger and choices" {
-  var game = struck(2)
+  var game = players_game(2)
   game.leave_to_sea(true)
   run_for(edit game, 1)
   game.choose(:chrysocolla)
@@ -38,7 +39,7 @@ test "a stone that was healing and in question comes back healed, with its ledge
 }
 
 test "a stone comes back as it was eased off, at any moment, and can't be eased off then" {
-  var game = struck(2)
+  var game = players_game(2)
   make(edit game, :drag(0, 20, 90, 0))
   game.step(each(0, 2.98, 4, 7.59))
   if each(false, true) { game.ease_off() }
@@ -62,7 +63,7 @@ test "a slab that the sea polished isn't kept, but one that was given up on is" 
 }
 
 test "what the page couldn't have kept can't be read" {
-  three = kept_of(struck(3))
+  three = kept_of(players_game(3))
   for progress in [
     Progress.making(:quartz, :stream),
     :making(none, :stream),
@@ -76,8 +77,8 @@ test "what the page couldn't have kept can't be read" {
 
   expect Kept { ..three, progress: :studying([2, 1, 0], 4) }.recipe() is not none
   expect Kept { ..three, code: three.code[1..] }.recipe() is none
-  expect Kept { ..kept_of(struck(1)), progress: :studying([0], 0) }.recipe() is none
-  expect kept_of(struck(8)).recipe() is not none
+  expect Kept { ..kept_of(players_game(1)), progress: :studying([0], 0) }.recipe() is none
+  expect kept_of(players_game(8)).recipe() is not none
 }
 
 fn progress_on_opening(code: Str, last: Kept?) -> Progress? {
@@ -85,7 +86,7 @@ fn progress_on_opening(code: Str, last: Kept?) -> Progress? {
 }
 
 test "a link resumes its own unfinished study, and begins afresh after any other" {
-  code = link.code_of(struck(3).stone)
+  code = link.code_of(players_game(3).stone)
   fresh = progress_on_opening(code, none)
   expect fresh is some(:studying(_, 0))
 
@@ -93,10 +94,10 @@ test "a link resumes its own unfinished study, and begins afresh after any other
   expect progress_on_opening(code, left) == left.progress
   expect progress_on_opening(code, Kept { code, progress: :polished(:revealed) }) == fresh
   expect progress_on_opening(code, Kept { code, progress: :studying([0, 7], 4) }) == fresh
-  expect progress_on_opening(code, Kept { ..left, code: kept_of(struck(4)).code }) == fresh
+  expect progress_on_opening(code, Kept { ..left, code: kept_of(players_game(4)).code }) == fresh
 }
 
 test "a link to a stone with fewer than two veins is damaged" {
   veins = each(0..3)
-  expect (Game.open_link(link.code_of(struck(veins).stone), none, 1) is none) == (veins < 2)
+  expect (Game.open_link(link.code_of(players_game(veins).stone), none, 1) is none) == (veins < 2)
 }

@@ -6,7 +6,7 @@ import ./helpers {
   open_beach, open_page, reload, status, tap, vein_count, visit,
 }
 import ./keeping { solve_across_a_reload }
-import ./lasting { eight_veins }
+import ./testing/links { eight_veins }
 
 with test_tabs
 

@@ -1,6 +1,6 @@
 import random
 import ./sea
-import ./stone { blow_at }
+import ./testing/stones { blow_at }
 
 fn twice_struck() -> Stone {
   var stone = Stone.new(1)

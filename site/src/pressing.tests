@@ -4,7 +4,7 @@ import test_tabs { BrowserTab, becomes_true, css, wait }
 import ./helpers {
   arrange, copy_link, middle_of, open_phone, reload, status, tap, touch, vein_count, visit,
 }
-import ./lasting { eight_veins }
+import ./testing/links { eight_veins }
 
 with test_tabs
 

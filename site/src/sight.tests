@@ -2,7 +2,7 @@
 import shading { vec2 }
 import test_tabs { BrowserTab, css, open_tab, wait }
 import ./helpers { arrange, copy_link, listed, open_phone, status, tap, visit }
-import ./lasting { eased_veins, eight_veins }
+import ./testing/links { eased_veins, eight_veins }
 
 with test_tabs
 

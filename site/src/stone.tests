@@ -1,8 +1,5 @@
 import shading { vec2 }
-
-pub fn blow_at(x: F32, y: F32, angle: F32, seed: Int = 1) -> Blow {
-  Blow { at: vec2(x, y), angle, force: 0.7, seed }
-}
+import ./testing/stones { blow_at }
 
 // A stone whose cracks were drawn by hand, from oldest to youngest.
 pub fn with_cracks(cracks: List<Crack>) -> Stone {

@@ -1,5 +1,5 @@
 import shading { vec2 }
-import ./crossings { weathered }
+import ./testing/stones { weathered }
 
 fn study_of(stone: Stone, seed: Int = 1) -> Study {
   var rng = random.new(seed)

@@ -1,5 +1,5 @@
 // A crack with no branches, whose walls each gain one unit in a tick.
-fn straight(widths: [Amount]) -> Vein {
+fn unbranched(widths: [Amount]) -> Vein {
   Vein.new(List.filled_by(widths.size, k => Site {
     upstream: max(k - 1, 0),
     width: widths[k],
@@ -9,7 +9,7 @@ fn straight(widths: [Amount]) -> Vein {
 }
 
 test "a crack that tapers fills completely, and evenly from both walls" {
-  var vein = straight([8, 6, 2])
+  var vein = unbranched([8, 6, 2])
   vein.heal()
   expect vein.ticks == 4 and vein.is_solid()
   expect vein.fills.map(fill => (fill.left, fill.right, fill.room))
@@ -18,7 +18,7 @@ test "a crack that tapers fills completely, and evenly from both walls" {
 }
 
 test "a narrow place seals first, and leaves a gap beyond it" {
-  var vein = straight([20, 4, 10])
+  var vein = unbranched([20, 4, 10])
   vein.heal()
   expect vein.fills.map(fill => fill.room) == [0, 0, 6] and not vein.is_solid()
 }
@@ -52,7 +52,7 @@ test "any crack seals, with all of its mineral accounted for" (drawn: [(u8, u8, 
 
 test "once it's eased off, each place fills at a trickle's pace, however that rounded its width" {
   // A flood closes these in 10, 4 and 10 ticks, and a trickle in 10, 8 and 5.
-  flood = straight([200, 80, 100]).sites.map(it => Site { ..it, left_rate: 10, right_rate: 10 })
+  flood = unbranched([200, 80, 100]).sites.map(it => Site { ..it, left_rate: 10, right_rate: 10 })
   sites = flood[..2] + [Site { ..flood[2], left_rate: 5, right_rate: 5 }]
   trickle = [
     flood[0],

@@ -1,10 +1,10 @@
 // These run the shader's own code on the CPU, and compare what it draws with crack.vein_at.
 import shading { direction, vec2 }
 import ../crack
-import ../crossings { Crossing, knotted, puzzle_stone, survey }
+import ../crossings { Crossing, survey }
 import ../feed { Feed }
 import ../playback { Playback }
-import ../stone { blow_at }
+import ../testing/stones { blow_at, knotted, puzzle_stone }
 
 const rock = -1
 
