@@ -1,13 +1,16 @@
 // The page's tests of a press that falls on the loupe.
 import shading { vec2 }
 import test_tabs { TestColor, css, wait }
-import ./helpers { choices, column, open_phone, pixel_at, point_at, touch, vein_count }
+import ./testing/devices { open_on }
+import ./testing/looking { column }
+import ./testing/playing { pixel_at, point_at, touch }
+import ./testing/reading { choices, vein_count }
 
 with test_tabs
 
 test "a tap on the loupe strikes nothing until it has moved, but a drag may end on it" {
   set_time_limit(8m)
-  tab = open_phone(has_gpu: true)
+  tab = open_on(:phone_with_gpu)
   tab.tap("New stone")
   touch(tab, 315.0, 230.0)
   expect vein_count(tab) == 0 and choices(tab) == ["Quartz", "Stream"]
@@ -31,7 +34,7 @@ test "wherever the loupe is drawn, only a press that's beyond its brass aims a b
   set_time_limit(8m)
   (width, height, moving_for, column_x) =
     each((390, 780, 0ms, 470), (390, 780, 100ms, 0), (390, 780, 2s, -470), (820, 380, 0ms, 560))
-  tab = open_phone(has_gpu: true)
+  tab = open_on(:phone_with_gpu)
   tab.resize(width, height)
   tab.click("New stone")
   if moving_for > 0s {

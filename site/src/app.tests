@@ -1,11 +1,12 @@
 import shading { Vec2, direction, vec2 }
 import test_tabs { BrowserTab, TestColor, becomes_true, css, wait }
-import ./helpers {
-  arrange, brightest_near, color_at, column, copy_link, drag, hand_over, is_blue,
-  is_clear_of_footer, is_fluid, is_hollow, is_orange, is_red, is_sand, is_sea, is_white, ledger,
-  lens_center, listed, mineral_of, named_crossing, open_beach, open_page, pixel_at, point_at,
-  redraw, status, tap, vein_count,
+import ./testing/devices { open_bare_stone_on, open_on }
+import ./testing/looking {
+  brightest_near, color_at, column, is_blue, is_fluid, is_hollow, is_orange, is_red, is_sand,
+  is_sea, is_white, lens_center, mineral_of, redraw,
 }
+import ./testing/playing { arrange, copy_link, drag, hand_over, pixel_at, point_at, tap }
+import ./testing/reading { is_clear_of_footer, ledger, listed, named_crossing, status, vein_count }
 
 with test_tabs
 
@@ -13,7 +14,7 @@ const middle: Vec2 = vec2(0, 0)
 
 test "a blow opens a crack in a dark stone, which heals with the chosen mineral" {
   set_time_limit(8m)
-  tab = open_page()
+  tab = open_bare_stone_on(:laptop_with_gpu)
   redraw(tab)
   expect color_at(tab, middle).b < 70
 
@@ -33,7 +34,7 @@ test "a blow opens a crack in a dark stone, which heals with the chosen mineral"
 
 test "the ledger adds up while a crack heals, and a flood leaves gaps" {
   set_time_limit(8m)
-  tab = open_page()
+  tab = open_bare_stone_on(:laptop_with_gpu)
   expect ledger(tab) == [0, 0, 0]
   tab.click("Flood")
   drag(tab, middle, vec2(400, 0))
@@ -56,7 +57,7 @@ test "the ledger adds up while a crack heals, and a flood leaves gaps" {
 
 test "the sea washes round the slab and drains away, over sand and pebbles" {
   set_time_limit(8m)
-  tab = open_page()
+  tab = open_bare_stone_on(:laptop_with_gpu)
   (upper_left, shore) = (vec2(-780, -560), vec2(780, -520))
   wait(1600ms)
   redraw(tab)
@@ -75,7 +76,7 @@ test "the sea washes round the slab and drains away, over sand and pebbles" {
 
 test "a drag shows its line, and then a shock spreads and a glowing crack runs along it" {
   set_time_limit(8m)
-  tab = open_page()
+  tab = open_bare_stone_on(:laptop_with_gpu)
   point_at(tab, middle)
   tab.pointer_down()
   point_at(tab, vec2(0, 300))
@@ -96,7 +97,7 @@ test "a drag shows its line, and then a shock spreads and a glowing crack runs a
 
 test "the loupe magnifies the stone under the pointer" {
   set_time_limit(8m)
-  tab = open_page()
+  tab = open_bare_stone_on(:laptop_with_gpu)
   tab.click("Carnelian")
   tab.click("Trickle")
   drag(tab, vec2(-200, -100), vec2(200, -100))
@@ -126,7 +127,7 @@ fn make_triangle(tab: BrowserTab) {
 
 test "a wrong order is shown a crossing, where the picture has the younger vein on top" {
   set_time_limit(8m)
-  tab = open_page()
+  tab = open_bare_stone_on(:laptop_with_gpu)
   expect tab.is_disabled("Hand it to a friend")
   make_triangle(tab)
   hand_over(tab)
@@ -146,7 +147,7 @@ test "a wrong order is shown a crossing, where the picture has the younger vein 
 
 test "the right order polishes the slab, which then replays its veins one by one" {
   set_time_limit(8m)
-  tab = open_page()
+  tab = open_bare_stone_on(:laptop_with_gpu)
   make_triangle(tab)
   hand_over(tab)
   redraw(tab)
@@ -203,7 +204,7 @@ fn named_at(tab: BrowserTab, place: Vec2) -> Text {
 
 test "with eight veins, the picture has each mineral where the panel says that it's in the loupe" {
   set_time_limit(8m)
-  tab = open_page()
+  tab = open_bare_stone_on(:laptop_with_gpu)
   tab.click("Trickle")
   names = [
     "Pyrite", "Calcite", "Quartz", "Chrysocolla", "Carnelian", "Amethyst", "Malachite", "Azurite",
@@ -243,7 +244,7 @@ fn count_veined(tab: BrowserTab) -> Int {
 
 test "the first screen has a veined stone that the sea is working on, even after the GPU is lost" {
   set_time_limit(8m)
-  tab = open_beach()
+  tab = open_on(:laptop_with_gpu)
   redraw(tab)
   expect tab.is_checked("Let the sea strike it") and status(tab).starts_with("The sea is breaking")
   expect 4 < count_veined(tab) < 60
@@ -261,7 +262,7 @@ test "the first screen has a veined stone that the sea is working on, even after
 
 test "a player who's alone can find a puzzle, and give up on it" {
   set_time_limit(8m)
-  tab = open_beach()
+  tab = open_on(:laptop_with_gpu)
   tab.click("Find me a puzzle")
   names = listed(tab)
   tab.click("Give up")
@@ -272,7 +273,7 @@ test "a player who's alone can find a puzzle, and give up on it" {
 
 test "the keys can move the loupe and strike" {
   set_time_limit(8m)
-  tab = open_page()
+  tab = open_bare_stone_on(:laptop_with_gpu)
   tab.focus(css("canvas"))
   for _ in 0..5 { tab.press("left") }
   tab.press("up")
@@ -284,7 +285,7 @@ test "the keys can move the loupe and strike" {
 
 test "fluid fills an open crack, and crystals close in on it from both walls" {
   set_time_limit(8m)
-  tab = open_page()
+  tab = open_bare_stone_on(:laptop_with_gpu)
   tab.click("Carnelian")
   tab.click("Trickle")
   drag(tab, middle, vec2(400, 0))
@@ -316,7 +317,7 @@ fn count_dried(before: [TestColor], now: [TestColor]) -> Int {
 
 test "a flood seals off gaps, which go dark while the rest is still fed, and stay empty" {
   set_time_limit(8m)
-  tab = open_page()
+  tab = open_bare_stone_on(:laptop_with_gpu)
   tab.click("Flood")
   drag(tab, middle, vec2(400, 0))
   wait(2800ms)
@@ -335,7 +336,7 @@ test "a flood seals off gaps, which go dark while the rest is still fed, and sta
 
 test "a flood that's eased off in time leaves none of those gaps in the picture" {
   set_time_limit(8m)
-  tab = open_page()
+  tab = open_bare_stone_on(:laptop_with_gpu)
   tab.click("Flood")
   drag(tab, middle, vec2(400, 0))
   wait(2800ms)
@@ -361,7 +362,7 @@ fn carnelian_step(tab: BrowserTab) -> Int {
 
 test "a new crack slides the halves of an old vein out of line" {
   set_time_limit(8m)
-  tab = open_page()
+  tab = open_bare_stone_on(:laptop_with_gpu)
   tab.click("Carnelian")
   tab.click("Trickle")
   drag(tab, vec2(-300, 0), vec2(100, 0))
@@ -377,7 +378,7 @@ test "a new crack slides the halves of an old vein out of line" {
 
 test "a second finger can't let go the blow that the first is aiming" {
   set_time_limit(8m)
-  tab = open_page()
+  tab = open_bare_stone_on(:laptop_with_gpu)
   (x, y) = pixel_at(tab, middle)
   tab.finger_down(css("canvas"), x, y)
   tab.finger_down(css("canvas"), 5.0, 5.0, finger: 2)
@@ -389,7 +390,7 @@ test "a second finger can't let go the blow that the first is aiming" {
 
 test "holding Enter aims a blow with the arrows, and it falls along that line" {
   set_time_limit(8m)
-  tab = open_page()
+  tab = open_bare_stone_on(:laptop_with_gpu)
   tab.click("Trickle")
   tab.focus(css("canvas"))
   tab.key_down("enter")
@@ -412,7 +413,7 @@ fn is_aimed(tab: BrowserTab, way: Vec2) -> Bool {
 
 test "the keys can aim any way that a drag can, and drop the blow again" {
   set_time_limit(8m)
-  tab = open_page()
+  tab = open_bare_stone_on(:laptop_with_gpu)
   aims = [
     ("enter", ["right", "right"], vec2(1, 0)),
     ("space", ["up", "up"], vec2(0, -1)),
@@ -438,7 +439,7 @@ test "the keys can aim any way that a drag can, and drop the blow again" {
 
 test "with Shift, the arrows bring the loupe to every vein that a pointer finds on their way" {
   set_time_limit(8m)
-  tab = open_page()
+  tab = open_bare_stone_on(:laptop_with_gpu)
   make_triangle(tab)
   hand_over(tab)
   pointed = List.filled_by(40, k => named_at(tab, vec2(F32(k) * 10 - 200, 0)))
@@ -456,7 +457,7 @@ const sea_switch = "Let the sea strike it"
 
 test "the sea fills a player's stone to six veins, and then leaves it to the player" {
   set_time_limit(8m)
-  tab = open_page()
+  tab = open_bare_stone_on(:laptop_with_gpu)
   for (name, at) in [("Pyrite", vec2(-200, 0)), ("Calcite", vec2(200, 0))] {
     tab.click(name)
     tap(tab, at)
@@ -479,7 +480,7 @@ test "the sea fills a player's stone to six veins, and then leaves it to the pla
 
 test "the sea can be called off while the sixth vein heals, and not called back" {
   set_time_limit(8m)
-  tab = open_page()
+  tab = open_bare_stone_on(:laptop_with_gpu)
   for k in 0..5 { tap(tab, vec2(F32(k) * 150 - 300, 0)) }
   tab.click(sea_switch)
   wait(11s)
@@ -492,7 +493,7 @@ fn is_asking(tab: BrowserTab) -> Bool { tab.is_visible("Discard this stone?") }
 
 test "a double click, or Enter pressed twice, doesn't discard a player's stone" {
   set_time_limit(8m)
-  tab = open_page()
+  tab = open_bare_stone_on(:laptop_with_gpu)
   tap(tab, middle)
   for button in ["New stone", "Find me a puzzle"] {
     tab.double_click(button)
@@ -506,7 +507,7 @@ test "a double click, or Enter pressed twice, doesn't discard a player's stone" 
 
 test "a stone that no player has struck is replaced with no question, and so is a polished one" {
   set_time_limit(8m)
-  tab = open_beach()
+  tab = open_on(:laptop_with_gpu)
   expect becomes_true(60s, () => tab.is_visible("The polished slab tells its own story."))
   expect vein_count(tab) == 6
   expect becomes_true(70s, () => vein_count(tab) == 1)
@@ -525,7 +526,7 @@ test "a stone that no player has struck is replaced with no question, and so is 
 
 test "a tap while the question is open strikes nothing, and the stone is kept or discarded" {
   set_time_limit(8m)
-  tab = open_page()
+  tab = open_bare_stone_on(:laptop_with_gpu)
   make_triangle(tab)
   wait(9s)
   before = ledger(tab)
@@ -548,7 +549,7 @@ test "a tap while the question is open strikes nothing, and the stone is kept or
 
 test "the sea waits while the question is open, and goes on after Escape" {
   set_time_limit(8m)
-  tab = open_page()
+  tab = open_bare_stone_on(:laptop_with_gpu)
   tap(tab, middle)
   tab.click(sea_switch)
   tab.click("New stone")
@@ -562,7 +563,7 @@ test "the sea waits while the question is open, and goes on after Escape" {
 
 test "the question's answers are clear of the stone and of the buttons that ask it" {
   set_time_limit(8m)
-  tab = open_page()
+  tab = open_bare_stone_on(:laptop_with_gpu)
   tap(tab, middle)
   for (width, height) in [(1280, 800), (568, 320), (700, 700), (390, 800), (320, 568)] {
     tab.resize(width, height)
@@ -578,7 +579,7 @@ test "the question's answers are clear of the stone and of the buttons that ask 
 
 test "in a window so short that Discard it comes up under the pointer, a double click is still safe" {
   set_time_limit(8m)
-  tab = open_page()
+  tab = open_bare_stone_on(:laptop_with_gpu)
   tap(tab, middle)
   tab.resize(640, 170)
   asking = tab.bounding_box("Find me a puzzle")
@@ -596,7 +597,7 @@ test "in a window so short that Discard it comes up under the pointer, a double 
 
 test "a touch that the browser takes away drops its blow, and the stone still hears a mouse" {
   set_time_limit(8m)
-  tab = open_page()
+  tab = open_bare_stone_on(:laptop_with_gpu)
   (x, y) = pixel_at(tab, middle)
   tab.finger_down(css("canvas"), x, y)
   tab.finger_move(css("canvas"), x, y + 90)
@@ -620,7 +621,7 @@ fn count_chalked(tab: BrowserTab) -> Int {
 test "a ring is named alike whichever of its veins came first, and only while the loupe is in it" {
   set_time_limit(8m)
   (older, younger) = each(("Calcite", "Quartz"), ("Quartz", "Calcite"))
-  tab = open_page()
+  tab = open_bare_stone_on(:laptop_with_gpu)
   tab.click(older)
   drag(tab, vec2(-100, 0), vec2(100, 0))
   tab.click(younger)
@@ -649,7 +650,7 @@ test "a ring is named alike whichever of its veins came first, and only while th
 
 test "Next crossing names each ring once and tells no ages, and a wrong order names its own ring" {
   set_time_limit(8m)
-  tab = open_beach()
+  tab = open_on(:laptop_with_gpu)
   tab.click("Find me a puzzle")
   expect status(tab).contains("Study the 12 ringed crossings")
   var pairs = List<Text>()
@@ -671,7 +672,7 @@ test "Next crossing names each ring once and tells no ages, and a wrong order na
 test "the list of veins stays put as a ring's name comes and goes, and the name is in view" {
   set_time_limit(8m)
   (width, height) = each((1280, 800), (568, 320), (390, 800), (320, 568))
-  tab = open_beach()
+  tab = open_on(:laptop_with_gpu)
   tab.click("Find me a puzzle")
   tab.resize(width, height)
   unscrolled = tab.bounding_boxes(css(".order li"))
@@ -694,7 +695,7 @@ test "the list of veins stays put as a ring's name comes and goes, and the name 
 
 test "Give up asks first, and no slip of the hand answers it" {
   set_time_limit(8m)
-  tab = open_beach()
+  tab = open_on(:laptop_with_gpu)
   tab.click("Find me a puzzle")
   tab.click("Check this order")
   (names, refusal) = (listed(tab), status(tab))
@@ -721,7 +722,7 @@ test "Give up asks first, and no slip of the hand answers it" {
 
 test "on a phone of 390 by 780, the flow buttons and a study's six veins show without scrolling" {
   set_time_limit(8m)
-  tab = open_beach(has_touch: each(false, true))
+  tab = open_on(each(:laptop_with_gpu, :tablet_with_gpu))
   tab.resize(390, 780)
   expect is_clear_of_footer(tab, ".flows button")
 

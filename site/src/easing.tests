@@ -1,10 +1,9 @@
 // The page's tests of easing off a flood.
 import shading { vec2 }
 import test_tabs { BrowserTab, becomes_true, css, wait }
-import ./helpers {
-  choices, copy_link, drag, hand_over, is_clear_of_footer, ledger, open_beach, open_page, pixel_at,
-  reload, status, tap, vein_count,
-}
+import ./testing/devices { open_bare_stone_on, open_on, reload }
+import ./testing/playing { copy_link, drag, hand_over, pixel_at, tap }
+import ./testing/reading { choices, is_clear_of_footer, ledger, status, vein_count }
 
 with test_tabs
 
@@ -23,7 +22,7 @@ fn wait_until_said(tab: BrowserTab, words: Str) {
 
 test "a flood that's eased off while the water flows in seals solid, and Flood is still chosen" {
   set_time_limit(8m)
-  tab = open_page()
+  tab = open_bare_stone_on(:laptop_with_gpu)
   expect tab.is_disabled(ease_off)
   strike_hard(tab, "Flood")
   wait_until_said(tab, "Water flows in")
@@ -39,7 +38,7 @@ test "a flood that's eased off while the water flows in seals solid, and Flood i
 
 test "it can be pressed for a player's stream until that has sealed, and for no other blow" {
   set_time_limit(8m)
-  tab = open_page()
+  tab = open_bare_stone_on(:laptop_with_gpu)
   strike_hard(tab, "Trickle")
   always(() => tab.is_disabled(ease_off), () => wait(9s))
 
@@ -54,7 +53,7 @@ test "it can be pressed for a player's stream until that has sealed, and for no 
 
 test "choosing Trickle while a flood heals only feeds the next blow" {
   set_time_limit(8m)
-  tab = open_page()
+  tab = open_bare_stone_on(:laptop_with_gpu)
   strike_hard(tab, "Flood")
   wait_until_said(tab, "Water flows in")
   tab.click("Trickle")
@@ -67,7 +66,7 @@ test "choosing Trickle while a flood heals only feeds the next blow" {
 
 test "a second blow finishes an eased vein solid, and can be eased off in its turn" {
   set_time_limit(8m)
-  tab = open_page()
+  tab = open_bare_stone_on(:laptop_with_gpu)
   strike_hard(tab, "Flood")
   tab.click(ease_off)
   wait(400ms)
@@ -84,7 +83,7 @@ test "a second blow finishes an eased vein solid, and can be eased off in its tu
 
 test "on a phone, it's pressed without scrolling, and nothing shifts" {
   set_time_limit(8m)
-  tab = open_beach(has_touch: true)
+  tab = open_on(:tablet_with_gpu)
   tab.resize(390, 780)
   tab.click("New stone")
   tab.click("Flood")
@@ -109,7 +108,7 @@ test "on a phone, it's pressed without scrolling, and nothing shifts" {
 
 test "it leaves the sea on, and a reload and a link both give the vein as it was eased off" {
   set_time_limit(8m)
-  tab = open_page()
+  tab = open_bare_stone_on(:laptop_with_gpu)
   tap(tab, vec2(100, 100))
   strike_hard(tab, "Flood")
   tab.click(sea_switch)
@@ -125,7 +124,7 @@ test "it leaves the sea on, and a reload and a link both give the vein as it was
   expect ledger(tab) == figures and copy_link(tab) == address and address != unslowed
   tab.close()
 
-  friend = open_beach(address, browser: "friend")
+  friend = open_on(:laptop_with_gpu, address: address, browser: "friend")
   friend.click("Give up")
   friend.click("Show me")
   expect ledger(friend) == figures

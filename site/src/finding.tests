@@ -2,8 +2,10 @@
 // hiding one keeps it at the notice.
 import shading { vec2 }
 import test_tabs { becomes_true, css, wait }
-import ./helpers { arrange, copy_link, listed, named_crossing, open_phone, status, tap }
+import ./testing/devices { open_on }
 import ./testing/links { along_one_line, eight_veins }
+import ./testing/playing { arrange, copy_link, tap }
+import ./testing/reading { listed, named_crossing, status }
 
 with test_tabs
 
@@ -11,7 +13,7 @@ const notice = "Finding the crossings…"
 
 test "a link of eight hard blows along one line says that it's busy, and then opens as it always has" {
   set_time_limit(8m)
-  tab = open_phone()
+  tab = open_on(:phone_without_gpu)
   tab.hide()
   tab.visit("/#{along_one_line}")
   expect tab.is_visible(notice)
@@ -27,7 +29,7 @@ test "a link of eight hard blows along one line says that it's busy, and then op
 
 test "a stone of five veins gets the notice, and a smaller one doesn't" {
   set_time_limit(8m)
-  (tab, veins) = (open_phone(), each(4, 5))
+  (tab, veins) = (open_on(:phone_without_gpu), each(4, 5))
   tab.click("New stone")
   for k in 0..veins { tap(tab, vec2(F32(k) * 100 - 200, -100)) }
   address = copy_link(tab)
@@ -41,7 +43,7 @@ test "a stone of five veins gets the notice, and a smaller one doesn't" {
 
 test "the kept stone is safe while the notice shows, and of two addresses the later one opens" {
   set_time_limit(8m)
-  tab = open_phone()
+  tab = open_on(:phone_without_gpu)
   tab.click("Find me a puzzle")
   (names, kept) = (listed(tab), tab.stored(:local, "stone"))
   always(

@@ -2,10 +2,9 @@
 import shading { vec2 }
 import test_tabs { BrowserTab, becomes_true, css, wait }
 import ./code
-import ./helpers {
-  arrange, choices, copy_link, ledger, listed, make_three_veins, open_beach, open_page, reload,
-  status, tap, vein_count,
-}
+import ./testing/devices { open_bare_stone_on, open_on, reload }
+import ./testing/playing { arrange, copy_link, make_three_veins, tap }
+import ./testing/reading { choices, ledger, listed, status, vein_count }
 
 with test_tabs
 
@@ -33,7 +32,7 @@ pub fn solve_across_a_reload(tab: BrowserTab) {
 
 test "a study keeps its list and tries through a reload, and a polished slab its verdict" {
   set_time_limit(8m)
-  tab = open_beach()
+  tab = open_on(:laptop_with_gpu)
   tab.click("Find me a puzzle")
   solve_across_a_reload(tab)
   (verdict, history, figures) = (status(tab), tab.texts(css(".history li")), ledger(tab))
@@ -48,7 +47,7 @@ test "a study keeps its list and tries through a reload, and a polished slab its
 
 test "a reload heals the sea's blow and closes the question, and a discarded stone stays gone" {
   set_time_limit(8m)
-  tab = open_page()
+  tab = open_bare_stone_on(:laptop_with_gpu)
   for x in [-200, 200] { tap(tab, vec2(F32(x), 0)) }
   tab.click(sea_switch)
   expect becomes_true(20s, () => vein_count(tab) == 3)
@@ -65,7 +64,7 @@ test "a reload heals the sea's blow and closes the question, and a discarded sto
 
 test "a tab that's left to the sea doesn't overwrite another's stone" {
   set_time_limit(8m)
-  (first, second) = (open_page(), open_beach())
+  (first, second) = (open_bare_stone_on(:laptop_with_gpu), open_on(:laptop_with_gpu))
   make_three_veins(first)
   (figures, address) = (ledger(first), copy_link(first))
   first.close()
@@ -77,7 +76,7 @@ test "a tab that's left to the sea doesn't overwrite another's stone" {
 
 test "with nothing readable, the page opens as on a first visit, and leaves what's there alone" {
   set_time_limit(8m)
-  tab = open_beach()
+  tab = open_on(:laptop_with_gpu)
   for text in ["\{", `{"kept":{"code":"AEB","progress":{"making":["quartz","flood"]}}}`] {
     tab.store(:local, "stone", text)
     reload(tab)
@@ -91,7 +90,7 @@ test "with nothing readable, the page opens as on a first visit, and leaves what
 
 test "a browser that won't save says so until it does, and still forgets a discarded stone" {
   set_time_limit(8m)
-  tab = open_page()
+  tab = open_bare_stone_on(:laptop_with_gpu)
   tab.set_storage_full(true)
   tap(tab, vec2(0, 0))
   expect tab.is_visible(cannot_save)

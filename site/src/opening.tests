@@ -1,12 +1,11 @@
 // The page's tests of opening a link.
 import shading { vec2 }
 import test_tabs { BrowserTab, becomes_true, css, wait }
-import ./helpers {
-  arrange, choices, copy_link, drag, hand_over, ledger, listed, make_three_veins, named_crossing,
-  open_beach, open_page, reload, status, tap, vein_count, visit,
-}
 import ./keeping { solve_across_a_reload }
+import ./testing/devices { open_bare_stone_on, open_on, reload, visit }
 import ./testing/links { eight_veins }
+import ./testing/playing { arrange, copy_link, drag, hand_over, make_three_veins, tap }
+import ./testing/reading { choices, ledger, listed, named_crossing, status, vein_count }
 
 with test_tabs
 
@@ -19,7 +18,7 @@ const crossed =
 
 test "a friend's phone opens the stone as it was when the link was copied" {
   set_time_limit(8m)
-  tab = open_page()
+  tab = open_bare_stone_on(:laptop_with_gpu)
   tab.click("Calcite")
   drag(tab, vec2(-100, 0), vec2(100, 0))
   tab.click("Flood")
@@ -32,7 +31,7 @@ test "a friend's phone opens the stone as it was when the link was copied" {
   tab.close()
   expect address == crossed
 
-  phone = open_beach(address, browser: "phone")
+  phone = open_on(:laptop_with_gpu, address: address, browser: "phone")
   phone.resize(390, 780)
   expect listed(phone) == ["Quartz", "Calcite"] and not phone.is_visible(back)
   expect named_crossing(phone) == "Crossing 1 of 1: calcite and quartz"
@@ -57,7 +56,7 @@ fn tour(tab: BrowserTab) -> List<Text> {
 
 test "a stone of eight veins has one link while it's made, studied and polished" {
   set_time_limit(8m)
-  tab = open_page()
+  tab = open_bare_stone_on(:laptop_with_gpu)
   tap(tab, vec2(0, 0))
   tab.click("Let the sea strike it")
   expect becomes_true(2m, () => status(tab).starts_with("The sea has finished."))
@@ -75,7 +74,7 @@ test "a stone of eight veins has one link while it's made, studied and polished"
   expect copy_link(tab) == address
   tab.close()
 
-  other = open_beach(address, browser: "other")
+  other = open_on(:laptop_with_gpu, address: address, browser: "other")
   expect listed(other).size == 8 and tour(other) == rings
   arrange(other, history)
   other.click("Check this order")
@@ -91,7 +90,7 @@ fn has_three_veins(tab: BrowserTab, figures: [Int]) -> Bool {
 
 test "the kept stone waits behind a link that's pasted in" {
   set_time_limit(8m)
-  tab = open_page()
+  tab = open_bare_stone_on(:laptop_with_gpu)
   make_three_veins(tab)
   figures = ledger(tab)
   always(() => tab.count(css("dialog")) == 0, () => visit(tab, crossed))
@@ -122,7 +121,7 @@ test "the kept stone waits behind a link that's pasted in" {
 
 test "a damaged link says so, and shows the kept stone, whether it's pasted in or loaded" {
   set_time_limit(8m)
-  tab = open_page()
+  tab = open_bare_stone_on(:laptop_with_gpu)
   make_three_veins(tab)
   figures = ledger(tab)
   changed = crossed[..40] + (if crossed[40] == 'A' { "B" } else { "A" }) + crossed[41..]
@@ -136,19 +135,19 @@ test "a damaged link says so, and shows the kept stone, whether it's pasted in o
   }
 
   tab.close()
-  later = open_beach(changed)
+  later = open_on(:laptop_with_gpu, address: changed)
   expect later.is_visible(damaged) and has_three_veins(later, figures)
   tap(later, vec2(0, -150))
   expect vein_count(later) == 4 and not later.is_visible(damaged)
   later.close()
 
-  stranger = open_beach("/#%E0%A4%A", browser: "other")
+  stranger = open_on(:laptop_with_gpu, address: "/#%E0%A4%A", browser: "other")
   expect stranger.is_visible(damaged) and stranger.is_checked("Let the sea strike it")
 }
 
 test "a link's study resumes after a reload, until it's finished" {
   set_time_limit(8m)
-  tab = open_beach("/#{eight_veins}")
+  tab = open_on(:laptop_with_gpu, address: "/#{eight_veins}")
   solve_across_a_reload(tab)
   reload(tab)
   expect listed(tab).size == 8 and not tab.is_visible(back)
@@ -157,7 +156,7 @@ test "a link's study resumes after a reload, until it's finished" {
 
 test "only the last link's study resumes, and the browser's Back leaves it for the kept stone" {
   set_time_limit(8m)
-  tab = open_page()
+  tab = open_bare_stone_on(:laptop_with_gpu)
   make_three_veins(tab)
   figures = ledger(tab)
   tab.click("New stone")
@@ -186,7 +185,7 @@ test "only the last link's study resumes, and the browser's Back leaves it for t
 
 test "a stone that the browser won't save still waits behind a link" {
   set_time_limit(8m)
-  tab = open_page()
+  tab = open_bare_stone_on(:laptop_with_gpu)
   tab.set_storage_full(true)
   make_three_veins(tab)
   figures = ledger(tab)
@@ -197,7 +196,7 @@ test "a stone that the browser won't save still waits behind a link" {
 
 test "going back gives the latest kept stone, even if this tab was asleep when it was struck" {
   set_time_limit(8m)
-  tab = open_page()
+  tab = open_bare_stone_on(:laptop_with_gpu)
   tap(tab, vec2(0, 0))
   one_vein = tab.stored(:local, "stone")
   tap(tab, vec2(100, 0))

@@ -1,10 +1,10 @@
 // The page's tests of presses that come too soon to be meant for the screen that gets them.
 import shading { vec2 }
 import test_tabs { BrowserTab, becomes_true, css, wait }
-import ./helpers {
-  arrange, copy_link, middle_of, open_phone, reload, status, tap, touch, vein_count, visit,
-}
+import ./testing/devices { open_on, reload, visit }
 import ./testing/links { eight_veins }
+import ./testing/playing { arrange, copy_link, middle_of, tap, touch }
+import ./testing/reading { status, vein_count }
 
 with test_tabs
 
@@ -49,7 +49,7 @@ fn is_studied_afresh(tab: BrowserTab) -> Bool {
 
 test "a double tap on Back to my stone keeps a polished slab, and a later tap replaces it" {
   set_time_limit(8m)
-  tab = open_phone(has_gpu: each(false, true))
+  tab = open_on(each(:phone_without_gpu, :phone_with_gpu))
   keep_stone(tab, :polished)
   for gap in [600ms, 200ms, 900ms] {
     give_up_a_link(tab)
@@ -66,7 +66,7 @@ test "a double tap on Back to my stone keeps a polished slab, and a later tap re
 
 test "a double tap on Back to my stone doesn't hand over a stone that's being made" {
   set_time_limit(8m)
-  tab = open_phone()
+  tab = open_on(:phone_without_gpu)
   keep_stone(tab, :making)
   give_up_a_link(tab)
   tap_twice(tab, back, 600ms)
@@ -77,7 +77,7 @@ test "a double tap on Back to my stone doesn't hand over a stone that's being ma
 
 test "a double tap on Hand it to a friend or Back to my stone spends no try" {
   set_time_limit(8m)
-  tab = open_phone()
+  tab = open_on(:phone_without_gpu)
   keep_stone(tab, :making)
   tap_twice(tab, hand_over, 600ms)
   expect is_studied_afresh(tab)
@@ -93,7 +93,7 @@ test "a double tap on Hand it to a friend or Back to my stone spends no try" {
 
 test "a double tap or a double click on a wrong Check this order is one try" {
   set_time_limit(8m)
-  tab = open_phone()
+  tab = open_on(:phone_without_gpu)
   keep_stone(tab, :studying)
   tap_twice(tab, check, each(200ms, 900ms))
   expect status(tab).starts_with("Not yet.")
@@ -165,7 +165,7 @@ fn state(tab: BrowserTab) -> List<Text?> {
 
 test "a footer ignores every press that begins in its first second, and takes the next" {
   set_time_limit(8m)
-  tab = open_phone()
+  tab = open_on(:phone_without_gpu)
   arrive(
     tab,
     each(
@@ -195,7 +195,7 @@ test "a footer ignores every press that begins in its first second, and takes th
 
 test "a press that begins in that second is ignored however long it's held" {
   set_time_limit(8m)
-  (tab, hand) = (open_phone(), each(Hand.all))
+  (tab, hand) = (open_on(:phone_without_gpu), each(Hand.all))
   arrive(tab, :handed_over)
   wait(950ms)
   press(tab, hand, check, held_for: 200ms)
@@ -207,7 +207,7 @@ test "a press that begins in that second is ignored however long it's held" {
 test "in a window of any size, a button that's tapped twice costs no more than if it's tapped once" {
   set_time_limit(8m)
   (width, height) = each((390, 780), (844, 390), (667, 331), (1366, 625), (640, 260), (640, 220))
-  tab = open_phone()
+  tab = open_on(:phone_without_gpu)
   tab.resize(width, height)
   tap_twice(tab, "Find me a puzzle", 600ms)
   tab.press("escape")

@@ -1,16 +1,16 @@
 // The page's tests of sending a stone by a link.
 import shading { vec2 }
 import test_tabs { wait }
-import ./helpers {
-  copy_link, drag, hand_over, ledger, listed, open_beach, open_page, status, vein_count,
-}
 import ./panel/sending { Copier }
+import ./testing/devices { open_bare_stone_on, open_on }
+import ./testing/playing { copy_link, drag, hand_over }
+import ./testing/reading { listed, status, vein_count }
 
 with test_tabs
 
 test "a link is copied while a crack heals, which goes on healing, and is the same once it has" {
   set_time_limit(8m)
-  tab = open_page()
+  tab = open_bare_stone_on(:laptop_with_gpu)
   expect tab.is_disabled("Copy a link")
   tab.click("Calcite")
   drag(tab, vec2(-100, 0), vec2(100, 0))
@@ -26,7 +26,7 @@ test "a link is copied while a crack heals, which goes on healing, and is the sa
 
 test "copying a link leaves the sea at work, and tells a study nothing" {
   set_time_limit(8m)
-  tab = open_beach()
+  tab = open_on(:laptop_with_gpu)
   _ = copy_link(tab)
   wait(9s)
   expect tab.is_checked("Let the sea strike it") and vein_count(tab) == 3
@@ -46,7 +46,7 @@ RefusingCopier is Copier {
 test "a browser that will neither copy nor save shows the link, and plays on"
     with Copier = RefusingCopier {} {
   set_time_limit(8m)
-  tab = open_page()
+  tab = open_bare_stone_on(:laptop_with_gpu)
   tab.set_storage_full(true)
   drag(tab, vec2(0, -300), vec2(60, -300))
   drag(tab, vec2(0, 300), vec2(60, 300))

@@ -1,8 +1,10 @@
 // The page's tests of what's in sight in the panel.
 import shading { vec2 }
 import test_tabs { BrowserTab, css, open_tab, wait }
-import ./helpers { arrange, copy_link, listed, open_phone, status, tap, visit }
+import ./testing/devices { open_on, visit }
 import ./testing/links { eased_veins, eight_veins }
+import ./testing/playing { arrange, copy_link, tap }
+import ./testing/reading { listed, status }
 
 with test_tabs
 
@@ -23,7 +25,7 @@ fn scroll_to_foot(tab: BrowserTab) { tab.scroll_by(css("aside"), 0.0, 1000.0) }
 
 test "on a phone, each answer is in sight after scrolling to the eighth vein" {
   set_time_limit(8m)
-  tab = open_phone("/#{eight_veins}", has_gpu: true)
+  tab = open_on(:phone_with_gpu, address: "/#{eight_veins}")
   for _ in 0..2 {
     scroll_to_foot(tab)
     expect is_in_sight(tab, ".order li:last-child") and not is_in_sight(tab, opening_words)
@@ -43,7 +45,7 @@ test "on a phone, each answer is in sight after scrolling to the eighth vein" {
 
 test "a puzzle that's found from the foot of the first screen opens at its instructions" {
   set_time_limit(8m)
-  tab = open_phone()
+  tab = open_on(:phone_without_gpu)
   scroll_to_foot(tab)
   expect not is_in_sight(tab, opening_words)
   tab.tap("Find me a puzzle")
@@ -65,7 +67,7 @@ fn visit_from_foot(tab: BrowserTab, address: Str) {
 test "every screen opens at its opening words, however far the last was scrolled" {
   set_time_limit(8m)
   (width, height) = each((390, 780), (320, 568), (667, 331), (1366, 625))
-  tab = open_phone()
+  tab = open_on(:phone_without_gpu)
   tab.resize(width, height)
   click_from_foot(tab, "New stone")
   expect is_in_sight(tab, opening_words)
@@ -94,7 +96,7 @@ test "every screen opens at its opening words, however far the last was scrolled
 test "every answer is in sight, and the toast of a copied link doesn't cover it" {
   set_time_limit(8m)
   (width, height) = each((390, 780), (320, 568), (667, 331), (1366, 625))
-  tab = open_phone("/#{eight_veins}")
+  tab = open_on(:phone_without_gpu, address: "/#{eight_veins}")
   tab.resize(width, height)
   for order in [true_order.reversed(), true_order.reversed(), true_order] {
     arrange(tab, order)
@@ -122,7 +124,7 @@ const three_rows = ".order li:nth-child(-n + 3)"
 
 test "on a phone on its side, a study opens with its instructions, three rows and every button" {
   set_time_limit(8m)
-  tab = open_phone("/#{eight_veins}", has_gpu: true)
+  tab = open_on(:phone_with_gpu, address: "/#{eight_veins}")
   expect listed(tab)[..3] == ["Quartz", "Pyrite", "Malachite"]
   for has_kept_stone in [false, true] {
     if has_kept_stone {
@@ -173,7 +175,7 @@ test "on every screen, whatever Tab reaches or the keys move comes into sight" {
     (1366, 625, true),
     (390, 780, true),
   )
-  tab = if has_touch { open_phone() } else { open_tab("/") }
+  tab = if has_touch { open_on(:phone_without_gpu) } else { open_tab("/") }
   tab.resize(width, height)
   expect_tab_to_show_each(tab)
 
@@ -195,7 +197,7 @@ test "on every screen, whatever Tab reaches or the keys move comes into sight" {
 
 test "the answer is in sight even if a row was still held by the keys" {
   set_time_limit(8m)
-  tab = open_phone("/#{eight_veins}")
+  tab = open_on(:phone_without_gpu, address: "/#{eight_veins}")
   tab.press_in("Move {listed(tab)[7]}", "space")
   tab.press("up")
   tab.click(check)
