@@ -5,8 +5,13 @@ import ./testing/looking {
   brightest_near, color_at, column, is_blue, is_fluid, is_hollow, is_orange, is_red, is_sand,
   is_sea, is_white, lens_center, mineral_of, redraw,
 }
-import ./testing/playing { arrange, copy_link, drag, hand_over, pixel_at, point_at, tap }
-import ./testing/reading { is_clear_of_footer, ledger, listed, named_crossing, status, vein_count }
+import ./testing/playing {
+  arrange, copy_link, drag, give_up, hand_over, make_triangle, named_at, pixel_at, point_at,
+  sea_switch, tap,
+}
+import ./testing/reading {
+  fits_unscrolled, in_loupe, ledger, listed, named_crossing, status, vein_count,
+}
 
 with test_tabs
 
@@ -113,18 +118,6 @@ test "the loupe magnifies the stone under the pointer" {
   expect color_at(tab, lens_center(tab)).r < 80
 }
 
-// Three veins in a triangle, so that each crosses the other two: carnelian, then quartz, then
-// azurite.
-fn make_triangle(tab: BrowserTab) {
-  tab.click("Trickle")
-  tab.click("Carnelian")
-  drag(tab, vec2(0, 170), vec2(330, 170))
-  tab.click("Quartz")
-  drag(tab, vec2(-130, 0), vec2(35, -286))
-  tab.click("Azurite")
-  drag(tab, vec2(130, 0), vec2(-35, -286))
-}
-
 test "a wrong order is shown a crossing, where the picture has the younger vein on top" {
   set_time_limit(8m)
   tab = open_bare_stone_on(:laptop_with_gpu)
@@ -136,7 +129,7 @@ test "a wrong order is shown a crossing, where the picture has the younger vein 
   arrange(tab, ["Carnelian", "Azurite", "Quartz"])
   tab.click("Check this order")
   expect status(tab) == "Not yet. At the red ring the azurite cuts the quartz, so it's the younger."
-  expect tab.texts(css(".order li:has(small) .name")) == ["Azurite"]
+  expect in_loupe(tab) == ["Azurite"]
   wait(1s)
   redraw(tab)
   expect is_blue(color_at(tab, lens_center(tab)))
@@ -197,11 +190,6 @@ fn plain_places(tab: BrowserTab) -> Map<Text, List<Vec2>> {
   places
 }
 
-fn named_at(tab: BrowserTab, place: Vec2) -> Text {
-  point_at(tab, place)
-  tab.texts(css(".order li:has(small) .name")).join("")
-}
-
 test "with eight veins, the picture has each mineral where the panel says that it's in the loupe" {
   set_time_limit(8m)
   tab = open_bare_stone_on(:laptop_with_gpu)
@@ -246,7 +234,7 @@ test "the first screen has a veined stone that the sea is working on, even after
   set_time_limit(8m)
   tab = open_on(:laptop_with_gpu)
   redraw(tab)
-  expect tab.is_checked("Let the sea strike it") and status(tab).starts_with("The sea is breaking")
+  expect tab.is_checked(sea_switch) and status(tab).starts_with("The sea is breaking")
   expect 4 < count_veined(tab) < 60
   wait(2s)
   expect tab.attribute(css("canvas"), "aria-label") == "A dark stone on a beach, with 3 veins"
@@ -265,8 +253,7 @@ test "a player who's alone can find a puzzle, and give up on it" {
   tab = open_on(:laptop_with_gpu)
   tab.click("Find me a puzzle")
   names = listed(tab)
-  tab.click("Give up")
-  tab.click("Show me")
+  give_up(tab)
   history = tab.texts(css(".history li")).map(row => copy row[3..])
   expect history.size == 6 and history != names and history.sorted() == names.sorted()
 }
@@ -448,12 +435,10 @@ test "with Shift, the arrows bring the loupe to every vein that a pointer finds 
   point_at(tab, vec2(-200, 0))
   tab.focus(css("canvas"))
   for name in pointed {
-    expect tab.texts(css(".order li:has(small) .name")).join("") == name
+    expect in_loupe(tab).join("") == name
     for _ in 0..5 { tab.press("shift+right") }
   }
 }
-
-const sea_switch = "Let the sea strike it"
 
 test "the sea fills a player's stone to six veins, and then leaves it to the player" {
   set_time_limit(8m)
@@ -473,8 +458,7 @@ test "the sea fills a player's stone to six veins, and then leaves it to the pla
   expect status(tab) == "Cracks run out from the blow, and the stone parts."
   hand_over(tab)
   expect listed(tab).size == 7
-  tab.click("Give up")
-  tab.click("Show me")
+  give_up(tab)
   expect tab.texts(css(".history li"))[..2] == ["1. Pyrite", "2. Calcite"]
 }
 
@@ -517,8 +501,7 @@ test "a stone that no player has struck is replaced with no question, and so is 
 
   make_triangle(tab)
   hand_over(tab)
-  tab.click("Give up")
-  tab.click("Show me")
+  give_up(tab)
   wait(5s)
   tab.click("New stone")
   expect vein_count(tab) == 0 and not is_asking(tab)
@@ -628,7 +611,7 @@ test "a ring is named alike whichever of its veins came first, and only while th
   drag(tab, vec2(0, -100), vec2(0, 100))
   hand_over(tab)
   expect named_crossing(tab) == "Crossing 1 of 1: calcite and quartz"
-  expect tab.texts(css(".order li:has(small) .name")) == []
+  expect in_loupe(tab) == []
   wait(1s)
   redraw(tab)
 
@@ -660,7 +643,7 @@ test "Next crossing names each ring once and tells no ages, and a wrong order na
       named_crossing(tab).strip_prefix("Crossing {k % 12 + 1} of 12: ") else panic("it's the next")
     [first, "and", second] = pair.words().list() else panic("it has two minerals")
     expect first < second and not pairs.has(pair)
-    expect tab.texts(css(".order li:has(small) .name")) == []
+    expect in_loupe(tab) == []
     pairs.push(pair)
   }
 
@@ -715,8 +698,7 @@ test "Give up asks first, and no slip of the hand answers it" {
   }
 
   expect listed(tab) == names and status(tab) == refusal
-  tab.click("Give up")
-  tab.click("Show me")
+  give_up(tab)
   expect status(tab) == "The polished slab tells its own story."
 }
 
@@ -724,7 +706,7 @@ test "on a phone of 390 by 780, the flow buttons and a study's six veins show wi
   set_time_limit(8m)
   tab = open_on(each(:laptop_with_gpu, :tablet_with_gpu))
   tab.resize(390, 780)
-  expect is_clear_of_footer(tab, ".flows button")
+  expect fits_unscrolled(tab, ".flows button", 780)
 
   // This has the longest status.
   tab.click("New stone")
@@ -733,13 +715,13 @@ test "on a phone of 390 by 780, the flow buttons and a study's six veins show wi
   drag(tab, middle, vec2(400, 0))
   wait(9s)
   expect status(tab).ends_with("never fill. Now strike across it.")
-  expect is_clear_of_footer(tab, ".flows button")
+  expect fits_unscrolled(tab, ".flows button", 780)
 
   tab.click("Find me a puzzle")
   tab.click("Discard it")
-  expect listed(tab).size == 6 and is_clear_of_footer(tab, ".order li")
+  expect listed(tab).size == 6 and fits_unscrolled(tab, ".order li", 780)
   tab.visit(copy_link(tab))
-  expect tab.is_visible("Back to my stone") and is_clear_of_footer(tab, ".order li")
+  expect tab.is_visible("Back to my stone") and fits_unscrolled(tab, ".order li", 780)
   tab.click("Check this order")
-  expect status(tab).starts_with("Not yet.") and is_clear_of_footer(tab, ".order li")
+  expect status(tab).starts_with("Not yet.") and fits_unscrolled(tab, ".order li", 780)
 }

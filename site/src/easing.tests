@@ -2,14 +2,13 @@
 import shading { vec2 }
 import test_tabs { BrowserTab, becomes_true, css, wait }
 import ./testing/devices { open_bare_stone_on, open_on, reload }
-import ./testing/playing { copy_link, drag, hand_over, pixel_at, tap }
-import ./testing/reading { choices, is_clear_of_footer, ledger, status, vein_count }
+import ./testing/playing { copy_link, drag, give_up, hand_over, pixel_at, sea_switch, tap }
+import ./testing/reading { choices, fits_unscrolled, ledger, status, vein_count }
 
 with test_tabs
 
 const ease_off = "Ease off"
 const eases = "The flow eases to a trickle."
-const sea_switch = "Let the sea strike it"
 
 fn strike_hard(tab: BrowserTab, flow: Str) {
   tab.click(flow)
@@ -75,8 +74,7 @@ test "a second blow finishes an eased vein solid, and can be eased off in its tu
   expect status(tab) == "Cracks run out from the blow, and the stone parts."
 
   hand_over(tab)
-  tab.click("Give up")
-  tab.click("Show me")
+  give_up(tab)
   tab.type("Time", "100")
   expect tab.texts(css(".caption")) == ["The quartz has sealed the crack solid."]
 }
@@ -89,7 +87,7 @@ test "on a phone, it's pressed without scrolling, and nothing shifts" {
   tab.click("Flood")
   buttons = css(".flows button, aside footer .primary")
   before = tab.bounding_boxes(buttons)
-  expect before.size == 5 and is_clear_of_footer(tab, ".flows button")
+  expect before.size == 5 and fits_unscrolled(tab, ".flows button", 780)
 
   always(
     () => tab.bounding_boxes(buttons) == before,
@@ -125,7 +123,6 @@ test "it leaves the sea on, and a reload and a link both give the vein as it was
   tab.close()
 
   friend = open_on(:laptop_with_gpu, address: address, browser: "friend")
-  friend.click("Give up")
-  friend.click("Show me")
+  give_up(friend)
   expect ledger(friend) == figures
 }

@@ -1,34 +1,15 @@
 // The page's tests of keeping a stone through a reload.
 import shading { vec2 }
 import test_tabs { BrowserTab, becomes_true, css, wait }
-import ./code
 import ./testing/devices { open_bare_stone_on, open_on, reload }
-import ./testing/playing { arrange, copy_link, make_three_veins, tap }
-import ./testing/reading { choices, ledger, listed, status, vein_count }
+import ./testing/playing { copy_link, leave_half_made, sea_switch, solve_across_a_reload, tap }
+import ./testing/reading { choices, ledger, status, vein_count }
 
 with test_tabs
 
-const sea_switch = "Let the sea strike it"
 const cannot_save = "This browser won't save, so the stone can't be kept."
 
 fn is_first_visit(tab: BrowserTab) -> Bool { tab.is_checked(sea_switch) and vein_count(tab) == 2 }
-
-// Checks a wrong order twice, moves a vein and reloads, and then gives the true order.
-pub fn solve_across_a_reload(tab: BrowserTab) {
-  address = copy_link(tab)
-  recipe = code.read(address[2..]) else panic("the link is sound")
-  tab.click("Check this order")
-  tab.click("Check this order")
-  before = listed(tab)
-  arrange(tab, [before[1]])
-  moved = listed(tab)
-  reload(tab)
-  expect moved != before and listed(tab) == moved and copy_link(tab) == address
-
-  arrange(tab, recipe.strikes.map(strike => strike.mineral.label))
-  tab.click("Check this order")
-  expect status(tab).starts_with("Right, after 3 tries!")
-}
 
 test "a study keeps its list and tries through a reload, and a polished slab its verdict" {
   set_time_limit(8m)
@@ -65,7 +46,7 @@ test "a reload heals the sea's blow and closes the question, and a discarded sto
 test "a tab that's left to the sea doesn't overwrite another's stone" {
   set_time_limit(8m)
   (first, second) = (open_bare_stone_on(:laptop_with_gpu), open_on(:laptop_with_gpu))
-  make_three_veins(first)
+  leave_half_made(first)
   (figures, address) = (ledger(first), copy_link(first))
   first.close()
   wait(5m)

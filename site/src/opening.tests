@@ -1,15 +1,16 @@
 // The page's tests of opening a link.
 import shading { vec2 }
 import test_tabs { BrowserTab, becomes_true, css, wait }
-import ./keeping { solve_across_a_reload }
 import ./testing/devices { open_bare_stone_on, open_on, reload, visit }
 import ./testing/links { eight_veins }
-import ./testing/playing { arrange, copy_link, drag, hand_over, make_three_veins, tap }
+import ./testing/playing {
+  arrange, copy_link, drag, give_up, hand_over, leave_half_made, sea_switch, solve_across_a_reload,
+  tap,
+}
 import ./testing/reading { choices, ledger, listed, named_crossing, status, vein_count }
 
 with test_tabs
 
-const back = "Back to my stone"
 const damaged = "This link is damaged"
 
 // Calcite, and then a flood of quartz across it.
@@ -33,7 +34,7 @@ test "a friend's phone opens the stone as it was when the link was copied" {
 
   phone = open_on(:laptop_with_gpu, address: address, browser: "phone")
   phone.resize(390, 780)
-  expect listed(phone) == ["Quartz", "Calcite"] and not phone.is_visible(back)
+  expect listed(phone) == ["Quartz", "Calcite"] and not phone.is_visible("Back to my stone")
   expect named_crossing(phone) == "Crossing 1 of 1: calcite and quartz"
   arrange(phone, ["Calcite", "Quartz"])
   phone.click("Check this order")
@@ -44,7 +45,9 @@ test "a friend's phone opens the stone as it was when the link was copied" {
   // No stone waits, so these stay, and they leave the link behind.
   expect phone.is_enabled("New stone") and phone.address() == address
   phone.click("Find me a puzzle")
-  expect phone.address() == "/" and listed(phone).size == 6 and not phone.is_visible(back)
+  expect phone.address() == "/"
+    and listed(phone).size == 6
+    and not phone.is_visible("Back to my stone")
 }
 
 fn tour(tab: BrowserTab) -> List<Text> {
@@ -58,7 +61,7 @@ test "a stone of eight veins has one link while it's made, studied and polished"
   set_time_limit(8m)
   tab = open_bare_stone_on(:laptop_with_gpu)
   tap(tab, vec2(0, 0))
-  tab.click("Let the sea strike it")
+  tab.click(sea_switch)
   expect becomes_true(2m, () => status(tab).starts_with("The sea has finished."))
   for x in [-200, 200] { tap(tab, vec2(F32(x), 100)) }
   address = copy_link(tab)
@@ -68,8 +71,7 @@ test "a stone of eight veins has one link while it's made, studied and polished"
   rings = tour(tab)
   tab.click("Check this order")
   expect status(tab).starts_with("Not yet.") and copy_link(tab) == address
-  tab.click("Give up")
-  tab.click("Show me")
+  give_up(tab)
   history = tab.texts(css(".history li")).map(row => copy row[3..])
   expect copy_link(tab) == address
   tab.close()
@@ -91,17 +93,16 @@ fn has_three_veins(tab: BrowserTab, figures: [Int]) -> Bool {
 test "the kept stone waits behind a link that's pasted in" {
   set_time_limit(8m)
   tab = open_bare_stone_on(:laptop_with_gpu)
-  make_three_veins(tab)
+  leave_half_made(tab)
   figures = ledger(tab)
   always(() => tab.count(css("dialog")) == 0, () => visit(tab, crossed))
-  expect listed(tab) == ["Quartz", "Calcite"] and tab.is_visible(back)
+  expect listed(tab) == ["Quartz", "Calcite"] and tab.is_visible("Back to my stone")
   tab.click("Check this order")
-  tab.click("Give up")
-  tab.click("Show me")
+  give_up(tab)
   wait(5s)
   expect not tab.is_visible("New stone") and not tab.is_visible("Find me a puzzle")
 
-  tab.click(back)
+  tab.click("Back to my stone")
   expect has_three_veins(tab, figures)
   reload(tab)
   expect has_three_veins(tab, figures)
@@ -115,14 +116,14 @@ test "the kept stone waits behind a link that's pasted in" {
   }
 
   wait(1400ms)
-  tab.double_click(back)
+  tab.double_click("Back to my stone")
   expect has_three_veins(tab, figures)
 }
 
 test "a damaged link says so, and shows the kept stone, whether it's pasted in or loaded" {
   set_time_limit(8m)
   tab = open_bare_stone_on(:laptop_with_gpu)
-  make_three_veins(tab)
+  leave_half_made(tab)
   figures = ledger(tab)
   changed = crossed[..40] + (if crossed[40] == 'A' { "B" } else { "A" }) + crossed[41..]
   for address in [copy crossed[..crossed.size - 1], changed] {
@@ -142,7 +143,7 @@ test "a damaged link says so, and shows the kept stone, whether it's pasted in o
   later.close()
 
   stranger = open_on(:laptop_with_gpu, address: "/#%E0%A4%A", browser: "other")
-  expect stranger.is_visible(damaged) and stranger.is_checked("Let the sea strike it")
+  expect stranger.is_visible(damaged) and stranger.is_checked(sea_switch)
 }
 
 test "a link's study resumes after a reload, until it's finished" {
@@ -150,14 +151,14 @@ test "a link's study resumes after a reload, until it's finished" {
   tab = open_on(:laptop_with_gpu, address: "/#{eight_veins}")
   solve_across_a_reload(tab)
   reload(tab)
-  expect listed(tab).size == 8 and not tab.is_visible(back)
+  expect listed(tab).size == 8 and not tab.is_visible("Back to my stone")
   solve_across_a_reload(tab)
 }
 
 test "only the last link's study resumes, and the browser's Back leaves it for the kept stone" {
   set_time_limit(8m)
   tab = open_bare_stone_on(:laptop_with_gpu)
-  make_three_veins(tab)
+  leave_half_made(tab)
   figures = ledger(tab)
   tab.click("New stone")
   visit(tab, crossed)
@@ -166,7 +167,7 @@ test "only the last link's study resumes, and the browser's Back leaves it for t
   expect has_three_veins(tab, figures) and not tab.is_visible("Discard this stone?")
   tab.forward()
   arrange(tab, ["Calcite", "Quartz"])
-  tab.click(back)
+  tab.click("Back to my stone")
   visit(tab, crossed)
   tab.click("Check this order")
   expect status(tab).starts_with("Right, after 2 tries!")
@@ -187,10 +188,10 @@ test "a stone that the browser won't save still waits behind a link" {
   set_time_limit(8m)
   tab = open_bare_stone_on(:laptop_with_gpu)
   tab.set_storage_full(true)
-  make_three_veins(tab)
+  leave_half_made(tab)
   figures = ledger(tab)
   visit(tab, crossed)
-  tab.click(back)
+  tab.click("Back to my stone")
   expect has_three_veins(tab, figures)
 }
 
@@ -204,6 +205,6 @@ test "going back gives the latest kept stone, even if this tab was asleep when i
   visit(tab, crossed)
   tab.store(:local, "stone", one_vein)
   tab.store(:local, "stone", two_veins, is_heard: false)
-  tab.click(back)
+  tab.click("Back to my stone")
   expect vein_count(tab) == 2 and tab.stored(:local, "stone") == two_veins
 }

@@ -3,29 +3,21 @@ import shading { vec2 }
 import test_tabs { BrowserTab, becomes_true, css, wait }
 import ./testing/devices { open_on, reload, visit }
 import ./testing/links { eight_veins }
-import ./testing/playing { arrange, copy_link, middle_of, tap, touch }
+import ./testing/playing {
+  arrange, copy_link, give_up, middle_of, strike_three_veins, tap, three_veins_in_order, touch,
+}
 import ./testing/reading { status, vein_count }
 
 with test_tabs
 
-const back = "Back to my stone"
-const check = "Check this order"
-const hand_over = "Hand it to a friend"
-const true_order: List<Str> = ["Quartz", "Carnelian", "Azurite"]
-
 type Stage = making | studying | polished
 
-fn give_up(tab: BrowserTab) {
-  tab.click("Give up")
-  tab.click("Show me")
-}
-
-// Takes a new stone of three veins this far.
-fn keep_stone(tab: BrowserTab, stage: Stage) {
+// Leaves a stone of three veins as the kept one.
+fn play_as_far_as(tab: BrowserTab, stage: Stage) {
   tab.click("New stone")
-  for k in 0..3 { tap(tab, vec2(F32(k) * 100 - 100, F32(k % 2) * -100)) }
+  strike_three_veins(tab)
   if stage == :making { return }
-  tab.click(hand_over)
+  tab.click("Hand it to a friend")
   wait(1500ms)
   if stage == :polished { give_up(tab) }
 }
@@ -50,26 +42,26 @@ fn is_studied_afresh(tab: BrowserTab) -> Bool {
 test "a double tap on Back to my stone keeps a polished slab, and a later tap replaces it" {
   set_time_limit(8m)
   tab = open_on(each(:phone_without_gpu, :phone_with_gpu))
-  keep_stone(tab, :polished)
+  play_as_far_as(tab, :polished)
   for gap in [600ms, 200ms, 900ms] {
     give_up_a_link(tab)
-    tap_twice(tab, back, gap)
+    tap_twice(tab, "Back to my stone", gap)
     expect tab.count(css(".history li")) == 3
     reload(tab)
     expect tab.count(css(".history li")) == 3
   }
 
   give_up_a_link(tab)
-  tap_twice(tab, back, 1500ms)
+  tap_twice(tab, "Back to my stone", 1500ms)
   expect vein_count(tab) == 0
 }
 
 test "a double tap on Back to my stone doesn't hand over a stone that's being made" {
   set_time_limit(8m)
   tab = open_on(:phone_without_gpu)
-  keep_stone(tab, :making)
+  play_as_far_as(tab, :making)
   give_up_a_link(tab)
-  tap_twice(tab, back, 600ms)
+  tap_twice(tab, "Back to my stone", 600ms)
   wait(1s)
   tap(tab, vec2(0, 100))
   expect vein_count(tab) == 4
@@ -78,29 +70,29 @@ test "a double tap on Back to my stone doesn't hand over a stone that's being ma
 test "a double tap on Hand it to a friend or Back to my stone spends no try" {
   set_time_limit(8m)
   tab = open_on(:phone_without_gpu)
-  keep_stone(tab, :making)
-  tap_twice(tab, hand_over, 600ms)
+  play_as_far_as(tab, :making)
+  tap_twice(tab, "Hand it to a friend", 600ms)
   expect is_studied_afresh(tab)
   give_up_a_link(tab)
-  tap_twice(tab, back, 600ms)
+  tap_twice(tab, "Back to my stone", 600ms)
   expect is_studied_afresh(tab)
 
   wait(1s)
-  arrange(tab, true_order)
-  tab.tap(check)
+  arrange(tab, three_veins_in_order)
+  tab.tap("Check this order")
   expect status(tab).starts_with("Right, at the first try!")
 }
 
 test "a double tap or a double click on a wrong Check this order is one try" {
   set_time_limit(8m)
   tab = open_on(:phone_without_gpu)
-  keep_stone(tab, :studying)
-  tap_twice(tab, check, each(200ms, 900ms))
+  play_as_far_as(tab, :studying)
+  tap_twice(tab, "Check this order", each(200ms, 900ms))
   expect status(tab).starts_with("Not yet.")
   wait(1s)
-  tab.double_click(check)
-  arrange(tab, true_order)
-  tab.tap(check)
+  tab.double_click("Check this order")
+  arrange(tab, three_veins_in_order)
+  tab.tap("Check this order")
   expect status(tab).starts_with("Right, after 3 tries!")
 }
 
@@ -112,24 +104,27 @@ type Arrival = handed_over | solved | link_solved | back_to(Stage)
 fn arrive(tab: BrowserTab, arrival: Arrival) {
   match arrival {
     :handed_over => {
-      keep_stone(tab, :making)
-      tab.click(hand_over)
+      play_as_far_as(tab, :making)
+      tab.click("Hand it to a friend")
     }
     :solved | :link_solved => {
-      keep_stone(tab, :studying)
+      play_as_far_as(tab, :studying)
       if arrival == :link_solved { visit(tab, copy_link(tab)) }
-      arrange(tab, true_order)
-      tab.click(check)
+      arrange(tab, three_veins_in_order)
+      tab.click("Check this order")
     }
     :back_to(stage) => {
-      keep_stone(tab, stage)
+      play_as_far_as(tab, stage)
       visit(tab, "/#{eight_veins}")
-      tab.click(back)
+      tab.click("Back to my stone")
     }
   }
 
   is_being_made = arrival == :back_to(:making)
-  expect becomes_true(1s, () => vein_count(tab) == 3 and tab.is_visible(hand_over) == is_being_made)
+  expect becomes_true(
+    1s,
+    () => vein_count(tab) == 3 and tab.is_visible("Hand it to a friend") == is_being_made,
+  )
 }
 
 type Hand = finger | mouse | enter | space
@@ -198,9 +193,9 @@ test "a press that begins in that second is ignored however long it's held" {
   (tab, hand) = (open_on(:phone_without_gpu), each(Hand.all))
   arrive(tab, :handed_over)
   wait(950ms)
-  press(tab, hand, check, held_for: 200ms)
+  press(tab, hand, "Check this order", held_for: 200ms)
   expect is_studied_afresh(tab)
-  press(tab, hand, check)
+  press(tab, hand, "Check this order")
   expect status(tab).starts_with("Not yet.")
 }
 

@@ -3,7 +3,7 @@ import shading { vec2 }
 import test_tabs { wait }
 import ./panel/sending { Copier }
 import ./testing/devices { open_bare_stone_on, open_on }
-import ./testing/playing { copy_link, drag, hand_over }
+import ./testing/playing { copy_link, drag, hand_over, sea_switch }
 import ./testing/reading { listed, status, vein_count }
 
 with test_tabs
@@ -29,7 +29,7 @@ test "copying a link leaves the sea at work, and tells a study nothing" {
   tab = open_on(:laptop_with_gpu)
   _ = copy_link(tab)
   wait(9s)
-  expect tab.is_checked("Let the sea strike it") and vein_count(tab) == 3
+  expect tab.is_checked(sea_switch) and vein_count(tab) == 3
 
   tab.click("Find me a puzzle")
   names = listed(tab)

@@ -2,24 +2,13 @@
 import shading { vec2 }
 import test_tabs { BrowserTab, css, open_tab, wait }
 import ./testing/devices { open_on, visit }
-import ./testing/links { eased_veins, eight_veins }
-import ./testing/playing { arrange, copy_link, tap }
-import ./testing/reading { listed, status }
+import ./testing/links { eased_veins, eight_veins, eight_veins_in_order }
+import ./testing/playing { arrange, copy_link, give_up, tap }
+import ./testing/reading {
+  fits_unscrolled, is_footer_whole, is_in_sight, listed, opening_words, status,
+}
 
 with test_tabs
-
-const check = "Check this order"
-const opening_words = "aside > [role=status]"
-
-const true_order: List<Str> = [
-  "Calcite", "Pyrite", "Quartz", "Chrysocolla", "Carnelian", "Malachite", "Azurite", "Amethyst",
-]
-
-// Whether all of these show whole, between the panel's top and its footer.
-fn is_in_sight(tab: BrowserTab, selector: Str) -> Bool {
-  (top, bottom) = (tab.bounding_box(css("aside")).y, tab.bounding_box(css("aside footer")).y)
-  tab.bounding_boxes(css(selector)).all(it => top <= it.y and it.y + it.height <= bottom)
-}
 
 fn scroll_to_foot(tab: BrowserTab) { tab.scroll_by(css("aside"), 0.0, 1000.0) }
 
@@ -29,15 +18,15 @@ test "on a phone, each answer is in sight after scrolling to the eighth vein" {
   for _ in 0..2 {
     scroll_to_foot(tab)
     expect is_in_sight(tab, ".order li:last-child") and not is_in_sight(tab, opening_words)
-    tab.tap(check)
+    tab.tap("Check this order")
     expect status(tab)
       == "Not yet. At the red ring the pyrite cuts the calcite, so it's the younger."
     expect is_in_sight(tab, opening_words)
   }
 
-  arrange(tab, true_order)
+  arrange(tab, eight_veins_in_order)
   scroll_to_foot(tab)
-  tab.tap(check)
+  tab.tap("Check this order")
   expect status(tab)
     == "Right, after 3 tries! 2 orders fit the crossings. Yours is the one that happened."
   expect is_in_sight(tab, opening_words)
@@ -98,10 +87,14 @@ test "every answer is in sight, and the toast of a copied link doesn't cover it"
   (width, height) = each((390, 780), (320, 568), (667, 331), (1366, 625))
   tab = open_on(:phone_without_gpu, address: "/#{eight_veins}")
   tab.resize(width, height)
-  for order in [true_order.reversed(), true_order.reversed(), true_order] {
+  for order in [
+    eight_veins_in_order.reversed(),
+    eight_veins_in_order.reversed(),
+    eight_veins_in_order,
+  ] {
     arrange(tab, order)
     tab.click("Copy a link")
-    click_from_foot(tab, check)
+    click_from_foot(tab, "Check this order")
     answer = tab.bounding_box(css(opening_words))
     expect is_in_sight(tab, opening_words)
     expect not tab.bounding_boxes(css(".toasts > *")).any(toast => toast.overlaps(answer))
@@ -112,13 +105,6 @@ test "every answer is in sight, and the toast of a copied link doesn't cover it"
 }
 
 // ## Short windows
-
-fn is_footer_whole(tab: BrowserTab) -> Bool {
-  panel = tab.bounding_box(css("aside"))
-  tab.bounding_boxes(css("aside footer button"))
-      .all(it => it.y + it.height <= panel.y + panel.height)
-    and not tab.overflows_horizontally(css("aside, aside footer button"))
-}
 
 const three_rows = ".order li:nth-child(-n + 3)"
 
@@ -136,7 +122,7 @@ test "on a phone on its side, a study opens with its instructions, three rows an
     for (width, height) in [(667, 331), (844, 390)] {
       tab.resize(width, height)
       expect tab.is_visible("Back to my stone") == has_kept_stone
-      expect is_in_sight(tab, "{opening_words}, {three_rows}") and is_footer_whole(tab)
+      expect fits_unscrolled(tab, three_rows, height)
     }
   }
 }
@@ -151,7 +137,7 @@ test "at 1,366 by 625, Tab brings the eighth vein clear of the footer" {
 }
 
 // Goes through every control by Tab, and back. A control's row or label has to show with it.
-fn expect_tab_to_show_each(tab: BrowserTab) {
+fn expect_tab_to_show_each(tab: BrowserTab, window_height: Int) {
   reached = "aside > :not(footer):has(:focus)"
   stops = tab.count(css("aside :is(button, input):enabled"))
   tab.focus(css("canvas"))
@@ -160,7 +146,7 @@ fn expect_tab_to_show_each(tab: BrowserTab) {
     if tab.count(css(reached)) > 0 {
       expect is_in_sight(tab, "aside :focus, aside :is(li, label):has(:focus)")
     } else {
-      expect tab.count(css("aside footer :focus")) == 1 and is_footer_whole(tab)
+      expect tab.count(css("aside footer :focus")) == 1 and is_footer_whole(tab, window_height)
     }
   }
 }
@@ -177,11 +163,11 @@ test "on every screen, whatever Tab reaches or the keys move comes into sight" {
   )
   tab = if has_touch { open_on(:phone_without_gpu) } else { open_tab("/") }
   tab.resize(width, height)
-  expect_tab_to_show_each(tab)
+  expect_tab_to_show_each(tab, height)
 
   tab.click("Find me a puzzle")
   visit(tab, "/#{eight_veins}")
-  expect_tab_to_show_each(tab)
+  expect_tab_to_show_each(tab, height)
   moved = listed(tab)[0]
   tab.press_in("Move {moved}", "space")
   for key in List.filled(7, "down") + List.filled(7, "up") + ["end", "space"] {
@@ -190,9 +176,8 @@ test "on every screen, whatever Tab reaches or the keys move comes into sight" {
     expect is_in_sight(tab, ".order li:has([aria-label='Move {moved}'])")
   }
 
-  tab.click("Give up")
-  tab.click("Show me")
-  expect_tab_to_show_each(tab)
+  give_up(tab)
+  expect_tab_to_show_each(tab, height)
 }
 
 test "the answer is in sight even if a row was still held by the keys" {
@@ -200,7 +185,7 @@ test "the answer is in sight even if a row was still held by the keys" {
   tab = open_on(:phone_without_gpu, address: "/#{eight_veins}")
   tab.press_in("Move {listed(tab)[7]}", "space")
   tab.press("up")
-  tab.click(check)
+  tab.click("Check this order")
   wait(1s)
   expect status(tab).starts_with("Not yet.") and is_in_sight(tab, opening_words)
 }

@@ -5,6 +5,10 @@ import ../recipe { Recipe }
 // It has every mineral and every feed.
 pub const eight_veins = "AEEEDR5CYALEDZFR6TBPZQX7XUAXM4B7EDQAEGDFKNZQ3Q6TYISEGEZK7Q74B7EUH52MVIQFEYYLAAKDQAQ22QZTOD6UAEHXPM7UGA6HBWIG7LA4IO4QNN6C7UUQMQDJBBLD6QQKSYUYXD7FATBZ4WHMYIXU4J2AUMEQUP2MHILCRLAGXYJMF6PKKRBS3KQHIDD7WVJ7LKLHIOMLKJBATQ43IAAEF4EAAC7R4P6SH4ZCKRZZQDJPAGSDJUAABQU3MZTD5GT5JY7UAAAAFPOZ3KUCZGU5S"
 
+pub const eight_veins_in_order: List<Str> = [
+  "Calcite", "Pyrite", "Quartz", "Chrysocolla", "Carnelian", "Malachite", "Azurite", "Amethyst",
+]
+
 // The same blows, with two of its floods and two of its streams eased off.
 pub fn eased_recipe() -> Recipe {
   var recipe = code.read(eight_veins) else panic("it was written by the page")

@@ -1,8 +1,14 @@
 // Playing the game on the page.
 import shading { Vec2, vec2 }
 import test_tabs { BrowserTab, css, wait }
+import ../code
 import ../draw/camera
-import ./reading { listed }
+import ./devices { reload }
+import ./reading { in_loupe, listed, status }
+
+pub const sea_switch = "Let the sea strike it"
+
+// ## Pointing
 
 // Taps whatever is at this pixel of the window.
 pub fn touch(tab: BrowserTab, x: F64, y: F64) {
@@ -39,13 +45,35 @@ pub fn drag(tab: BrowserTab, from: Vec2, to: Vec2) {
 
 pub fn tap(tab: BrowserTab, at: Vec2) { drag(tab, at, at) }
 
+// ## Making a stone
+
+pub const three_veins_in_order: List<Str> = ["Quartz", "Carnelian", "Azurite"]
+
+pub fn strike_three_veins(tab: BrowserTab) {
+  for k in 0..3 { tap(tab, vec2(F32(k) * 100 - 100, F32(k % 2) * -100)) }
+}
+
 // Leaves three healed veins, with chrysocolla and Flood chosen for the next.
-pub fn make_three_veins(tab: BrowserTab) {
-  for k in 0..3 { tap(tab, vec2(F32(k) * 150 - 150, F32(k % 2) * 120)) }
+pub fn leave_half_made(tab: BrowserTab) {
+  strike_three_veins(tab)
   wait(9s)
   tab.click("Chrysocolla")
   tab.click("Flood")
 }
+
+// Three veins in a triangle, so that each crosses the other two: carnelian, then quartz, then
+// azurite.
+pub fn make_triangle(tab: BrowserTab) {
+  tab.click("Trickle")
+  tab.click("Carnelian")
+  drag(tab, vec2(0, 170), vec2(330, 170))
+  tab.click("Quartz")
+  drag(tab, vec2(-130, 0), vec2(35, -286))
+  tab.click("Azurite")
+  drag(tab, vec2(130, 0), vec2(-35, -286))
+}
+
+// ## Studying it
 
 // It waits until the study's buttons can be pressed.
 pub fn hand_over(tab: BrowserTab) {
@@ -64,6 +92,19 @@ pub fn arrange(tab: BrowserTab, names: [Str]) {
   }
 }
 
+pub fn give_up(tab: BrowserTab) {
+  tab.click("Give up")
+  tab.click("Show me")
+}
+
+// The vein that the panel says is in the loupe once it's there, or "" if there's none.
+pub fn named_at(tab: BrowserTab, place: Vec2) -> Text {
+  point_at(tab, place)
+  in_loupe(tab).join("")
+}
+
+// ## Sending and keeping it
+
 // Presses the button, and gives the link as an address on this site.
 pub fn copy_link(tab: BrowserTab) -> Text {
   tab.set_clipboard("")
@@ -72,4 +113,21 @@ pub fn copy_link(tab: BrowserTab) -> Text {
     (tab.copied() else "").cut('#') else panic("a link is copied: {tab.screen()}")
   if not (site.starts_with("http") and site.ends_with("/")) { panic("it's a whole address") }
   "/#{code}"
+}
+
+// Checks a wrong order twice, moves a vein and reloads, and then gives the true order.
+pub fn solve_across_a_reload(tab: BrowserTab) {
+  address = copy_link(tab)
+  recipe = code.read(address[2..]) else panic("the link is sound")
+  tab.click("Check this order")
+  tab.click("Check this order")
+  before = listed(tab)
+  arrange(tab, [before[1]])
+  moved = listed(tab)
+  reload(tab)
+  expect moved != before and listed(tab) == moved and copy_link(tab) == address
+
+  arrange(tab, recipe.strikes.map(strike => strike.mineral.label))
+  tab.click("Check this order")
+  expect status(tab).starts_with("Right, after 3 tries!")
 }

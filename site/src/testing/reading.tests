@@ -1,7 +1,10 @@
 // Reading what the panel says, and what's in sight there.
 import test_tabs { BrowserTab, css }
 
-pub fn status(tab: BrowserTab) -> Text { tab.texts(css("aside > [role=status]")).join("") }
+// Each screen has these at the top of the panel.
+pub const opening_words = "aside > [role=status]"
+
+pub fn status(tab: BrowserTab) -> Text { tab.texts(css(opening_words)).join("") }
 
 pub fn vein_count(tab: BrowserTab) -> Int {
   label = tab.attribute(css("canvas"), "aria-label") else panic("the canvas has a label")
@@ -15,6 +18,8 @@ pub fn ledger(tab: BrowserTab) -> List<Int> {
 
 pub fn listed(tab: BrowserTab) -> List<Text> { tab.texts(css(".order .name")) }
 
+pub fn in_loupe(tab: BrowserTab) -> List<Text> { tab.texts(css(".order li:has(small) .name")) }
+
 // The chosen mineral and flow.
 pub fn choices(tab: BrowserTab) -> List<Text> {
   tab.texts(css("[aria-pressed=true]")).map(text => text.replace("●", "").replace("○", "").trim())
@@ -22,11 +27,21 @@ pub fn choices(tab: BrowserTab) -> List<Text> {
 
 pub fn named_crossing(tab: BrowserTab) -> Text { tab.texts(css(".crossing")).join("") }
 
-// Whether these all show without scrolling, above a footer whose buttons are all in the window.
-pub fn is_clear_of_footer(tab: BrowserTab, selector: Str) -> Bool {
-  (footer, panel) = (tab.bounding_box(css("aside footer")), tab.bounding_box(css("aside")))
-  tab.bounding_boxes(css(selector)).all(it => panel.y <= it.y and it.y + it.height <= footer.y)
-    and tab.bounding_boxes(css("aside footer button")).all(it => it.y + it.height <= 780)
-    and tab.bounding_box(css("aside > [role=status]")).y >= panel.y
-    and not tab.overflows_horizontally(css("aside"))
+// Whether all of these show whole, between the panel's top and its footer.
+pub fn is_in_sight(tab: BrowserTab, selector: Str) -> Bool {
+  (top, bottom) = (tab.bounding_box(css("aside")).y, tab.bounding_box(css("aside footer")).y)
+  tab.bounding_boxes(css(selector)).all(it => top <= it.y and it.y + it.height <= bottom)
+}
+
+// Whether the footer's buttons all show whole, in a panel that fits the window.
+pub fn is_footer_whole(tab: BrowserTab, window_height: Int) -> Bool {
+  panel = tab.bounding_box(css("aside"))
+  bottom = min(panel.y + panel.height, F64(window_height))
+  tab.bounding_boxes(css("aside footer button")).all(it => it.y + it.height <= bottom)
+    and not tab.overflows_horizontally(css("aside, aside footer button"))
+}
+
+// Whether these show with no scrolling, along with the opening words and the whole footer.
+pub fn fits_unscrolled(tab: BrowserTab, selector: Str, window_height: Int) -> Bool {
+  is_in_sight(tab, "{opening_words}, {selector}") and is_footer_whole(tab, window_height)
 }
