@@ -10,6 +10,8 @@ pub const sea_switch = "Let the sea strike it"
 
 // ## Pointing
 
+pub const middle: Vec2 = vec2(0, 0)
+
 // Taps whatever is at this pixel of the window.
 pub fn touch(tab: BrowserTab, x: F64, y: F64) {
   uppermost = css(if tab.count(css("dialog")) > 0 { "dialog" } else { "main" })

@@ -1,13 +1,13 @@
-// The page's tests of opening a link.
+// Opening a link.
 import shading { vec2 }
 import test_tabs { BrowserTab, becomes_true, css, wait }
-import ./testing/devices { open_bare_stone_on, open_on, reload, visit }
-import ./testing/links { eight_veins }
-import ./testing/playing {
+import ../testing/devices { open_bare_stone_on, open_on, reload, visit }
+import ../testing/links { eight_veins }
+import ../testing/playing {
   arrange, copy_link, drag, give_up, hand_over, leave_half_made, sea_switch, solve_across_a_reload,
   tap,
 }
-import ./testing/reading { choices, ledger, listed, named_crossing, status, vein_count }
+import ../testing/reading { choices, ledger, listed, named_crossing, status, vein_count }
 
 with test_tabs
 

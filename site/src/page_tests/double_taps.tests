@@ -1,12 +1,12 @@
-// The page's tests of presses that come too soon to be meant for the screen that gets them.
+// Presses that come too soon to be meant for the screen that gets them.
 import shading { vec2 }
 import test_tabs { BrowserTab, becomes_true, css, wait }
-import ./testing/devices { open_on, reload, visit }
-import ./testing/links { eight_veins }
-import ./testing/playing {
+import ../testing/devices { open_on, reload, visit }
+import ../testing/links { eight_veins }
+import ../testing/playing {
   arrange, copy_link, give_up, middle_of, strike_three_veins, tap, three_veins_in_order, touch,
 }
-import ./testing/reading { status, vein_count }
+import ../testing/reading { status, vein_count }
 
 with test_tabs
 

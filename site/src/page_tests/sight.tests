@@ -1,11 +1,11 @@
-// The page's tests of what's in sight in the panel.
+// What's in sight in the panel.
 import shading { vec2 }
 import test_tabs { BrowserTab, css, open_tab, wait }
-import ./testing/devices { open_on, visit }
-import ./testing/links { eased_veins, eight_veins, eight_veins_in_order }
-import ./testing/playing { arrange, copy_link, give_up, tap }
-import ./testing/reading {
-  fits_unscrolled, is_footer_whole, is_in_sight, listed, opening_words, status,
+import ../testing/devices { open_on, visit }
+import ../testing/links { eased_veins, eight_veins, eight_veins_in_order }
+import ../testing/playing { arrange, copy_link, drag, give_up, middle, point_at, tap }
+import ../testing/reading {
+  fits_unscrolled, is_footer_whole, is_in_sight, listed, named_crossing, opening_words, status,
 }
 
 with test_tabs
@@ -102,6 +102,54 @@ test "every answer is in sight, and the toast of a copied link doesn't cover it"
   }
 
   expect status(tab).starts_with("Right, after 3 tries!")
+}
+
+test "the list of veins stays put as a ring's name comes and goes, and the name is in view" {
+  set_time_limit(8m)
+  (width, height) = each((1280, 800), (568, 320), (390, 800), (320, 568))
+  tab = open_on(:laptop_with_gpu)
+  tab.click("Find me a puzzle")
+  tab.resize(width, height)
+  unscrolled = tab.bounding_boxes(css(".order li"))
+  for is_scrolled in [false, true] {
+    tab.scroll_by(css("aside"), 0.0, if is_scrolled { 1000.0 } else { 0.0 })
+    point_at(tab, vec2(-500, -200))
+    expect named_crossing(tab) == ""
+    rows = tab.bounding_boxes(css(".order li"))
+    for button in List.filled(12, "Next crossing") + ["Check this order"] {
+      tab.click(button)
+      name = tab.bounding_box(css(".crossing"))
+      expect named_crossing(tab) != "" and name.y + name.height < F64(height)
+
+      // A check takes the panel back to the top, where its answer is.
+      expect tab.bounding_boxes(css(".order li"))
+        == if button == "Next crossing" { rows } else { unscrolled }
+    }
+  }
+}
+
+test "on a phone of 390 by 780, the flow buttons and a study's six veins show without scrolling" {
+  set_time_limit(8m)
+  tab = open_on(each(:laptop_with_gpu, :tablet_with_gpu))
+  tab.resize(390, 780)
+  expect fits_unscrolled(tab, ".flows button", 780)
+
+  // This has the longest status.
+  tab.click("New stone")
+  tab.click("Chrysocolla")
+  tab.click("Flood")
+  drag(tab, middle, vec2(400, 0))
+  wait(9s)
+  expect status(tab).ends_with("never fill. Now strike across it.")
+  expect fits_unscrolled(tab, ".flows button", 780)
+
+  tab.click("Find me a puzzle")
+  tab.click("Discard it")
+  expect listed(tab).size == 6 and fits_unscrolled(tab, ".order li", 780)
+  tab.visit(copy_link(tab))
+  expect tab.is_visible("Back to my stone") and fits_unscrolled(tab, ".order li", 780)
+  tab.click("Check this order")
+  expect status(tab).starts_with("Not yet.") and fits_unscrolled(tab, ".order li", 780)
 }
 
 // ## Short windows

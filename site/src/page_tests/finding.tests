@@ -1,11 +1,11 @@
-// The page's tests of the wait while a stone's crossings are found. A hidden tab paints nothing, so
-// hiding one keeps it at the notice.
+// The wait while a stone's crossings are found. A hidden tab paints nothing, so hiding one keeps it
+// at the notice.
 import shading { vec2 }
 import test_tabs { becomes_true, css, wait }
-import ./testing/devices { open_on }
-import ./testing/links { along_one_line, eight_veins }
-import ./testing/playing { arrange, copy_link, tap }
-import ./testing/reading { listed, named_crossing, status }
+import ../testing/devices { open_on }
+import ../testing/links { along_one_line, eight_veins }
+import ../testing/playing { arrange, copy_link, tap }
+import ../testing/reading { listed, named_crossing, status }
 
 with test_tabs
 

@@ -1,9 +1,9 @@
-// The page's tests of keeping a stone through a reload.
+// Keeping a stone through a reload.
 import shading { vec2 }
 import test_tabs { BrowserTab, becomes_true, css, wait }
-import ./testing/devices { open_bare_stone_on, open_on, reload }
-import ./testing/playing { copy_link, leave_half_made, sea_switch, solve_across_a_reload, tap }
-import ./testing/reading { choices, ledger, status, vein_count }
+import ../testing/devices { open_bare_stone_on, open_on, reload }
+import ../testing/playing { copy_link, leave_half_made, sea_switch, solve_across_a_reload, tap }
+import ../testing/reading { choices, ledger, status, vein_count }
 
 with test_tabs
 

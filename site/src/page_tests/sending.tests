@@ -1,10 +1,10 @@
-// The page's tests of sending a stone by a link.
+// Sending a stone by a link.
 import shading { vec2 }
 import test_tabs { wait }
-import ./panel/sending { Copier }
-import ./testing/devices { open_bare_stone_on, open_on }
-import ./testing/playing { copy_link, drag, hand_over, sea_switch }
-import ./testing/reading { listed, status, vein_count }
+import ../panel/sending { Copier }
+import ../testing/devices { open_bare_stone_on, open_on }
+import ../testing/playing { copy_link, drag, hand_over, sea_switch }
+import ../testing/reading { listed, status, vein_count }
 
 with test_tabs
 

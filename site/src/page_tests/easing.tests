@@ -1,9 +1,10 @@
-// The page's tests of easing off a flood.
+// A flood's gaps, and easing it off.
 import shading { vec2 }
-import test_tabs { BrowserTab, becomes_true, css, wait }
-import ./testing/devices { open_bare_stone_on, open_on, reload }
-import ./testing/playing { copy_link, drag, give_up, hand_over, pixel_at, sea_switch, tap }
-import ./testing/reading { choices, fits_unscrolled, ledger, status, vein_count }
+import test_tabs { BrowserTab, TestColor, becomes_true, css, wait }
+import ../testing/devices { open_bare_stone_on, open_on, reload }
+import ../testing/looking { column, is_fluid, is_hollow, redraw }
+import ../testing/playing { copy_link, drag, give_up, hand_over, middle, pixel_at, sea_switch, tap }
+import ../testing/reading { choices, fits_unscrolled, ledger, status, vein_count }
 
 with test_tabs
 
@@ -125,4 +126,50 @@ test "it leaves the sea on, and a reload and a link both give the vein as it was
   friend = open_on(:laptop_with_gpu, address: address, browser: "friend")
   give_up(friend)
   expect ledger(friend) == figures
+}
+
+// ## In the picture
+
+// Columns of pixels that a crack across the middle of the slab has to pass through.
+fn cross_sections(tab: BrowserTab) -> List<TestColor> {
+  List.filled_by(33, k => vec2(F32(k) * 40 - 640, -130)).flat_map(top => column(tab, top, 70))
+}
+
+// How many pixels that were full of fluid are now dark.
+fn count_dried(before: [TestColor], now: [TestColor]) -> Int {
+  List.filled_by(before.size, k => is_fluid(before[k]) and is_hollow(now[k])).count(it => it)
+}
+
+test "a flood seals off gaps, which go dark while the rest is still fed, and stay empty" {
+  set_time_limit(8m)
+  tab = open_bare_stone_on(:laptop_with_gpu)
+  tab.click("Flood")
+  drag(tab, middle, vec2(400, 0))
+  wait(2800ms)
+  redraw(tab)
+  flooded = cross_sections(tab)
+
+  wait(3600ms)
+  redraw(tab)
+  expect status(tab) == "Quartz grows from both walls."
+  expect count_dried(flooded, cross_sections(tab)) >= 3
+
+  wait(2s)
+  redraw(tab)
+  expect count_dried(flooded, cross_sections(tab)) >= 3
+}
+
+test "a flood that's eased off in time leaves none of those gaps in the picture" {
+  set_time_limit(8m)
+  tab = open_bare_stone_on(:laptop_with_gpu)
+  tab.click("Flood")
+  drag(tab, middle, vec2(400, 0))
+  wait(2800ms)
+  redraw(tab)
+  flooded = cross_sections(tab)
+  tab.click("Ease off")
+
+  wait(6s)
+  redraw(tab)
+  expect flooded.count(is_fluid) > 50 and count_dried(flooded, cross_sections(tab)) == 0
 }

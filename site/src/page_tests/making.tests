@@ -1,0 +1,31 @@
+// Making a stone, and what the panel says of it.
+import shading { vec2 }
+import test_tabs { wait }
+import ../testing/devices { open_bare_stone_on }
+import ../testing/playing { drag, middle }
+import ../testing/reading { ledger, status }
+
+with test_tabs
+
+test "the ledger adds up while a crack heals, and a flood leaves gaps" {
+  set_time_limit(8m)
+  tab = open_bare_stone_on(:laptop_with_gpu)
+  expect ledger(tab) == [0, 0, 0]
+  tab.click("Flood")
+  drag(tab, middle, vec2(400, 0))
+  wait(3s)
+  var before = 0
+  for _ in 0..4 {
+    wait(1s)
+    [supplied, in_veins, left_over] = ledger(tab) else panic("the ledger has three figures")
+    expect supplied == in_veins + left_over and in_veins > before
+    expect status(tab) == "Quartz grows from both walls."
+    before = in_veins
+  }
+
+  wait(1s)
+  expect status(tab).starts_with("The quartz has sealed the crack, and shut in gaps")
+  tab.click("New stone")
+  tab.click("Discard it")
+  expect ledger(tab) == [0, 0, 0]
+}
