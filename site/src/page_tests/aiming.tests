@@ -4,7 +4,7 @@ import test_tabs { BrowserTab, TestColor, css, wait }
 import ../testing/devices { open_bare_stone_on, open_on }
 import ../testing/looking { brightest_near, color_at, column, is_white, redraw }
 import ../testing/playing { middle, pixel_at, point_at, tap, touch }
-import ../testing/reading { choices, vein_count }
+import ../testing/reading { choices, status, vein_count }
 
 with test_tabs
 
@@ -62,7 +62,30 @@ test "a touch that the browser takes away drops its blow, and the stone still he
   expect vein_count(tab) == 1
 }
 
+test "a right click strikes nothing, and a left click in the same place strikes" {
+  set_time_limit(8m)
+  tab = open_bare_stone_on(:laptop_with_gpu)
+  tab.right_click(css("canvas"))
+  expect vein_count(tab) == 0
+  tab.click(css("canvas"))
+  expect vein_count(tab) == 1
+}
+
 // ## By the keys
+
+test "holding Enter says how to aim, and after Escape the page asks for a blow again" {
+  set_time_limit(8m)
+  tab = open_bare_stone_on(:laptop_with_gpu)
+  tab.focus(css("canvas"))
+  tab.key_down("enter")
+  expect status(tab)
+    == "Keep holding, and aim with the arrow keys. Let go to strike, or press Escape not to."
+  tab.press("escape")
+  tab.key_up("enter")
+  expect vein_count(tab) == 0
+  expect status(tab)
+    == "Tap the stone to strike it, or drag across it to aim. A longer drag hits harder."
+}
 
 test "the keys can move the loupe and strike" {
   set_time_limit(8m)

@@ -4,7 +4,7 @@ import test_tabs { BrowserTab, TestColor, becomes_true, css, wait }
 import ../testing/devices { open_bare_stone_on, open_on, reload }
 import ../testing/looking { column, is_fluid, is_hollow, redraw }
 import ../testing/playing { copy_link, drag, give_up, hand_over, middle, pixel_at, sea_switch, tap }
-import ../testing/reading { choices, fits_unscrolled, ledger, status, vein_count }
+import ../testing/reading { caption, choices, fits_unscrolled, ledger, status, vein_count }
 
 with test_tabs
 
@@ -77,7 +77,7 @@ test "a second blow finishes an eased vein solid, and can be eased off in its tu
   hand_over(tab)
   give_up(tab)
   tab.type("Time", "100")
-  expect tab.texts(css(".caption")) == ["The quartz has sealed the crack solid."]
+  expect caption(tab) == "The quartz has sealed the crack solid."
 }
 
 test "on a phone, it's pressed without scrolling, and nothing shifts" {

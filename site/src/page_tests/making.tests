@@ -1,9 +1,9 @@
 // Making a stone, and what the panel says of it.
 import shading { vec2 }
 import test_tabs { wait }
-import ../testing/devices { open_bare_stone_on }
-import ../testing/playing { drag, middle }
-import ../testing/reading { ledger, status }
+import ../testing/devices { open_bare_stone_on, reload }
+import ../testing/playing { drag, middle, tap }
+import ../testing/reading { choices, ledger, status, vein_count }
 
 with test_tabs
 
@@ -28,4 +28,18 @@ test "the ledger adds up while a crack heals, and a flood leaves gaps" {
   tab.click("New stone")
   tab.click("Discard it")
   expect ledger(tab) == [0, 0, 0]
+}
+
+test "after the last mineral none is chosen and a tap strikes nothing, even after a reload" {
+  set_time_limit(8m)
+  tab = open_bare_stone_on(:laptop_with_gpu)
+  for k in 0..8 { tap(tab, vec2(F32(k) * 100 - 350, -100)) }
+  wait(9s)
+  (words, figures) = (status(tab), ledger(tab))
+  expect words.ends_with("That was the last mineral.") and choices(tab) == ["Stream"]
+
+  tap(tab, middle)
+  expect vein_count(tab) == 8 and ledger(tab) == figures
+  reload(tab)
+  expect status(tab) == words and ledger(tab) == figures and choices(tab) == ["Stream"]
 }

@@ -2,11 +2,23 @@
 import test_tabs { BrowserTab, becomes_true, css, wait }
 import ../testing/devices { open_bare_stone_on, open_on }
 import ../testing/playing { give_up, hand_over, make_triangle, middle, pixel_at, sea_switch, tap }
-import ../testing/reading { ledger, listed, status, vein_count }
+import ../testing/reading { choices, ledger, listed, status, vein_count }
 
 with test_tabs
 
 fn is_asking(tab: BrowserTab) -> Bool { tab.is_visible("Discard this stone?") }
+
+test "the question counts the veins, and the next stone has the first mineral and the same flow" {
+  set_time_limit(8m)
+  tab = open_bare_stone_on(:laptop_with_gpu)
+  tab.click("Flood")
+  tab.click("Pyrite")
+  tap(tab, middle)
+  tab.click("New stone")
+  expect is_asking(tab) and tab.is_visible("Its 1 vein will be lost.")
+  tab.click("Discard it")
+  expect choices(tab) == ["Quartz", "Flood"] and not tab.is_checked(sea_switch)
+}
 
 test "a double click, or Enter pressed twice, doesn't discard a player's stone" {
   set_time_limit(8m)

@@ -101,3 +101,18 @@ test "Next crossing names each ring once and tells no ages, and a wrong order na
   expect status(tab).starts_with("Not yet. At the red ring the pyrite cuts the chrysocolla,")
   expect named_crossing(tab) == "Crossing 2 of 12: chrysocolla and pyrite"
 }
+
+// Quartz and then carnelian, which never meet.
+const side_by_side =
+  "/#AEBEFOA7LIAQAAAAADBZL777AAAAAAB6EGXTGEULZRAQKAAAAAAEHFQAAAAAAAAAHYQ26MZ7PDYMVQQO4WTQ"
+
+test "a stone with no crossings names no ring, and takes an order that isn't what happened" {
+  set_time_limit(8m)
+  tab = open_on(:laptop_with_gpu, address: side_by_side)
+  expect status(tab) == "No crossing can be made out, so any order will do."
+  expect named_crossing(tab) == "" and tab.is_disabled("Next crossing")
+  arrange(tab, ["Carnelian", "Quartz"])
+  tab.click("Check this order")
+  expect status(tab)
+    == "Right, at the first try! 2 orders fit the crossings. Yours is one of them, though another is what happened."
+}

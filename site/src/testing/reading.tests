@@ -25,6 +25,8 @@ pub fn choices(tab: BrowserTab) -> List<Text> {
   tab.texts(css("[aria-pressed=true]")).map(text => text.replace("●", "").replace("○", "").trim())
 }
 
+pub fn caption(tab: BrowserTab) -> Text { tab.texts(css(".caption")).join("") }
+
 pub fn named_crossing(tab: BrowserTab) -> Text { tab.texts(css(".crossing")).join("") }
 
 // Whether all of these show whole, between the panel's top and its footer.
