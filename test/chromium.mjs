@@ -1,6 +1,6 @@
 // Drives the built site in Chromium on the real clock, which stands still in a page test.
 import { spawn } from "node:child_process";
-import { once } from "node:events";
+import { EventEmitter, once } from "node:events";
 import { mkdtempSync, readFileSync, rmSync } from "node:fs";
 import { createServer } from "node:http";
 import { tmpdir } from "node:os";
@@ -32,11 +32,15 @@ export async function withPhone(play) {
 
   const closed = once(browser, "close");
   const replies = new Map();
+  const events = new EventEmitter();
   let unread = "";
   browser.stdio[4].setEncoding("utf8").on("data", (text) => {
     const messages = (unread + text).split("\0");
     unread = messages.pop();
-    for (const reply of messages.map((message) => JSON.parse(message))) replies.get(reply.id)?.(reply);
+    for (const message of messages.map((json) => JSON.parse(json))) {
+      if (message.method) events.emit(message.method);
+      else replies.get(message.id)?.(message);
+    }
   });
 
   let sessionId;
@@ -59,7 +63,7 @@ export async function withPhone(play) {
     await send("Emulation.setFocusEmulationEnabled", { enabled: true });
     await send("Emulation.setDeviceMetricsOverride", { width: 390, height: 780, deviceScaleFactor: 1, mobile: true });
     await send("Emulation.setTouchEmulationEnabled", { enabled: true });
-    await play(new Phone(send, `http://127.0.0.1:${server.address().port}/`));
+    await play(new Phone(send, events, `http://127.0.0.1:${server.address().port}/`));
   } finally {
     clearTimeout(deadline);
     sessionId = undefined;
@@ -71,8 +75,8 @@ export async function withPhone(play) {
 }
 
 class Phone {
-  constructor(send, site) {
-    Object.assign(this, { send, site });
+  constructor(send, events, site) {
+    Object.assign(this, { send, events, site });
   }
 
   // Calls a function in the page.
@@ -93,9 +97,12 @@ class Phone {
     }
   }
 
-  // Loads the page afresh.
+  // Loads the page afresh. Chromium may never answer a navigation that overtakes another, so the
+  // blank page has to finish loading first.
   async open(code) {
+    const loaded = once(this.events, "Page.loadEventFired");
     await this.send("Page.navigate", { url: "about:blank" });
+    await loaded;
     await this.send("Page.navigate", { url: `${this.site}#${code}` });
   }
 
