@@ -8,7 +8,7 @@ import ./finding
 import ./game { Game }
 import ./keeping
 import ./link { veins_in }
-import ./panel/footer
+import ./panel/double_taps
 import ./panel/making { Making }
 import ./panel/question { GivingUp, Question }
 import ./panel/replaying { Replaying }
@@ -68,7 +68,7 @@ action go_to(link: Text) {
   if opened is none and not @game.is_from_link { return drop_unused_link() }
   @game = opened else keeping.leave_link()
   sending.put_away()
-  footer.release()
+  double_taps.release_footer()
 }
 
 task show_opening_words {
@@ -80,14 +80,14 @@ task show_opening_words {
 view Page() {
   <main
     class="dark"
-    on.mount={footer.guard(element)}
+    on.mount={double_taps.guard(element)}
     on.pointerdown={
       @is_link_damaged = false
-      footer.note_press(event.time_stamp)
+      double_taps.note_press(event.time_stamp)
     }
     on.keydown={
       @is_link_damaged = false
-      if not event.repeat { footer.note_press(event.time_stamp) }
+      if not event.repeat { double_taps.note_press(event.time_stamp) }
     }
   >
     <div class="beach">

@@ -1,7 +1,7 @@
 import ../finding
 import ../game { Game }
 import ../keeping
-import ./footer
+import ./double_taps
 
 pub view BackToMyStone(edit game: Game, ...button) {
   action go_back() {
@@ -9,7 +9,7 @@ pub view BackToMyStone(edit game: Game, ...button) {
 
     await finding.announce(keeping.veins_in_kept_study())
     @game = keeping.leave_link()
-    footer.hold()
+    double_taps.hold_footer()
   }
 
   <button on.click={go_back()} ...>"Back to my stone"</button>

@@ -3,7 +3,7 @@ import ../feed { Feed }
 import ../finding
 import ../game { Game }
 import ../minerals { Mineral, greatest_strength }
-import ./footer
+import ./double_taps
 import ./ledger { Balance }
 import ./narration
 import ./sending { CopyLink }
@@ -15,7 +15,7 @@ pub view Making(edit game: Game) {
 
     await finding.announce(@game.stone.episodes.size)
     @game.hand_over()
-    footer.hold()
+    double_taps.hold_footer()
   }
 
   <p role="status">{status(@game)}</p>

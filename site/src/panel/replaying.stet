@@ -3,6 +3,7 @@ import icons { Icon }
 import ../game { Game }
 import ../keeping
 import ../replay { Outcome, Replay }
+import ./double_taps
 import ./going_back { BackToMyStone }
 import ./ledger { Balance }
 import ./narration
@@ -12,6 +13,7 @@ import ./swatch { Swatch }
 pub view Replaying(edit game: Game, replay: Replay) {
   live current = @game.playback.showing?.instant.episode
   live is_paused = replay.motion == :paused
+  live is_too_soon = double_taps.is_too_soon_to_replace(replay)
 
   <p role="status">{verdict(replay.outcome)}</p>
   <section>
@@ -56,12 +58,10 @@ pub view Replaying(edit game: Game, replay: Replay) {
     if keeping.is_stone_waiting(@game) {
       <BackToMyStone class="primary" game={edit @game}/>
     } else {
-      // These wait for the polishing, so that a double click on the last screen can't lose the
-      // stone.
-      <button class="primary" disabled={replay.polish < 1} on.click={@game.start_over()}>
+      <button class="primary" disabled={@is_too_soon} on.click={@game.start_over()}>
         "New stone"
       </button>
-      <button class="ghost" disabled={replay.polish < 1} on.click={@game.find_puzzle()}>
+      <button class="ghost" disabled={@is_too_soon} on.click={@game.find_puzzle()}>
         "Find me a puzzle"
       </button>
     }

@@ -5,15 +5,13 @@ import ../keeping
 import ../minerals { alphabetical }
 import ../stone { Stone }
 import ../study { Study }
-import ./footer
+import ./double_taps
 import ./going_back { BackToMyStone }
-import ./scrolling
 import ./sending { CopyLink }
 import ./swatch { Swatch }
 
 pub view Studying(edit game: Game, study: Study) {
-  // The list that was last checked, and when.
-  var checked: (List<Int>, F64)? = none
+  live checks = double_taps.order_checks()
   live minerals = @game.stone.episodes.map(episode => episode.mineral)
   live sighted = @game.sighted_vein()
 
@@ -23,21 +21,10 @@ pub view Studying(edit game: Game, study: Study) {
     @game.reorder(guess)
   }
 
-  // A wrong order brings up no screen, so a double tap's second half finds this very button.
-  // Someone who has scrolled away from the answer is asking for it again.
-  fn is_second_half(click: PointerEvent) -> Bool {
-    (guess, at) = @checked else return false
-    guess == study.guess
-      and click.time_stamp < at + footer.double_tap_ms
-      and (click.touch or click.click_count > 1)
-      and scrolling.is_at_top()
-  }
-
   fn check(click: PointerEvent) {
-    if is_second_half(click) { return }
-    @checked = (study.guess, click.time_stamp)
+    if not @checks.admit(click, study.guess) { return }
     @game.check()
-    if @game.phase is :replaying(_) { footer.hold() }
+    if @game.phase is :replaying(_) { double_taps.hold_footer() }
   }
 
   <p role="status" class.danger={study.objection is not none}>{status(@game.stone, study)}</p>
