@@ -1,4 +1,5 @@
-// The page: the beach, the panel beside it, and whatever lies over them.
+// The page: the beach, the panel beside it, and whatever lies over them. Its state is in
+// screens.stet.
 import browser
 import router
 import site
@@ -16,66 +17,11 @@ import ./panel/scrolling
 import ./panel/sending { BrowserCopier, Copier, UncopiedLink }
 import ./panel/studying { Studying }
 
+part screens
+
 with Copier = BrowserCopier {}
 
 const config = site.Config { wasm: ["site/src/crossings"] }
-
-var is_link_damaged = false
-
-// Until the first stone `is_open`, this is a stand-in that's neither shown nor kept.
-var game = Game.new(0)
-var is_open = false
-
-task open_first_stone {
-  await finding.announce(veins_in(router.fragment()) else keeping.veins_in_kept_study())
-  (@game, @is_open) = (keeping.first_game(router.fragment()), true)
-  @is_link_damaged = router.fragment() != "" and not @game.is_from_link
-}
-
-task keep_stone {
-  run while @is_open
-  restart on @game.kept(), @game.is_from_link
-
-  keeping.save(@game)
-  if not go_to.running { drop_unused_link() }
-}
-
-// The address has a link only while that link's stone is on the beach.
-fn drop_unused_link() {
-  if @game.is_from_link or router.fragment() == "" { return }
-  router.replace(Href.on_this_site(router.url.cut('#').0) else "/")
-}
-
-// This hears Back and Forward, and a link that's pasted in, even if it's the one that's there.
-task follow_address {
-  run while @is_open
-
-  loop {
-    await Window.wait_for(["popstate"])
-    go_to(router.fragment())
-  }
-}
-
-action go_to(link: Text) {
-  restart if running
-
-  if @game.is_from_link and @game.phase is :studying(_) and @game.kept()?.code == link { return }
-
-  waiting_veins = if @game.is_from_link { keeping.veins_in_kept_study() } else { 0 }
-  await finding.announce(veins_in(link) else waiting_veins)
-  opened = keeping.open_link(link)
-  @is_link_damaged = link != "" and opened is none
-  if opened is none and not @game.is_from_link { return drop_unused_link() }
-  @game = opened else keeping.leave_link()
-  sending.put_away()
-  double_taps.release_footer()
-}
-
-task show_opening_words {
-  restart on scrolling.topic(@game)
-
-  scrolling.go_to_top()
-}
 
 view Page() {
   <main
@@ -107,9 +53,21 @@ view Page() {
       <h1>"Veins That Heal the Rock"</h1>
       match @game.phase {
         _ if not @is_open => {}
-        :making | :asking(_) => <Making game={edit @game}/>
-        :studying(study) => <Studying game={edit @game} study={study}/>
-        :replaying(replay) => <Replaying game={edit @game} replay={replay}/>
+        :making | :asking(_) => <Making
+          game={edit @game}
+          on.hand_over={change_by_button(:hand_over)}
+        />
+        :studying(study) => <Studying
+          game={edit @game}
+          study={study}
+          on.check={check_order()}
+          on.go_back={change_by_button(:back_to_my_stone)}
+        />
+        :replaying(replay) => <Replaying
+          game={edit @game}
+          replay={replay}
+          on.go_back={change_by_button(:back_to_my_stone)}
+        />
       }
     </aside>
     if @game.phase is :asking(_) { <Question game={edit @game}/> }

@@ -14,7 +14,7 @@ live own = storage.slot(stone_key, Shelf {}, shows_notice: false)
 live last_link = storage.slot("link", Shelf {}, shows_notice: false)
 live readable = if @own.value.kept?.recipe() is none { none } else { @own.value.kept }
 
-var keeper = Keeper.new(@readable)
+var keeper = Keeper.new(none)
 
 pub fn cannot_keep(game: Game) -> Bool {
   if game.is_from_link { return @last_link.has_failed }
@@ -30,32 +30,21 @@ pub fn veins_in_kept_study() -> Int {
   if kept.progress is :studying(guess, _) { guess.size } else { 0 }
 }
 
-fn new_seed() -> Int { Random.below(1 << 30) }
-
-pub fn first_game(link: Str) -> Game {
-  seed = new_seed()
-  Game.open_link(link, @last_link.value.kept, seed) else own_game(seed)
-}
-
 // The kept stone, or else one that the sea is working on.
-fn own_game(seed: Int) -> Game {
+pub fn own_game(seed: Int) -> Game {
+  @own.read_again()
+
+  // Coming back to a stone isn't striking or studying it.
+  @keeper = Keeper.new(@readable)
   kept = @readable else return Game.on_the_beach(seed)
   Game.resume(kept, seed) else panic("it can be read")
 }
 
 // This is none if the link is damaged, or there's no link.
-pub fn open_link(link: Str) -> Game? {
+pub fn open_link(link: Str, seed: Int) -> Game? {
   // A tab that's been asleep may have missed another's save.
   @last_link.read_again()
-  Game.open_link(link, @last_link.value.kept, new_seed())
-}
-
-pub fn leave_link() -> Game {
-  @own.read_again()
-
-  // Coming back to a stone isn't striking or studying it.
-  @keeper = Keeper.new(@readable)
-  own_game(new_seed())
+  Game.open_link(link, @last_link.value.kept, seed)
 }
 
 pub fn save(game: Game) {

@@ -1,23 +1,13 @@
 // The first player's controls.
 import ../feed { Feed }
-import ../finding
 import ../game { Game }
 import ../minerals { Mineral, greatest_strength }
-import ./double_taps
 import ./ledger { Balance }
 import ./narration
 import ./sending { CopyLink }
 import ./swatch { Swatch }
 
-pub view Making(edit game: Game) {
-  action hand_over() {
-    skip if running
-
-    await finding.announce(@game.stone.episodes.size)
-    @game.hand_over()
-    double_taps.hold_footer()
-  }
-
+pub view Making(edit game: Game, on.hand_over) {
   <p role="status">{status(@game)}</p>
   <section aria-labelledby="minerals">
     <h2 id="minerals">"Feed the next crack with"</h2>
@@ -63,7 +53,7 @@ pub view Making(edit game: Game) {
     "Let the sea strike it"
   </label>
   <footer>
-    <button class="primary" disabled={not @game.can_hand_over()} on.click={hand_over()}>
+    <button class="primary" disabled={not @game.can_hand_over()} on.click={on.hand_over()}>
       "Hand it to a friend"
     </button>
     <CopyLink game={@game}/>

@@ -4,13 +4,12 @@ import ../game { Game }
 import ../keeping
 import ../replay { Outcome, Replay }
 import ./double_taps
-import ./going_back { BackToMyStone }
 import ./ledger { Balance }
 import ./narration
 import ./sending { CopyLink }
 import ./swatch { Swatch }
 
-pub view Replaying(edit game: Game, replay: Replay) {
+pub view Replaying(edit game: Game, replay: Replay, on.go_back) {
   live current = @game.playback.showing?.instant.episode
   live is_paused = replay.motion == :paused
   live is_too_soon = double_taps.is_too_soon_to_replace(replay)
@@ -56,7 +55,7 @@ pub view Replaying(edit game: Game, replay: Replay) {
 
   <footer>
     if keeping.is_stone_waiting(@game) {
-      <BackToMyStone class="primary" game={edit @game}/>
+      <button class="primary" on.click={on.go_back()}>"Back to my stone"</button>
     } else {
       <button class="primary" disabled={@is_too_soon} on.click={@game.start_over()}>
         "New stone"

@@ -6,11 +6,10 @@ import ../minerals { alphabetical }
 import ../stone { Stone }
 import ../study { Study }
 import ./double_taps
-import ./going_back { BackToMyStone }
 import ./sending { CopyLink }
 import ./swatch { Swatch }
 
-pub view Studying(edit game: Game, study: Study) {
+pub view Studying(edit game: Game, study: Study, on.check, on.go_back) {
   live checks = double_taps.order_checks()
   live minerals = @game.stone.episodes.map(episode => episode.mineral)
   live sighted = @game.sighted_vein()
@@ -19,12 +18,6 @@ pub view Studying(edit game: Game, study: Study) {
     var guess = study.guess
     move.apply(edit guess, episode => episode)
     @game.reorder(guess)
-  }
-
-  fn check(click: PointerEvent) {
-    if not @checks.admit(click, study.guess) { return }
-    @game.check()
-    if @game.phase is :replaying(_) { double_taps.hold_footer() }
   }
 
   <p role="status" class.danger={study.objection is not none}>{status(@game.stone, study)}</p>
@@ -53,9 +46,11 @@ pub view Studying(edit game: Game, study: Study) {
     <p class="crossing" aria-live="polite">
       if @game.named_ring() is some(ring) { {describe_ring(@game.stone, study, ring)} }
     </p>
-    <button class="primary" on.click={check(event)}>"Check this order"</button>
+    <button class="primary" on.click={if @checks.admit(event, study.guess) { on.check() }}>
+      "Check this order"
+    </button>
     if keeping.is_stone_waiting(@game) {
-      <BackToMyStone class="ghost back" game={edit @game}/>
+      <button class="ghost back" on.click={on.go_back()}>"Back to my stone"</button>
     }
     <button class="ghost" on.click={@game.give_up()}>"Give up"</button>
     <button
