@@ -7,7 +7,7 @@ import widgets/toasts { ToastList }
 import ./beach { Canvas }
 import ./finding
 import ./game { Game }
-import ./keeping
+import ./browser_storage
 import ./link { veins_in }
 import ./panel/double_taps
 import ./panel/making { Making }
@@ -44,7 +44,7 @@ view Page() {
         }
         if finding.is_announced { <p class="alert">"Finding the crossings…"</p> }
         if @is_link_damaged { <p class="alert">"This link is damaged"</p> }
-        if keeping.cannot_keep(@game) {
+        if browser_storage.cannot_keep(@game) {
           <p class="alert">"This browser won't save, so the stone can't be kept."</p>
         }
       </div>

@@ -5,7 +5,7 @@ import ./aim { Aim, Hand }
 import ./code
 import ./feed { Feed }
 import ./fracture { Blow }
-import ./kept { Kept, Progress }
+import ./snapshot { Snapshot, Progress }
 import ./link
 import ./loupe { Loupe }
 import ./minerals { Mineral }
@@ -82,7 +82,7 @@ pub fn Game.on_the_beach(seed: Int) -> Game {
 }
 
 // This is still a player's stone, with every vein that it had before.
-spec fn Game.has_kept(self, before: Stone) -> Bool {
+spec fn Game.is_still_players(self, before: Stone) -> Bool {
   @is_players
     and identical(@stone.outline, before.outline)
     and @stone.episodes.size >= before.episodes.size
@@ -93,7 +93,7 @@ pub fn Game.step(edit self, seconds: F32) {
   // Time alone never replaces a player's stone, polishes it, or gives it more than six veins.
   claim @is_players == old @is_players
   claim if old @is_players {
-    @has_kept(old @stone)
+    @is_still_players(old @stone)
       and (old @phase is :replaying(_) or identical(@phase, old @phase))
       and @stone.episodes.size <= max(old @stone.episodes.size, 6)
   }
@@ -262,7 +262,9 @@ pub fn Game.ease_off(edit self) {
 // ## Leaving it to the sea
 
 // All that's left for the sea to do is to polish the stone, and that's up to its player.
-pub fn Game.is_kept_from_sea(self) -> Bool { @is_players and @stone.episodes.size >= sea_episodes }
+pub fn Game.is_too_full_for_sea(self) -> Bool {
+  @is_players and @stone.episodes.size >= sea_episodes
+}
 
 // A player who does anything but look takes the stone back.
 pub fn Game.leave_to_sea(edit self, is_left: Bool) {
@@ -270,7 +272,7 @@ pub fn Game.leave_to_sea(edit self, is_left: Bool) {
     identical(self, old self)
   }
 
-  if is_left and @is_kept_from_sea() { return }
+  if is_left and @is_too_full_for_sea() { return }
   if @phase is :making { (@aim, @is_left_to_sea) = (none, is_left) }
 }
 
@@ -288,7 +290,7 @@ fn Game.let_sea_work(edit self) {
     if @rested > admiring_seconds {
       self = Game { ..Game.new(@rng.below(1 << 30)), is_left_to_sea: true }
     }
-  } else if @is_kept_from_sea() {
+  } else if @is_too_full_for_sea() {
     if @is_still() { (@is_left_to_sea, @has_sea_finished) = (false, true) }
   } else if @phase is :asking(_) {
     return
@@ -334,7 +336,7 @@ fn Game.ask_for(edit self, replacement: Replacement) {
 }
 
 // The sea rests again before it goes on, so that the stone is first seen as it was left.
-pub fn Game.keep(edit self) {
+pub fn Game.cancel_discard(edit self) {
   claim identical(self, Game { ..old self, phase: @phase, rested: @rested })
   claim if old @phase is :asking(_) { @phase is :making } else { identical(self, old self) }
 
@@ -470,7 +472,7 @@ pub fn Game.give_up(edit self) {
   if edit @phase is :studying(study) { study.set_giving_up(true) }
 }
 
-pub fn Game.keep_trying(edit self) {
+pub fn Game.cancel_giving_up(edit self) {
   claim if old @phase is :studying(before) { @is_still_studying(before) and not @is_giving_up() }
 
   if edit @phase is :studying(study) { study.set_giving_up(false) }
@@ -511,14 +513,14 @@ pub fn Game.replay_episode(edit self, episode: Int) {
   }
 }
 
-// ## Keeping it
+// ## Coming back to it
 
-// What it takes to come back to this stone. One that's only ever been the sea's isn't kept.
-pub fn Game.kept(self) -> Kept? {
+// What it takes to come back to this stone. One that's only ever been the sea's has none.
+pub fn Game.snapshot(self) -> Snapshot? {
   claim (result is not none) == (@is_players or @was_studied)
 
   if not (@is_players or @was_studied) { return none }
-  Kept { code: code.write(Recipe.of(@stone)), progress: @progress() }
+  Snapshot { code: code.write(Recipe.of(@stone)), progress: @progress() }
 }
 
 fn Game.progress(self) -> Progress {
@@ -529,11 +531,12 @@ fn Game.progress(self) -> Progress {
   }
 }
 
-// This is none if what was kept can't be read.
-pub fn Game.resume(kept: Kept, seed: Int) -> Game? {
-  claim (result is none) == (kept.recipe() is none)
+// This is none if the snapshot can't be read.
+pub fn Game.resume(snapshot: Snapshot, seed: Int) -> Game? {
+  claim (result is none) == (snapshot.recipe() is none)
   claim if result is some(game) {
-    identical(some(Recipe.of(game.stone)), kept.recipe()) and game.progress() == kept.progress
+    identical(some(Recipe.of(game.stone)), snapshot.recipe())
+      and game.progress() == snapshot.progress
   }
 
   // It has healed, the sea is off and no question is open. If it was being made, it's a player's.
@@ -545,8 +548,8 @@ pub fn Game.resume(kept: Kept, seed: Int) -> Game? {
       and if game.phase is :making { game.is_players } else { game.was_studied }
   }
 
-  var game = Game.healed((try kept.recipe()).make(), seed)
-  match kept.progress {
+  var game = Game.healed((try snapshot.recipe()).make(), seed)
+  match snapshot.progress {
     :making(mineral, feed) => {
       (game.is_players, game.mineral, game.feed) = (true, mineral, feed)
       game.look_at_blow()
@@ -561,7 +564,7 @@ pub fn Game.resume(kept: Kept, seed: Int) -> Game? {
 
 // A study of a link's stone, or none if the link is damaged. `last` is the last link's stone, as it
 // was left.
-pub fn Game.open_link(text: Str, last: Kept?, seed: Int) -> Game? {
+pub fn Game.open_link(text: Str, last: Snapshot?, seed: Int) -> Game? {
   claim (result is not none) == (code.read(text) is some(recipe) and recipe.strikes.size >= 2)
   claim if result is some(game) {
     identical(some(Recipe.of(game.stone)), code.read(text))

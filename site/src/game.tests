@@ -213,7 +213,7 @@ test "a blow that's held when the question comes never lands" {
   game.start_over()
   game.release(mouse)
   tap(edit game, vec2(0, 0))
-  game.keep()
+  game.cancel_discard()
   game.release(mouse)
   expect game.stone.episodes.size == 1 and game.phase is :making
 }
@@ -320,7 +320,7 @@ test "a crack can't be eased off behind the question, but can once the stone is 
   var game = struck_hard(:flood)
   game.start_over()
   expect not game.can_ease_off()
-  game.keep()
+  game.cancel_discard()
   expect game.can_ease_off()
 }
 

@@ -2,17 +2,17 @@
 import ./code
 import ./fracture { Blow }
 import ./game { Game }
-import ./kept { Kept }
+import ./snapshot { Snapshot }
 
 // Each tab has one. `noted` is its own stone as it was when the keeper last looked.
-pub type Keeper { pub readonly noted: Kept? }
+pub type Keeper { pub readonly noted: Snapshot? }
 
-pub fn Keeper.new(noted: Kept?) -> Keeper { Keeper { noted } }
+pub fn Keeper.new(noted: Snapshot?) -> Keeper { Keeper { noted } }
 
 // Looks at this tab's game again, and returns what the browser should keep in place of `kept`.
-pub fn Keeper.choose(edit self, game: Game, kept: Kept?) -> Kept? {
+pub fn Keeper.choose(edit self, game: Game, kept: Snapshot?) -> Snapshot? {
   spec was = old @noted
-  spec is_now = if game.is_from_link { none } else { game.kept() }
+  spec is_now = if game.is_from_link { none } else { game.snapshot() }
   spec is_struck = game.phase is :making | :asking(_) and not has_same_blows(is_now, was)
   spec is_studied = game.phase is :studying(_) | :replaying(_) and is_now != was
   spec is_played = is_now is not none and not game.is_left_to_sea and (is_struck or is_studied)
@@ -36,7 +36,7 @@ pub fn Keeper.choose(edit self, game: Game, kept: Kept?) -> Kept? {
     return kept
   }
 
-  now = game.kept()
+  now = game.snapshot()
   before = replace(edit @noted, now)
   if now == before { return kept }
   is_choice = is_being_made(now) and has_same_blows(now, before)
@@ -47,14 +47,14 @@ pub fn Keeper.choose(edit self, game: Game, kept: Kept?) -> Kept? {
   if is_this_stone and (now is none or kept == before or is_being_made(kept)) { now } else { kept }
 }
 
-fn is_being_made(kept: Kept?) -> Bool { kept?.progress is some(:making(_, _)) }
+fn is_being_made(kept: Snapshot?) -> Bool { kept?.progress is some(:making(_, _)) }
 
 // Easing off changes a stone's code, but it isn't a blow.
-fn has_same_blows(one: Kept?, other: Kept?) -> Bool {
+fn has_same_blows(one: Snapshot?, other: Snapshot?) -> Bool {
   one?.code == other?.code or (blows_in(one) is some(blows) and blows_in(other) == blows)
 }
 
-fn blows_in(kept: Kept?) -> List<Blow>? {
+fn blows_in(kept: Snapshot?) -> List<Blow>? {
   recipe = try code.read(try kept?.code)
   recipe.strikes.map(strike => strike.blow)
 }

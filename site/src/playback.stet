@@ -59,7 +59,7 @@ pub fn Playback.seek(edit self, stone: Stone, position: F32) {
 
   // Crystals can't shrink, so going backward means growing the vein again from the start.
   var showing = match take before {
-    some(kept) if kept.instant.episode == episode and kept.vein.ticks <= ticks => kept
+    some(last) if last.instant.episode == episode and last.vein.ticks <= ticks => last
     else => Showing { instant, vein: Vein.new(healed.sites, easing: healed.easing) }
   }
 

@@ -17,7 +17,7 @@ fn change_screen(change: Change) {
   await finding.announce(veins_to_search(change))
   match change {
     :hand_over => @game.hand_over()
-    :back_to_my_stone => @game = keeping.own_game(new_seed())
+    :back_to_my_stone => @game = browser_storage.own_game(new_seed())
     :new_address(link) => return open_address(link)
   }
 
@@ -29,7 +29,7 @@ fn veins_to_search(change: Change) -> Int {
     :hand_over => @game.stone.episodes.size
     :new_address(link) if veins_in(link) is some(veins) => veins
     :new_address(_) if @shows_own_stone => 0
-    :new_address(_) | :back_to_my_stone => keeping.veins_in_kept_study()
+    :new_address(_) | :back_to_my_stone => browser_storage.veins_in_kept_study()
   }
 }
 
@@ -63,17 +63,20 @@ task follow_address {
 action change_by_address(link: Text) {
   restart if running
 
-  if @game.is_from_link and @game.phase is :studying(_) and @game.kept()?.code == link { return }
+  if @game.is_from_link and @game.phase is :studying(_) and @game.snapshot()?.code == link {
+    return
+  }
+
   await change_screen(:new_address(link))
 }
 
 // With no sound link, the page shows its own stone.
 fn open_address(link: Str) {
   seed = new_seed()
-  linked = keeping.open_link(link, seed)
+  linked = browser_storage.open_link(link, seed)
   @is_link_damaged = link != "" and linked is none
   if linked is none and @shows_own_stone { return drop_unused_link() }
-  (@game, @is_open) = (linked else keeping.own_game(seed), true)
+  (@game, @is_open) = (linked else browser_storage.own_game(seed), true)
   sending.put_away()
   double_taps.release_footer()
 }
@@ -88,9 +91,9 @@ fn drop_unused_link() {
 
 task save_stone {
   run while @is_open
-  restart on @game.kept(), @game.is_from_link
+  restart on @game.snapshot(), @game.is_from_link
 
-  keeping.save(@game)
+  browser_storage.save(@game)
   if not change_by_address.running { drop_unused_link() }
 }
 

@@ -47,7 +47,7 @@ pub view Making(edit game: Game, on.hand_over) {
       type="checkbox"
       role="switch"
       checked={@game.is_left_to_sea}
-      disabled={@game.is_kept_from_sea() and not @game.is_left_to_sea}
+      disabled={@game.is_too_full_for_sea() and not @game.is_left_to_sea}
       on.change={@game.leave_to_sea(checked)}
     />
     "Let the sea strike it"

@@ -1,7 +1,7 @@
 // The controls for the polished slab's history.
 import icons { Icon }
 import ../game { Game }
-import ../keeping
+import ../browser_storage
 import ../replay { Outcome, Replay }
 import ./double_taps
 import ./ledger { Balance }
@@ -54,7 +54,7 @@ pub view Replaying(edit game: Game, replay: Replay, on.go_back) {
   <Balance ledger={@game.ledger()}/>
 
   <footer>
-    if keeping.is_stone_waiting(@game) {
+    if browser_storage.is_stone_waiting(@game) {
       <button class="primary" on.click={on.go_back()}>"Back to my stone"</button>
     } else {
       <button class="primary" disabled={@is_too_soon} on.click={@game.start_over()}>

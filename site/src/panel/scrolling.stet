@@ -12,7 +12,7 @@ pub type Topic =
 pub fn topic(game: Game) -> Topic {
   match game.phase {
     :making | :asking(_) => :making(game.stone.outline)
-    :studying(study) => :studying(game.kept()?.code, game.is_from_link, study.checks)
+    :studying(study) => :studying(game.snapshot()?.code, game.is_from_link, study.checks)
     :replaying(_) => :replaying(game.is_from_link)
   }
 }

@@ -1,7 +1,7 @@
 // The second player's controls.
 import extra/sortable { Sortable }
 import ../game { Game }
-import ../keeping
+import ../browser_storage
 import ../minerals { alphabetical }
 import ../stone { Stone }
 import ../study { Study }
@@ -49,7 +49,7 @@ pub view Studying(edit game: Game, study: Study, on.check, on.go_back) {
     <button class="primary" on.click={if @checks.admit(event, study.guess) { on.check() }}>
       "Check this order"
     </button>
-    if keeping.is_stone_waiting(@game) {
+    if browser_storage.is_stone_waiting(@game) {
       <button class="ghost back" on.click={on.go_back()}>"Back to my stone"</button>
     }
     <button class="ghost" on.click={@game.give_up()}>"Give up"</button>

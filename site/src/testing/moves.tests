@@ -37,14 +37,14 @@ pub type Move =
   | leave_to_sea(Bool)
   | start_over
   | find_puzzle
-  | keep
+  | cancel_discard
   | discard
   | hand_over
   | next_crossing
   | reverse_guess
   | check
   | give_up
-  | keep_trying
+  | cancel_giving_up
   | show_answer
   | play_or_pause
   | scrub(u8)
@@ -63,14 +63,14 @@ pub fn make(edit game: Game, move: Move) {
     :leave_to_sea(is_left) => game.leave_to_sea(is_left)
     :start_over => game.start_over()
     :find_puzzle => game.find_puzzle()
-    :keep => game.keep()
+    :cancel_discard => game.cancel_discard()
     :discard => game.discard()
     :hand_over => game.hand_over()
     :next_crossing => game.visit_next_crossing()
     :reverse_guess => if game.phase is :studying(study) { game.reorder(study.guess.reversed()) }
     :check => game.check()
     :give_up => game.give_up()
-    :keep_trying => game.keep_trying()
+    :cancel_giving_up => game.cancel_giving_up()
     :show_answer => game.show_answer()
     :play_or_pause => game.play_or_pause()
     :scrub(position) => game.scrub(F32(position) / 30)

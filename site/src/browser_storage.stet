@@ -1,11 +1,12 @@
-// What's in the browser's storage: the kept stone, and apart from it the last link's.
+// What's in the browser's storage: the kept stone, and apart from it the last link's. The keys and
+// the fields' names are in what players have saved, so they can't change.
 import json { Json }
 import storage
 import ./game { Game }
 import ./keeper { Keeper }
-import ./kept { Kept }
+import ./snapshot { Snapshot }
 
-data Shelf is Json { kept: Kept? = none }
+data Shelf is Json { kept: Snapshot? = none }
 
 const stone_key = "stone"
 
@@ -48,7 +49,7 @@ pub fn open_link(link: Str, seed: Int) -> Game? {
 }
 
 pub fn save(game: Game) {
-  if game.is_from_link { @last_link.set(Shelf { kept: game.kept() }) }
+  if game.is_from_link { @last_link.set(Shelf { kept: game.snapshot() }) }
 
   @own.read_again()
   kept = @keeper.choose(game, @own.value.kept)

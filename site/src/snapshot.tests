@@ -2,8 +2,8 @@ import ./game { Game }
 import ./link
 import ./testing/moves { Move, make, players_game, run_for }
 
-fn kept_of(game: Game) -> Kept {
-  game.kept() else panic("it's a player's or has been studied")
+fn snapshot_of(game: Game) -> Snapshot {
+  game.snapshot() else panic("it's a player's or has been studied")
 }
 
 test "after any run of moves, what's kept brings back that very stone, as far as it had come" (
@@ -13,13 +13,13 @@ test "after any run of moves, what's kept brings back that very stone, as far as
   set_time_limit(2m)
   var game = if each(false, true) { players_game(3) } else { Game.on_the_beach(seed) }
   for move in moves[..min(moves.size, 12)] { make(edit game, move) }
-  kept = game.kept() else {
+  kept = game.snapshot() else {
     expect not game.is_players and game.phase is not :studying(_)
     return
   }
 
   back = Game.resume(kept, 99) else panic("the page can read what it keeps")
-  expect back.stone == game.stone and back.kept() == kept
+  expect back.stone == game.stone and back.snapshot() == kept
 }
 
 test "a stone that was healing and in question comes back healed, with its ledger and choices" {
@@ -32,7 +32,7 @@ test "a stone that was healing and in question comes back healed, with its ledge
   game.start_over()
   expect game.stone.episodes.size == 3 and not game.playback.is_at_end(game.stone)
 
-  back = Game.resume(kept_of(game), 99) else panic("it can be read")
+  back = Game.resume(snapshot_of(game), 99) else panic("it can be read")
   run_for(edit game, 10)
   expect back.ledger() == game.ledger() and (back.mineral, back.feed) == (:chrysocolla, :flood)
   expect back.phase is :making and back.is_players and not back.is_left_to_sea
@@ -44,7 +44,7 @@ test "a stone comes back as it was eased off, at any moment, and can't be eased 
   game.step(each(0, 2.98, 4, 7.59))
   if each(false, true) { game.ease_off() }
 
-  back = Game.resume(kept_of(game), 99) else panic("it can be read")
+  back = Game.resume(snapshot_of(game), 99) else panic("it can be read")
   expect back.stone == game.stone and not back.can_ease_off() and not back.is_easing_off()
   expect Game.open_link(link.code_of(game.stone), none, 1)?.stone == game.stone
 }
@@ -53,17 +53,17 @@ test "a slab that the sea polished isn't kept, but one that was given up on is" 
   var game = Game.on_the_beach(1)
   run_for(edit game, 46)
   game.play_or_pause()
-  expect game.polish() == 1 and game.kept() is none
+  expect game.polish() == 1 and game.snapshot() is none
 
   game.find_puzzle()
   game.give_up()
   game.show_answer()
-  expect kept_of(game).progress == :polished(:revealed)
-  expect Game.resume(kept_of(game), 99)?.polish() == 1
+  expect snapshot_of(game).progress == :polished(:revealed)
+  expect Game.resume(snapshot_of(game), 99)?.polish() == 1
 }
 
 test "what the page couldn't have kept can't be read" {
-  three = kept_of(players_game(3))
+  three = snapshot_of(players_game(3))
   for progress in [
     Progress.making(:quartz, :stream),
     :making(none, :stream),
@@ -72,17 +72,17 @@ test "what the page couldn't have kept can't be read" {
     :studying([0, 1, 3], 0),
     :studying([2, 1, 0], -1),
   ] {
-    expect Kept { ..three, progress }.recipe() is none
+    expect Snapshot { ..three, progress }.recipe() is none
   }
 
-  expect Kept { ..three, progress: :studying([2, 1, 0], 4) }.recipe() is not none
-  expect Kept { ..three, code: three.code[1..] }.recipe() is none
-  expect Kept { ..kept_of(players_game(1)), progress: :studying([0], 0) }.recipe() is none
-  expect kept_of(players_game(8)).recipe() is not none
+  expect Snapshot { ..three, progress: :studying([2, 1, 0], 4) }.recipe() is not none
+  expect Snapshot { ..three, code: three.code[1..] }.recipe() is none
+  expect Snapshot { ..snapshot_of(players_game(1)), progress: :studying([0], 0) }.recipe() is none
+  expect snapshot_of(players_game(8)).recipe() is not none
 }
 
-fn progress_on_opening(code: Str, last: Kept?) -> Progress? {
-  Game.open_link(code, last, 1)?.kept()?.progress
+fn progress_on_opening(code: Str, last: Snapshot?) -> Progress? {
+  Game.open_link(code, last, 1)?.snapshot()?.progress
 }
 
 test "a link resumes its own unfinished study, and begins afresh after any other" {
@@ -90,11 +90,12 @@ test "a link resumes its own unfinished study, and begins afresh after any other
   fresh = progress_on_opening(code, none)
   expect fresh is some(:studying(_, 0))
 
-  left = Kept { code, progress: :studying([0, 1, 2], 4) }
+  left = Snapshot { code, progress: :studying([0, 1, 2], 4) }
   expect progress_on_opening(code, left) == left.progress
-  expect progress_on_opening(code, Kept { code, progress: :polished(:revealed) }) == fresh
-  expect progress_on_opening(code, Kept { code, progress: :studying([0, 7], 4) }) == fresh
-  expect progress_on_opening(code, Kept { ..left, code: kept_of(players_game(4)).code }) == fresh
+  expect progress_on_opening(code, Snapshot { code, progress: :polished(:revealed) }) == fresh
+  expect progress_on_opening(code, Snapshot { code, progress: :studying([0, 7], 4) }) == fresh
+  expect progress_on_opening(code, Snapshot { ..left, code: snapshot_of(players_game(4)).code })
+    == fresh
 }
 
 test "a link to a stone with fewer than two veins is damaged" {

@@ -1,4 +1,4 @@
-// A stone as the browser keeps it, and how far its players had come.
+// A stone and how far its players had come, which is all that it takes to come back to it.
 import ./code
 import ./feed { Feed }
 import ./minerals { Mineral }
@@ -11,10 +11,10 @@ pub type Progress =
   | studying(guess: List<Int>, checks: Int)
   | polished(Outcome)
 
-pub data Kept { code: Text, progress: Progress }
+pub data Snapshot { code: Text, progress: Progress }
 
 // This is none if it isn't something that the page could have kept.
-pub fn Kept.recipe(self) -> Recipe? {
+pub fn Snapshot.recipe(self) -> Recipe? {
   claim if result is some(recipe) { recipe.is_possible() }
 
   recipe = try code.read(@code)
