@@ -230,7 +230,8 @@ It has only been run on Chromium's software GPU, so its frame rate on a real one
   replaced stays gone. If the browser won't save, the page says so and plays on.
 - With two tabs, the stone that a player last struck or studied is kept. Moving a vein, checking and
   giving up all count as studying. The sea's blows, a choice of mineral or flow, easing off and a
-  discard only count while that tab's stone is the kept one.
+  discard only count while that tab's stone is the kept one. If another tab has gone on to study that
+  very stone, only the discard counts.
 - "Back to my stone" goes to the kept stone, even in a tab that had another. So a link that's pasted
   into that tab replaces its stone with no question, as a reload would.
 - A link begins a study, and never opens on its answer. The last link's unfinished study resumes, with

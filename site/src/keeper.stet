@@ -31,6 +31,14 @@ pub fn Keeper.choose(edit self, game: Game, kept: Snapshot?) -> Snapshot? {
   // Nothing else costs another tab its stone: not the sea, a choice, easing off or a discard.
   claim if not is_played and kept?.code != was?.code { result == kept }
 
+  // Nor does any of those but a discard undo the study that another tab has made of this stone.
+  claim if not is_played
+      and is_now is not none
+      and kept != was
+      and kept?.progress is some(:studying(_, _) | :polished(_)) {
+    result == kept
+  }
+
   if game.is_from_link {
     @noted = none
     return kept
@@ -38,23 +46,35 @@ pub fn Keeper.choose(edit self, game: Game, kept: Snapshot?) -> Snapshot? {
 
   now = game.snapshot()
   before = replace(edit @noted, now)
-  if now == before { return kept }
-  is_choice = is_being_made(now) and has_same_blows(now, before)
-  if now is not none and not is_choice and not game.is_left_to_sea { return now }
-
-  // Another tab may have gone on to study this very stone, and only a discard undoes that.
-  is_this_stone = kept is not none and kept?.code == before?.code
-  if is_this_stone and (now is none or kept == before or is_being_made(kept)) { now } else { kept }
+  is_kept_stone = kept is not none and kept?.code == before?.code
+  is_studied_elsewhere = kept != before and not is_being_made(kept)
+  match news_of(before, now, game.is_left_to_sea) {
+    :nothing => kept
+    :struck_or_studied => now
+    :discarded => if is_kept_stone { none } else { kept }
+    :adjusted => if is_kept_stone and not is_studied_elsewhere { now } else { kept }
+  }
 }
 
-fn is_being_made(kept: Snapshot?) -> Bool { kept?.progress is some(:making(_, _)) }
+// What has become of a tab's stone. It's `adjusted` by the sea's blows, a choice of mineral or
+// flow, or easing off.
+type News = nothing | struck_or_studied | discarded | adjusted
+
+fn news_of(before: Snapshot?, now: Snapshot?, is_left_to_sea: Bool) -> News {
+  if now == before { return :nothing }
+  if now is none { return :discarded }
+  if is_left_to_sea or (is_being_made(now) and has_same_blows(now, before)) { return :adjusted }
+  :struck_or_studied
+}
+
+fn is_being_made(snapshot: Snapshot?) -> Bool { snapshot?.progress is some(:making(_, _)) }
 
 // Easing off changes a stone's code, but it isn't a blow.
 fn has_same_blows(one: Snapshot?, other: Snapshot?) -> Bool {
   one?.code == other?.code or (blows_in(one) is some(blows) and blows_in(other) == blows)
 }
 
-fn blows_in(kept: Snapshot?) -> List<Blow>? {
-  recipe = try code.read(try kept?.code)
+fn blows_in(snapshot: Snapshot?) -> List<Blow>? {
+  recipe = try code.read(try snapshot?.code)
   recipe.strikes.map(strike => strike.blow)
 }
