@@ -28,16 +28,23 @@ pub fn judge(guess: [Int], episode_count: Size, cuts: [Cut]) -> Verdict {
   // A guess is only shown a crossing that really does speak against it.
   claim if result is :contradicted(at) { at < cuts.size and has_backward(guess, cuts[at]) }
 
-  if guess.size != episode_count { return :incomplete }
-  for episode in 0..episode_count {
-    if not guess.has(episode) { return :incomplete }
-  }
-
+  if not is_complete(guess, episode_count) { return :incomplete }
   for at, cut in cuts {
     if cut.is_backward_in(guess) { return :contradicted(at) }
   }
 
   :accepted
+}
+
+pub fn is_complete(guess: [Int], episode_count: Size) -> Bool {
+  claim result == lists_each_once(guess, episode_count)
+
+  if guess.size != episode_count { return false }
+  for episode in 0..episode_count {
+    if not guess.has(episode) { return false }
+  }
+
+  true
 }
 
 pub fn Cut.is_backward_in(self, guess: [Int]) -> Bool {
