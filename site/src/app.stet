@@ -16,6 +16,7 @@ import ./panel/replaying { Replaying }
 import ./panel/scrolling
 import ./panel/sending { BrowserCopier, Copier, UncopiedLink }
 import ./panel/studying { Studying }
+import ./seeds
 
 part screens
 

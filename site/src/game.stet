@@ -14,6 +14,7 @@ import ./puzzle
 import ./recipe { Recipe }
 import ./replay { Replay }
 import ./sea
+import ./seeds
 import ./stone { Stone }
 import ./study { Study }
 
@@ -220,7 +221,7 @@ fn Game.strike(edit self, at: Vec2, angle: F32, force: F32) {
   proved require @phase is :making
 
   mineral = @mineral else panic("a blow is only aimed while a mineral is left")
-  blow = Blow { at, angle, force, seed: @rng.below(1 << 30) }
+  blow = Blow { at, angle, force, seed: seeds.draw(edit @rng) }
   if not @stone.strike(blow, mineral, @feed) { panic("a blow is only aimed where it can land") }
 
   (@is_players, @has_sea_finished) = (true, false)
@@ -288,7 +289,7 @@ fn Game.let_sea_work(edit self) {
 
   if @phase is :replaying(_) {
     if @rested > admiring_seconds {
-      self = Game { ..Game.new(@rng.below(1 << 30)), is_left_to_sea: true }
+      self = Game { ..Game.new(seeds.draw(edit @rng)), is_left_to_sea: true }
     }
   } else if @is_too_full_for_sea() {
     if @is_still() { (@is_left_to_sea, @has_sea_finished) = (false, true) }
@@ -353,7 +354,7 @@ fn Game.replace_with(edit self, replacement: Replacement) {
   // No caller can skip the question.
   proved require not (@is_players and @phase is :making)
 
-  self = Game { ..Game.new(@rng.below(1 << 30)), feed: @feed }
+  self = Game { ..Game.new(seeds.draw(edit @rng)), feed: @feed }
   if replacement == :puzzle {
     @weather(sea_episodes)
     @hand_over()
@@ -362,7 +363,9 @@ fn Game.replace_with(edit self, replacement: Replacement) {
 
 // ## Studying it
 
-pub fn Game.can_hand_over(self) -> Bool { @phase is :making and @stone.episodes.size >= 2 }
+pub fn Game.can_hand_over(self) -> Bool {
+  @phase is :making and @stone.episodes.size >= puzzle.fewest_veins
+}
 
 pub fn Game.hand_over(edit self) {
   claim if old @can_hand_over() {

@@ -5,10 +5,7 @@ import ./puzzle
 import ./recipe { Recipe }
 import ./stone { Stone }
 
-// With fewer veins there's nothing to put in order.
-const fewest_veins = 2
-
-pub fn can_hold(stone: Stone) -> Bool { stone.episodes.size >= fewest_veins }
+pub fn can_hold(stone: Stone) -> Bool { stone.episodes.size >= puzzle.fewest_veins }
 
 // The part of a link that follows its #, which a browser sends to no server.
 pub fn code_of(stone: Stone) -> Text { code.write(Recipe.of(stone)) }
@@ -19,7 +16,7 @@ pub fn veins_in(text: Str) -> Int? { code.read(text)?.strikes.size }
 // This is none if the link is damaged.
 pub fn stone_in(text: Str) -> Stone? {
   recipe = try code.read(text)
-  if recipe.strikes.size >= fewest_veins { recipe.make() } else { none }
+  if recipe.strikes.size >= puzzle.fewest_veins { recipe.make() } else { none }
 }
 
 // What a friend would get to work with.

@@ -1,6 +1,9 @@
 // Judging a guess at the order of a stone's episodes. Episodes are numbered from 0 in the order
 // that they happened, and a guess lists them from oldest to youngest.
 
+// With fewer veins there's nothing to put in order, so there's no study and no link.
+pub const fewest_veins = 2
+
 // What one crossing shows.
 pub data Cut { older: Size, younger: Size } where older < younger
 

@@ -5,6 +5,7 @@ import ./feed { Feed, mouth_ticks }
 import ./fracture { Blow }
 import ./minerals { Mineral }
 import ./outline { Outline }
+import ./seeds
 import ./stone { Episode, Stone }
 
 // A drag's angle is at most pi, and each of seven taps after it can add 1.6.
@@ -33,7 +34,7 @@ pub fn Recipe.is_possible(self) -> Bool {
     could_land = bare.can_be_struck_at(blow.at)
       and -pi <= blow.angle <= greatest_angle
       and 0 <= blow.force <= 1
-      and 0 <= blow.seed < 1 << 30
+      and seeds.is_possible(blow.seed)
     if not could_land or @strikes[..k].any(earlier => earlier.mineral == mineral) { return false }
 
     // A flow that's eased off before anything grows is recorded as a trickle.

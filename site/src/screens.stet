@@ -33,7 +33,7 @@ fn veins_to_search(change: Change) -> Int {
   }
 }
 
-fn new_seed() -> Int { Random.below(1 << 30) }
+fn new_seed() -> Int { Random.below(seeds.limit) }
 
 // ## The panel's buttons
 

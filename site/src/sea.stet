@@ -3,6 +3,7 @@ import random { Rng }
 import shading { Vec2, direction, mix, vec2 }
 import ./feed { Feed }
 import ./fracture { Blow }
+import ./seeds
 import ./stone { Stone }
 
 // An angle that's likely to cross the last crack.
@@ -18,7 +19,7 @@ pub fn strike(edit stone: Stone, edit rng: Rng) {
     at: fresh_place(stone, angle, edit rng),
     angle,
     force: mix(0.6, 1, F32(rng.float())),
-    seed: rng.below(1 << 30),
+    seed: seeds.draw(edit rng),
   }
 
   feed = Feed.all[rng.below(Feed.all.size)]

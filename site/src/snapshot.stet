@@ -22,8 +22,9 @@ pub fn Snapshot.recipe(self) -> Recipe? {
   fits = match @progress {
     :making(some(mineral), _) => count > 0 and recipe.strikes.all(it => it.mineral != mineral)
     :making(none, _) => count == Mineral.all.size
-    :studying(guess, checks) => count >= 2 and checks >= 0 and puzzle.is_complete(guess, count)
-    :polished(_) => count >= 2
+    :studying(guess, checks) =>
+      count >= puzzle.fewest_veins and checks >= 0 and puzzle.is_complete(guess, count)
+    :polished(_) => count >= puzzle.fewest_veins
   }
 
   if fits { recipe } else { none }
