@@ -26,6 +26,16 @@ pub fn players_game(blows: Int) -> Game {
   game
 }
 
+// Two long veins that lie side by side, and a third that cuts them both.
+pub fn studying_ladder() -> Game {
+  var game = Game.new(1)
+  drag(edit game, vec2(0, -280), vec2(60, -280))
+  drag(edit game, vec2(0, 280), vec2(60, 280))
+  drag(edit game, vec2(0, 0), vec2(0, 130))
+  game.hand_over()
+  game
+}
+
 // Anything that a player can do, for tests that try runs of them.
 pub type Move =
   | drag(i8, i8, i8, i8)
