@@ -162,9 +162,9 @@ pub fn Crack.after_opening(self, point: Vec2) -> Vec2 {
 // The vein that shows at some point, and the point as it was when that vein was new.
 pub data Sighting { episode: Size, stretch: Stretch, at: Vec2 }
 
-// Which vein shows at a point of the slab, given its cracks from oldest to youngest. It closes the
-// cracks again one by one, youngest first, until the point falls inside one.
-pub fn vein_at(cracks: [Crack], point: Vec2) -> Sighting? {
+// The youngest of these cracks that passes a point, given them from oldest to youngest. It closes
+// them again one by one, youngest first, until the point falls inside one.
+pub fn youngest_at(cracks: [Crack], point: Vec2) -> Sighting? {
   // The younger vein cuts the older: a vein shows only where no younger one passes.
   claim if result is some(seen) {
     seen.episode < cracks.size

@@ -4,7 +4,7 @@ import ./fracture { Blow, Target }
 import ./outline { Outline }
 import ./testing/stones { level, upright }
 
-fn episode_at(cracks: [Crack], x: F32, y: F32) -> Int? { vein_at(cracks, vec2(x, y))?.episode }
+fn episode_at(cracks: [Crack], x: F32, y: F32) -> Int? { youngest_at(cracks, vec2(x, y))?.episode }
 
 test "the younger of two veins shows where they cross" {
   cracks = [upright(0), level(0)]

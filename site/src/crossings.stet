@@ -1,8 +1,8 @@
 // Finds the places on a finished stone where one vein can be seen to cut another.
 import shading { Vec2 }
-import ./crack { Crack, Sighting, Stretch, vein_at }
+import ./crack { Crack, Sighting, Stretch, youngest_at }
 import ./puzzle { Cut }
-import ./stone { Face, Stone }
+import ./stone { Face }
 
 // The last of a crack's tip is too fine to make out.
 const least_radius: F32 = 1
@@ -31,17 +31,9 @@ data Meeting { at: Vec2, cut: Cut, stretch: Stretch, boldness: F32 }
 
 // Two veins may cross many times, and always with the same one on top, so this gives only the
 // boldest crossing of each pair. They're listed from left to right, which says nothing of their
-// ages.
-pub fn survey(stone: Stone) -> List<Crossing> {
-  // A ring that can't be read would refuse an order for no reason that a player can see.
-  claim every ring in result { can_be_read(stone.face(), ring) }
-  claim every ring in result { result.count(other => other.cut == ring.cut) == 1 }
-
-  search(stone.face())
-}
-
-// Veins that lie along one another take half a million looks, so the page runs this as Wasm.
+// ages. Veins that lie along one another take half a million looks, so the page runs this as Wasm.
 export fn search(face: Face) -> List<Crossing> {
+  // A ring that can't be read would refuse an order for no reason that a player can see.
   claim every ring in result { can_be_read(face, ring) }
   claim every ring in result { result.count(other => other.cut == ring.cut) == 1 }
 
@@ -55,7 +47,7 @@ export fn search(face: Face) -> List<Crossing> {
 }
 
 // The younger vein shows at the ring, clear of the rim. On both sides it ends against the older,
-// which goes on into the open. The limits are written out again, so that a slip in the survey's own
+// which goes on into the open. The limits are written out again, so that a slip in the search's own
 // can't change them here.
 pub spec fn can_be_read(face: Face, ring: Crossing) -> Bool {
   face.outline.depth(ring.at) > 15
@@ -115,7 +107,7 @@ fn meetings(face: Face) -> List<Meeting> {
       drift = drift_at(crack, stretch)
       for k in 0..tries_per_stretch {
         at = stretch.from.mix(stretch.to, F32(k) / F32(tries_per_stretch))
-        older = vein_at(face.cracks[..younger], at - drift) else continue
+        older = youngest_at(face.cracks[..younger], at - drift) else continue
         depth = -older.stretch.bearing(older.at).clearance()
         boldness = depth * stretch.radius() * min(face.outline.depth(at), 80)
         found.push(Meeting { at, cut: Cut { older: older.episode, younger }, stretch, boldness })

@@ -1,7 +1,7 @@
 import shading { vec2 }
 import ./fracture { Blow }
 import ./onlooker
-import ./stone { with_cracks }
+import ./stone { Stone }
 import ./testing/stones {
   blow_at, knotted, level, puzzle_stone, stone_from, straight, upright, weathered,
 }
@@ -9,14 +9,14 @@ import ./testing/stones {
 fn gentle(x: F32, y: F32, angle: F32) -> Blow { Blow { ..blow_at(x, y, angle), force: 0 } }
 
 test "two veins that cross once make one crossing" {
-  found = survey(stone_from([gentle(-100, 0, 0), gentle(0, -100, 1.57)]))
+  found = search(stone_from([gentle(-100, 0, 0), gentle(0, -100, 1.57)]).face())
   expect found.map(crossing => crossing.cut) == [Cut { older: 0, younger: 1 }]
   expect found[0].at.length() < 50
 }
 
 test "veins that never meet make none" {
-  expect survey(stone_from([gentle(0, -300, 0), gentle(0, 300, 0)])).is_empty()
-  expect survey(stone_from([])).is_empty()
+  expect search(stone_from([gentle(0, -300, 0), gentle(0, 300, 0)]).face()).is_empty()
+  expect search(stone_from([]).face()).is_empty()
 }
 
 test "a crossing isn't counted where a third vein has broken it up" {
@@ -33,24 +33,24 @@ test "a crossing isn't counted where a third vein has broken it up" {
 
 test "at every crossing the younger vein shows, with the older close by" {
   stone = weathered(each(0..8))
-  found = survey(stone)
+  found = search(stone.face())
   expect found.size >= 5
   for crossing in found {
-    expect stone.vein_at(crossing.at)?.episode == crossing.cut.younger
+    expect stone.face().vein_at(crossing.at)?.episode == crossing.cut.younger
     nearby = List.filled_by(1600, k => crossing.at + vec2(F32(k % 40 - 20), F32(k / 40 - 20)) * 2)
-    expect nearby.any(point => stone.vein_at(point)?.episode == crossing.cut.older)
+    expect nearby.any(point => stone.face().vein_at(point)?.episode == crossing.cut.older)
   }
 }
 
 // This looks only at the finished stone, for a vein that's interrupted by another and goes on
-// beyond it. It's slow, and knows nothing of how the survey works.
+// beyond it. It's slow, and knows nothing of how the search works.
 fn is_interrupted(stone: Stone, older: Int, younger: Int) -> Bool {
   stone.cracks[older].stretches.any(stretch => {
     ends = [stretch.from, stretch.to].map(end => carried(stone, older, end))
     stretch.radius() > 4
       and stone.outline.depth(ends[0]) > 40
-      and ends.all(end => stone.vein_at(end)?.episode == older)
-      and stone.vein_at(ends[0].mix(ends[1], 0.5))?.episode == younger
+      and ends.all(end => stone.face().vein_at(end)?.episode == older)
+      and stone.face().vein_at(ends[0].mix(ends[1], 0.5))?.episode == younger
   })
 }
 
@@ -60,9 +60,9 @@ fn carried(stone: Stone, episode: Int, point: Vec2) -> Vec2 {
   at
 }
 
-test "wherever a vein is plainly cut in two, the survey has those veins in that order" {
+test "wherever a vein is plainly cut in two, the search has those veins in that order" {
   stone = weathered(each(0..8))
-  cuts = survey(stone).map(crossing => crossing.cut)
+  cuts = search(stone.face()).map(crossing => crossing.cut)
   var plain = List<Cut>()
   for younger in 0..6 {
     for older in 0..younger {
@@ -74,7 +74,7 @@ test "wherever a vein is plainly cut in two, the survey has those veins in that 
 }
 
 fn expect_rings_on_plain_cuts(stone: Stone) {
-  ringed = survey(stone).map(crossing => crossing.cut)
+  ringed = search(stone.face()).map(crossing => crossing.cut)
   plain = onlooker.plain_cuts(stone)
   expect plain.size >= 5 and plain.filter(cut => not ringed.has(cut)) == []
 }
@@ -95,16 +95,19 @@ test "so does every pair in a knot of eight, where later cracks have squeezed th
 test "an onlooker can read every ring" {
   set_time_limit(2m)
   stone = puzzle_stone(each(23, 41, 46, 57, 100, 137, 152, 212))
-  rings = survey(stone)
+  rings = search(stone.face())
   expect rings.size >= 5
   expect rings.filter(ring => not onlooker.can_read(stone, ring.at, ring.cut)) == []
 }
 
 // ## What counts as visible, on cracks that are drawn by hand
 
+// The cracks are listed from oldest to youngest.
+fn face_with(cracks: [Crack]) -> Face { Face { outline: Stone.new(1).outline, cracks } }
+
 // Each ring's older and younger episode.
 fn ringed(cracks: List<Crack>) -> List<(Int, Int)> {
-  survey(with_cracks(cracks)).map(ring => (Int(ring.cut.older), Int(ring.cut.younger))).sorted()
+  search(face_with(cracks)).map(ring => (Int(ring.cut.older), Int(ring.cut.younger))).sorted()
 }
 
 test "a vein that's cut has a ring, however far its halves have slipped" {
@@ -112,7 +115,7 @@ test "a vein that's cut has a ring, however far its halves have slipped" {
     upright(0, radius: each(1.6, 10)),
     level(0, slip: each(-1, 0, 1), radius: each(1.6, 25)),
   ]
-  [ring] = survey(with_cracks(cracks)) else panic("there's one crossing")
+  [ring] = search(face_with(cracks)) else panic("there's one crossing")
   expect ring.cut == Cut { older: 0, younger: 1 } and ring.at.length() < 3
 }
 
@@ -132,9 +135,10 @@ test "an older vein on only one side has none, and nor does a sliver of it on th
   // Its round end reaches this far past the line where the younger vein opens.
   past: F32 = each(1.5, 8)
   older = straight(vec2(0, side * -400), vec2(0, side * (past - 10)))
-  stone = with_cracks([older, level(0)])
-  expect not meetings(stone.face()).is_empty() and stone.vein_at(vec2(0, side * 10.2))?.episode == 0
-  expect survey(stone).size == if past > 3 { 1 } else { 0 }
+  cracks = [older, level(0)]
+  face = face_with(cracks)
+  expect not meetings(face).is_empty() and face.vein_at(vec2(0, side * 10.2))?.episode == 0
+  expect search(face).size == if past > 3 { 1 } else { 0 }
 }
 
 test "a hairline has no ring, whether it's the older vein or the younger" {
@@ -168,11 +172,11 @@ test "a third vein that parts the younger from the older leaves no crossing of t
 test "a pair that crosses twice has one ring, at the bolder place" {
   side: F32 = each(-1, 1)
   forked = Crack.new(upright(side * -250, radius: 3).stretches + upright(side * 250).stretches)
-  [ring] = survey(with_cracks([forked, level(0)])) else panic("a pair has one ring")
+  [ring] = search(face_with([forked, level(0)])) else panic("a pair has one ring")
   expect (ring.at - vec2(side * 250, 0)).length() < 3
 }
 
 test "the rings are listed from left to right, which gives away nothing of their ages" {
-  rings = survey(with_cracks([upright(0), upright(250), upright(-250), level(0)]))
+  rings = search(face_with([upright(0), upright(250), upright(-250), level(0)]))
   expect rings.map(ring => ring.cut.older) == [2, 0, 1]
 }

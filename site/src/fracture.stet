@@ -3,7 +3,7 @@
 import math { pi }
 import random { Rng }
 import shading { Vec2, direction, mix, noise, saturate, sign, smoothstep, vec2 }
-import ./crack { Crack, Sighting, Stretch, vein_at }
+import ./crack { Crack, Sighting, Stretch, youngest_at }
 import ./minerals { Strength }
 import ./outline { Outline }
 
@@ -200,7 +200,7 @@ fn Run.steer(edit self, edit tip: Tip, target: Target) -> Vec2 {
   if tip.follow_detour(target) is some(heading) { return heading }
 
   heading = @wander(edit tip)
-  met = vein_at(target.cracks, tip.at + heading * stride)
+  met = youngest_at(target.cracks, tip.at + heading * stride)
   is_new = met?.episode != tip.last_met
   tip.last_met = met?.episode
   if met is some(vein) and is_new and is_turned_by(vein, heading, target) {
@@ -229,7 +229,7 @@ fn is_turned_by(vein: Sighting, heading: Vec2, target: Target) -> Bool {
 // when its strides are used up, or if the vein ends or is cut off.
 fn Tip.follow_detour(edit self, target: Target) -> Vec2? {
   detour = try @detour.take()
-  vein = try vein_at(target.cracks, @at)
+  vein = try youngest_at(target.cracks, @at)
   if vein.episode != detour.episode or detour.strides == 0 { return none }
 
   @detour = Detour { ..detour, strides: detour.strides - 1 }

@@ -17,9 +17,9 @@ fn strides_inside(strength: Strength) -> F64 {
   for seed in 0..20 {
     blow = Blow { at: vec2(-150, 0), angle: 0.8, force: 0.2, seed }
     made = fracture(Target { outline: slab, cracks: old_veins, strengths }, blow)
-    inside = made.crack.stretches.filter(stretch => vein_at(old_veins, stretch.to) is not none)
+    inside = made.crack.stretches.filter(stretch => youngest_at(old_veins, stretch.to) is not none)
     strides += inside.size
-    meetings += inside.count(stretch => vein_at(old_veins, stretch.from) is none)
+    meetings += inside.count(stretch => youngest_at(old_veins, stretch.from) is none)
   }
 
   F64(strides) / F64(meetings)
@@ -32,7 +32,7 @@ test "a crack cuts through a strong vein, and runs along a weak one" {
 
 test "a middling vein turns a crack that meets it at under 40 degrees, from any side" {
   cracks = [level(0)]
-  vein = vein_at(cracks, vec2(5, 0)) else panic("the vein runs through the middle")
+  vein = youngest_at(cracks, vec2(5, 0)) else panic("the vein runs through the middle")
   degrees: F32 = each(5, 38, 42, 90)
   heading = direction(degrees * pi / 180) * vec2(each(-1, 1), each(-1, 1))
   expect is_turned_by(vein, heading, Target { outline: slab, cracks, strengths: [3] })

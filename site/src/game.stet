@@ -6,7 +6,6 @@ import ./aim { Aim, Hand }
 import ./code
 import ./feed { Feed }
 import ./fracture { Blow }
-import ./snapshot { Snapshot, Progress }
 import ./link
 import ./loupe { Loupe }
 import ./minerals { Mineral }
@@ -16,6 +15,7 @@ import ./recipe { Recipe }
 import ./replay { Replay }
 import ./sea
 import ./seeds
+import ./snapshot { Progress, Snapshot }
 import ./stone { Stone }
 import ./study { Study }
 

@@ -35,7 +35,7 @@ fn fingerprint(stone: Stone) -> Int {
     for fill in episode.vein.fills { counts.extend([fill.left, fill.right, fill.room]) }
   }
 
-  for ring in crossings.survey(stone) {
+  for ring in crossings.search(stone.face()) {
     lengths.extend([ring.at.x, ring.at.y])
     counts.extend([ring.cut.older, ring.cut.younger])
   }

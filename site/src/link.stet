@@ -21,7 +21,7 @@ pub fn stone_in(text: Str) -> Stone? {
 
 // What a friend would get to work with.
 pub fn describe(stone: Stone) -> Text {
-  cuts = crossings.survey(stone).map(crossing => crossing.cut)
+  cuts = crossings.search(stone.face()).map(crossing => crossing.cut)
   describe_counts(cuts.size, puzzle.count_orders(stone.episodes.size, cuts))
 }
 

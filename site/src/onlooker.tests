@@ -1,5 +1,5 @@
-// A slow model of what someone sees on a finished stone, which the survey is tested against. It
-// reads the stone point by point, and shares neither code nor limits with the survey.
+// A slow model of what someone sees on a finished stone, which the search is tested against. It
+// reads the stone point by point, and shares neither code nor limits with the search.
 import math { pi }
 import shading { Vec2, direction, vec2 }
 import ./puzzle { Cut }
@@ -12,7 +12,7 @@ const rock = -1
 
 // Whether the younger vein shows at a place, clear of the rim, with the older on both sides of it.
 pub fn can_read(stone: Stone, at: Vec2, cut: Cut) -> Bool {
-  if stone.outline.depth(at) <= 15 or stone.vein_at(at)?.episode != cut.younger { return false }
+  if stone.outline.depth(at) <= 15 or stone.face().vein_at(at)?.episode != cut.younger { return false }
 
   // It looks every 3 degrees, and takes ways that are 135 degrees or more apart for two sides.
   meets = List.filled_by(120, k => leads_to_older(stone, at, direction(F32(k) * pi / 60), cut))
@@ -30,7 +30,7 @@ pub fn can_read(stone: Stone, at: Vec2, cut: Cut) -> Bool {
 fn leads_to_older(stone: Stone, at: Vec2, way: Vec2, cut: Cut) -> Bool {
   var last = cut.younger
   for halves in 1..=124 {
-    seen = stone.vein_at(at + way * (F32(halves) / 2))?.episode else rock
+    seen = stone.face().vein_at(at + way * (F32(halves) / 2))?.episode else rock
     if seen < cut.younger { return seen == cut.older and last == cut.younger }
     last = seen
   }
@@ -75,7 +75,7 @@ fn trace_veins(stone: Stone) -> Tracing {
 // Nothing is plain near the slab's edge, or at the very tip of a crack.
 fn plain_vein_at(stone: Stone, at: Vec2) -> Int {
   if stone.outline.depth(at) < 25 { return rock }
-  if stone.vein_at(at) is some(seen) and seen.stretch.radius() >= 1.5 { seen.episode } else { rock }
+  if stone.face().vein_at(at) is some(seen) and seen.stretch.radius() >= 1.5 { seen.episode } else { rock }
 }
 
 fn Tracing.at(self, place: Vec2) -> Int { @cells.get(cell_of(place)) else rock }

@@ -108,21 +108,18 @@ pub spec fn Stone.is_same_but_newest_vein(self, before: Stone) -> Bool {
     }
 }
 
-pub fn Stone.vein_at(self, point: Vec2) -> Sighting? {
-  claim identical(
-    result,
-    if @outline.depth(point) < 0 { none } else { crack.vein_at(@cracks, point) },
-  )
-
-  @face().vein_at(point)
-}
-
 // All that decides which vein shows where. Unlike a Stone, it can be passed to Wasm.
 pub data Face { outline: Outline, cracks: [Crack] }
 
 pub fn Stone.face(self) -> Face { Face { outline: @outline, cracks: @cracks } }
 
+// Cracks run a little past the slab's edge, but nothing shows there.
 pub fn Face.vein_at(self, point: Vec2) -> Sighting? {
+  claim identical(
+    result,
+    if @outline.depth(point) < 0 { none } else { crack.youngest_at(@cracks, point) },
+  )
+
   if @outline.depth(point) < 0 { return none }
-  crack.vein_at(@cracks, point)
+  crack.youngest_at(@cracks, point)
 }

@@ -1,20 +1,6 @@
 import shading { vec2 }
 import ./testing/stones { blow_at }
 
-// A stone whose cracks were drawn by hand, from oldest to youngest.
-pub fn with_cracks(cracks: List<Crack>) -> Stone {
-  sealed = Vein.new([Site { upstream: 0, width: 0, left_rate: 1, right_rate: 1 }])
-  episodes = List.filled_by(cracks.size, k => Episode {
-    mineral: Mineral.all[k],
-    feed: :stream,
-    blow: blow_at(0, 0, 0),
-    vein: sealed,
-    trickle: sealed.sites,
-  })
-
-  Stone { ..Stone.new(1), episodes, cracks }
-}
-
 // The share of a crack that's left as gaps, averaged over ten stones.
 fn share_left_open(feed: Feed) -> F64 {
   var open = 0, whole = 0
@@ -52,7 +38,7 @@ test "a blow anywhere leaves its mineral where it fell" (
     if not stone.strike(blow, Mineral.all[k], feed) { continue }
 
     newest = stone.episodes.size - 1
-    expect stone.vein_at(at)?.episode == newest
+    expect stone.face().vein_at(at)?.episode == newest
     expect stone.episodes[newest].vein.sites.size == stone.cracks[newest].stretches.size
     expect 100 < stone.episodes[newest].vein.ticks < 400
   }
@@ -85,7 +71,7 @@ fn strides_inside(mineral: Mineral) -> Int {
     expect stone.strike(blow_at(0, 100, 0, seed: seed), mineral, :stream)
     expect stone.strike(blow_at(-150, 0, 0.8, seed: seed + 9), :pyrite, :stream)
     strides += stone.cracks[1].stretches.count(
-      it => crack.vein_at(stone.cracks[..1], it.to) is not none
+      it => crack.youngest_at(stone.cracks[..1], it.to) is not none
     )
   }
 
@@ -100,7 +86,7 @@ test "the hardest blow on a weak vein runs far along the stone" {
   var stone = Stone.new(192)
   expect stone.strike(Blow { ..blow_at(0, 0, 0, seed: 192), force: 0.75 }, :calcite, :trickle)
   blow = Blow { at: vec2(109, -9), angle: 1.925, force: 1, seed: 1192 }
-  expect stone.vein_at(blow.at)?.episode == 0 and stone.strike(blow, :pyrite, :trickle)
+  expect stone.face().vein_at(blow.at)?.episode == 0 and stone.strike(blow, :pyrite, :trickle)
   expect stone.cracks[1].extent() > 500
 }
 
@@ -111,7 +97,7 @@ test "a blow by the edge leaves no more mineral in its vein than the slab has ro
 
   // Each of these points stands for four square units, which hold 800 micrograms.
   points = List.filled_by(200 * 600, k => vec2(F32(k % 200) * 2 + 450, F32(k / 200) * 2 - 600))
-  room = points.count(point => stone.vein_at(point) is not none) * 800
+  room = points.count(point => stone.face().vein_at(point) is not none) * 800
   expect stone.episodes[0].vein.deposited() < room * 5 / 4
 }
 

@@ -28,7 +28,7 @@ pub type Study {
   }
 
 pub spec fn Study.is_of(self, stone: Stone) -> Bool {
-  @episode_count == stone.episodes.size and identical(@crossings, crossings.survey(stone))
+  @episode_count == stone.episodes.size and identical(@crossings, crossings.search(stone.face()))
 }
 
 // The guess names each episode once, and agrees with every crossing.
@@ -53,7 +53,12 @@ pub fn Study.new(stone: Stone, edit rng: Rng) -> Study {
 }
 
 pub fn Study.resume(stone: Stone, guess: List<Int>, checks: Int) -> Study {
-  Study { crossings: crossings.survey(stone), guess, checks, episode_count: stone.episodes.size }
+  Study {
+    crossings: crossings.search(stone.face()),
+    guess,
+    checks,
+    episode_count: stone.episodes.size,
+  }
 }
 
 fn Study.cuts(self) -> List<Cut> { @crossings.map(crossing => crossing.cut) }

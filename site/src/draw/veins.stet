@@ -1,4 +1,4 @@
-// The veins as the GPU sees them. Its walk through them is the one that crack.vein_at makes.
+// The veins as the GPU sees them. Its walk through them is the one that crack.youngest_at makes.
 import gpu
 import shading { Rgb, Vec2, black, exp, mix, noise, rgb, smoothstep }
 import ../crack { Crack, Stretch }

@@ -1,7 +1,7 @@
-// These run the shader's own code on the CPU, and compare what it draws with crack.vein_at.
+// These run the shader's own code on the CPU, and compare what it draws with crack.youngest_at.
 import shading { direction, vec2 }
 import ../crack
-import ../crossings { Crossing, survey }
+import ../crossings { Crossing, search }
 import ../feed { Feed }
 import ../playback { Playback }
 import ../testing/stones { blow_at, knotted, puzzle_stone }
@@ -27,7 +27,9 @@ fn drawn_at(veins: Veins, point: Vec2) -> Int {
   if color.g < 1 { rock } else { (color.r / color.g).round().to_int_clamped() }
 }
 
-fn found_at(cracks: [Crack], point: Vec2) -> Int { crack.vein_at(cracks, point)?.episode else rock }
+fn found_at(cracks: [Crack], point: Vec2) -> Int {
+  crack.youngest_at(cracks, point)?.episode else rock
+}
 
 // The shader roughens each wall, and only knows how the stone has moved at the knots of its chart.
 fn is_by_a_wall(cracks: [Crack], point: Vec2) -> Bool {
@@ -40,7 +42,7 @@ fn is_by_a_wall(cracks: [Crack], point: Vec2) -> Bool {
 // Where two branches of a crack run together, the chart may know only one of them, and the shader
 // then leaves a speck out of the other. Only branches have stretches equally far from the blow.
 fn is_in_a_fork(cracks: [Crack], point: Vec2) -> Bool {
-  seen = crack.vein_at(cracks, point) else return false
+  seen = crack.youngest_at(cracks, point) else return false
   alongs = cracks[seen.episode].stretches
     .filter(stretch => stretch.bearing(seen.at).clearance() < 5)
     .map(stretch => stretch.along)
@@ -87,7 +89,7 @@ test "at every ring the shader draws the younger vein" {
   stone = solid_knot(each(0..3))
   var veins = Veins.new()
   show_dyed(edit veins, stone, 8)
-  rings = survey(stone)
+  rings = search(stone.face())
   expect rings.size >= 12
   expect rings.filter(ring => drawn_at(veins, ring.at) != ring.cut.younger) == []
 }
@@ -113,7 +115,7 @@ test "at every ring the shader draws the older vein on both sides" {
   stone = each(puzzle_stone(each(485, 8, 733, 1301)), knotted(each(77, 141)))
   var veins = Veins.new()
   show_dyed(edit veins, stone, stone.episodes.size)
-  rings = survey(stone)
+  rings = search(stone.face())
   expect rings.size >= 5
   for ring in rings {
     expect older_drawn(edit veins, stone, ring, 1) >= 7

@@ -52,7 +52,7 @@ pub fn Game.sighted_vein(self) -> Size? {
     if study.objection?.cut != study.crossings[ring].cut { return none }
   }
 
-  @stone.vein_at(@loupe.goal)?.episode
+  @stone.face().vein_at(@loupe.goal)?.episode
 }
 
 pub fn Game.reorder(edit self, guess: List<Int>) {
@@ -84,7 +84,7 @@ pub fn Game.check(edit self) {
       and identical(after.crossings[ring], red)
   }
 
-  // Whatever the survey found, what really happened is never called wrong.
+  // Whatever the search found, what really happened is never called wrong.
   claim if old @phase is :studying(before) and before.is_history() {
     @phase is :replaying(replay) and replay.outcome is :solved(_, _, true)
   }
