@@ -1,6 +1,7 @@
 // Finds the places on a finished stone where one vein can be seen to cut another.
 import shading { Vec2 }
 import ./crack { Crack, Sighting, Stretch, youngest_at }
+import ./legibility
 import ./puzzle { Cut }
 import ./stone { Face }
 
@@ -22,6 +23,23 @@ const tries_per_stretch = 4
 const most_along = 32
 const most_out = 48
 
+// How far apart the places are that are tried along a wall.
+const along_step = 2
+
+// To be more than a sliver, the older vein has to reach this far out from the wall. It may come in
+// at a slant, and so be some way along by then.
+const sliver = 2
+const most_slant_at_sliver = 8
+
+// Where the older vein may come into the open: in a few rows beyond the wall, again at a slant.
+const first_open_row = 3
+const last_open_row = 15
+const open_row_step = 4
+const most_slant_in_open = 12
+
+// Beyond this depth, a meeting is no bolder for being farther from the slab's edge.
+const ample_depth: F32 = 80
+
 // `heading` is the way that the younger vein runs.
 pub data Crossing { at: Vec2, heading: Vec2, cut: Cut }
 
@@ -34,7 +52,7 @@ data Meeting { at: Vec2, cut: Cut, stretch: Stretch, boldness: F32 }
 // ages. Veins that lie along one another take half a million looks, so the page runs this as Wasm.
 export fn search(face: Face) -> List<Crossing> {
   // A ring that can't be read would refuse an order for no reason that a player can see.
-  claim every ring in result { can_be_read(face, ring) }
+  claim every ring in result { legibility.can_be_read(face, ring) }
   claim every ring in result { result.count(other => other.cut == ring.cut) == 1 }
 
   var found = List<Crossing>()
@@ -44,59 +62,6 @@ export fn search(face: Face) -> List<Crossing> {
   }
 
   found.sorted_by(crossing => crossing.at.x)
-}
-
-// The younger vein shows at the ring, clear of the rim. On both sides it ends against the older,
-// which goes on into the open. The limits are written out again, so that a slip in the search's own
-// can't change them here.
-pub spec fn can_be_read(face: Face, ring: Crossing) -> Bool {
-  face.outline.depth(ring.at) > 15
-    and shows(face, ring, 0, 0, ring.cut.younger)
-    and ends_against_older(face, ring, 1)
-    and ends_against_older(face, ring, -1)
-}
-
-spec fn ends_against_older(face: Face, ring: Crossing, side: Int) -> Bool {
-  any along in -32..=32 { touch(face, ring, along, side) }
-}
-
-spec fn touch(face: Face, ring: Crossing, along: Int, side: Int) -> Bool {
-  any out in 1..=48 {
-    shows(face, ring, along, side * (out - 1), ring.cut.younger)
-      and shows(face, ring, along, side * out, ring.cut.older)
-      and goes_on(face, ring, along, out, side)
-  }
-}
-
-spec fn goes_on(face: Face, ring: Crossing, along: Int, wall: Int, side: Int) -> Bool {
-  any beyond in 3..=15 {
-    any slant in -12..=12 {
-      is_in_open(face, ring, along + slant, side * (wall + beyond))
-    }
-  }
-}
-
-// The older vein is here, and neither a younger one nor the slab's edge is close enough to hide it.
-spec fn is_in_open(face: Face, ring: Crossing, along: Int, out: Int) -> Bool {
-  shows(face, ring, along, out, ring.cut.older)
-    and face.outline.depth(place_by(ring, along, out)) > 5
-    and not has_younger(face, ring, along - 2, out)
-    and not has_younger(face, ring, along + 2, out)
-    and not has_younger(face, ring, along, out - 2)
-    and not has_younger(face, ring, along, out + 2)
-}
-
-spec fn has_younger(face: Face, ring: Crossing, along: Int, out: Int) -> Bool {
-  face.vein_at(place_by(ring, along, out)) is some(seen) and seen.episode > ring.cut.older
-}
-
-spec fn shows(face: Face, ring: Crossing, along: Int, out: Int, episode: Int) -> Bool {
-  face.vein_at(place_by(ring, along, out))?.episode == episode
-}
-
-spec fn place_by(ring: Crossing, along: Int, out: Int) -> Vec2 {
-  if along.abs() > 100 or out.abs() > 100 { return ring.at }
-  ring.at + ring.heading * F32(along) + ring.heading.perpendicular() * F32(out)
 }
 
 fn meetings(face: Face) -> List<Meeting> {
@@ -109,7 +74,7 @@ fn meetings(face: Face) -> List<Meeting> {
         at = stretch.from.mix(stretch.to, F32(k) / F32(tries_per_stretch))
         older = youngest_at(face.cracks[..younger], at - drift) else continue
         depth = -older.stretch.bearing(older.at).clearance()
-        boldness = depth * stretch.radius() * min(face.outline.depth(at), 80)
+        boldness = depth * stretch.radius() * min(face.outline.depth(at), ample_depth)
         found.push(Meeting { at, cut: Cut { older: older.episode, younger }, stretch, boldness })
       }
     }
@@ -127,7 +92,9 @@ fn drift_at(crack: Crack, stretch: Stretch) -> Vec2 {
 // Where a meeting is on the finished stone, if the younger vein is still wide enough to see there.
 // Where a later vein has split it down the middle, this is in one of the halves.
 fn Meeting.locate(self, face: Face) -> Crossing? {
-  claim if result is some(ring) { ring.cut == @cut and shows(face, ring, 0, 0, @cut.younger) }
+  claim if result is some(ring) {
+    ring.cut == @cut and legibility.shows(face, ring, 0, 0, @cut.younger)
+  }
 
   heading = @stretch.heading()
   for half in [0, 1, -1] {
@@ -151,9 +118,9 @@ fn Crossing.is_visible(self, face: Face) -> Bool {
 // The walls have slipped, so the older vein may be some way along either of them.
 fn Crossing.shows_older(self, face: Face, side: Int) -> Bool {
   proved require side == 1 or side == -1
-  claim if result { ends_against_older(face, self, side) }
+  claim if result { legibility.ends_against_older(face, self, side) }
 
-  for along in 0..=most_along by 2 {
+  for along in 0..=most_along by along_step {
     if @meets_older(face, along, side) or @meets_older(face, -along, side) { return true }
   }
 
@@ -163,15 +130,15 @@ fn Crossing.shows_older(self, face: Face, side: Int) -> Bool {
 // Whether the younger vein ends against the older at this place on one of its walls.
 fn Crossing.meets_older(self, face: Face, along: Int, side: Int) -> Bool {
   proved require along.abs() <= most_along and (side == 1 or side == -1)
-  claim if result { touch(face, self, along, side) }
+  claim if result { legibility.touch(face, self, along, side) }
 
   wall = @find_wall(face, along, side) else return false
   if @look(face, along, side * (wall - 1))?.episode != @cut.younger { return false }
   if @look(face, along, side * wall)?.episode != @cut.older { return false }
 
-  // It has to be more than a sliver or a hairline, though it may come in at a slant.
-  for slant in -8..=8 {
-    if @has_older(face, along + slant, side * (wall + 2)) {
+  // It has to be more than a sliver or a hairline.
+  for slant in -most_slant_at_sliver..=most_slant_at_sliver {
+    if @has_older(face, along + slant, side * (wall + sliver)) {
       return @older_goes_on(face, along, wall, side)
     }
   }
@@ -183,10 +150,10 @@ fn Crossing.meets_older(self, face: Face, along: Int, side: Int) -> Bool {
 // older vein has to come out into the open, if only beyond another that cuts it close by.
 fn Crossing.older_goes_on(self, face: Face, along: Int, wall: Int, side: Int) -> Bool {
   proved require along.abs() <= most_along and 1 <= wall <= most_out and (side == 1 or side == -1)
-  claim if result { goes_on(face, self, along, wall, side) }
+  claim if result { legibility.goes_on(face, self, along, wall, side) }
 
-  for beyond in 3..=15 by 4 {
-    for slant in -12..=12 {
+  for beyond in first_open_row..=last_open_row by open_row_step {
+    for slant in -most_slant_in_open..=most_slant_in_open {
       if @has_older_in_open(face, along + slant, side * (wall + beyond)) { return true }
     }
   }
@@ -195,8 +162,9 @@ fn Crossing.older_goes_on(self, face: Face, along: Int, wall: Int, side: Int) ->
 }
 
 fn Crossing.has_older_in_open(self, face: Face, along: Int, out: Int) -> Bool {
-  proved require along.abs() <= 90 and out.abs() <= 90
-  claim if result { is_in_open(face, self, along, out) }
+  proved require along.abs() <= most_along + most_slant_in_open
+  proved require out.abs() <= most_out + last_open_row
+  claim if result { legibility.is_in_open(face, self, along, out) }
 
   @has_older(face, along, out)
     and face.outline.depth(@place(along, out)) > brink
