@@ -77,12 +77,7 @@ const bundle_size = 4
 
 // A few stretches in a row, which are passed over together or worked on side by side. Their walls
 // are all within `extent` of `center`. A short bundle is filled up with wedges that move nothing.
-pub data Bundle {
-  center: Vec2,
-  extent: F32,
-  stretches: List<Stretch>,
-  wedges: [Wedge; bundle_size],
-}
+pub data Bundle { center: Vec2, extent: F32, wedges: [Wedge; bundle_size] }
 
 fn Bundle.of(stretches: [Stretch]) -> Bundle {
   first = stretches[0]
@@ -96,20 +91,34 @@ fn Bundle.of(stretches: [Stretch]) -> Bundle {
     wedges[k] = Wedge.of(it)
   }
 
-  Bundle { center, extent, stretches, wedges }
+  Bundle { center, extent, wedges }
 }
 
 inline fn Bundle.is_within(self, distance: F32, point: Vec2) -> Bool {
   (point - @center).length_squared() < (@extent + distance) * (@extent + distance)
 }
 
-// `bundles` has the same stretches in the same order, so make one with `Crack.new`.
+// Wasm only takes plain data, which can have no claim. So it's Stone that claims each of its cracks
+// `is_bundled`.
 pub data Crack { stretches: List<Stretch>, bundles: List<Bundle> }
 
+// The bundles are worked out from these very stretches, and leave none out.
+pub spec fn Crack.is_bundled(self) -> Bool {
+  @bundles.size == @stretches.size.ceil_div(bundle_size)
+    and every k, bundle in @bundles { identical(bundle, Bundle.of(bundled(@stretches, k))) }
+}
+
 pub fn Crack.new(take stretches: List<Stretch>) -> Crack {
-  var bundles = List<Bundle>()
-  for few in stretches.chunks(bundle_size) { bundles.push(Bundle.of(few)) }
+  claim result.is_bundled()
+
+  count = stretches.size.ceil_div(bundle_size)
+  bundles = List.filled_by(count, k => Bundle.of(bundled(stretches, k)))
   Crack { stretches, bundles }
+}
+
+// The stretches of a crack's kth bundle.
+inline fn bundled(stretches: [Stretch], k: Size) -> [Stretch] {
+  stretches[k * bundle_size..min((k + 1) * bundle_size, stretches.size)]
 }
 
 // How far the crack runs from the blow, by its longest way.
@@ -120,9 +129,9 @@ pub fn Crack.extent(self) -> F32 {
 // The stretch that a point lies deepest in, if it's between the crack's walls.
 pub fn Crack.stretch_at(self, point: Vec2) -> Stretch? {
   var found: Stretch? = none, deepest: F32 = 0
-  for bundle in @bundles {
+  for k, bundle in @bundles {
     if not bundle.is_within(0, point) { continue }
-    for stretch in bundle.stretches {
+    for stretch in bundled(@stretches, k) {
       clearance = stretch.bearing(point).clearance()
       if clearance < deepest { (found, deepest) = (some(stretch), clearance) }
     }

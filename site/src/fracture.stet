@@ -59,6 +59,8 @@ type Run {
 }
 
 pub fn fracture(target: Target, blow: Blow) -> Fracture {
+  claim result.crack.is_bundled()
+
   var rng = random.new(blow.seed)
   slip = between(edit rng, 0.45, 1.0) * either_way(edit rng)
   var run = Run { rng, slip }

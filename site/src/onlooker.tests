@@ -12,7 +12,9 @@ const rock = -1
 
 // Whether the younger vein shows at a place, clear of the rim, with the older on both sides of it.
 pub fn can_read(stone: Stone, at: Vec2, cut: Cut) -> Bool {
-  if stone.outline.depth(at) <= 15 or stone.face().vein_at(at)?.episode != cut.younger { return false }
+  if stone.outline.depth(at) <= 15 or stone.face().vein_at(at)?.episode != cut.younger {
+    return false
+  }
 
   // It looks every 3 degrees, and takes ways that are 135 degrees or more apart for two sides.
   meets = List.filled_by(120, k => leads_to_older(stone, at, direction(F32(k) * pi / 60), cut))
@@ -75,7 +77,11 @@ fn trace_veins(stone: Stone) -> Tracing {
 // Nothing is plain near the slab's edge, or at the very tip of a crack.
 fn plain_vein_at(stone: Stone, at: Vec2) -> Int {
   if stone.outline.depth(at) < 25 { return rock }
-  if stone.face().vein_at(at) is some(seen) and seen.stretch.radius() >= 1.5 { seen.episode } else { rock }
+  if stone.face().vein_at(at) is some(seen) and seen.stretch.radius() >= 1.5 {
+    seen.episode
+  } else {
+    rock
+  }
 }
 
 fn Tracing.at(self, place: Vec2) -> Int { @cells.get(cell_of(place)) else rock }

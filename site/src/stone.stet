@@ -18,6 +18,7 @@ pub type Stone {
   pub readonly cracks: List<Crack> = [],
 }
   claim @cracks.size == @episodes.size
+  claim every crack in @cracks { crack.is_bundled() }
   claim every k, episode in @episodes { episode.vein.sites.size == @cracks[k].stretches.size }
   claim every episode in @episodes { episode.trickle.size == episode.vein.sites.size }
   // Every crack in the stone has sealed.

@@ -23,11 +23,11 @@ const finished = Progress { length: 100_000, opening: 1, wetted: 0 }
 // A crack is this wide on each side before it opens.
 const hairline: F32 = 1.3
 
-// `plotted` is the cracks that the chart has, and `count` is how many of them show. `pieces` was
-// made for the instant `shown` of the stone that has this `recipe`.
+// `plotted` is the stretches of each crack that the chart has, and `count` is how many of those
+// cracks show. `pieces` was made for the instant `shown` of the stone that has this `recipe`.
 pub type Veins {
   chart: Chart,
-  plotted: List<Crack> = [],
+  plotted: List<List<Stretch>> = [],
   recipe: Recipe? = none,
   shown: Instant? = none,
   pieces: gpu.Buffer<Piece>,
@@ -61,24 +61,28 @@ pub fn Veins.show(edit self, stone: Stone, showing: Showing?) {
   @newest = progress_at(instant, stone.cracks[instant.episode].extent())
 }
 
-// This is asked on every frame, so it leaves out the bundles, which follow from the stretches.
 fn Veins.has_plotted(self, stone: Stone) -> Bool {
   for layer, crack in stone.cracks {
-    if @plotted.get(layer)?.stretches != crack.stretches { return false }
+    if not @has_layer(layer, crack) { return false }
   }
 
   @recipe == Recipe.of(stone)
 }
 
+fn Veins.has_layer(self, layer: Int, crack: Crack) -> Bool {
+  @plotted.get(layer) == crack.stretches
+}
+
 fn Veins.plot(edit self, stone: Stone) {
   var first = 0
   for layer, crack in stone.cracks {
-    if @plotted.get(layer) != crack { @chart.plot(layer, crack, u32(first)) }
+    if not @has_layer(layer, crack) { @chart.plot(layer, crack, u32(first)) }
     first += crack.stretches.size
   }
 
   @habits = gpu.Buffer.of(stone.episodes.map(episode => habits.habit(episode.mineral)))
-  (@plotted, @recipe, @shown, @count) = (stone.cracks, Recipe.of(stone), none, 0)
+  @plotted = stone.cracks.map(crack => crack.stretches)
+  (@recipe, @shown, @count) = (Recipe.of(stone), none, 0)
 }
 
 // The crack's glow trails behind its tips, so it goes on running a while after they've stopped.
