@@ -27,6 +27,9 @@ const config = site.Config { wasm: ["site/src/crossings"] }
 view Page() {
   <main
     class="dark"
+    class.studying={@game.phase is :studying(_)}
+    class.refused={@game.phase is :studying(study) and study.objection is not none}
+    class.polished={@game.phase is :replaying(_)}
     on.mount={double_taps.guard(element)}
     on.pointerdown={
       @is_link_damaged = false

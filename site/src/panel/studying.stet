@@ -20,7 +20,7 @@ pub view Studying(edit game: Game, study: Study, on.check, on.go_back) {
     @game.reorder(guess)
   }
 
-  <p role="status" class.danger={study.objection is not none}>{status(@game.stone, study)}</p>
+  <p role="status">{status(@game.stone, study)}</p>
   <section>
     <h2>"Oldest"</h2>
     <Sortable
