@@ -175,6 +175,14 @@ test "on a phone on its side, a study opens with its instructions, three rows an
   }
 }
 
+test "in a short window, a study's toast lies over the beach" {
+  set_time_limit(8m)
+  tab = open_on(:phone_without_gpu, address: "/#{eight_veins}")
+  tab.resize(844, 390)
+  tab.click("Copy a link")
+  expect not tab.bounding_box(css(".toasts > *")).overlaps(tab.bounding_box(css("aside")))
+}
+
 test "at 1,366 by 625, Tab brings the eighth vein clear of the footer" {
   set_time_limit(8m)
   tab = open_tab("/#{eight_veins}")

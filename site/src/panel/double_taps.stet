@@ -1,8 +1,8 @@
 // Keeps the second half of a double tap from costing a stone or a try. Which defense it meets
 // depends on what the first half did:
 //
-// 1. If that brought up a screen or uncovered the footer, the footer is held for a second. Each
-//    change in screens.stet says whether to hold it.
+// 1. If that handed the stone over, solved it or went back to it (screens.stet), or if it closed a
+//    dialog that lay over the footer, the footer is held for a second.
 // 2. If it checked a wrong order, the same button is still there, and ignores a repeat.
 // 3. If it began to polish the slab, the buttons that would replace it are also disabled until
 //    that's over.
