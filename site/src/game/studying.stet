@@ -7,7 +7,8 @@ pub fn Game.can_hand_over(self) -> Bool {
 
 pub fn Game.hand_over(edit self) {
   claim if old @can_hand_over() {
-    @phase is :studying(study)
+    @playback.is_at_end(@stone)
+      and @phase is :studying(study)
       and study.checks == 0
       and (study.crossings.is_empty() or not study.is_right())
   }
