@@ -57,6 +57,7 @@ test "a slab is polished and wound back, and then can be scrubbed, played from a
   tab = open_on(:laptop_with_gpu, address: "/#{eight_veins}")
   give_up(tab)
   expect caption(tab) == "Polishing…" and tab.is_disabled("New stone")
+  expect tab.is_disabled("Find me a puzzle")
   wait(5s)
   expect caption(tab) == "Winding back…" and tab.is_enabled("New stone")
   tab.type("Time", "0")
