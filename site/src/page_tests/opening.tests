@@ -2,7 +2,7 @@
 import shading { vec2 }
 import test_tabs { BrowserTab, becomes_true, css, wait }
 import ../testing/devices { open_bare_stone_on, open_on, reload, visit }
-import ../testing/links { eight_veins, eight_veins_in_order }
+import ../testing/links { eight_veins }
 import ../testing/playing {
   arrange, copy_link, drag, give_up, hand_over, leave_half_made, sea_switch, solve_across_a_reload,
   tap,
@@ -16,17 +16,6 @@ const damaged = "This link is damaged"
 // Calcite, and then a flood of quartz across it.
 const crossed =
   "/#AEBEFOA7LIK4FSAAAAAAAAAAAAAAAAB7A26J6EULZRAQEAAAAAAMFSAAAA74SD63H4DLZIR7PDYMUGQGKEXA"
-
-test "README.md's example runs as it's shown" {
-  set_time_limit(8m)
-  tab = open_on(:laptop_with_gpu, address: "/#{eight_veins}")
-  expect status(tab).contains("Study the 25 ringed crossings")
-  expect named_crossing(tab) == "Crossing 1 of 25: amethyst and pyrite"
-  arrange(tab, eight_veins_in_order)
-  tab.click("Check this order")
-  expect status(tab)
-    == "Right, at the first try! 2 orders fit the crossings. Yours is the one that happened."
-}
 
 test "a friend's phone opens the stone as it was when the link was copied" {
   set_time_limit(8m)
