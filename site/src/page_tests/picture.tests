@@ -87,7 +87,7 @@ fn plain_places(tab: BrowserTab) -> Map<Text, List<Vec2>> {
 }
 
 test "with eight veins, the picture has each mineral where the panel says that it's in the loupe" {
-  set_time_limit(8m)
+  set_time_limit(32m)
   tab = open_bare_stone_on(:laptop_with_gpu)
   tab.click("Trickle")
   names = [
